@@ -1,0 +1,124 @@
+// The two ways that a single number is written. Bits fill each byte from its lowest bit up, and a
+// number's lowest bit comes first.
+//
+// A *bounded* number is one that the reader knows to be in 0..=most. It takes as many bits as
+// `most` has, but its top bit is left out when a 1 there would exceed `most` (truncated binary). So
+// a number that can only be 0 takes no bits, and those in the middle of the range get the short
+// codes.
+//
+// An *open* number has no known bound, and takes fewer bits the smaller it is (Elias delta). Say
+// that it's w bits wide, and that w + 1 is k + 1 bits wide. It's written as k zeros, a one, the low
+// k bits of w + 1, and then the number without its top bit.
+
+import cursor/low_bits { Reader, Writer }
+
+// The bits don't describe any shipment.
+pub data Malformed {}
+
+type Width = Int where 0 <= it <= 64
+
+// Where bits go. A coding is measured by the same code that writes it, so the two can't disagree.
+pub trait Output {
+  // Takes the lowest `width` bits of `value`.
+  put_bits(edit self, value: u64, width: Width)
+}
+
+pub Writer is Output {
+  inline fn put_bits(edit self, value: u64, width: Width) {
+    @put(u32.wrap(value), min(width, 32))
+    if width > 32 { @put(u32(value >> 32), width - 32) }
+  }
+}
+
+// An Output that only counts its bits.
+pub data Meter { bits: Int = 0 }
+
+pub Meter is Output {
+  inline fn put_bits(edit self, _value: u64, width: Width) { @bits += width }
+}
+
+pub inline fn put_flag<O: Output>(edit output: O, flag: Bool) { output.put_bits(u64(flag), 1) }
+
+pub inline fn read_flag(edit input: Reader) -> Bool { input.unsigned(1) == 1 }
+
+pub inline fn put_bounded<O: Output>(edit output: O, value: u64, most: u64) {
+  require value <= most
+
+  output.put_bits(value, bounded_width(value, most))
+}
+
+pub inline fn read_bounded(edit input: Reader, most: u64) -> u64 {
+  // No bits, however damaged, give a number that's out of bounds.
+  claim if succeeds { result <= most }
+
+  upcoming = peek(input, most.bit_width())
+  width = bounded_width(upcoming, most)
+  input.skip(width)
+  lowest_bits(upcoming, width)
+}
+
+// Returns the width of the bounded number that `bits` starts with.
+inline fn bounded_width(bits: u64, most: u64) -> Width {
+  claim lowest_bits(bits, result) <= most by bits
+
+  if most == 0 { return 0 }
+  short = most.bit_width() - 1
+  with_top_bit = lowest_bits(bits, short) | (u64(1) << short)
+  short + Int(with_top_bit <= most)
+}
+
+// Whatever follows a bounded number's code, the reader finds the width and the value that the
+// writer had.
+pub proof fn bounded_reads_back(value: u64, most: u64, upcoming: u64) {
+  require value <= most
+  require lowest_bits(upcoming ^ value, bounded_width(value, most)) == 0
+
+  claim bounded_width(upcoming, most) == bounded_width(value, most)
+  claim lowest_bits(upcoming, bounded_width(upcoming, most)) == value
+
+  width = bounded_width(value, most)
+  prove lowest_bits(value, width) == value by bits
+  agree_below(upcoming, value, width, width)
+  if most > 0 { agree_below(upcoming, value, width, most.bit_width() - 1) }
+}
+
+proof fn agree_below(a: u64, b: u64, width: Width, narrower: Width) {
+  require narrower <= width, lowest_bits(a ^ b, width) == 0
+
+  claim lowest_bits(a, narrower) == lowest_bits(b, narrower) by bits
+}
+
+pub inline fn put_open<O: Output>(edit output: O, value: u64) {
+  width = value.bit_width()
+  prefix = u64(width + 1)
+  zeros = prefix.bit_width() - 1
+  output.put_bits(((prefix << 1) | 1) << zeros, 2 * zeros + 1)
+  output.put_bits(value, max(width - 1, 0))
+}
+
+pub fn read_open(edit input: Reader) -> u64 {
+  // The widest number has 64 bits, and its code starts with six zeros.
+  zeros = input.unary()
+  if zeros > 6 { fail Malformed {} }
+  width = (1 << zeros) + input.unsigned(zeros) - 1
+  if width > 64 { fail Malformed {} }
+  if width == 0 { return 0 }
+
+  rest = lowest_bits(peek(input, width - 1), width - 1)
+  input.skip(width - 1)
+  (u64(1) << (width - 1)) | rest
+}
+
+// Returns the upcoming bits, of which at least `width` are valid. A Reader's own peek gives
+// only 57.
+inline fn peek(input: Reader, width: Width) -> u64 {
+  if width <= 57 { return input.peek() }
+
+  var ahead = input
+  ahead.skip(32)
+  lowest_bits(input.peek(), 32) | (ahead.peek() <<% 32)
+}
+
+inline fn lowest_bits(bits: u64, width: Width) -> u64 {
+  if width == 64 { bits } else { bits & ((u64(1) << width) - 1) }
+}

@@ -1,0 +1,21 @@
+import cursor/low_bits { Writer }
+
+// Returns what `put` writes as 0s and 1s, in the order that they're read.
+pub fn written(put: fn(edit Writer)) -> Text {
+  var writer = Writer.new()
+  put(edit writer)
+  size = 8 * writer.out.size + writer.pending
+  bytes = writer.finish()
+  List.filled_by(size, at => "{(bytes[at / 8] >> (at % 8)) & 1}").join("")
+}
+
+// Packs 0s and 1s into bytes. Spaces are only there for the person who reads the test.
+pub fn packed(bits: Str) -> List<u8> {
+  digits = bits.replace(" ", "")
+  var bytes = List.filled(digits.size.ceil_div(8), u8(0))
+  for at, digit in digits.bytes {
+    if digit == '1' { bytes[at / 8] |= u8(1) << (at % 8) }
+  }
+
+  bytes
+}
