@@ -1,0 +1,61 @@
+// Run coding of ranks that are strictly ascending. The reader knows how many there are, and each
+// run of consecutive ranks is written as:
+//
+//   open     how far it starts above the lowest rank that it could. That's 0 for the first run, and
+//            otherwise leaves a gap of one after the run before
+//   1 bit    whether it has all the ranks that are left. This is omitted if only one is
+//   bounded  its length less 1, unless it has all that are left
+
+import cursor/low_bits { Reader }
+import ./codes {
+  Malformed, Output, put_bounded, put_flag, put_open, read_bounded, read_flag, read_open,
+}
+
+// Returns how many consecutive numbers the list starts with.
+pub inline fn first_run_length(numbers: [u64]) -> Size {
+  require not numbers.is_empty()
+
+  claim 1 <= result <= numbers.size
+  claim every i in 0..result { numbers[i] == numbers[0] + i }
+  claim result == numbers.size or numbers[result] != numbers[0] + result
+
+  var length = 1
+  while length < numbers.size
+      and numbers[length - 1] < numbers[length]
+      and numbers[length] - numbers[length - 1] == 1 {
+    length += 1
+  }
+
+  length
+}
+
+pub fn put<O: Output>(edit output: O, ranks: [u64]) {
+  var at = 0, earliest = u64(0)
+  while at < ranks.size {
+    left = ranks.size - at
+    length = first_run_length(ranks[at..])
+    put_open(edit output, ranks[at] - earliest)
+    if left > 1 { put_flag(edit output, length == left) }
+    if length < left { put_bounded(edit output, u64(length - 1), u64(left - 2)) }
+
+    earliest = ranks[at] + u64(length) + 1
+    at += length
+  }
+}
+
+// Fills `ranks`, and fails unless they're all below `limit`.
+pub fn read(edit input: Reader, edit ranks: [u64], limit: Size) {
+  var at = 0, earliest = 0
+  while at < ranks.size {
+    left = ranks.size - at
+    gap = read_open(edit input)
+    is_last = left == 1 or read_flag(edit input)
+    length = if is_last { left } else { Int(read_bounded(edit input, u64(left - 2))) + 1 }
+    if i128(gap) > limit - earliest - length { fail Malformed {} }
+
+    start = earliest + Int(gap)
+    for i in 0..length { ranks[at + i] = u64(start + i) }
+    earliest = start + length + 1
+    at += length
+  }
+}

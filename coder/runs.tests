@@ -1,0 +1,35 @@
+import ./helpers { packed, written }
+
+test first_run_length {
+  [5]                  => 1
+  [5, 6, 7, 9]         => 3
+  [5, 4]               => 1
+  [5, 5]               => 1
+  [u64.max_value(), 0] => 1
+}
+
+test "runs, worked by hand" {
+  expect written((edit out) => put(edit out, [0, 1, 2, 3])) == "1" + "1"
+
+  // Three ranks from 2, and then a stray that's one above the earliest that it could be.
+  expect written((edit out) => put(edit out, [2, 3, 4, 7])) == "0110" + "0" + "01" + "010"
+}
+
+fn ranks_from(bits: Str, count: Size, limit: Size) -> List<u64> {
+  bytes = packed(bits)
+  var input = low_bits.reader(bytes), ranks = List.filled(count, u64(0))
+  read(edit input, edit ranks, limit)
+  ranks
+}
+
+test "any ranks read back, and are refused if the limit is one too low" (members: Set<u8>) {
+  ranks = members.keys().sorted().map(rank => u64(rank))
+  highest = ranks.last() else return
+  bits = written((edit out) => put(edit out, ranks))
+  expect ranks_from(bits, ranks.size, Int(highest) + 1) == ranks
+  expect ranks_from(bits, ranks.size, Int(highest)) fails Malformed {}
+}
+
+test "a gap as wide as a u64 is refused" {
+  expect ranks_from("000000 1 100000" + "1".repeat(63), 1, 10) fails Malformed {}
+}
