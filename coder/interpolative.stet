@@ -10,11 +10,15 @@ import cursor/low_bits { Reader }
 import ./codes { Malformed, Output, put_bounded, put_open, read_bounded, read_open }
 
 pub fn put<O: Output>(edit output: O, numbers: [u64], low: u64, spare: u64) {
+  claim terminates
+
   if spare == 0 or numbers.is_empty() { return }
 
   middle = numbers.size / 2
   spare_below = numbers[middle] - low - u64(middle)
   put_bounded(edit output, spare_below, spare)
+
+  // allow(deep-input): Each call halves the list.
   if middle > 0 { put(edit output, numbers[..middle], low, spare_below) }
   if middle + 1 < numbers.size {
     put(edit output, numbers[middle + 1..], numbers[middle] + 1, spare - spare_below)
@@ -23,6 +27,8 @@ pub fn put<O: Output>(edit output: O, numbers: [u64], low: u64, spare: u64) {
 
 // Fills `numbers`. The whole range has to fit in a u64.
 pub fn read(edit input: Reader, edit numbers: [u64], low: u64, spare: u64) {
+  claim terminates
+
   if spare == 0 or numbers.is_empty() {
     for i in 0..numbers.size { numbers[i] = low + u64(i) }
     return
@@ -32,6 +38,8 @@ pub fn read(edit input: Reader, edit numbers: [u64], low: u64, spare: u64) {
   spare_below = read_bounded(edit input, spare)
   number = low + u64(middle) + spare_below
   numbers[middle] = number
+
+  // allow(deep-input): Each call halves the list.
   if middle > 0 { read(edit input, edit numbers[..middle], low, spare_below) }
   if middle + 1 < numbers.size {
     read(edit input, edit numbers[middle + 1..], number + 1, spare - spare_below)
