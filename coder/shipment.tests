@@ -1,0 +1,45 @@
+test "each carton gets the positions of its own shirts" {
+  shipment = Shipment.of([[12, 10, 11], [], [u64.max_value(), 3, 1 << 63]])
+  expect shipment.serials == [3, 10, 11, 12, 1 << 63, u64.max_value()]
+  expect shipment.positions == [1, 2, 3, 0, 4, 5]
+}
+
+test "a number in two cartons is refused, with both named" {
+  expect Shipment.of([[1], [5, 6, 7], [2], [7, 8]]) fails :in_two_cartons(7, 1, 3)
+  expect Shipment.of([[6], [4, 5, 6, 7, 8]]) fails :in_two_cartons(6, 0, 1)
+  expect "{Duplicate.in_two_cartons(7, 1, 3)}" == "serial 7 is in both carton 1 and carton 3"
+}
+
+test "a number that's twice in one carton is refused" {
+  expect Shipment.of([[1], [5, 6, 5]]) fails :twice_in_one_carton(5, 1)
+  expect "{Duplicate.twice_in_one_carton(5, 1)}" == "serial 5 is listed twice in carton 1"
+}
+
+test "a repeat inside a carton doesn't hide the other carton that has the number" {
+  expect Shipment.of([[5, 5], [5]]) fails :in_two_cartons(5, 0, 1)
+}
+
+// With so few numbers, most shipments repeat one.
+type Tag = u64 where it < 16
+
+test "the lowest repeated number is refused, and nothing else is" (tags: List<List<Tag>>) {
+  cartons = tags.map(carton => carton.map(tag => u64(tag)))
+  for serial in u64(0)..16 {
+    var holders = List<Size>()
+    for i, carton in cartons {
+      if carton.has(serial) { holders.push(i) }
+    }
+
+    if holders is [first, second, ..] {
+      expect Shipment.of(cartons) fails Duplicate.in_two_cartons(serial, first, second)
+      return
+    }
+
+    if holders is [only] and cartons[only].count(each => each == serial) > 1 {
+      expect Shipment.of(cartons) fails Duplicate.twice_in_one_carton(serial, only)
+      return
+    }
+  }
+
+  expect Shipment.of(cartons) succeeds
+}
