@@ -1,0 +1,75 @@
+import ./coder/helpers { packed }
+
+// Adds the format byte and a right checksum to a stream of bits.
+fn sealed(stream: [u8]) -> List<u8> {
+  var bytes = concat([[1], stream])
+  bytes.put_le32(crc.crc32(0, bytes))
+  bytes
+}
+
+test "the format, worked by hand" {
+  parts = [
+    "0110 0010010",  // There are 2 cartons and 5 shirts.
+    "00110010 010",  // The lowest number is 10, and one is missing between it and the highest.
+    "0 1",           // In 11..=14, the missing one isn't below 12, and is below 14.
+    "0 0110",        // The first carton has 2 shirts,
+    "1 1 1",         // which are a run that starts at rank 0.
+    "0 0111",        // The second has 3,
+    "0",             // which are all that are left.
+  ]
+
+  bytes = sealed(packed(parts.join("")))
+  expect encode([[10, 11], [12, 14, 15]]) == bytes
+  expect decode(bytes) == [[10, 11], [12, 14, 15]]
+}
+
+test "a carton's numbers may be in any order, and come back ascending" {
+  expect decode(encode([[9, 3, 4], [8, 1]])) == [[3, 4, 9], [1, 8]]
+}
+
+test "a carton may be empty, and so may a shipment" {
+  expect decode(encode([])) == []
+  expect decode(encode([[], []])) == [[], []]
+  expect decode(encode([[], [7], [], []])) == [[], [7], [], []]
+}
+
+test "a serial number is any u64" {
+  top = u64.max_value()
+  expect decode(encode([[0, top], [1 << 63], [top - 1]])) == [[0, top], [1 << 63], [top - 1]]
+}
+
+test "each carton decodes to exactly its own numbers" (carton_of: Map<u64, u8>) {
+  var cartons = List.filled(5, List<u64>())
+  for serial, carton in carton_of { cartons[carton % 5].push(serial) }
+  expect decode(encode(cartons)) == cartons.map(carton => carton.sorted())
+}
+
+test "a number in two cartons is refused, with both named" {
+  expect encode([[1, 2], [3, 4], [5, 2]]) fails :in_two_cartons(2, 0, 2)
+}
+
+const sample: List<List<u64>> = [
+  [100, 101, 102, 103, 140],
+  [104, 106, 107, 108, 109],
+  [],
+  [90, 120, 7000],
+  [110, 130],
+]
+
+test "a list with any bit flipped, or any bytes lost or added at its end, is refused" {
+  bytes = encode(sample)
+  for bit in 0..8 * bytes.size {
+    var flipped = copy bytes
+    flipped[bit / 8] ^= u8(1) << (bit % 8)
+    expect decode(flipped) fails :damaged
+  }
+
+  for size in 0..bytes.size { expect decode(bytes[..size]) fails :damaged }
+  expect decode(concat([bytes, [0]])) fails :damaged
+}
+
+test "a later format isn't taken for this one" {
+  var bytes: List<u8> = [2, 0b11]
+  bytes.put_le32(crc.crc32(0, bytes))
+  expect decode(bytes) fails :unknown_format(2)
+}
