@@ -17,3 +17,4 @@
 - A carton may be empty, and so may a shipment.
 - If several numbers are repeated, the refusal is about the lowest. It names the first two cartons that list that number, or the one carton if no other does.
 - If both codings of a carton are the same size, it uses run coding.
+- `decode` has no limit on a shipment's size unless the caller passes `max_shirts`. Without one, a forged list with a right checksum can ask for more memory than there is.

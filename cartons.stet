@@ -16,6 +16,8 @@
 pub module
 
 import crc
+import cursor
+import system
 import cursor/low_bits { Reader, Writer }
 import ./coder/codes { Malformed, put_flag, put_open, read_flag, read_open }
 import ./coder/interpolative
@@ -35,6 +37,7 @@ pub type Unreadable =
   | damaged  // The checksum is wrong, as it is when bytes are changed, lost or added.
   | unknown_format(u8)
   | malformed  // The checksum is right, but the contents don't describe a shipment.
+  | too_many_shirts(shirts: u64, max_shirts: Size)
 
 Unreadable is Shown {
   fn text(self) -> Text {
@@ -42,6 +45,8 @@ Unreadable is Shown {
       :damaged => "the carton list is damaged: its checksum doesn't match"
       :unknown_format(found) => "the carton list is in format {found}, and only {format} is known"
       :malformed => "the carton list doesn't describe a shipment"
+      :too_many_shirts(shirts, max_shirts) =>
+        "the carton list has {shirts} shirts, and max_shirts is {max_shirts}"
     }
   }
 }
@@ -72,19 +77,30 @@ pub fn encode(cartons: [List<u64>]) -> List<u8> fails Duplicate {
 }
 
 // Returns the cartons in the order that they were coded, each with its serial numbers ascending.
-pub fn decode(bytes: [u8]) -> List<List<u64>> fails Unreadable {
+//
+// A few bytes can describe billions of shirts, so pass `max_shirts` unless you trust the sender.
+// It's checked before any memory is set aside for them.
+pub fn decode(bytes: [u8], max_shirts: Size = system.default_decode_limit) -> List<List<u64>>
+    fails Unreadable {
   if bytes.size <= checksum_size { fail :damaged }
   end = bytes.size - checksum_size
   if bytes.load_le32(end) != crc.crc32(0, bytes[..end]) { fail :damaged }
   if bytes[0] != format { fail :unknown_format(bytes[0]) }
 
   var input = low_bits.reader(bytes[1..end])
-  read_cartons(edit input) catch _ { fail :malformed }
+  read_cartons(edit input, max_shirts) catch e {
+    match e {
+      Unreadable(reason) => fail reason
+      Malformed(_) | cursor.Error(_) => fail :malformed
+    }
+  }
 }
 
-fn read_cartons(edit input: Reader) -> List<List<u64>> {
+fn read_cartons(edit input: Reader, max_shirts: Size) -> List<List<u64>> {
   carton_count = read_open(edit input)
-  shirt_count = Size.of(read_open(edit input)) else fail Malformed {}
+  declared = read_open(edit input)
+  if declared > u64(max_shirts) { fail Unreadable.too_many_shirts(declared, max_shirts) }
+  shirt_count = Size(declared)
   serials = interpolative.read_set(edit input, shirt_count)
 
   var cartons = List<List<u64>>(), unassigned = Unassigned.new(shirt_count), size = u64(0)

@@ -73,3 +73,61 @@ test "a later format isn't taken for this one" {
   bytes.put_le32(crc.crc32(0, bytes))
   expect decode(bytes) fails :unknown_format(2)
 }
+
+test "max_shirts is the most that a list may have" {
+  bytes = encode(sample)
+  expect decode(bytes, max_shirts: 15) == sample
+  expect decode(bytes, max_shirts: 14) fails :too_many_shirts(15, 14)
+}
+
+test "a few bytes that describe a trillion shirts are refused before they take any memory" {
+  // There's one carton, and 2^40 shirts that start at 0 and have none missing.
+  forged = sealed(packed("010" + "00000 1 01010" + "0".repeat(40) + "1 1"))
+  expect decode(forged, max_shirts: 1_000_000) fails :too_many_shirts(1_099_511_627_776, 1_000_000)
+}
+
+test "a list with a right checksum is refused if it doesn't add up" {
+  // There's one carton and one shirt, whose number is 0.
+  header = "010 010 1"
+  expect decode(sealed(packed(header + "0 010 0"))) == [[0]]
+
+  for carton in [
+    "1",                      // It's empty, so the shirt is in no carton.
+    "0 0110 0",               // It has two shirts.
+    "0 010 1 010",            // Its shirt has rank 1.
+    "0 010 0 1",              // The padding isn't zero.
+    "0 010 0 0000 00000000",  // There's a byte left over.
+    "",
+  ] {
+    expect decode(sealed(packed(header + carton))) fails :malformed
+  }
+}
+
+// Anyone can work out a checksum, so this is what holds whatever the stream has in it.
+fn expect_refused_or_sound(stream: [u8]) {
+  cartons = decode(sealed(stream), max_shirts: 1000) catch e {
+    expect e is :malformed | :too_many_shirts(_, _)
+    return
+  }
+
+  serials = cartons.flat_map(carton => carton)
+  expect serials.size <= 1000 and Set.of(serials).size == serials.size
+  expect cartons.all(carton => carton.is_sorted())
+}
+
+test "a forged list never puts a shirt in two cartons" (stream: List<u8>) {
+  expect_refused_or_sound(stream)
+}
+
+test "nor does a real list with any byte changed and its checksum mended" {
+  bytes = encode(sample)
+  stream = bytes[1..bytes.size - 4]
+  for at in 0..stream.size {
+    expect decode(sealed(stream[..at])) fails :malformed
+    for byte in 0..256 {
+      var forged = copy stream
+      forged[at] = u8(byte)
+      expect_refused_or_sound(forged)
+    }
+  }
+}
