@@ -51,11 +51,12 @@ pub simd fn Unassigned.assign_positions(edit self, edit shirts: [u64]) {
     // The tree no longer counts the `at` shirts that this call has assigned, which are all lower.
     first_rank = @count_before(index) + at
     var taken = u64(0)
-    while at < shirts.size and Int(shirts[at] / 64) == index {
+    loop {
       bit = u64(1) << Int(shirts[at] % 64)
       shirts[at] = u64(first_rank + (word & (bit - 1)).count_ones())
       taken |= bit
       at += 1
+      if at == shirts.size or Int(shirts[at] / 64) != index { break }
     }
 
     @remove(index, taken)
