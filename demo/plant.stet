@@ -6,8 +6,12 @@ pub data Plant { carton_size: Size = 72, reject_rate: F64 = 0.02, rework_rate: F
 
 // Returns the serial numbers in each carton, in the order that the shirts were packed.
 pub fn Plant.ship(self, shirts: Size, seed: Int) -> List<List<u64>> {
+  require @reject_rate < 1.0
+
   var rng = random.new(seed), packed = List<u64>(), in_rework = List<u64>()
   var bundle_start = u64(40_000_000)
+
+  // allow(may-not-terminate): It ends by chance, since not every shirt is rejected.
   while packed.size < shirts {
     bundle_size = u64(rng.between(24, 120))
     for serial in bundle_start..bundle_start + bundle_size {
