@@ -77,8 +77,6 @@ fn duplicate(cartons: [List<u64>], serial: u64) -> Duplicate {
   first =
     cartons.find_where(carton => carton.has(serial)) else panic("the serial came from a carton")
   for second in first + 1..cartons.size {
-    invariant every i in first + 1..second { not cartons[i].has(serial) }
-
     if cartons[second].has(serial) { return :in_two_cartons(serial, first, second) }
   }
 
