@@ -131,3 +131,12 @@ test "nor does a real list with any byte changed and its checksum mended" {
     }
   }
 }
+
+fn message(reason: Unreadable) -> Text { "{reason}" }
+
+test message {
+  :damaged                 => "the carton list is damaged: its checksum doesn't match"
+  :unknown_format(2)       => "the carton list is in format 2, and only 1 is known"
+  :malformed               => "the carton list doesn't describe a shipment"
+  :too_many_shirts(15, 14) => "the carton list has 15 shirts, and max_shirts is 14"
+}
