@@ -1,8 +1,9 @@
 // Codes a million shirts, spread among cartons in several ways, and prints the sizes and times.
+// The checksums are those that the package's first version wrote, so the bytes haven't changed.
 
 import cartons
 import random
-import ../demo/plant { Plant }
+import ../demo/plant { Plant, scanned }
 
 const shirts = 1_000_000
 
@@ -12,7 +13,7 @@ const time_limit = 10s
 
 data Failed { shape: Text, reason: Text }
 
-fn measure(shape: Str, shipment: [List<u64>]) {
+fn measure(shape: Str, checksum: u32, shipment: [List<u64>]) {
   start = Clock.monotonic()
   bytes = cartons.encode(shipment)
   encoded = Clock.monotonic()
@@ -27,6 +28,7 @@ fn measure(shape: Str, shipment: [List<u64>]) {
     fail Failed { shape, reason: "wrong serial numbers" }
   }
 
+  if bytes.le32(bytes.size - 4) != checksum { fail Failed { shape, reason: "wrong bytes" } }
   if end - start > time_limit { fail Failed { shape, reason: "too slow" } }
 }
 
@@ -35,16 +37,20 @@ fn in_cartons(serials: [u64], carton_size: Size) -> List<List<u64>> {
 }
 
 fn main() {
-  var rng = random.new(1), shipment = Plant {}.ship(shirts, 1)
-  measure("a plant's shipment", shipment)
+  shipment = Plant {}.ship(shirts, 1)
+  measure("a plant's shipment", 0x685c_5131, shipment)
+  measure("the same, scanned in any order", 0x685c_5131, scanned(shipment, 1))
+  measure("eight lines", 0x77fb_670c, Plant {}.ship_from_lines(shirts, 8, 1))
+  measure("assorted cartons", 0xe286_8cb2, scanned(Plant {}.ship_assorted(shirts, 1), 1))
 
-  for edit carton in shipment { rng.shuffle(edit carton) }
-  measure("the same, scanned in any order", shipment)
-
-  var serials = shipment.flat_map(carton => carton)
+  var rng = random.new(1), serials = shipment.flat_map(carton => carton)
   rng.shuffle(edit serials)
-  measure("shirts dealt at random", in_cartons(serials, 72))
-  measure("one shirt to a carton", in_cartons(serials, 1))
-  measure("one carton", in_cartons(serials, shirts))
-  measure("random 64-bit numbers", in_cartons(List.filled_by(shirts, _ => rng.next()), 72))
+  measure("shirts dealt at random", 0x8d9a_4949, in_cartons(serials, 72))
+  measure("one shirt to a carton", 0x4fb5_7971, in_cartons(serials, 1))
+  measure("one carton", 0x58eb_c73f, in_cartons(serials, shirts))
+  measure(
+    "random 64-bit numbers",
+    0x82df_39ef,
+    in_cartons(List.filled_by(shirts, _ => rng.next()), 72),
+  )
 }

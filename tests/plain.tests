@@ -1,10 +1,10 @@
-// Compares the package with a slow encoder that follows the format's description, and shares none
-// of its code. A round trip would still pass if encode and decode had the same mistake, or if a
-// carton used the larger coding.
+// Compares the package with a slow encoder and decoder that follow the format's description, and
+// share none of its code. A round trip would still pass if encode and decode had the same mistake,
+// or if a carton used the larger coding.
 
 import cartons
 import crc
-import ../demo/plant { Plant }
+import ../demo/plant { Plant, scanned }
 
 type Bits = List<Bool>
 
@@ -83,10 +83,108 @@ fn plain_encode(shipment: [List<u64>]) -> List<u8> {
     unassigned.retain(serial => not carton.has(serial))
   }
 
+  sealed(bits)
+}
+
+fn sealed(bits: [Bool]) -> List<u8> {
   var bytes = concat([[1], List.filled(bits.size.ceil_div(8), u8(0))])
   for at, bit in bits { bytes[1 + at / 8] |= u8(bit) << (at % 8) }
   bytes.put_le32(crc.crc32(0, bytes))
   bytes
+}
+
+// Returns the bits between the format byte and the checksum.
+fn stream_of(bytes: [u8]) -> Bits {
+  List.filled_by(8 * (bytes.size - 5), at => (bytes[1 + at / 8] >> (at % 8)) & 1 == 1)
+}
+
+type Input { bits: Bits, at: Size = 0 }
+
+fn Input.flag(edit self) -> Bool {
+  bit = @bits.get(@at) else fail cartons.Unreadable.malformed
+  @at += 1
+  bit
+}
+
+fn Input.binary(edit self, width: Int) -> i128 {
+  var number = i128(0)
+  for i in 0..width { number += i128(@flag()) << i }
+  number
+}
+
+fn Input.bounded(edit self, most: i128) -> i128 {
+  if most == 0 { return 0 }
+  top_bit = i128(1) << (width_of(most) - 1)
+  low = @binary(width_of(most) - 1)
+  if low + top_bit <= most and @flag() { low + top_bit } else { low }
+}
+
+fn Input.open(edit self) -> i128 {
+  var k = 0
+  while not @flag() { k += 1 }
+  if k > 6 { fail cartons.Unreadable.malformed }
+  width = (1 << k) + Int(@binary(k)) - 1
+  if width > 64 { fail cartons.Unreadable.malformed }
+  if width == 0 { 0 } else { (i128(1) << (width - 1)) + @binary(width - 1) }
+}
+
+fn Input.interpolative(edit self, count: Int, low: i128, high: i128) -> List<i128> {
+  if count == 0 { return [] }
+  (below, above) = (count / 2, count - count / 2 - 1)
+  middle = low + below + @bounded(high - above - low - below)
+  lower_half = @interpolative(below, low, middle - 1)
+  lower_half + [middle] + @interpolative(above, middle + 1, high)
+}
+
+fn Input.run_coded(edit self, count: Int) -> List<i128> {
+  var ranks = List<i128>(), earliest = i128(0)
+  while ranks.size < count {
+    left = count - ranks.size
+    start = earliest + @open()
+    length = if left == 1 or @flag() { left } else { Int(@bounded(left - 2)) + 1 }
+    for i in 0..length { ranks.push(start + i) }
+    earliest = start + length + 1
+  }
+
+  ranks
+}
+
+fn plain_decode(stream: Bits, max_shirts: Size) -> List<List<u64>> {
+  var input = Input { bits: stream }, unassigned = List<i128>()
+  carton_count = input.open()
+  shirts = input.open()
+  if shirts > max_shirts {
+    fail cartons.Unreadable.too_many_shirts(u64(shirts), max_shirts)
+  }
+
+  if shirts > 0 { unassigned.push(input.open()) }
+  if shirts > 1 {
+    highest = unassigned[0] + shirts - 1 + input.open()
+    if highest > u64.max_value() { fail cartons.Unreadable.malformed }
+    unassigned += input.interpolative(Int(shirts) - 2, unassigned[0] + 1, highest - 1) + [highest]
+  }
+
+  var shipment = List<List<u64>>(), size = i128(0)
+  while shipment.size < carton_count {
+    if not input.flag() { size = input.open() }
+    if size > unassigned.size { fail cartons.Unreadable.malformed }
+    ranks = if size > 0 and input.flag() {
+      input.run_coded(Int(size))
+    } else {
+      input.interpolative(Int(size), 0, unassigned.size - 1)
+    }
+
+    if ranks.any(rank => rank >= unassigned.size) { fail cartons.Unreadable.malformed }
+    shipment.push(ranks.map(rank => u64(unassigned[Int(rank)])))
+    for rank in reverse ranks { unassigned.remove(Int(rank)) }
+  }
+
+  padding = stream[input.at..]
+  if unassigned.size > 0 or padding.size >= 8 or padding.has(true) {
+    fail cartons.Unreadable.malformed
+  }
+
+  shipment
 }
 
 fn expect_same_as_plain(shipment: [List<u64>]) {
@@ -117,6 +215,47 @@ test "a plant's shipments, from a tidy line to a chaotic one" {
   for carton_size in [1, 12, 72, 500] {
     for seed, rework_rate in [0.0, 0.01, 0.2, 0.9] {
       expect_same_as_plain(Plant { carton_size, rework_rate }.ship(1200, seed))
+    }
+  }
+}
+
+test "shipments from several lines, and assorted ones, as packed and as scanned" {
+  set_time_limit(120s)
+
+  for seed, carton_size in [6, 18, 72, 300] {
+    plant = Plant { carton_size }
+    for shipment in [plant.ship_from_lines(900, 8, seed), plant.ship_assorted(900, seed)] {
+      expect_same_as_plain(shipment)
+      expect_same_as_plain(scanned(shipment, seed))
+    }
+  }
+}
+
+// The stream has to be whole bytes.
+fn expect_read_as_plain(stream: Bits) {
+  expected = plain_decode(stream, 500) catch reason {
+    expect cartons.decode(sealed(stream), max_shirts: 500) fails reason
+    return
+  }
+
+  expect cartons.decode(sealed(stream), max_shirts: 500) == expected
+}
+
+test "any stream is read or refused as the plain decoder does" (bytes: List<u8>) {
+  expect_read_as_plain(stream_of(concat([[1], bytes, [0; 4]])))
+}
+
+test "and so is a real one with any bit flipped, or cut short anywhere" {
+  set_time_limit(120s)
+
+  for seed, rework_rate in [0.02, 0.5] {
+    plant = Plant { carton_size: 18, reject_rate: 0.05, rework_rate }
+    stream = stream_of(plain_encode(plant.ship_assorted(100, seed)))
+    for at in 0..stream.size {
+      var forged = copy stream
+      forged[at] = not forged[at]
+      expect_read_as_plain(forged)
+      if at % 8 == 0 { expect_read_as_plain(copy stream[..at]) }
     }
   }
 }
