@@ -18,8 +18,9 @@ pub module
 import crc
 import cursor
 import system
-import cursor/low_bits { Reader, Writer }
-import ./coder/codes { Malformed, put_flag, put_open, read_flag, read_open }
+import cursor/low_bits { Reader }
+import ./coder/ascending { Ascending }
+import ./coder/codes { Malformed, Writer, put_flag, put_open, read_flag, read_open }
 import ./coder/interpolative
 import ./coder/ranks
 import ./coder/shipment { Shipment }
@@ -53,10 +54,11 @@ Unreadable is Shown {
 
 // Codes the serial numbers in each carton. A carton's numbers may be in any order.
 pub fn encode(cartons: [List<u64>]) -> List<u8> fails Duplicate {
-  var sorted = Shipment.of(cartons), output = Writer.append_to([format])
+  var sorted = Shipment.of(cartons), output = Writer.new()
+  output.put_bits(u64(format), 8)
   put_open(edit output, u64(cartons.size))
   put_open(edit output, u64(sorted.serials.size))
-  interpolative.put_set(edit output, sorted.serials)
+  interpolative.put_set(edit output, Ascending.of(sorted.serials))
 
   var unassigned = Unassigned.new(sorted.serials.size), start = 0, previous_size = 0
   for carton in cartons {
@@ -66,7 +68,7 @@ pub fn encode(cartons: [List<u64>]) -> List<u8> fails Duplicate {
     limit = unassigned.size
     edit shirts = sorted.positions[start..start + carton.size]
     unassigned.assign_positions(edit shirts)
-    ranks.put(edit output, shirts, limit)
+    ranks.put(edit output, Ascending.of(shirts), limit)
     start += carton.size
     previous_size = carton.size
   }

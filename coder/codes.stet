@@ -10,7 +10,8 @@
 // that it's w bits wide, and that w + 1 is k + 1 bits wide. It's written as k zeros, a one, the low
 // k bits of w + 1, and then the number without its top bit.
 
-import cursor/low_bits { Reader, Writer }
+import hint
+import cursor/low_bits { Reader }
 
 // The bits don't describe any shipment.
 pub data Malformed {}
@@ -23,11 +24,56 @@ pub trait Output {
   put_bits(edit self, value: u64, width: Width)
 }
 
+// Unlike cursor's writer, this one stores eight bytes for each number, and so has no branch that's
+// hard to predict.
+pub type Writer {
+  pub readonly size: Size = 0,  // In bits.
+  bytes: List<u8> = [],
+  last_byte: u64 = 0,  // The bits that don't yet fill a byte.
+}
+
+pub fn Writer.new() -> Writer { Writer {} }
+
 pub Writer is Output {
   inline fn put_bits(edit self, value: u64, width: Width) {
-    @put(u32.wrap(value), min(width, 32))
-    if width > 32 { @put(u32(value >> 32), width - 32) }
+    if width <= 56 {
+      @put_short(value, width)
+    } else {
+      hint.cold_path()
+      @put_short(value, 32)
+      @put_short(value >> 32, width - 32)
+    }
   }
+}
+
+inline fn Writer.put_short(edit self, value: u64, width: Width) {
+  require width <= 56
+
+  at = @size / 8
+  if at + 8 > @bytes.size {
+    hint.cold_path()
+    @bytes.grow_to(at + 256, 0)
+  }
+
+  word = @last_byte | (lowest_bits(value, width) <<% (@size % 8))
+  @bytes.store_le64(at, word)
+  @last_byte = word >> ((@size % 8 + width) & 56)
+  @size += width
+}
+
+// Takes back all but the first `size` bits.
+pub inline fn Writer.truncate(edit self, size: Size) {
+  require size < @size
+
+  @size = size
+  @last_byte = lowest_bits(u64(@bytes[size / 8]), size % 8)
+  @bytes[size / 8] = u8(@last_byte)
+}
+
+// Returns the bits, padded with zeros to a whole byte.
+pub fn Writer.finish(take self) -> List<u8> {
+  @bytes.truncate(@size.ceil_div(8))
+  @bytes
 }
 
 // An Output that only counts its bits.

@@ -40,7 +40,7 @@ test "any number reads back" (a: u64, b: u64) { expect_round_trip(3, min(a, b), 
 
 fn expect_round_trip(offset: Int, value: u64, most: u64) {
   var writer = Writer.new(), meter = Meter {}
-  writer.put(-1, offset)
+  writer.put_bits(u64.max_value(), offset)
   put_bounded(edit writer, value, most)
   put_open(edit writer, value)
   put_bounded(edit meter, value, most)
@@ -65,4 +65,15 @@ test "an open number that's wider than 64 bits, or cut short, is refused" {
   expect open_from("000000 1 010000" + "1".repeat(64)) fails Malformed {}
   expect open_from("0000000 1" + "0".repeat(200)) fails Malformed {}
   expect open_from("000000 1 100000" + "1".repeat(40)) fails cursor.Error { .. }
+}
+
+test "bits that are taken back leave no trace" {
+  for kept in 0..20 {
+    var writer = Writer.new()
+    writer.put_bits(u64.max_value(), 20)
+    writer.truncate(kept)
+    expect (copy writer).finish() == packed("1".repeat(kept))
+    writer.put_bits(0b100, 3)
+    expect writer.finish() == packed("1".repeat(kept) + "001")
+  }
 }

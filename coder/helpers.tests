@@ -1,10 +1,10 @@
-import cursor/low_bits { Writer }
+import ./codes { Writer }
 
 // Returns what `put` writes as 0s and 1s, in the order that they're read.
 pub fn written(put: fn(edit Writer)) -> Text {
   var writer = Writer.new()
   put(edit writer)
-  size = 8 * writer.out.size + writer.pending
+  size = writer.size
   bytes = writer.finish()
   List.filled_by(size, at => "{(bytes[at / 8] >> (at % 8)) & 1}").join("")
 }

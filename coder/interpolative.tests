@@ -1,20 +1,21 @@
-import cursor/low_bits { Writer }
+import cursor/low_bits
+import ./codes { Meter, Writer }
 import ./helpers { packed, written }
 
 test "a list, worked by hand" {
   // In 0..=9, 4 is the middle number, with 3 of the 7 spare values below it. Then 3 has all 3 below
   // it, and 7 has 2 of the other 4.
-  expect written((edit out) => put(edit out, [3, 4, 7], 0, 7)) == "110" + "11" + "01"
+  expect written((edit out) => put(edit out, Ascending.of([3, 4, 7]), 7)) == "110" + "11" + "01"
 }
 
 test "numbers that fill their range take no bits" {
-  bundle = List.filled_by(500, i => u64(7000 + i))
-  expect written((edit out) => put(edit out, bundle, 7000, 0)) == ""
+  bundle = List.filled_by(500, i => u64(i))
+  expect written((edit out) => put(edit out, Ascending.of(bundle), 0)) == ""
 }
 
 fn round_trip(numbers: [u64]) -> List<u64> {
   var writer = Writer.new()
-  put_set(edit writer, numbers)
+  put_set(edit writer, Ascending.of(numbers))
   bytes = writer.finish()
   var input = low_bits.reader(bytes)
   read_set(edit input, numbers.size)
@@ -48,4 +49,28 @@ test "a set that would pass the largest u64 is refused" {
   bytes = packed("000000 1 100000" + "1".repeat(63) + " 1")
   var input = low_bits.reader(bytes)
   expect read_set(edit input, 2) fails Malformed {}
+}
+
+test "a range that lacks one value reads back, wherever that is, with and without the table" {
+  for count in 1..short_count + 4 {
+    for gap in 0..=count {
+      numbers = List.filled_by(count, i => u64(i + Int(i >= gap)))
+      expect round_trip(numbers) == numbers
+    }
+  }
+}
+
+// Each pair is the width of a gap, and the length less 1 of the run that follows it.
+test "least_bits is never more than the real size" (shape: List<(u8, u8)>, last_gap: u32) {
+  var numbers = Ascending {}, skipped = u64(0)
+  for (width, length) in shape {
+    skipped += (u64(1) << (width % 24)) - u64(width / 128)
+    numbers.add(skipped + u64(numbers.count), 1 + Int(length % 40))
+  }
+
+  for spare in [skipped, skipped + u64(last_gap)] {
+    var meter = Meter {}
+    put(edit meter, numbers, spare)
+    expect least_bits(numbers, spare) <= meter.bits
+  }
 }

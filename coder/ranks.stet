@@ -1,29 +1,33 @@
 // A carton's ranks, in whichever coding is smaller. One bit says which, and is set for run coding.
 // An empty carton has no ranks, and takes no bits here.
 
-import cursor/low_bits { Reader, Writer }
-import ./codes { Meter, put_flag, read_flag }
+import cursor/low_bits { Reader }
+import ./ascending { Ascending }
+import ./codes { Meter, Writer, put_flag, read_flag }
 import ./interpolative
 import ./runs
 
-// The ranks have to be strictly ascending, and below `limit`.
-pub fn put(edit output: Writer, ranks: [u64], limit: Size) {
-  require ranks.size <= limit
+// The ranks have to be below `limit`.
+pub inline fn put(edit output: Writer, ranks: Ascending, limit: Size) {
+  require ranks.count <= limit
 
-  if ranks.is_empty() { return }
-  spare = u64(limit - ranks.size)
+  if ranks.count == 0 { return }
+  spare = u64(limit - ranks.count)
 
-  var as_runs = Meter {}, as_interpolative = Meter {}
-  runs.put(edit as_runs, ranks)
-  interpolative.put(edit as_interpolative, ranks, 0, spare)
+  // Run coding nearly always wins, so it's written first, and taken back if it loses.
+  start = output.size
+  put_flag(edit output, true)
+  runs.put(edit output, ranks)
+  as_runs = output.size - start - 1
+  if as_runs <= interpolative.least_bits(ranks, spare) { return }
 
-  uses_runs = as_runs.bits <= as_interpolative.bits
-  put_flag(edit output, uses_runs)
-  if uses_runs {
-    runs.put(edit output, ranks)
-  } else {
-    interpolative.put(edit output, ranks, 0, spare)
-  }
+  var as_interpolative = Meter {}
+  interpolative.put(edit as_interpolative, ranks, spare)
+  if as_runs <= as_interpolative.bits { return }
+
+  output.truncate(start)
+  put_flag(edit output, false)
+  interpolative.put(edit output, ranks, spare)
 }
 
 // Fills `ranks` with numbers that are strictly ascending, and below `limit`.

@@ -1,7 +1,9 @@
 import cursor/low_bits
 import ./helpers { packed, written }
 
-fn bits_of(ranks: [u64], limit: Size) -> Text { written((edit out) => put(edit out, ranks, limit)) }
+fn bits_of(ranks: [u64], limit: Size) -> Text {
+  written((edit out) => put(edit out, Ascending.of(ranks), limit))
+}
 
 test "the next 72 shirts off the line take three bits, as a run" {
   expect bits_of(List.filled_by(72, i => u64(i)), 1_000_000) == "1" + "11"
@@ -26,8 +28,9 @@ test "every carton of up to ten shirts uses the smaller coding, and reads back" 
       }
 
       spare = u64(limit - ranks.size)
-      as_runs = written((edit out) => runs.put(edit out, ranks))
-      as_interpolative = written((edit out) => interpolative.put(edit out, ranks, 0, spare))
+      as_runs = written((edit out) => runs.put(edit out, Ascending.of(ranks)))
+      as_interpolative =
+        written((edit out) => interpolative.put(edit out, Ascending.of(ranks), spare))
       bits = bits_of(ranks, limit)
       expect bits.size == 1 + min(as_runs.size, as_interpolative.size)
 

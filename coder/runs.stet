@@ -7,6 +7,7 @@
 //   bounded  its length less 1, unless it has all that are left
 
 import cursor/low_bits { Reader }
+import ./ascending { Ascending }
 import ./codes {
   Malformed, Output, put_bounded, put_flag, put_open, read_bounded, read_flag, read_open,
 }
@@ -29,17 +30,19 @@ pub inline fn first_run_length(numbers: [u64]) -> Size {
   length
 }
 
-pub fn put<O: Output>(edit output: O, ranks: [u64]) {
-  var at = 0, earliest = u64(0)
-  while at < ranks.size {
-    left = ranks.size - at
-    length = first_run_length(ranks[at..])
-    put_open(edit output, ranks[at] - earliest)
-    if left > 1 { put_flag(edit output, length == left) }
-    if length < left { put_bounded(edit output, u64(length - 1), u64(left - 2)) }
+pub inline fn put<O: Output>(edit output: O, ranks: Ascending) {
+  var least_skipped = u64(0)
+  for i, run in ranks.runs {
+    left = ranks.count - run.start
+    put_open(edit output, run.skipped - least_skipped)
+    if i == ranks.runs.size - 1 {
+      output.put_bits(1, Int(left > 1))
+      return
+    }
 
-    earliest = ranks[at] + u64(length) + 1
-    at += length
+    put_flag(edit output, false)
+    put_bounded(edit output, u64(ranks.end_of(i) - run.start - 1), u64(left - 2))
+    least_skipped = run.skipped + 1
   }
 }
 

@@ -9,10 +9,11 @@ test first_run_length {
 }
 
 test "runs, worked by hand" {
-  expect written((edit out) => put(edit out, [0, 1, 2, 3])) == "1" + "1"
+  expect written((edit out) => put(edit out, Ascending.of([0, 1, 2, 3]))) == "1" + "1"
 
   // Three ranks from 2, and then a stray that's one above the earliest that it could be.
-  expect written((edit out) => put(edit out, [2, 3, 4, 7])) == "0110" + "0" + "01" + "010"
+  expect written((edit out) => put(edit out, Ascending.of([2, 3, 4, 7])))
+    == "0110" + "0" + "01" + "010"
 }
 
 fn ranks_from(bits: Str, count: Size, limit: Size) -> List<u64> {
@@ -25,7 +26,7 @@ fn ranks_from(bits: Str, count: Size, limit: Size) -> List<u64> {
 test "any ranks read back, and are refused if the limit is one too low" (members: Set<u8>) {
   ranks = members.keys().sorted().map(rank => u64(rank))
   highest = ranks.last() else return
-  bits = written((edit out) => put(edit out, ranks))
+  bits = written((edit out) => put(edit out, Ascending.of(ranks)))
   expect ranks_from(bits, ranks.size, Int(highest) + 1) == ranks
   expect ranks_from(bits, ranks.size, Int(highest)) fails Malformed {}
 }
