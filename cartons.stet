@@ -18,10 +18,12 @@ pub module
 import crc
 import cursor
 import system
+import cpu/simd512
 import cursor/low_bits { Reader }
 import ./coder/ascending { Ascending }
 import ./coder/codes { Malformed, Writer, put_flag, put_open, read_flag, read_open }
 import ./coder/interpolative
+import ./coder/ranker { Ranker }
 import ./coder/ranks
 import ./coder/shipment { Shipment }
 import ./coder/unassigned { Unassigned }
@@ -54,28 +56,40 @@ Unreadable is Shown {
 
 // Codes the serial numbers in each carton. A carton's numbers may be in any order.
 pub fn encode(cartons: [List<u64>]) -> List<u8> fails Duplicate {
-  var sorted = Shipment.of(cartons), output = Writer.new()
+  sorted = Shipment.of(cartons)
+  var output = Writer.new()
   output.put_bits(u64(format), 8)
   put_open(edit output, u64(cartons.size))
-  put_open(edit output, u64(sorted.serials.size))
-  interpolative.put_set(edit output, Ascending.of(sorted.serials))
-
-  var unassigned = Unassigned.new(sorted.serials.size), start = 0, previous_size = 0
-  for carton in cartons {
-    put_flag(edit output, carton.size == previous_size)
-    if carton.size != previous_size { put_open(edit output, u64(carton.size)) }
-
-    limit = unassigned.size
-    edit shirts = sorted.positions[start..start + carton.size]
-    unassigned.assign_positions(edit shirts)
-    ranks.put(edit output, Ascending.of(shirts), limit)
-    start += carton.size
-    previous_size = carton.size
-  }
-
+  put_open(edit output, u64(sorted.shirts))
+  interpolative.put_set(edit output, sorted.serials())
+  put_cartons(edit output, cartons, sorted)
   var bytes = output.finish()
   bytes.put_le32(crc.crc32(0, bytes))
   bytes
+}
+
+simd fn put_cartons(edit output: Writer, cartons: [List<u64>], sorted: Shipment) {
+  simd512.enable()
+  var ranker = Ranker.new(sorted.set.map(word => word.bits))
+  var start = 0
+  var previous_size = 0
+  var limit = sorted.shirts
+  var ranked = Ascending {}
+  for i, carton in cartons {
+    put_flag(edit output, carton.size == previous_size)
+    if carton.size != previous_size { put_open(edit output, u64(carton.size)) }
+
+    ranked.runs.clear()
+    ranked.count = 0
+    for word in sorted.words[start..sorted.ends[i]] {
+      ranker.assign(Size(word.key), word.bits, edit ranked)
+    }
+
+    ranks.put(edit output, ranked, limit)
+    start = sorted.ends[i]
+    limit -= carton.size
+    previous_size = carton.size
+  }
 }
 
 // Returns the cartons in the order that they were coded, each with its serial numbers ascending.

@@ -165,6 +165,6 @@ inline fn peek(input: Reader, width: Width) -> u64 {
   lowest_bits(input.peek(), 32) | (ahead.peek() <<% 32)
 }
 
-inline fn lowest_bits(bits: u64, width: Width) -> u64 {
+pub inline fn lowest_bits(bits: u64, width: Width) -> u64 {
   if width == 64 { bits } else { bits & ((u64(1) << width) - 1) }
 }

@@ -12,24 +12,6 @@ import ./codes {
   Malformed, Output, put_bounded, put_flag, put_open, read_bounded, read_flag, read_open,
 }
 
-// Returns how many consecutive numbers the list starts with.
-pub inline fn first_run_length(numbers: [u64]) -> Size {
-  require not numbers.is_empty()
-
-  claim 1 <= result <= numbers.size
-  claim every i in 0..result { numbers[i] == numbers[0] + i }
-  claim result == numbers.size or numbers[result] != numbers[0] + result
-
-  var length = 1
-  while length < numbers.size
-      and numbers[length - 1] < numbers[length]
-      and numbers[length] - numbers[length - 1] == 1 {
-    length += 1
-  }
-
-  length
-}
-
 pub inline fn put<O: Output>(edit output: O, ranks: Ascending) {
   var least_skipped = u64(0)
   for i, run in ranks.runs {

@@ -1,13 +1,5 @@
 import ./helpers { packed, written }
 
-test first_run_length {
-  [5]                  => 1
-  [5, 6, 7, 9]         => 3
-  [5, 4]               => 1
-  [5, 5]               => 1
-  [u64.max_value(), 0] => 1
-}
-
 test "runs, worked by hand" {
   expect written((edit out) => put(edit out, Ascending.of([0, 1, 2, 3]))) == "1" + "1"
 

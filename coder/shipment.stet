@@ -1,6 +1,10 @@
 // Puts a shipment's shirts in order of serial number, which is also how a duplicate is found.
 
-import ./runs { first_run_length }
+import sorted/numbers
+import ./ascending { Ascending, Run }
+import ./codes { lowest_bits }
+import ./marks { Marks }
+import ./words { Word }
 
 // Cartons are named by their positions in the shipment, counting from 0.
 pub type Duplicate =
@@ -18,48 +22,92 @@ pub Duplicate is Shown {
 }
 
 pub data Shipment {
-  // Every serial number, strictly ascending.
-  serials: List<u64>,
+  shirts: Size,
 
-  // The positions in `serials` of the first carton's shirts, ascending, then the second's, and so
-  // on.
-  positions: List<u64>,
+  // Every serial number, in order of key.
+  set: List<Word>,
+
+  // The first carton's words, then the second's, and so on. Each has its index in `set` for a key.
+  words: List<Word>,
+  ends: List<Size>,  // Where each carton's words end.
 }
 
-// Consecutive serial numbers in one carton. Sorting these is much less work than sorting shirts.
-data Run { first: u64, length: Size, carton: Size }
+pub simd fn Shipment.of(cartons: [List<u64>]) -> Shipment fails Duplicate {
+  var all = List<Word>(), ends = List<Size>()
+  words.add_cartons(edit all, cartons, edit ends)
+  set = merge(edit all)
 
-pub fn Shipment.of(cartons: [List<u64>]) -> Shipment fails Duplicate {
-  var runs = List<Run>(), next_slot = List<Size>(), shirts = 0
-  for carton, serials in cartons {
-    next_slot.push(shirts)
-    shirts += serials.size
-    var at = 0
-    while at < serials.size {
-      length = first_run_length(serials[at..])
-      runs.push(Run { first: serials[at], length, carton })
-      at += length
-    }
+  shirts = cartons.sum(carton => carton.size)
+  if set.sum(word => word.bits.count_ones()) < shirts {
+    fail duplicate(cartons, lowest_repeat(cartons))
   }
 
-  // Flipping the top bit makes an Int that sorts as the u64 does.
-  runs.sort_by_int(run => Int.wrap(run.first ^ (1 << 63)))
+  Shipment { shirts, set, words: all, ends }
+}
 
-  var serials = List.filled(shirts, u64(0)), positions = List.filled(shirts, u64(0)), position = 0
-  for run in runs {
-    if position > 0 and run.first <= serials[position - 1] { fail duplicate(cartons, run.first) }
-
-    slot = next_slot[run.carton]
-    for i in 0..run.length {
-      serials[position + i] = run.first + u64(i)
-      positions[slot + i] = u64(position + i)
-    }
-
-    next_slot[run.carton] += run.length
-    position += run.length
+// Returns the union of the words, in order of key, and replaces each one's key with its index
+// there.
+simd fn merge(edit all: [Word]) -> List<Word> {
+  if all.is_empty() { return [] }
+  var lowest = u64.max_value(), highest = u64(0)
+  for word in all {
+    lowest = min(lowest, word.key)
+    highest = max(highest, word.key)
   }
 
-  Shipment { serials, positions }
+  // Marking the keys is much quicker than sorting them, unless they're very far apart.
+  if (highest - lowest) / 256 > u64(all.size) { return merge_by_sorting(edit all) }
+
+  marks = Marks.of(all, Size(highest - lowest) + 1, word => Size(word.key - lowest))
+  var set = List.filled(marks.size, Word { key: 0, bits: 0 })
+  for edit word in all {
+    index = marks.count_below(Size(word.key - lowest))
+    set[index] = Word { key: word.key, bits: set[index].bits | word.bits }
+    word.key = u64(index)
+  }
+
+  set
+}
+
+fn merge_by_sorting(edit all: [Word]) -> List<Word> {
+  var order = List.filled_by(all.size, i => (all[i].key, i)), set = List<Word>()
+  order.sort_by_int(((key, _)) => Int(key))
+  for (key, i) in order {
+    if set.last()?.key != key { set.push(Word { key, bits: 0 }) }
+    set[set.size - 1].bits |= all[i].bits
+    all[i].key = u64(set.size - 1)
+  }
+
+  set
+}
+
+pub simd fn Shipment.serials(self) -> Ascending {
+  var runs = List<Run>(), count = 0, continues_at = u64.max_value()
+  for word in @set {
+    (key, bits) = (word.key, word.bits)
+    var starts = bits & ~((bits <<% 1) | u64(key == continues_at))
+    while starts != 0 {
+      bit = starts.trailing_zeros()
+      start = count + lowest_bits(bits, bit).count_ones()
+      runs.push(Run { start, skipped: 64 * key + u64(bit) - u64(start) })
+      starts &= starts - 1
+    }
+
+    count += bits.count_ones()
+    continues_at = key + (bits >> 63)
+  }
+
+  Ascending { runs, count }
+}
+
+fn lowest_repeat(cartons: [List<u64>]) -> u64 {
+  var serials = cartons.flatten()
+  numbers.sort_u64s(edit serials)
+  for i in 1..serials.size {
+    if serials[i] == serials[i - 1] { return serials[i] }
+  }
+
+  panic("a number is repeated")
 }
 
 // Says where a repeated serial number is listed.

@@ -1,7 +1,16 @@
-test "each carton gets the positions of its own shirts" {
-  shipment = Shipment.of([[12, 10, 11], [], [u64.max_value(), 3, 1 << 63]])
-  expect shipment.serials == [3, 10, 11, 12, 1 << 63, u64.max_value()]
-  expect shipment.positions == [1, 2, 3, 0, 4, 5]
+test "each carton's words say where they are in the set, whether the numbers are near or far" {
+  for far in [u64(1000), 1 << 63] {
+    shipment = Shipment.of([[12, 10, 11], [], [far + 1, 3, far]])
+    expect shipment.serials() == Ascending.of([3, 10, 11, 12, far, far + 1])
+    expect shipment.ends == [1, 1, 3]
+    expect shipment.words.map(word => word.key) == [0, 0, 1]
+    expect shipment.words.map(word => word.bits) == [0b111 << 10, 1 << 3, u64(0b11) << (far % 64)]
+  }
+}
+
+test "a run of serial numbers carries on into the next word, and no further" {
+  serials: List<u64> = [62, 63, 64, 127, 192, 193, 256, u64.max_value()]
+  expect Shipment.of([serials]).serials() == Ascending.of(serials)
 }
 
 test "a number in two cartons is refused, with both named" {

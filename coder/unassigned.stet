@@ -40,29 +40,6 @@ fn full_node(shirts: Int, per_child: Int) -> Node {
   node
 }
 
-// Assigns the shirts at these positions, and replaces each position with the rank that its shirt
-// had before the call. The positions have to be strictly ascending, and unassigned.
-pub simd fn Unassigned.assign_positions(edit self, edit shirts: [u64]) {
-  var at = 0
-  while at < shirts.size {
-    index = Int(shirts[at] / 64)
-    word = @words[index]
-
-    // The tree no longer counts the `at` shirts that this call has assigned, which are all lower.
-    first_rank = @count_before(index) + at
-    var taken = u64(0)
-    loop {
-      bit = u64(1) << Int(shirts[at] % 64)
-      shirts[at] = u64(first_rank + (word & (bit - 1)).count_ones())
-      taken |= bit
-      at += 1
-      if at == shirts.size or Int(shirts[at] / 64) != index { break }
-    }
-
-    @remove(index, taken)
-  }
-}
-
 // Assigns the shirts that have these ranks, and replaces each rank with its shirt's position. The
 // ranks have to be strictly ascending, and below `size`.
 pub simd fn Unassigned.assign_ranks(edit self, edit shirts: [u64]) {
@@ -86,17 +63,6 @@ pub simd fn Unassigned.assign_ranks(edit self, edit shirts: [u64]) {
 
     @remove(index, taken)
   }
-}
-
-// Returns how many shirts are unassigned in the words before this one.
-inline fn Unassigned.count_before(self, index: Size) -> Int {
-  var count = 0, child = index
-  for level in @levels {
-    count += level[child / fanout][child % fanout]
-    child /= fanout
-  }
-
-  count
 }
 
 // Returns the index of the word that has the shirt of this rank, and the shirt's rank in that word.

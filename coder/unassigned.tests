@@ -1,13 +1,5 @@
 import random
 
-test "ranks leave out the shirts of earlier cartons, but not those of the same one" {
-  var unassigned = Unassigned.new(6)
-  var first: List<u64> = [1, 2], second: List<u64> = [0, 3, 5]
-  unassigned.assign_positions(edit first)
-  unassigned.assign_positions(edit second)
-  expect first == [1, 2] and second == [0, 1, 3] and unassigned.size == 1
-}
-
 test "find_one finds each set bit" (word: u64) {
   var rank = 0
   for position in 0..64 {
@@ -17,10 +9,10 @@ test "find_one finds each set bit" (word: u64) {
   }
 }
 
-// Empties a tree in each direction, a random carton at a time, beside a list of the positions left.
+// Empties a tree, a random carton at a time, beside a list of the positions left.
 fn expect_same_as_list(shirts: Size, seed: u8) {
   var rng = random.new(seed), left = List.filled_by(shirts, i => u64(i))
-  var encoder = Unassigned.new(shirts), decoder = Unassigned.new(shirts)
+  var decoder = Unassigned.new(shirts)
   while not left.is_empty() {
     // A carton takes some or all of a stretch of what's left, which may empty whole nodes.
     from = rng.below(left.size)
@@ -37,13 +29,11 @@ fn expect_same_as_list(shirts: Size, seed: u8) {
       }
     }
 
-    var carton = copy positions
-    encoder.assign_positions(edit carton)
-    expect carton == ranks
+    var carton = copy ranks
     decoder.assign_ranks(edit carton)
     expect carton == positions
     left = kept
-    expect encoder.size == left.size and decoder.size == left.size
+    expect decoder.size == left.size
   }
 }
 

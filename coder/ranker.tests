@@ -1,0 +1,49 @@
+import random
+
+test "ranks leave out the shirts of earlier cartons, but not those of the same one" {
+  var ranker = Ranker.new([0b111111]), first = Ascending {}, second = Ascending {}
+  ranker.assign(0, 0b000110, edit first)
+  ranker.assign(0, 0b101001, edit second)
+  expect first == Ascending.of([1, 2]) and second == Ascending.of([0, 1, 3])
+}
+
+// Empties a tree, a random carton at a time, beside a list of the bits that are left.
+fn expect_same_as_list(word_count: Size, seed: u8) {
+  var rng = random.new(seed), left = List<Int>()
+  words = List.filled_by(word_count, _ => [u64.max_value(), rng.next(), 1][rng.below(3)])
+  for bit in 0..64 * word_count {
+    if (words[bit / 64] >> (bit % 64)) & 1 == 1 { left.push(bit) }
+  }
+
+  var ranker = Ranker.new(words)
+  while not left.is_empty() {
+    // A carton takes some or all of a stretch of what's left, which may empty whole nodes.
+    from = rng.below(left.size)
+    to = from + 1 + rng.below(left.size - from)
+    one_in = [1, 1, 2, 100][rng.below(4)]
+
+    var expected = List<u64>(), carton = Map<Int, u64>(), kept = List<Int>(), ranks = Ascending {}
+    for rank, bit in left {
+      if from <= rank < to and rng.below(one_in) == 0 {
+        expected.push(u64(rank))
+        carton.get_or_insert(bit / 64, 0) |= u64(1) << (bit % 64)
+      } else {
+        kept.push(bit)
+      }
+    }
+
+    for index, shirts in carton { ranker.assign(index, shirts, edit ranks) }
+    expect ranks == Ascending.of(expected)
+    left = kept
+  }
+}
+
+test "the tree agrees with a plain list" (word_count: u8, seed: u8) {
+  expect_same_as_list(Int(word_count % 24), seed)
+}
+
+test "the tree agrees with a plain list at the sizes where it gains a level" {
+  for full in [1, 16, 16 * 16, 16 * 16 * 16] {
+    for word_count in [full - 1, full, full + 1] { expect_same_as_list(word_count, 1) }
+  }
+}
