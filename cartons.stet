@@ -25,6 +25,7 @@ import ./coder/codes { Malformed, Writer, put_flag, put_open, read_flag, read_op
 import ./coder/interpolative
 import ./coder/ranker { Ranker }
 import ./coder/ranks
+import ./coder/serials { Batch, Serials }
 import ./coder/shipment { Shipment }
 import ./coder/unassigned { Unassigned }
 
@@ -112,26 +113,38 @@ pub fn decode(bytes: [u8], max_shirts: Size = system.default_decode_limit) -> Li
   }
 }
 
-fn read_cartons(edit input: Reader, max_shirts: Size) -> List<List<u64>> {
+simd fn read_cartons(edit input: Reader, max_shirts: Size) -> List<List<u64>> {
+  simd512.enable()
   carton_count = read_open(edit input)
   declared = read_open(edit input)
   if declared > u64(max_shirts) { fail Unreadable.too_many_shirts(declared, max_shirts) }
   shirt_count = Size(declared)
-  serials = interpolative.read_set(edit input, shirt_count)
+  serials = Serials.new(interpolative.read_set(edit input, shirt_count))
 
-  var cartons = List<List<u64>>(), unassigned = Unassigned.new(shirt_count), size = u64(0)
+  var unassigned = Unassigned.new(shirt_count), size = u64(0), limit = shirt_count, batch = Batch {}
   for _ in 0..carton_count {
     if not read_flag(edit input) { size = read_open(edit input) }
-    if size > u64(unassigned.size) { fail Malformed {} }
+    if size > u64(limit) { fail Malformed {} }
 
-    // This one list holds the shirts' ranks, then their positions, and then their serial numbers.
-    var shirts = List.filled(Int(size), u64(0))
-    ranks.read(edit input, edit shirts, unassigned.size)
-    unassigned.assign_ranks(edit shirts)
-    for edit shirt in shirts { shirt = serials[Int(shirt)] }
-    cartons.push(shirts)
+    var taken = 0
+    ranks.read(edit input, Size(size), limit, (first, length) => {
+      rank = first - taken
+      var left = length
+      while left > 0 {
+        stretch = unassigned.assign(rank, left)
+        batch.stretches.push(stretch)
+        left -= stretch.length
+      }
+
+      taken += length
+    })
+
+    limit -= Size(size)
+    batch.sizes.push(Size(size))
   }
 
-  if unassigned.size > 0 or input.align() != 0 or input.remaining() > 0 { fail Malformed {} }
+  if limit > 0 or input.align() != 0 or input.remaining() > 0 { fail Malformed {} }
+  var cartons = List<List<u64>>()
+  serials.list(batch, edit cartons)
   cartons
 }

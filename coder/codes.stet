@@ -142,14 +142,19 @@ pub inline fn put_open<O: Output>(edit output: O, value: u64) {
   output.put_bits(value, max(width - 1, 0))
 }
 
-pub fn read_open(edit input: Reader) -> u64 {
+pub inline fn read_open(edit input: Reader) -> u64 {
   // The widest number has 64 bits, and its code starts with six zeros.
-  zeros = input.unary()
+  upcoming = input.peek()
+  zeros = upcoming.trailing_zeros()
   if zeros > 6 { fail Malformed {} }
-  width = (1 << zeros) + input.unsigned(zeros) - 1
+  width = (1 << zeros) + Int(lowest_bits(upcoming >> (zeros + 1), zeros)) - 1
   if width > 64 { fail Malformed {} }
-  if width == 0 { return 0 }
+  if width <= 44 {
+    input.skip(2 * zeros + max(width, 1))
+    return lowest_bits((upcoming >> (2 * zeros + 1)) | ((u64(1) << width) >> 1), width)
+  }
 
+  input.skip(2 * zeros + 1)
   rest = lowest_bits(peek(input, width - 1), width - 1)
   input.skip(width - 1)
   (u64(1) << (width - 1)) | rest

@@ -1,3 +1,4 @@
+import ./ascending { Ascending }
 import ./codes { Writer }
 
 // Returns what `put` writes as 0s and 1s, in the order that they're read.
@@ -18,4 +19,13 @@ pub fn packed(bits: Str) -> List<u8> {
   }
 
   bytes
+}
+
+pub fn numbers_of(list: Ascending) -> List<u64> {
+  var numbers = List<u64>()
+  for i, run in list.runs {
+    for index in run.start..list.end_of(i) { numbers.push(u64(index) + run.skipped) }
+  }
+
+  numbers
 }

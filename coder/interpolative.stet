@@ -68,24 +68,45 @@ pub inline fn least_bits(numbers: Ascending, spare: u64) -> Int {
   bits
 }
 
-// Fills `numbers`. The whole range has to fit in a u64.
-pub fn read(edit input: Reader, edit numbers: [u64], low: u64, spare: u64) {
-  claim terminates
+// Reads `count` numbers whose range starts at 0. The whole range has to fit in a u64.
+pub fn read(edit input: Reader, count: Size, spare: u64) -> Ascending {
+  var runs: List<Run> = [Run { start: 0, skipped: 0 }]
+  read_part(edit input, edit runs, Part { from: 0, to: count, low: 0, high: spare })
 
-  if spare == 0 or numbers.is_empty() {
-    for i in 0..numbers.size { numbers[i] = low + u64(i) }
-    return
-  }
+  // A gap at either end of the range leaves a run with no numbers.
+  if runs.get(1)?.start == 0 { runs.remove(0) }
+  if runs.last()?.start == count { runs.pop() }
+  Ascending { runs, count }
+}
 
-  middle = numbers.size / 2
-  spare_below = read_bounded(edit input, spare)
-  number = low + u64(middle) + spare_below
-  numbers[middle] = number
+// Adds a run for each gap.
+simd fn read_part(edit input: Reader, edit runs: List<Run>, part: Part) {
+  var from = part.from, low = part.low
+  while low < part.high {
+    count = part.to - from
+    if part.high - low == 1 and count < short_count {
+      upcoming = input.peek()
+      input.skip(lone_gap_width(count, upcoming))
+      gap = lone_gaps[count * short_count + Int(upcoming % short_count)]
+      runs.push(Run { start: from + gap, skipped: part.high })
+      return
+    }
 
-  // allow(deep-input): Each call halves the list.
-  if middle > 0 { read(edit input, edit numbers[..middle], low, spare_below) }
-  if middle + 1 < numbers.size {
-    read(edit input, edit numbers[middle + 1..], number + 1, spare - spare_below)
+    if count == 0 {
+      runs.push(Run { start: from, skipped: part.high })
+      return
+    }
+
+    middle = from + count / 2
+    skipped = low + read_bounded(edit input, part.high - low)
+
+    // allow(deep-input): Each call halves the list.
+    if skipped > low {
+      read_part(edit input, edit runs, Part { from, to: middle, low, high: skipped })
+    }
+
+    from = middle + 1
+    low = skipped
   }
 }
 
@@ -102,19 +123,17 @@ pub fn put_set<O: Output>(edit output: O, numbers: Ascending) {
   put_part(edit output, numbers.runs[1..], Part { from: 1, to: numbers.count - 1, low, high })
 }
 
-pub fn read_set(edit input: Reader, count: Size) -> List<u64> {
-  if count == 0 { return [] }
-  lowest = read_open(edit input)
-  if count == 1 { return [lowest] }
+pub fn read_set(edit input: Reader, count: Size) -> Ascending {
+  if count == 0 { return Ascending {} }
+  low = read_open(edit input)
+  var runs: List<Run> = [Run { start: 0, skipped: low }]
+  if count > 1 {
+    spare = read_open(edit input)
+    if i128(low) + i128(spare) + count - 1 > u64.max_value() { fail Malformed {} }
+    read_part(edit input, edit runs, Part { from: 1, to: count - 1, low, high: low + spare })
+  }
 
-  last = count - 1
-  spare = read_open(edit input)
-  highest = u64.of(i128(lowest) + i128(last) + i128(spare)) else fail Malformed {}
-
-  var numbers = List.filled(count, lowest)
-  numbers[last] = highest
-  read(edit input, edit numbers[1..last], lowest + 1, spare)
-  numbers
+  Ascending { runs, count }
 }
 
 // Most of a shipment's code is for short ranges that lack just one value, a reject. Each of their
@@ -127,6 +146,21 @@ const short_count = 128
 const lone_gap_codes: List<u8> = List.filled_by(short_count * short_count, i => {
   lone_gap_code(i / short_count, i % short_count)
 })
+
+// Entry `count * short_count + bits` is the gap for the code that those bits start with.
+const lone_gaps: List<u8> =
+  List.filled_by(short_count * short_count, i => { lone_gap(i / short_count, i % short_count) })
+
+fn lone_gap(count: Size, bits: Size) -> u8 {
+  var from = 0, to = count
+  for bit in 0..7 {
+    if from == to { break }
+    middle = from + (to - from) / 2
+    if (bits >> bit) & 1 == 1 { to = middle } else { from = middle + 1 }
+  }
+
+  u8(from)
+}
 
 fn lone_gap_code(count: Size, gap: Size) -> u8 {
   var code = u8(0), from = 0, to = count

@@ -1,6 +1,6 @@
 import cursor/low_bits
 import ./codes { Meter, Writer }
-import ./helpers { packed, written }
+import ./helpers { numbers_of, packed, written }
 
 test "a list, worked by hand" {
   // In 0..=9, 4 is the middle number, with 3 of the 7 spare values below it. Then 3 has all 3 below
@@ -18,7 +18,7 @@ fn round_trip(numbers: [u64]) -> List<u64> {
   put_set(edit writer, Ascending.of(numbers))
   bytes = writer.finish()
   var input = low_bits.reader(bytes)
-  read_set(edit input, numbers.size)
+  numbers_of(read_set(edit input, numbers.size))
 }
 
 test "every set of ten neighbors reads back, at both ends of a u64" {

@@ -30,14 +30,16 @@ pub inline fn put(edit output: Writer, ranks: Ascending, limit: Size) {
   interpolative.put(edit output, ranks, spare)
 }
 
-// Fills `ranks` with numbers that are strictly ascending, and below `limit`.
-pub fn read(edit input: Reader, edit ranks: [u64], limit: Size) {
-  require ranks.size <= limit
+// Reads `count` ranks that are below `limit`. Passes `add` the first rank and the length of each
+// run, in ascending order.
+pub inline fn read(edit input: Reader, count: Size, limit: Size, add: fn(Size, Size)) {
+  require count <= limit
 
-  if ranks.is_empty() { return }
-  if read_flag(edit input) {
-    runs.read(edit input, edit ranks, limit)
-  } else {
-    interpolative.read(edit input, edit ranks, 0, u64(limit - ranks.size))
+  if count == 0 { return }
+  if read_flag(edit input) { return runs.read(edit input, count, limit, add) }
+
+  ranks = interpolative.read(edit input, count, u64(limit - count))
+  for i, run in ranks.runs {
+    add(run.start + Int(run.skipped), ranks.end_of(i) - run.start)
   }
 }

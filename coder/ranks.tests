@@ -35,9 +35,9 @@ test "every carton of up to ten shirts uses the smaller coding, and reads back" 
       expect bits.size == 1 + min(as_runs.size, as_interpolative.size)
 
       bytes = packed(bits)
-      var input = low_bits.reader(bytes), decoded = List.filled(ranks.size, u64(0))
-      read(edit input, edit decoded, limit)
-      expect decoded == ranks and input.position == bits.size
+      var input = low_bits.reader(bytes), decoded = Ascending {}
+      read(edit input, ranks.size, limit, (first, length) => decoded.add(u64(first), length))
+      expect decoded == Ascending.of(ranks) and input.position == bits.size
     }
   }
 }

@@ -28,19 +28,19 @@ pub inline fn put<O: Output>(edit output: O, ranks: Ascending) {
   }
 }
 
-// Fills `ranks`, and fails unless they're all below `limit`.
-pub fn read(edit input: Reader, edit ranks: [u64], limit: Size) {
-  var at = 0, earliest = 0
-  while at < ranks.size {
-    left = ranks.size - at
+// Passes `add` the first rank and the length of each run, and fails unless they're all below
+// `limit`.
+pub inline fn read(edit input: Reader, count: Size, limit: Size, add: fn(Size, Size)) {
+  var left = count, earliest = 0
+  while left > 0 {
     gap = read_open(edit input)
     is_last = left == 1 or read_flag(edit input)
     length = if is_last { left } else { Int(read_bounded(edit input, u64(left - 2))) + 1 }
     if i128(gap) > limit - earliest - length { fail Malformed {} }
 
     start = earliest + Int(gap)
-    for i in 0..length { ranks[at + i] = u64(start + i) }
+    add(start, length)
     earliest = start + length + 1
-    at += length
+    left -= length
   }
 }

@@ -1,4 +1,4 @@
-import ./helpers { packed, written }
+import ./helpers { numbers_of, packed, written }
 
 test "runs, worked by hand" {
   expect written((edit out) => put(edit out, Ascending.of([0, 1, 2, 3]))) == "1" + "1"
@@ -10,9 +10,9 @@ test "runs, worked by hand" {
 
 fn ranks_from(bits: Str, count: Size, limit: Size) -> List<u64> {
   bytes = packed(bits)
-  var input = low_bits.reader(bytes), ranks = List.filled(count, u64(0))
-  read(edit input, edit ranks, limit)
-  ranks
+  var input = low_bits.reader(bytes), ranks = Ascending {}
+  read(edit input, count, limit, (first, length) => ranks.add(u64(first), length))
+  numbers_of(ranks)
 }
 
 test "any ranks read back, and are refused if the limit is one too low" (members: Set<u8>) {

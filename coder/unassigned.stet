@@ -1,120 +1,168 @@
-// The shirts that aren't in a carton yet. A shirt's *position* is its place in the whole shipment,
-// in order of serial number, and its *rank* is its place among the unassigned shirts.
+// The decoder's counting tree, which turns ranks back into shirts. A shirt's *position* is its
+// place in the whole shipment, in order of serial number, and its *rank* is its place among the
+// shirts that aren't in a carton yet.
 //
-// Each shirt has a bit, and a counting tree stands over the words of bits. The tree is wide, so
-// that a million shirts need only four levels, and a node is searched or updated by vector
-// instructions. A carton's shirts are mostly neighbors, so it's walked once for each word and not
-// for each shirt.
+// Those shirts lie in *stretches* of consecutive positions, and this is a B-tree of the stretches.
+// A plant leaves only one for each line and each shirt in rework, so the tree stays small.
 
-const fanout_bits = 4
-const fanout = 1 << fanout_bits
+import arrays
+import hint
+import masks
+import cpu/simd512
 
-// Entry k is how many shirts are unassigned under the children that come before child k.
-type Node = [Int; fanout]
+const fanout = 32
 
-pub type Unassigned {
-  pub readonly size: Size,
-  words: List<u64>,
-  levels: List<List<Node>>,  // The first is just above the words, and the last has only the root.
+pub data Stretch { position: Size, length: Size }
+
+// A leaf's entries are stretches, and any other node's are its children. One that has no shirts
+// left stays until its place is needed.
+data Node {
+  // How many shirts this entry and the earlier ones have. Unused entries repeat the total.
+  ends: [Int; fanout],
+
+  // The position after a stretch's last shirt, or the index of a child.
+  targets: [Int; fanout],
+  size: Size,
 }
+
+// The first node is the root.
+pub type Unassigned { nodes: List<Node>, height: Size = 0 }
 
 pub fn Unassigned.new(shirts: Size) -> Unassigned {
-  var words = List.filled(shirts / 64, u64.max_value())
-  if shirts % 64 > 0 { words.push(bits_below(shirts % 64)) }
+  Unassigned { nodes: [Node.of(shirts, shirts)] }
+}
 
-  var levels = List<List<Node>>(), children = words.size, per_child = 64
-  while children > 1 {
-    per_node = per_child * fanout
-    children = children.ceil_div(fanout)
-    levels.push(List.filled_by(children, i => full_node(shirts - i * per_node, per_child)))
-    per_child = per_node
+// Assigns the shirt of this rank, and those after it in its stretch, up to `most` in all.
+pub inline fn Unassigned.assign(edit self, rank: Size, most: Size) -> Stretch {
+  if @nodes[0].size == fanout { @make_room_in_root() }
+  if @height == 0 { @nodes[0].cut(rank, most) } else { @assign_under(0, @height, rank, most) }
+}
+
+// The node has to have room for another entry.
+simd fn Unassigned.assign_under(
+  edit self,
+  index: Size,
+  height: Size,
+  rank: Size,
+  most: Size,
+) -> Stretch {
+  simd512.enable()
+
+  var slot = @nodes[index].slot_of(rank)
+  if @nodes[@nodes[index].targets[slot]].size == fanout {
+    @make_room_in_child(index, slot)
+    slot = @nodes[index].slot_of(rank)
   }
 
-  Unassigned { size: shirts, words, levels }
-}
-
-// `shirts` counts those under this node and all that come after them.
-fn full_node(shirts: Int, per_child: Int) -> Node {
-  var node = [0; fanout]
-  for k in 0..fanout { node[k] = min(k * per_child, shirts) }
-  node
-}
-
-// Assigns the shirts that have these ranks, and replaces each rank with its shirt's position. The
-// ranks have to be strictly ascending, and below `size`.
-pub simd fn Unassigned.assign_ranks(edit self, edit shirts: [u64]) {
-  var at = 0
-  while at < shirts.size {
-    (index, place) = @find(Int(shirts[at]) - at)
-
-    // The lowest bit of `rest` is the shirt whose rank is `next_rank`.
-    var rest = @words[index], next_rank = Int(shirts[at]) - place, taken = u64(0)
-    end_rank = next_rank + rest.count_ones()
-    loop {
-      rank = Int(shirts[at])
-      bit = if rank == next_rank { rest.trailing_zeros() } else { find_one(rest, rank - next_rank) }
-      shirts[at] = u64(64 * index + bit)
-      taken |= u64(1) << bit
-      rest &= ~u64(1) <<% bit
-      next_rank = rank + 1
-      at += 1
-      if at == shirts.size or Int(shirts[at]) >= end_rank { break }
-    }
-
-    @remove(index, taken)
-  }
-}
-
-// Returns the index of the word that has the shirt of this rank, and the shirt's rank in that word.
-inline fn Unassigned.find(self, rank: Int) -> (Int, Int) {
-  require 0 <= rank < @size
-
-  var index = 0, rest = rank
-  for level in reverse @levels {
-    node = level[index]
-    var reached = 0
-    for k in 0..fanout { reached += Int(node[k] <= rest) }
-    rest -= node[reached - 1]
-    index = index * fanout + reached - 1
+  child = @nodes[index].targets[slot]
+  child_rank = rank - @nodes[index].start_of(slot)
+  stretch = if height == 1 {
+    @nodes[child].cut(child_rank, most)
+  } else {
+    // allow(deep-input): The tree is wide and balanced.
+    @assign_under(child, height - 1, child_rank, most)
   }
 
-  (index, rest)
+  @nodes[index].shrink(rank, stretch.length)
+  stretch
 }
 
-inline fn Unassigned.remove(edit self, index: Size, taken: u64) {
-  // A shirt can be packed only once.
-  require taken & ~@words[index] == 0
+fn Unassigned.make_room_in_root(edit self) {
+  hint.no_inline()
 
-  count = taken.count_ones()
-  @words[index] ^= taken
-  @size -= count
+  if @nodes[0].drop_empty() { return }
+  root = copy @nodes[0]
+  @nodes[0] = Node.of(root.ends[fanout - 1], @nodes.size)
+  @nodes.push(root)
+  @height += 1
+  @split_child(0, 0)
+}
 
-  var child = index
-  for edit level in @levels {
-    edit node = level[child / fanout]
-    slot = child % fanout
-    for k in 0..fanout {
-      node[k] -= if k > slot { count } else { 0 }
-    }
+fn Unassigned.make_room_in_child(edit self, parent: Size, slot: Size) {
+  hint.no_inline()
 
-    child /= fanout
+  if not @nodes[@nodes[parent].targets[slot]].drop_empty() { @split_child(parent, slot) }
+}
+
+fn Unassigned.split_child(edit self, parent: Size, slot: Size) {
+  child = @nodes[parent].targets[slot]
+  front = @nodes[child].split_off_front()
+  @nodes[parent].insert(slot, @nodes[parent].start_of(slot) + front.ends[fanout - 1], @nodes.size)
+  @nodes.push(front)
+}
+
+fn Node.of(shirts: Int, target: Int) -> Node {
+  Node { ends: [shirts; fanout], targets: [target; fanout], size: 1 }
+}
+
+// Returns the entry that has the shirt of this rank.
+inline fn Node.slot_of(self, rank: Int) -> Size {
+  masks.bitmask_x32(k => @ends[k] > rank).trailing_zeros()
+}
+
+inline fn Node.start_of(self, slot: Size) -> Int { Int(slot > 0) * @ends[max(slot - 1, 0)] }
+
+// Takes shirts from the entry that has this rank.
+inline fn Node.shrink(edit self, rank: Int, shirts: Size) {
+  for k in 0..fanout {
+    @ends[k] = @ends[k] -% if @ends[k] > rank { shirts } else { 0 }
   }
 }
 
-// Returns the position of the set bit that has `rank` set bits below it.
-inline fn find_one(word: u64, rank: Int) -> Int {
-  require 0 <= rank < word.count_ones()
-
-  var position = 0, rest = rank
-  for step in 0..6 {
-    half = 32 >> step
-    below = ((word >> position) & bits_below(half)).count_ones()
-    is_above = Int(below <= rest)
-    position += is_above * half
-    rest -= is_above * below
-  }
-
-  position
+// Does what `assign` does, in a leaf that has room for another entry.
+inline fn Node.cut(edit self, rank: Int, most: Size) -> Stretch {
+  slot = @slot_of(rank)
+  available = @ends[slot] - rank
+  stretch = Stretch { position: @targets[slot] - available, length: min(most, available) }
+  if rank > @start_of(slot) { @insert(slot, rank, stretch.position) }
+  @shrink(rank, stretch.length)
+  stretch
 }
 
-inline fn bits_below(position: Int) -> u64 { (u64(1) << position) - 1 }
+inline fn Node.insert(edit self, slot: Size, end: Int, target: Int) {
+  require @size < fanout
+
+  @ends = inserted(@ends, slot, end)
+  @targets = inserted(@targets, slot, target)
+  @size += 1
+}
+
+inline fn inserted(row: [Int; fanout], slot: Size, value: Int) -> [Int; fanout] {
+  var shifted = [0; fanout], result = [0; fanout]
+  for k in 0..fanout { shifted[k] = row[(k + fanout - 1) % fanout] }
+  for k in 0..fanout {
+    result[k] = if k < slot { row[k] } else if k == slot { value } else { shifted[k] }
+  }
+
+  result
+}
+
+// Returns whether that made enough room to go on for a while.
+fn Node.drop_empty(edit self) -> Bool {
+  var kept = 0, previous = 0
+  for k in 0..@size {
+    end = @ends[k]
+    @ends[kept] = end
+    @targets[kept] = @targets[k]
+    kept += Int(end > previous)
+    previous = end
+  }
+
+  @ends[kept..].fill(previous)
+  @size = kept
+  kept <= fanout - fanout / 8
+}
+
+fn Node.split_off_front(edit self) -> Node {
+  half = @size / 2
+  shirts = @ends[half - 1]
+  front = Node { ends: arrays.map(@ends, end => min(end, shirts)), targets: @targets, size: half }
+  for k in 0..fanout {
+    from = min(k + half, fanout - 1)
+    @ends[k] = @ends[from] - shirts
+    @targets[k] = @targets[from]
+  }
+
+  @size -= half
+  front
+}

@@ -1,0 +1,20 @@
+import ./helpers { numbers_of }
+
+test "every stretch of a set with long and short runs is listed, up to the largest u64" {
+  var set = Ascending.of([3, 5, 6])
+  set.add(10, 70)
+  set.add(u64.max_value() - 4, 5)
+  numbers = numbers_of(set)
+  serials = Serials.new(set)
+  for from in 1..numbers.size {
+    for to in from + 1..=numbers.size {
+      stretches = [
+        Stretch { position: 0, length: 1 },
+        Stretch { position: from, length: to - from },
+      ]
+      var cartons = List<List<u64>>()
+      serials.list(Batch { sizes: [0, 1 + to - from], stretches }, edit cartons)
+      expect cartons == [[], [3] + copy numbers[from..to]]
+    }
+  }
+}
