@@ -22,12 +22,11 @@ import cpu/simd512
 import cursor/low_bits { Reader }
 import ./coder/ascending { Ascending }
 import ./coder/codes { Malformed, Writer, put_flag, put_open, read_flag, read_open }
+import ./coder/decoder
 import ./coder/interpolative
 import ./coder/ranker { Ranker }
 import ./coder/ranks
-import ./coder/serials { Batch, Serials }
 import ./coder/shipment { Shipment }
-import ./coder/unassigned { Unassigned }
 
 const format: u8 = 1
 const checksum_size = 4
@@ -104,8 +103,7 @@ pub fn decode(bytes: [u8], max_shirts: Size = system.default_decode_limit) -> Li
   if bytes.load_le32(end) != crc.crc32(0, bytes[..end]) { fail :damaged }
   if bytes[0] != format { fail :unknown_format(bytes[0]) }
 
-  var input = low_bits.reader(bytes[1..end])
-  read_cartons(edit input, max_shirts) catch e {
+  read_cartons(low_bits.reader(bytes[1..end]), max_shirts) catch e {
     match e {
       Unreadable(reason) => fail reason
       Malformed(_) | cursor.Error(_) => fail :malformed
@@ -113,38 +111,9 @@ pub fn decode(bytes: [u8], max_shirts: Size = system.default_decode_limit) -> Li
   }
 }
 
-simd fn read_cartons(edit input: Reader, max_shirts: Size) -> List<List<u64>> {
-  simd512.enable()
+fn read_cartons(take input: Reader, max_shirts: Size) -> List<List<u64>> {
   carton_count = read_open(edit input)
-  declared = read_open(edit input)
-  if declared > u64(max_shirts) { fail Unreadable.too_many_shirts(declared, max_shirts) }
-  shirt_count = Size(declared)
-  serials = Serials.new(interpolative.read_set(edit input, shirt_count))
-
-  var unassigned = Unassigned.new(shirt_count), size = u64(0), limit = shirt_count, batch = Batch {}
-  for _ in 0..carton_count {
-    if not read_flag(edit input) { size = read_open(edit input) }
-    if size > u64(limit) { fail Malformed {} }
-
-    var taken = 0
-    ranks.read(edit input, Size(size), limit, (first, length) => {
-      rank = first - taken
-      var left = length
-      while left > 0 {
-        stretch = unassigned.assign(rank, left)
-        batch.stretches.push(stretch)
-        left -= stretch.length
-      }
-
-      taken += length
-    })
-
-    limit -= Size(size)
-    batch.sizes.push(Size(size))
-  }
-
-  if limit > 0 or input.align() != 0 or input.remaining() > 0 { fail Malformed {} }
-  var cartons = List<List<u64>>()
-  serials.list(batch, edit cartons)
-  cartons
+  shirts = read_open(edit input)
+  if shirts > u64(max_shirts) { fail Unreadable.too_many_shirts(shirts, max_shirts) }
+  decoder.read(input, carton_count, Size(shirts))
 }

@@ -11,8 +11,8 @@ data Shipment {
   name: Text,
   cartons: List<List<u64>>,
   coded_size: Size = 0,
-  encoding: Duration = 0s,
-  decoding: Duration = 0s,
+  encoding: List<Duration> = [],
+  decoding: List<Duration> = [],
 }
 
 fn Shipment.round_trip(edit self) {
@@ -20,11 +20,13 @@ fn Shipment.round_trip(edit self) {
   bytes = cartons.encode(@cartons)
   encoded = Clock.monotonic()
   decoded = cartons.decode(bytes, max_shirts: shirts).sum(carton => carton.size)
-  @decoding += Clock.monotonic() - encoded
-  @encoding += encoded - start
+  @decoding.push(Clock.monotonic() - encoded)
+  @encoding.push(encoded - start)
   @coded_size = bytes.size
   if decoded != shirts { panic("a shirt was lost") }
 }
+
+fn median(times: [Duration]) -> Int { times.sorted()[times.size / 2].micros() }
 
 fn main() {
   plant = Plant {}
@@ -48,7 +50,7 @@ fn main() {
   Log.line("all {rounds} rounds: {(Clock.monotonic() - start).ms()} ms")
   for shipment in shipments {
     Console.print("{shipment.name}: {shipment.coded_size} bytes")
-    (encode, decode) = (shipment.encoding.micros() / rounds, shipment.decoding.micros() / rounds)
+    (encode, decode) = (median(shipment.encoding), median(shipment.decoding))
     Log.line("{shipment.name}: encode {encode} us, decode {decode} us")
   }
 }

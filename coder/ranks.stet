@@ -30,16 +30,15 @@ pub inline fn put(edit output: Writer, ranks: Ascending, limit: Size) {
   interpolative.put(edit output, ranks, spare)
 }
 
-// Reads `count` ranks that are below `limit`. Passes `add` the first rank and the length of each
-// run, in ascending order.
+// Reads `count` ranks that are below `limit`. For each run in turn, passes `add` how many ranks
+// are skipped below it, and its length. The first is the run's rank once the lower runs are
+// assigned.
 pub inline fn read(edit input: Reader, count: Size, limit: Size, add: fn(Size, Size)) {
   require count <= limit
 
   if count == 0 { return }
-  if read_flag(edit input) { return runs.read(edit input, count, limit, add) }
+  if read_flag(edit input) { return runs.read(edit input, count, limit - count, add) }
 
   ranks = interpolative.read(edit input, count, u64(limit - count))
-  for i, run in ranks.runs {
-    add(run.start + Int(run.skipped), ranks.end_of(i) - run.start)
-  }
+  for i, run in ranks.runs { add(Size(run.skipped), ranks.end_of(i) - run.start) }
 }

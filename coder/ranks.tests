@@ -36,7 +36,12 @@ test "every carton of up to ten shirts uses the smaller coding, and reads back" 
 
       bytes = packed(bits)
       var input = low_bits.reader(bytes), decoded = Ascending {}
-      read(edit input, ranks.size, limit, (first, length) => decoded.add(u64(first), length))
+      read(
+        edit input,
+        ranks.size,
+        limit,
+        (skipped, length) => decoded.add(u64(skipped + decoded.count), length),
+      )
       expect decoded == Ascending.of(ranks) and input.position == bits.size
     }
   }

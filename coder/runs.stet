@@ -28,19 +28,19 @@ pub inline fn put<O: Output>(edit output: O, ranks: Ascending) {
   }
 }
 
-// Passes `add` the first rank and the length of each run, and fails unless they're all below
-// `limit`.
-pub inline fn read(edit input: Reader, count: Size, limit: Size, add: fn(Size, Size)) {
-  var left = count, earliest = 0
+// Passes `add` how many ranks are skipped below each run, and its length. Fails if that's ever more
+// than `spare`.
+pub inline fn read(edit input: Reader, count: Size, spare: Int, add: fn(Size, Size)) {
+  var left = count, least_skipped = 0
   while left > 0 {
     gap = read_open(edit input)
-    is_last = left == 1 or read_flag(edit input)
-    length = if is_last { left } else { Int(read_bounded(edit input, u64(left - 2))) + 1 }
-    if i128(gap) > limit - earliest - length { fail Malformed {} }
+    if i128(gap) > spare - least_skipped { fail Malformed {} }
+    skipped = least_skipped + Int(gap)
+    if left == 1 or read_flag(edit input) { return add(skipped, left) }
 
-    start = earliest + Int(gap)
-    add(start, length)
-    earliest = start + length + 1
+    length = Int(read_bounded(edit input, u64(left - 2))) + 1
+    add(skipped, length)
+    least_skipped = skipped + 1
     left -= length
   }
 }

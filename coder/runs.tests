@@ -11,7 +11,12 @@ test "runs, worked by hand" {
 fn ranks_from(bits: Str, count: Size, limit: Size) -> List<u64> {
   bytes = packed(bits)
   var input = low_bits.reader(bytes), ranks = Ascending {}
-  read(edit input, count, limit, (first, length) => ranks.add(u64(first), length))
+  read(
+    edit input,
+    count,
+    limit - count,
+    (skipped, length) => ranks.add(u64(skipped + ranks.count), length),
+  )
   numbers_of(ranks)
 }
 

@@ -8,12 +8,8 @@ test "every stretch of a set with long and short runs is listed, up to the large
   serials = Serials.new(set)
   for from in 1..numbers.size {
     for to in from + 1..=numbers.size {
-      stretches = [
-        Stretch { position: 0, length: 1 },
-        Stretch { position: from, length: to - from },
-      ]
-      var cartons = List<List<u64>>()
-      serials.list(Batch { sizes: [0, 1 + to - from], stretches }, edit cartons)
+      stretches = [Stretch { first: 0, length: 1 }, Stretch { first: from, length: to - from }]
+      cartons = serials.list([0, 1 + to - from], stretches)
       expect cartons == [[], [3] + copy numbers[from..to]]
     }
   }

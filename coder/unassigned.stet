@@ -10,159 +10,197 @@ import hint
 import masks
 import cpu/simd512
 
-const fanout = 32
+const fanout = 16
 
-pub data Stretch { position: Size, length: Size }
+// A tree counts in u32s, so that a node's counts are one vector. A shipment of more shirts than
+// that has several trees.
+const max_tree_size = (1 << 32) - 1
+
+// A node is only split when it's full, and then in half, so no tree gets this high.
+const max_height = 16
+
+pub data Stretch { first: Size, length: Size }
+
+pub type Unassigned { trees: List<Tree> }
+
+// The first node is the root. `first` is the position that the tree's own positions count from.
+data Tree { first: Size, nodes: List<Node>, height: Size = 0 }
+
+type Row = [u32; fanout]
 
 // A leaf's entries are stretches, and any other node's are its children. One that has no shirts
 // left stays until its place is needed.
 data Node {
-  // How many shirts this entry and the earlier ones have. Unused entries repeat the total.
-  ends: [Int; fanout],
-
-  // The position after a stretch's last shirt, or the index of a child.
-  targets: [Int; fanout],
-  size: Size,
+  ends: Row,     // How many shirts this entry and the earlier ones have.
+  targets: Row,  // The position after a stretch's last shirt, or the index of a child.
 }
 
-// The first node is the root.
-pub type Unassigned { nodes: List<Node>, height: Size = 0 }
+// The nodes above a leaf, each with the rank there of the shirt that's being assigned.
+type Path = [(u32, u32); max_height]
 
-pub fn Unassigned.new(shirts: Size) -> Unassigned {
-  Unassigned { nodes: [Node.of(shirts, shirts)] }
+pub fn Unassigned.new(shirts: Size, tree_size: Size = max_tree_size) -> Unassigned {
+  trees = List.filled_by(shirts.ceil_div(tree_size), i => {
+    size = u32(min(shirts - i * tree_size, tree_size))
+    Tree { first: i * tree_size, nodes: [Node.of(size, size)] }
+  })
+
+  Unassigned { trees }
 }
 
-// Assigns the shirt of this rank, and those after it in its stretch, up to `most` in all.
-pub inline fn Unassigned.assign(edit self, rank: Size, most: Size) -> Stretch {
-  if @nodes[0].size == fanout { @make_room_in_root() }
-  if @height == 0 { @nodes[0].cut(rank, most) } else { @assign_under(0, @height, rank, most) }
-}
-
-// The node has to have room for another entry.
-simd fn Unassigned.assign_under(
-  edit self,
-  index: Size,
-  height: Size,
-  rank: Size,
-  most: Size,
-) -> Stretch {
+// Assigns each run of ranks in turn, and returns the positions of their shirts.
+pub simd fn Unassigned.assign(edit self, runs: [Stretch]) -> List<Stretch> {
   simd512.enable()
 
-  var slot = @nodes[index].slot_of(rank)
-  if @nodes[@nodes[index].targets[slot]].size == fanout {
-    @make_room_in_child(index, slot)
-    slot = @nodes[index].slot_of(rank)
+  var stretches = List<Stretch>(), path = [(u32(0), u32(0)); max_height]
+  stretches.reserve(runs.size + runs.size / 2)
+  for run in runs {
+    var rank = run.first, left = run.length, index = 0
+    while left > 0 {
+      edit tree = @trees[index]
+      size = Int(tree.nodes[0].total())
+      if rank >= size {
+        hint.cold_path()
+        rank -= size
+        index += 1
+      } else if tree.assign(u32(rank), left, edit path) is some(stretch) {
+        stretches.push(stretch)
+        left -= stretch.length
+      } else {
+        hint.cold_path()
+        tree.make_room(u32(rank))
+      }
+    }
   }
 
-  child = @nodes[index].targets[slot]
-  child_rank = rank - @nodes[index].start_of(slot)
-  stretch = if height == 1 {
-    @nodes[child].cut(child_rank, most)
-  } else {
-    // allow(deep-input): The tree is wide and balanced.
-    @assign_under(child, height - 1, child_rank, most)
-  }
-
-  @nodes[index].shrink(rank, stretch.length)
-  stretch
+  stretches
 }
 
-fn Unassigned.make_room_in_root(edit self) {
+// Assigns the shirt of this rank, and those after it in its stretch, up to `most` in all. Returns
+// none if that would split a stretch whose leaf is full.
+inline fn Tree.assign(edit self, rank: u32, most: Size, edit path: Path) -> Stretch? {
+  var index = u32(0), inner_rank = rank
+  for level in 0..@height {
+    node = @nodes[index]
+    slot = node.slot_of(inner_rank)
+    path[level] = (index, inner_rank)
+    inner_rank -= node.start_of(slot)
+    index = node.targets[slot]
+  }
+
+  edit leaf = @nodes[index]
+  slot = leaf.slot_of(inner_rank)
+  available = leaf.ends[slot] - inner_rank
+  position = leaf.targets[slot] - available
+  if inner_rank > leaf.start_of(slot) {
+    if leaf.is_full() { return none }
+    leaf.insert(slot, inner_rank, position)
+  }
+
+  // As a branch, this lets the next run start before this one's search has ended.
+  var length = most
+  if available < most {
+    hint.cold_path()
+    length = available
+  }
+
+  leaf.shrink(inner_rank, u32(length))
+  for level in 0..@height { @nodes[path[level].0].shrink(path[level].1, u32(length)) }
+  Stretch { first: @first + position, length }
+}
+
+// Takes a step toward making room in the leaf that has this rank.
+fn Tree.make_room(edit self, rank: u32) {
   hint.no_inline()
 
-  if @nodes[0].drop_empty() { return }
+  if @make_room_under(0, @height, rank) { return }
   root = copy @nodes[0]
-  @nodes[0] = Node.of(root.ends[fanout - 1], @nodes.size)
+  @nodes[0] = Node.of(root.total(), u32(@nodes.size))
   @nodes.push(root)
   @height += 1
-  @split_child(0, 0)
 }
 
-fn Unassigned.make_room_in_child(edit self, parent: Size, slot: Size) {
-  hint.no_inline()
+// Returns false if this node has to be split first.
+simd fn Tree.make_room_under(edit self, index: u32, height: Size, rank: u32) -> Bool {
+  simd512.enable()
 
-  if not @nodes[@nodes[parent].targets[slot]].drop_empty() { @split_child(parent, slot) }
-}
+  if height == 0 { return @nodes[index].drop_empty() }
+  slot = @nodes[index].slot_of(rank)
+  child = @nodes[index].targets[slot]
+  start = @nodes[index].start_of(slot)
 
-fn Unassigned.split_child(edit self, parent: Size, slot: Size) {
-  child = @nodes[parent].targets[slot]
+  // allow(deep-input): It goes no deeper than max_height.
+  if @make_room_under(child, height - 1, rank - start) { return true }
+  if @nodes[index].is_full() { return @nodes[index].drop_empty() }
+
   front = @nodes[child].split_off_front()
-  @nodes[parent].insert(slot, @nodes[parent].start_of(slot) + front.ends[fanout - 1], @nodes.size)
+  @nodes[index].insert(slot, start + front.total(), u32(@nodes.size))
   @nodes.push(front)
+  true
 }
 
-fn Node.of(shirts: Int, target: Int) -> Node {
-  Node { ends: [shirts; fanout], targets: [target; fanout], size: 1 }
+fn Node.of(shirts: u32, target: u32) -> Node {
+  Node { ends: [shirts; fanout], targets: [target; fanout] }
 }
+
+inline fn Node.total(self) -> u32 { @ends[fanout - 1] }
+
+// An insertion pushes out the last entry, so that has to be empty.
+inline fn Node.is_full(self) -> Bool { @ends[fanout - 2] < @ends[fanout - 1] }
 
 // Returns the entry that has the shirt of this rank.
-inline fn Node.slot_of(self, rank: Int) -> Size {
-  masks.bitmask_x32(k => @ends[k] > rank).trailing_zeros()
+inline fn Node.slot_of(self, rank: u32) -> Size {
+  masks.bitmask_x16(k => @ends[k] > rank).trailing_zeros()
 }
 
-inline fn Node.start_of(self, slot: Size) -> Int { Int(slot > 0) * @ends[max(slot - 1, 0)] }
+inline fn Node.start_of(self, slot: Size) -> u32 {
+  u32(slot > 0) * @ends[(slot + fanout - 1) % fanout]
+}
 
 // Takes shirts from the entry that has this rank.
-inline fn Node.shrink(edit self, rank: Int, shirts: Size) {
+inline fn Node.shrink(edit self, rank: u32, shirts: u32) {
   for k in 0..fanout {
-    @ends[k] = @ends[k] -% if @ends[k] > rank { shirts } else { 0 }
+    @ends[k] = if @ends[k] > rank { @ends[k] -% shirts } else { @ends[k] }
   }
 }
 
-// Does what `assign` does, in a leaf that has room for another entry.
-inline fn Node.cut(edit self, rank: Int, most: Size) -> Stretch {
-  slot = @slot_of(rank)
-  available = @ends[slot] - rank
-  stretch = Stretch { position: @targets[slot] - available, length: min(most, available) }
-  if rank > @start_of(slot) { @insert(slot, rank, stretch.position) }
-  @shrink(rank, stretch.length)
-  stretch
+inline fn Node.insert(edit self, slot: Size, end: u32, target: u32) {
+  @ends = inserted(@ends, u32(slot), end)
+  @targets = inserted(@targets, u32(slot), target)
 }
 
-inline fn Node.insert(edit self, slot: Size, end: Int, target: Int) {
-  require @size < fanout
-
-  @ends = inserted(@ends, slot, end)
-  @targets = inserted(@targets, slot, target)
-  @size += 1
-}
-
-inline fn inserted(row: [Int; fanout], slot: Size, value: Int) -> [Int; fanout] {
-  var shifted = [0; fanout], result = [0; fanout]
+inline fn inserted(row: Row, slot: u32, value: u32) -> Row {
+  var shifted = [u32(0); fanout], result = [u32(0); fanout]
   for k in 0..fanout { shifted[k] = row[(k + fanout - 1) % fanout] }
   for k in 0..fanout {
-    result[k] = if k < slot { row[k] } else if k == slot { value } else { shifted[k] }
+    result[k] = if u32(k) < slot { row[k] } else if u32(k) == slot { value } else { shifted[k] }
   }
 
   result
 }
 
-// Returns whether that made enough room to go on for a while.
-fn Node.drop_empty(edit self) -> Bool {
-  var kept = 0, previous = 0
-  for k in 0..@size {
-    end = @ends[k]
-    @ends[kept] = end
-    @targets[kept] = @targets[k]
-    kept += Int(end > previous)
-    previous = end
+// Returns whether there were any.
+inline fn Node.drop_empty(edit self) -> Bool {
+  var kept = 0, previous = u32(0), node = Node.of(@total(), 0)
+  for k in 0..fanout {
+    node.ends[kept] = @ends[k]
+    node.targets[kept] = @targets[k]
+    kept += Int(@ends[k] > previous)
+    previous = @ends[k]
   }
 
-  @ends[kept..].fill(previous)
-  @size = kept
-  kept <= fanout - fanout / 8
+  self = node
+  kept < fanout
 }
 
-fn Node.split_off_front(edit self) -> Node {
-  half = @size / 2
+inline fn Node.split_off_front(edit self) -> Node {
+  half = fanout / 2
   shirts = @ends[half - 1]
-  front = Node { ends: arrays.map(@ends, end => min(end, shirts)), targets: @targets, size: half }
+  front = Node { ends: arrays.map(@ends, end => min(end, shirts)), targets: @targets }
   for k in 0..fanout {
     from = min(k + half, fanout - 1)
     @ends[k] = @ends[from] - shirts
     @targets[k] = @targets[from]
   }
 
-  @size -= half
   front
 }
