@@ -18,11 +18,10 @@ pub module
 import crc
 import cursor
 import system
-import cpu/simd512
 import cursor/low_bits { Reader }
-import ./coder/ascending { Ascending }
 import ./coder/codes { Malformed, Writer, put_flag, put_open, read_flag, read_open }
 import ./coder/decoder
+import ./coder/encoder
 import ./coder/interpolative
 import ./coder/ranker { Ranker }
 import ./coder/ranks
@@ -61,35 +60,10 @@ pub fn encode(cartons: [List<u64>]) -> List<u8> fails Duplicate {
   output.put_bits(u64(format), 8)
   put_open(edit output, u64(cartons.size))
   put_open(edit output, u64(sorted.shirts))
-  interpolative.put_set(edit output, sorted.serials())
-  put_cartons(edit output, cartons, sorted)
+  encoder.put(edit output, sorted)
   var bytes = output.finish()
   bytes.put_le32(crc.crc32(0, bytes))
   bytes
-}
-
-simd fn put_cartons(edit output: Writer, cartons: [List<u64>], sorted: Shipment) {
-  simd512.enable()
-  var ranker = Ranker.new(sorted.set.map(word => word.bits))
-  var start = 0
-  var previous_size = 0
-  var limit = sorted.shirts
-  var ranked = Ascending {}
-  for i, carton in cartons {
-    put_flag(edit output, carton.size == previous_size)
-    if carton.size != previous_size { put_open(edit output, u64(carton.size)) }
-
-    ranked.runs.clear()
-    ranked.count = 0
-    for word in sorted.words[start..sorted.ends[i]] {
-      ranker.assign(Size(word.key), word.bits, edit ranked)
-    }
-
-    ranks.put(edit output, ranked, limit)
-    start = sorted.ends[i]
-    limit -= carton.size
-    previous_size = carton.size
-  }
 }
 
 // Returns the cartons in the order that they were coded, each with its serial numbers ascending.

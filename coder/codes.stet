@@ -61,6 +61,13 @@ inline fn Writer.put_short(edit self, value: u64, width: Width) {
   @size += width
 }
 
+pub fn Writer.append(edit self, other: Writer) {
+  @bytes.grow_to((@size + other.size) / 8 + 8, 0)
+  for bit in 0..other.size by 56 {
+    @put_short(low_bits.peek_at(other.bytes, bit), min(other.size - bit, 56))
+  }
+}
+
 // Takes back all but the first `size` bits.
 pub inline fn Writer.truncate(edit self, size: Size) {
   require size < @size

@@ -77,3 +77,17 @@ test "bits that are taken back leave no trace" {
     expect writer.finish() == packed("1".repeat(kept) + "001")
   }
 }
+
+test "appended bits follow at once, whatever the two sizes are" {
+  for first in 0..10 {
+    for second in [0, 1, 55, 56, 57, 64, 200] {
+      var other = Writer.new()
+      for i in 0..second { put_flag(edit other, i % 3 == 0) }
+      expect written((edit out) => {
+        out.put_bits(u64.max_value(), first)
+        out.append(other)
+        put_flag(edit out, true)
+      }) == "1".repeat(first) + "100".repeat(second)[..second] + "1"
+    }
+  }
+}

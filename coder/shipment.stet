@@ -1,10 +1,11 @@
 // Puts a shipment's shirts in order of serial number, which is also how a duplicate is found.
 
+import parallel
 import sorted/numbers
 import ./ascending { Ascending, Run }
 import ./codes { lowest_bits }
 import ./marks { Marks }
-import ./words { Word }
+import ./words { Carton, Word }
 
 // Cartons are named by their positions in the shipment, counting from 0.
 pub type Duplicate =
@@ -23,26 +24,67 @@ pub Duplicate is Shown {
 
 pub data Shipment {
   shirts: Size,
-
-  // Every serial number, in order of key.
-  set: List<Word>,
-
-  // The first carton's words, then the second's, and so on. Each has its index in `set` for a key.
-  words: List<Word>,
-  ends: List<Size>,  // Where each carton's words end.
+  set: List<Word>,  // Every serial number, in order of key.
+  parts: List<Part>,
 }
 
-pub simd fn Shipment.of(cartons: [List<u64>]) -> Shipment fails Duplicate {
-  var all = List<Word>(), ends = List<Size>()
-  words.add_cartons(edit all, cartons, edit ends)
-  set = merge(edit all)
+// Some neighboring cartons.
+pub data Part {
+  shirts: Size,
+  cartons: List<Carton>,
 
+  // The first carton's words, then the second's, and so on. Each one's key is an index in `set`.
+  words: List<Word>,
+
+  // Their union, in order. Each one's key is an index in the shipment's set.
+  set: List<Word>,
+}
+
+// Each part has a counting tree of its own to set up, so there aren't many.
+const max_parts = 7
+const min_part_shirts = 20_000
+
+pub fn Shipment.of(cartons: [List<u64>], part_shirts: Size = min_part_shirts) -> Shipment
+    fails Duplicate {
   shirts = cartons.sum(carton => carton.size)
-  if set.sum(word => word.bits.count_ones()) < shirts {
-    fail duplicate(cartons, lowest_repeat(cartons))
+  part_count = (shirts / part_shirts).clamp(1, max_parts)
+  groups = cartons.chunks(max(cartons.size.ceil_div(part_count), 1)).list()
+  var parts = parallel.map(groups, group => Part.of(group))
+
+  var all = List<Word>()
+  all.reserve_exact(parts.sum(part => part.set.size))
+  for part in parts { all.extend(part.set) }
+  set = merge(edit all)
+  var at = 0
+  for edit part in parts {
+    size = part.set.size
+    part.set.copy_from(all[at..at + size])
+    at += size
   }
 
-  Shipment { shirts, set, words: all, ends }
+  if count_shirts(set) < shirts { fail duplicate(cartons, lowest_repeat(cartons)) }
+  Shipment { shirts, set, parts }
+}
+
+simd fn count_shirts(set: [Word]) -> Int { set.sum(word => word.bits.count_ones()) }
+
+fn Part.of(cartons: [List<u64>]) -> Part {
+  var all = List<Word>(), ends = List<Carton>()
+  words.add_cartons(edit all, cartons, edit ends)
+  set = merge(edit all)
+  Part { shirts: ends.sum(carton => carton.size), cartons: ends, words: all, set }
+}
+
+pub fn Part.last_size(self) -> Size { @cartons[@cartons.size - 1].size }
+
+// Returns the set's bits, without the shirts that are in parts before this one.
+pub fn Shipment.bits_from(self, first_part: Size) -> List<u64> {
+  var bits = List.filled(@set.size, u64(0))
+  for part in @parts[first_part..] {
+    for word in part.set { bits[Size(word.key)] |= word.bits }
+  }
+
+  bits
 }
 
 // Returns the union of the words, in order of key, and replaces each one's key with its index

@@ -7,11 +7,14 @@ import sorted/numbers
 // Bit k stands for serial number `64 * key + k`.
 pub data Word { key: u64, bits: u64 }
 
+// `end` is where the carton's words end.
+pub data Carton { size: Size, end: Size }
+
 const lanes = 16
 const max_rows = 16
 
 // Adds each carton's words in order of key, and where they end. A repeated number has one bit.
-pub simd fn add_cartons(edit words: List<Word>, cartons: [List<u64>], edit ends: List<Size>) {
+pub simd fn add_cartons(edit words: List<Word>, cartons: [List<u64>], edit ends: List<Carton>) {
   simd512.enable()
 
   var rows = [[u32(0); lanes]; max_rows], sorted = List<u64>()
@@ -23,7 +26,7 @@ pub simd fn add_cartons(edit words: List<Word>, cartons: [List<u64>], edit ends:
       add_any(edit words, carton, edit sorted)
     }
 
-    ends.push(words.size)
+    ends.push(Carton { size: carton.size, end: words.size })
   }
 }
 
