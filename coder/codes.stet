@@ -145,8 +145,13 @@ pub inline fn put_open<O: Output>(edit output: O, value: u64) {
   width = value.bit_width()
   prefix = u64(width + 1)
   zeros = prefix.bit_width() - 1
-  output.put_bits(((prefix << 1) | 1) << zeros, 2 * zeros + 1)
-  output.put_bits(value, max(width - 1, 0))
+  head = ((lowest_bits(prefix, zeros) << 1) | 1) << zeros
+  if width <= 44 {
+    output.put_bits(head | (value <<% (2 * zeros + 1)), 2 * zeros + max(width, 1))
+  } else {
+    output.put_bits(head, 2 * zeros + 1)
+    output.put_bits(value, width - 1)
+  }
 }
 
 pub inline fn read_open(edit input: Reader) -> u64 {

@@ -8,14 +8,14 @@ test "ranks leave out the shirts of earlier cartons, but not those of the same o
 }
 
 // Empties a tree, a random carton at a time, beside a list of the bits that are left.
-fn expect_same_as_list(word_count: Size, seed: u8) {
+fn expect_same_as_list(word_count: Size, seed: u8, level_limit: Size = max_levels) {
   var rng = random.new(seed), left = List<Int>()
   words = List.filled_by(word_count, _ => [u64.max_value(), rng.next(), 1][rng.below(3)])
   for bit in 0..64 * word_count {
     if (words[bit / 64] >> (bit % 64)) & 1 == 1 { left.push(bit) }
   }
 
-  var ranker = Ranker.new(words)
+  var ranker = Ranker.new(words, level_limit)
   while not left.is_empty() {
     // A carton takes some or all of a stretch of what's left, which may empty whole nodes.
     from = rng.below(left.size)
@@ -47,3 +47,5 @@ test "the tree agrees with a plain list at the sizes where it gains a level" {
     for word_count in [full - 1, full, full + 1] { expect_same_as_list(word_count, 1) }
   }
 }
+
+test "so do several trees" (seed: u8) { expect_same_as_list(40, seed, level_limit: seed % 2) }

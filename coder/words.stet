@@ -18,7 +18,11 @@ pub simd fn add_cartons(edit words: List<Word>, cartons: [List<u64>], edit ends:
   simd512.enable()
 
   var rows = [[u32(0); lanes]; max_rows], sorted = List<u64>()
-  for carton in cartons {
+  for i, carton in cartons {
+    if cartons.get(i + 2) is some(soon) {
+      for at in 0..min(soon.size, lanes * max_rows) by 8 { soon.prefetch(at) }
+    }
+
     start = words.size
     if not (lanes <= carton.size <= lanes * max_rows
         and add_clustered(edit words, carton, edit rows)) {
