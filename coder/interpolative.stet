@@ -6,45 +6,84 @@
 // bounded number. That gives each half a narrower range, and the halves follow, lower first. A
 // range with no spare values takes no bits, so an unbroken bundle is free.
 
+import parallel
 import cursor/low_bits { Reader }
 import ./ascending { Ascending, Run }
-import ./codes { Malformed, Output, put_bounded, put_open, read_bounded, read_open }
+import ./codes { Malformed, Output, Writer, put_bounded, put_open, read_bounded, read_open }
+
+// The `count` numbers from index `from`, and how many spare values their range has.
+data Span { from: Size, count: Size, spare: u64 }
+
+// Whether the range's spare values are all in one gap, whose code is in a table.
+inline fn Span.is_one_gap(self) -> Bool { @count < 1 + (short_count - 1) * Int(@spare == 1) }
+
+// The upper halves that have spare values, and are still to be coded. Each is at most half the size
+// of the one before.
+const max_waiting = 57
+
+type Waiting = [Span; max_waiting]
+
+inline fn none_waiting() -> Waiting { [Span { from: 0, count: 0, spare: 0 }; max_waiting] }
+
+inline fn Span.middle(self) -> Size { @from + @count / 2 }
+
+// `below` is how many spare values are below the middle number.
+inline fn Span.halves(self, below: u64) -> (Span, Span) {
+  lower = Span { from: @from, count: @count / 2, spare: below }
+  (lower, Span { from: @middle() + 1, count: @count - lower.count - 1, spare: @spare - below })
+}
+
+// Moves on to the first half that has spare values. It's hard to predict which that is, so this
+// takes no branch, and the coders don't use recursion.
+inline fn Span.descend(edit self, below: u64, edit waiting: Waiting, edit depth: Size) {
+  (lower, upper) = @halves(below)
+  waiting[depth] = upper
+  depth += Int((below > 0) & (upper.spare > 0))
+  @from = if below > 0 { lower.from } else { upper.from }
+  @count = if below > 0 { lower.count } else { upper.count }
+  @spare = if below > 0 { lower.spare } else { upper.spare }
+}
 
 // Writes numbers whose range starts at 0.
 pub inline fn put<O: Output>(edit output: O, numbers: Ascending, spare: u64) {
-  put_part(edit output, numbers.runs, Part { from: 0, to: numbers.count, low: 0, high: spare })
+  // The first run follows no gap if it starts the range.
+  first = Int(numbers.runs.first()?.skipped == 0)
+  put_span(edit output, numbers.runs[first..], Span { from: 0, count: numbers.count, spare }, 0)
 }
 
-// The numbers at indexes `from..to`. Their range's spare values are those after the first `low`
-// that the whole list skips, up to the first `high`.
-data Part { from: Size, to: Size, low: u64, high: u64 }
-
-// `runs` are those that start at indexes `from..=to`.
-simd fn put_part<O: Output>(edit output: O, runs: [Run], part: Part) {
-  var from = part.from, low = part.low, rest = runs
-  while from < part.to and low < part.high {
-    count = part.to - from
-    if part.high - low == 1 and count < short_count {
-      gap = if rest.last() is some(run) and run.skipped > low { run.start - from } else { count }
-      code = lone_gap_codes[count * short_count + gap]
-      output.put_bits(u64(code), lone_gap_width(count, u64(code)))
-      return
+// `runs` are those that follow a gap in the range.
+simd fn put_span<O: Output>(edit output: O, runs: [Run], whole: Span, skipped_before: u64) {
+  var span = whole, skipped = skipped_before, rest = runs, waiting = none_waiting(), depth: Size = 0
+  while span.spare > 0 {
+    if span.is_one_gap() {
+      gap = if rest.first() is some(run) { run.start - span.from } else { span.count }
+      code = u64(lone_gap_codes[span.count * short_count + gap])
+      output.put_bits(code, lone_gap_width(span.count, code))
+      if depth == 0 { return }
+      skipped += span.spare
+      rest = rest[1..]
+      depth -= 1
+      span = copy waiting[depth]
+    } else {
+      started = count_started(rest, span.middle())
+      below = if started > 0 { rest[started - 1].skipped - skipped } else { 0 }
+      put_bounded(edit output, below, span.spare)
+      span.descend(below, edit waiting, edit depth)
     }
-
-    middle = from + count / 2
-    split = rest.partition_point(run => run.start <= middle)
-    skipped = if split > 0 { rest[split - 1].skipped } else { low }
-    put_bounded(edit output, skipped - low, part.high - low)
-
-    // allow(deep-input): Each call halves the list.
-    if skipped > low {
-      put_part(edit output, rest[..split], Part { from, to: middle, low, high: skipped })
-    }
-
-    from = middle + 1
-    low = skipped
-    rest = rest[split..]
   }
+}
+
+// Returns how many of the runs start at or before `index`, which is nearly always a few.
+inline fn count_started(runs: [Run], index: Size) -> Size {
+  if runs.size > 8 and runs[8].start > index {
+    var count = 0
+    for k in 0..8 { count += Int(runs[k].start <= index) }
+    return count
+  }
+
+  var limit = 16
+  while limit < runs.size and runs[limit].start <= index { limit *= 2 }
+  runs.first_items(limit).partition_point(run => run.start <= index)
 }
 
 // Returns a size that `put` can't beat, which is far less work than measuring it.
@@ -71,7 +110,7 @@ pub inline fn least_bits(numbers: Ascending, spare: u64) -> Int {
 // Reads `count` numbers whose range starts at 0. The whole range has to fit in a u64.
 pub fn read(edit input: Reader, count: Size, spare: u64) -> Ascending {
   var runs: List<Run> = [Run { start: 0, skipped: 0 }]
-  read_part(edit input, edit runs, Part { from: 0, to: count, low: 0, high: spare })
+  read_span(edit input, edit runs, Span { from: 0, count, spare }, 0)
 
   // A gap at either end of the range leaves a run with no numbers.
   if runs.get(1)?.start == 0 { runs.remove(0) }
@@ -80,47 +119,61 @@ pub fn read(edit input: Reader, count: Size, spare: u64) -> Ascending {
 }
 
 // Adds a run for each gap.
-simd fn read_part(edit input: Reader, edit runs: List<Run>, part: Part) {
-  var from = part.from, low = part.low
-  while low < part.high {
-    count = part.to - from
-    if part.high - low == 1 and count < short_count {
+simd fn read_span(edit input: Reader, edit runs: List<Run>, whole: Span, skipped_before: u64) {
+  var span = whole, skipped = skipped_before, waiting = none_waiting(), depth: Size = 0
+  while span.spare > 0 {
+    if span.is_one_gap() {
       upcoming = input.peek()
-      input.skip(lone_gap_width(count, upcoming))
-      gap = lone_gaps[count * short_count + Int(upcoming % short_count)]
-      runs.push(Run { start: from + gap, skipped: part.high })
-      return
+      input.skip(lone_gap_width(span.count, upcoming))
+      gap = lone_gaps[span.count * short_count + Int(upcoming % short_count)]
+      skipped += span.spare
+      runs.push(Run { start: span.from + gap, skipped })
+      if depth == 0 { return }
+      depth -= 1
+      span = copy waiting[depth]
+    } else {
+      span.descend(read_bounded(edit input, span.spare), edit waiting, edit depth)
     }
-
-    if count == 0 {
-      runs.push(Run { start: from, skipped: part.high })
-      return
-    }
-
-    middle = from + count / 2
-    skipped = low + read_bounded(edit input, part.high - low)
-
-    // allow(deep-input): Each call halves the list.
-    if skipped > low {
-      read_part(edit input, edit runs, Part { from, to: middle, low, high: skipped })
-    }
-
-    from = middle + 1
-    low = skipped
   }
 }
 
 // Writes numbers whose range the reader doesn't know. Two open numbers give the lowest, and how
 // many values are missing between it and the highest. Those two numbers are the bounds for the
 // rest.
-pub fn put_set<O: Output>(edit output: O, numbers: Ascending) {
+pub fn put_set(edit output: Writer, numbers: Ascending, job_size: Size = runs_in_job) {
   low = numbers.runs.first()?.skipped else return
   put_open(edit output, low)
   if numbers.count == 1 { return }
 
   high = numbers.runs[numbers.runs.size - 1].skipped
   put_open(edit output, high - low)
-  put_part(edit output, numbers.runs[1..], Part { from: 1, to: numbers.count - 1, low, high })
+  inside = Span { from: 1, count: numbers.count - 2, spare: high - low }
+  put_in_jobs(edit output, numbers.runs[1..], inside, low, job_size)
+}
+
+const runs_in_job = 8000
+
+// Does what `put_span` does, with the halves of a large range side by side.
+fn put_in_jobs(edit output: Writer, runs: [Run], whole: Span, skipped: u64, job_size: Size) {
+  require job_size > 0
+
+  if runs.size <= job_size { return put_span(edit output, runs, whole, skipped) }
+  started = count_started(runs, whole.middle())
+  below = if started > 0 { runs[started - 1].skipped - skipped } else { 0 }
+  put_bounded(edit output, below, whole.spare)
+
+  // allow(deep-input): Each call halves the list.
+  (lower, upper) = whole.halves(below)
+  (_, rest) = parallel.both_complete(
+    () => put_in_jobs(edit output, runs[..started], lower, skipped, job_size),
+    () => {
+      var piece = Writer.new()
+      put_in_jobs(edit piece, runs[started..], upper, skipped + below, job_size)
+      piece
+    },
+  )
+
+  output.append(rest)
 }
 
 pub fn read_set(edit input: Reader, count: Size) -> Ascending {
@@ -130,7 +183,7 @@ pub fn read_set(edit input: Reader, count: Size) -> Ascending {
   if count > 1 {
     spare = read_open(edit input)
     if i128(low) + i128(spare) + count - 1 > u64.max_value() { fail Malformed {} }
-    read_part(edit input, edit runs, Part { from: 1, to: count - 1, low, high: low + spare })
+    read_span(edit input, edit runs, Span { from: 1, count: count - 2, spare }, low)
   }
 
   Ascending { runs, count }

@@ -1,5 +1,5 @@
 import cursor/low_bits
-import ./codes { Meter, Writer }
+import ./codes { Meter }
 import ./helpers { numbers_of, packed, written }
 
 test "a list, worked by hand" {
@@ -73,4 +73,23 @@ test "least_bits is never more than the real size" (shape: List<(u8, u8)>, last_
     put(edit meter, numbers, spare)
     expect least_bits(numbers, spare) <= meter.bits
   }
+}
+
+test "the size of a job changes nothing" (members: Set<u16>, job_size: u8) {
+  numbers = Ascending.of(members.keys().sorted().map(member => u64(member)))
+  in_jobs = written((edit out) => put_set(edit out, numbers, 1 + Int(job_size % 4)))
+  expect in_jobs == written((edit out) => put_set(edit out, numbers))
+}
+
+test "the most numbers that a list can have, with a gap waiting at every depth, read back" {
+  count = 1 << 56
+  var numbers = Ascending {}
+  for depth in 0..=56 {
+    numbers.add(u64(numbers.count + 2 * depth + 2), (1 << depth) - numbers.count)
+  }
+
+  bits = written((edit out) => put(edit out, numbers, 200))
+  bytes = packed(bits)
+  var input = low_bits.reader(bytes)
+  expect read(edit input, count, 200) == numbers
 }
