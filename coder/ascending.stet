@@ -13,6 +13,11 @@ pub fn Ascending.of(numbers: [u64]) -> Ascending {
   list
 }
 
+pub inline fn Ascending.clear(edit self) {
+  @runs.clear()
+  @count = 0
+}
+
 // Adds `length` consecutive numbers, which have to be above all the others.
 pub inline fn Ascending.add(edit self, first: u64, length: Size) {
   require length > 0

@@ -12,8 +12,8 @@ import ./ranks
 import ./serials { Serials }
 import ./unassigned { Stretch, Unassigned }
 
-const runs_in_batch = 1024
-const batches_in_wave = 4
+const runs_in_batch = 320
+const batches_in_wave = 12
 
 // The stretches are of ranks at first, and then of positions.
 data Batch { sizes: List<Size>, stretches: List<Stretch> }

@@ -38,22 +38,23 @@ simd fn put_part(edit output: Writer, shipment: Shipment, index: Size) {
   simd512.enable()
 
   part = shipment.parts[index]
-  var ranker = Ranker.new(shipment.bits_from(index)), ranked = Ascending {}, start = 0
-  var limit = shipment.parts[index..].sum(each => each.shirts)
-  var previous_size = if index == 0 { 0 } else { shipment.parts[index - 1].last_size() }
-  for carton in part.cartons {
-    put_flag(edit output, carton.size == previous_size)
-    if carton.size != previous_size { put_open(edit output, u64(carton.size)) }
+  var ranker = Ranker.new(part.set), limit = part.shirts
+  for other in shipment.parts[index + 1..] {
+    ranker.add_later(part.set, other.set)
+    limit += other.shirts
+  }
 
-    ranked.runs.clear()
-    ranked.count = 0
-    for word in part.words[start..carton.end] {
-      ranker.assign(Size(part.set[Size(word.key)].key), word.bits, edit ranked)
-    }
+  var previous_size = if index > 0 { shipment.parts[index - 1].last_size } else { 0 }
+  var ranked = Ascending {}, start = 0
+  for end in part.ends {
+    ranked.clear()
+    for word in part.words[start..end] { ranker.assign(word.key, word.bits, edit ranked) }
+    start = end
 
+    put_flag(edit output, ranked.count == previous_size)
+    if ranked.count != previous_size { put_open(edit output, u64(ranked.count)) }
     ranks.put(edit output, ranked, limit)
-    start = carton.end
-    limit -= carton.size
-    previous_size = carton.size
+    limit -= ranked.count
+    previous_size = ranked.count
   }
 }

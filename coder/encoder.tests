@@ -19,3 +19,23 @@ test "nor in a plant's" {
   expect_same_in_parts(plant.ship_from_lines(600, 8, 1))
   expect_same_in_parts(scanned(plant.ship_assorted(600, 1), 1))
 }
+
+fn put_in_parts(cartons: [List<u64>]) {
+  var output = Writer.new()
+  put(edit output, Shipment.of(cartons, part_shirts: 1))
+}
+
+// With so few numbers, most shipments repeat one.
+type Tag = u64 where it < 200
+
+test "a repeat is refused in the same words, however the shipment is divided" (
+  tags: List<List<Tag>>,
+) {
+  cartons = tags.map(carton => carton.map(tag => u64(tag)))
+  _ = Shipment.of(cartons) catch duplicate {
+    expect put_in_parts(cartons) fails duplicate
+    return
+  }
+
+  expect_same_in_parts(cartons)
+}

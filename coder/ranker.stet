@@ -1,16 +1,16 @@
 // The encoder's counting tree, which turns shirts into *ranks*. A shirt's rank is its place, in
 // order of serial number, among the shirts that aren't in an earlier carton.
 //
-// Each unassigned shirt has a bit, and the tree stands over the words of bits. It's wide, so that a
-// million shirts need only four levels, and a node is updated by vector instructions.
+// There's one for each part of a shipment. Each of the part's shirts has a bit, and the tree stands
+// over the words of bits. It's wide, so it has few levels, and a node is updated by one vector.
 
 import hint
 import cpu/simd512
 import ./ascending { Ascending }
 import ./codes { lowest_bits }
+import ./words { Word }
 
-const fanout_bits = 4
-const fanout = 1 << fanout_bits
+const fanout = 16
 
 // A tree counts in u32s, so that a node is one vector. This many levels cover 2^30 bits, and a
 // larger shipment has several trees.
@@ -26,16 +26,19 @@ const counted_in: List<Node> = List.filled_by(fanout, child => {
   row
 })
 
+// `later` is how many shirts the later parts have in lower words.
+data Leaf { unassigned: u64, later: Int = 0 }
+
 pub type Ranker {
-  words: List<u64>,
-  levels: List<List<Node>>,  // The first is just above the words, and the last has the roots.
+  leaves: List<Leaf>,
+  levels: List<List<Node>>,  // The first is just above the leaves, and the last has the roots.
   totals: List<u32>,         // How many shirts each tree has, if there are several.
 }
 
-pub simd fn Ranker.new(take words: List<u64>, level_limit: Size = max_levels) -> Ranker {
+pub simd fn Ranker.new(words: [Word], level_limit: Size = max_levels) -> Ranker {
   simd512.enable()
 
-  var levels = List<List<Node>>(), counts = words.map(word => u32(word.count_ones()))
+  var levels = List<List<Node>>(), counts = words.map(word => u32(word.bits.count_ones()))
   while counts.size > 1 and levels.size < level_limit {
     counts.grow_to(counts.size.round_up(fanout), 0)
     var level = List.filled(counts.size / fanout, [u32(0); fanout])
@@ -53,18 +56,33 @@ pub simd fn Ranker.new(take words: List<u64>, level_limit: Size = max_levels) ->
     levels.push(level)
   }
 
-  Ranker { words, levels, totals: counts }
+  Ranker { leaves: words.map(word => Leaf { unassigned: word.bits }), levels, totals: counts }
+}
+
+// Counts a later part's shirts too, since they're all unassigned. `words` are those that this was
+// made from, and both lists are in order of key.
+pub simd fn Ranker.add_later(edit self, words: [Word], later: [Word]) {
+  var at = 0, count = 0
+  for i, edit leaf in @leaves {
+    while at < later.size and later[at].key < words[i].key {
+      count += later[at].bits.count_ones()
+      at += 1
+    }
+
+    leaf.later += count
+    if at < later.size and later[at].key == words[i].key { leaf.unassigned |= later[at].bits }
+  }
 }
 
 // Assigns the shirts in one word to a carton, and adds their ranks to those of its lower shirts.
-pub inline fn Ranker.assign(edit self, index: Size, shirts: u64, edit ranks: Ascending) {
+pub inline fn Ranker.assign(edit self, index: Int, shirts: u64, edit ranks: Ascending) {
   // A shirt can be packed only once.
-  require shirts & ~@words[index] == 0
+  require shirts & ~@leaves[index].unassigned == 0
 
-  others = @words[index] ^ shirts
-  @words[index] = others
+  others = @leaves[index].unassigned ^ shirts
+  @leaves[index].unassigned = others
   count = u32(shirts.count_ones())
-  var before = 0, child = index
+  var before = @leaves[index].later, child = index
   for edit level in @levels {
     edit node = level[child / fanout]
     slot = child % fanout

@@ -1,10 +1,26 @@
 import random
 
 test "ranks leave out the shirts of earlier cartons, but not those of the same one" {
-  var ranker = Ranker.new([0b111111]), first = Ascending {}, second = Ascending {}
+  var ranker = Ranker.new([Word { key: 0, bits: 0b111111 }])
+  var first = Ascending {}
+  var second = Ascending {}
   ranker.assign(0, 0b000110, edit first)
   ranker.assign(0, 0b101001, edit second)
   expect first == Ascending.of([1, 2]) and second == Ascending.of([0, 1, 3])
+}
+
+test "a later part's shirts count, whether or not they share a word with this one's" {
+  words = [Word { key: 1, bits: 0b1101 }, Word { key: 5, bits: 0b1 }]
+  var ranker = Ranker.new(words), ranks = Ascending {}
+  ranker.add_later(words, [
+    Word { key: 0, bits: 0b11 },
+    Word { key: 1, bits: 0b10 },
+    Word { key: 9, bits: 1 },
+  ])
+  ranker.add_later(words, [Word { key: 3, bits: 0b111 }])
+  ranker.assign(0, 0b1101, edit ranks)
+  ranker.assign(1, 0b1, edit ranks)
+  expect ranks == Ascending.of([2, 4, 5, 9])
 }
 
 // Empties a tree, a random carton at a time, beside a list of the bits that are left.
@@ -15,7 +31,8 @@ fn expect_same_as_list(word_count: Size, seed: u8, level_limit: Size = max_level
     if (words[bit / 64] >> (bit % 64)) & 1 == 1 { left.push(bit) }
   }
 
-  var ranker = Ranker.new(words, level_limit)
+  var ranker =
+    Ranker.new(List.filled_by(word_count, key => Word { key, bits: words[key] }), level_limit)
   while not left.is_empty() {
     // A carton takes some or all of a stretch of what's left, which may empty whole nodes.
     from = rng.below(left.size)

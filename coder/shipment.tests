@@ -1,9 +1,9 @@
 test "each carton's words say where they are in the set, whether the numbers are near or far" {
-  for far in [u64(1000), 1 << 63] {
+  for far in [u64(1000), 1_000_000, 1 << 63] {
     shipment = Shipment.of([[12, 10, 11], [], [far + 1, 3, far]])
     expect shipment.serials() == Ascending.of([3, 10, 11, 12, far, far + 1])
     part = shipment.parts[0]
-    expect part.cartons.map(carton => carton.end) == [1, 1, 3]
+    expect part.ends == [1, 1, 3]
     expect part.words.map(word => word.key) == [0, 0, 1]
     expect part.words.map(word => word.bits) == [0b111 << 10, 1 << 3, u64(0b11) << (far % 64)]
   }
@@ -54,9 +54,13 @@ test "the lowest repeated number is refused, and nothing else is" (tags: List<Li
   expect Shipment.of(cartons) succeeds
 }
 
-test "a part knows which shirts are in it or a later one, and a repeat between parts is found" {
+test "the parts' numbers are merged, and a repeat between parts is found" {
   shipment = Shipment.of([[1, 64], [0, 130], [65]], part_shirts: 1)
   expect shipment.parts.map(part => part.set.map(word => word.key)) == [[0, 1], [0, 2], [1]]
-  expect shipment.bits_from(1) == [0b01, 0b10, 0b100]
-  expect Shipment.of([[1, 64], [0, 130], [64]], part_shirts: 1) fails :in_two_cartons(64, 0, 2)
+  expect shipment.serials() == Ascending.of([0, 1, 64, 65, 130])
+  expect Shipment.of([[1, 64], [0, 130], [64]], part_shirts: 1).serials() fails :in_two_cartons(
+    64,
+    0,
+    2,
+  )
 }

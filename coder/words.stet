@@ -5,16 +5,13 @@ import cpu/simd512
 import sorted/numbers
 
 // Bit k stands for serial number `64 * key + k`.
-pub data Word { key: u64, bits: u64 }
-
-// `end` is where the carton's words end.
-pub data Carton { size: Size, end: Size }
+pub data Word { key: Int, bits: u64 }
 
 const lanes = 16
 const max_rows = 16
 
 // Adds each carton's words in order of key, and where they end. A repeated number has one bit.
-pub simd fn add_cartons(edit words: List<Word>, cartons: [List<u64>], edit ends: List<Carton>) {
+pub simd fn add_cartons(edit words: List<Word>, cartons: [List<u64>], edit ends: List<Size>) {
   simd512.enable()
 
   var rows = [[u32(0); lanes]; max_rows], sorted = List<u64>()
@@ -24,13 +21,13 @@ pub simd fn add_cartons(edit words: List<Word>, cartons: [List<u64>], edit ends:
     }
 
     start = words.size
-    if not (lanes <= carton.size <= lanes * max_rows
-        and add_clustered(edit words, carton, edit rows)) {
+    fits_rows = lanes <= carton.size <= lanes * max_rows
+    if not (fits_rows and add_clustered(edit words, carton, edit rows)) {
       words.truncate(start)
       add_any(edit words, carton, edit sorted)
     }
 
-    ends.push(Carton { size: carton.size, end: words.size })
+    ends.push(words.size)
   }
 }
 
@@ -72,7 +69,7 @@ inline fn add_clustered(
       }
     }
 
-    key = ((first >> 32) << 26) | u64(base >> 6)
+    key = Int(((first >> 32) << 26) | u64(base >> 6))
     words.push(Word { key, bits: u64(union(low)) | (u64(union(high)) << 32) })
     next = least(beyond) +% base +% 64
     if next <= base | 63 { return true }
@@ -117,6 +114,6 @@ fn add_sorted(edit words: List<Word>, serials: [u64]) {
       at += 1
     }
 
-    words.push(Word { key, bits })
+    words.push(Word { key: Int(key), bits })
   }
 }

@@ -6,10 +6,10 @@ fn expect_words(carton: List<u64>) {
     bits_of.get_or_insert(serial / 64, 0) |= u64(1) << (serial % 64)
   }
 
-  var words = List<Word>(), ends = List<Carton>()
+  var words = List<Word>(), ends = List<Size>()
   add_cartons(edit words, [carton], edit ends)
-  expect words == bits_of.map((key, bits) => Word { key, bits })
-  expect ends == [Carton { size: carton.size, end: words.size }]
+  expect words == bits_of.map((key, bits) => Word { key: Int(key), bits })
+  expect ends == [words.size]
 }
 
 test "any carton" (carton: List<u64>) { expect_words(carton) }
