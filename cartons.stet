@@ -19,12 +19,9 @@ import crc
 import cursor
 import system
 import cursor/low_bits { Reader }
-import ./coder/codes { Malformed, Writer, put_flag, put_open, read_flag, read_open }
+import ./coder/codes { Malformed, Writer, put_open, read_open }
 import ./coder/decoder
 import ./coder/encoder
-import ./coder/interpolative
-import ./coder/ranker { Ranker }
-import ./coder/ranks
 import ./coder/shipment { Shipment }
 
 const format: u8 = 1

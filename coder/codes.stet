@@ -10,7 +10,6 @@
 // that it's w bits wide, and that w + 1 is k + 1 bits wide. It's written as k zeros, a one, the low
 // k bits of w + 1, and then the number without its top bit.
 
-import hint
 import cursor/low_bits { Reader }
 
 // The bits don't describe any shipment.
@@ -39,7 +38,6 @@ pub Writer is Output {
     if width <= 56 {
       @put_short(value, width)
     } else {
-      hint.cold_path()
       @put_short(value, 32)
       @put_short(value >> 32, width - 32)
     }
@@ -50,10 +48,7 @@ inline fn Writer.put_short(edit self, value: u64, width: Width) {
   require width <= 56
 
   at = @size / 8
-  if at + 8 > @bytes.size {
-    hint.cold_path()
-    @bytes.grow_to(at + 256, 0)
-  }
+  if at + 8 > @bytes.size { @bytes.grow_to(at + 256, 0) }
 
   word = @last_byte | (lowest_bits(value, width) <<% (@size % 8))
   @bytes.store_le64(at, word)

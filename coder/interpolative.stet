@@ -1,10 +1,10 @@
 // Binary interpolative coding (Moffat and Stuiver) of numbers that are strictly ascending.
 //
-// The reader knows how many numbers there are, and a range that holds them. That range is given as
-// its `low` end and how many `spare` values it has, which are the ones that aren't among the
-// numbers. The middle number is written first, as how many spare values are below it, which is a
-// bounded number. That gives each half a narrower range, and the halves follow, lower first. A
-// range with no spare values takes no bits, so an unbroken bundle is free.
+// The reader knows how many numbers there are, and a range that holds them. That range is given by
+// how many values are `skipped` below it and how many `spare` values it has, which are the ones
+// that aren't among the numbers. The middle number is written first, as how many spare values are
+// below it, which is a bounded number. That gives each half a narrower range, and the halves
+// follow, lower first. A range with no spare values takes no bits, so an unbroken bundle is free.
 
 import parallel
 import cursor/low_bits { Reader }
@@ -53,6 +53,8 @@ pub inline fn put<O: Output>(edit output: O, numbers: Ascending, spare: u64) {
 
 // `runs` are those that follow a gap in the range.
 simd fn put_span<O: Output>(edit output: O, runs: [Run], whole: Span, skipped_before: u64) {
+  claim terminates
+
   var span = whole, skipped = skipped_before, rest = runs, waiting = none_waiting(), depth: Size = 0
   while span.spare > 0 {
     if span.is_one_gap() {
@@ -120,8 +122,12 @@ pub fn read(edit input: Reader, count: Size, spare: u64) -> Ascending {
 
 // Adds a run for each gap.
 simd fn read_span(edit input: Reader, edit runs: List<Run>, whole: Span, skipped_before: u64) {
+  claim terminates
+
   var span = whole, skipped = skipped_before, waiting = none_waiting(), depth: Size = 0
   while span.spare > 0 {
+    decreases (input.remaining(), depth)
+
     if span.is_one_gap() {
       upcoming = input.peek()
       input.skip(lone_gap_width(span.count, upcoming))
@@ -162,8 +168,9 @@ fn put_in_jobs(edit output: Writer, runs: [Run], whole: Span, skipped: u64, job_
   below = if started > 0 { runs[started - 1].skipped - skipped } else { 0 }
   put_bounded(edit output, below, whole.spare)
 
-  // allow(deep-input): Each call halves the list.
   (lower, upper) = whole.halves(below)
+
+  // allow(may-not-terminate): Each call halves the list.
   (_, rest) = parallel.both_complete(
     () => put_in_jobs(edit output, runs[..started], lower, skipped, job_size),
     () => {

@@ -4,7 +4,6 @@
 // There's one for each part of a shipment. Each of the part's shirts has a bit, and the tree stands
 // over the words of bits. It's wide, so it has few levels, and a node is updated by one vector.
 
-import hint
 import cpu/simd512
 import ./ascending { Ascending }
 import ./codes { lowest_bits }
@@ -94,7 +93,6 @@ pub inline fn Ranker.assign(edit self, index: Int, shirts: u64, edit ranks: Asce
   }
 
   if @totals.size > 1 {
-    hint.cold_path()
     for total in @totals[..child] { before += total }
     @totals[child] -= count
   }

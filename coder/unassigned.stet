@@ -5,8 +5,6 @@
 // Those shirts lie in *stretches* of consecutive positions, and this is a B-tree of the stretches.
 // A plant leaves only one for each line and each shirt in rework, so the tree stays small.
 
-import arrays
-import hint
 import masks
 import cpu/simd512
 
@@ -48,36 +46,67 @@ pub fn Unassigned.new(shirts: Size, tree_size: Size = max_tree_size) -> Unassign
 }
 
 // Assigns each run of ranks in turn, and returns the positions of their shirts.
-pub simd fn Unassigned.assign(edit self, runs: [Stretch]) -> List<Stretch> {
-  simd512.enable()
-
-  var stretches = List<Stretch>(), path = [(u32(0), u32(0)); max_height]
+pub fn Unassigned.assign(edit self, runs: [Stretch]) -> List<Stretch> {
+  var stretches = List<Stretch>()
   stretches.reserve(runs.size + runs.size / 2)
+  if @trees.size == 1 { return @trees[0].assign(runs, stretches) }
+
   for run in runs {
-    var rank = run.first, left = run.length, index = 0
-    while left > 0 {
-      edit tree = @trees[index]
+    var rank = run.first, left = run.length
+    for edit tree in @trees {
       size = Int(tree.nodes[0].total())
-      if rank >= size {
-        hint.cold_path()
-        rank -= size
-        index += 1
-      } else if tree.assign(u32(rank), left, edit path) is some(stretch) {
-        stretches.push(stretch)
-        left -= stretch.length
-      } else {
-        hint.cold_path()
-        tree.make_room(u32(rank))
-      }
+      length = (size - rank).clamp(0, left)
+      stretches = tree.assign([Stretch { first: rank, length }], stretches)
+      rank = max(rank - size, 0)
+      left -= length
     }
   }
 
   stretches
 }
 
-// Assigns the shirt of this rank, and those after it in its stretch, up to `most` in all. Returns
-// none if that would split a stretch whose leaf is full.
-inline fn Tree.assign(edit self, rank: u32, most: Size, edit path: Path) -> Stretch? {
+// Returns `stretches` with the runs' positions added.
+simd fn Tree.assign(edit self, runs: [Stretch], take stretches: List<Stretch>) -> List<Stretch> {
+  simd512.enable()
+
+  var path = [(u32(0), u32(0)); max_height]
+  for run in runs {
+    var left = u32(run.length)
+    while left > 0 {
+      (index, rank) = @find_leaf(u32(run.first), edit path)
+      edit leaf = @nodes[index]
+      slot = leaf.slot_of(rank)
+      available = leaf.ends[slot] - rank
+      position = leaf.targets[slot] - available
+
+      // The shirts before this one stay behind, as a stretch of their own.
+      if rank > leaf.start_of(slot) {
+        if leaf.is_full() {
+          @make_room(u32(run.first))
+          continue
+        }
+
+        leaf.insert(slot, rank, position)
+      }
+
+      // As a branch, and not a `min`, this lets the next run start before this search has ended.
+      if available >= left {
+        @shrink(path, index, rank, left)
+        stretches.push(Stretch { first: @first + position, length: left })
+        break
+      }
+
+      @shrink(path, index, rank, available)
+      stretches.push(Stretch { first: @first + position, length: available })
+      left -= available
+    }
+  }
+
+  stretches
+}
+
+// Returns the index of the leaf that has the shirt of this rank, and the shirt's rank there.
+inline fn Tree.find_leaf(self, rank: u32, edit path: Path) -> (u32, u32) {
   var index = u32(0), inner_rank = rank
   for level in 0..@height {
     node = @nodes[index]
@@ -87,31 +116,16 @@ inline fn Tree.assign(edit self, rank: u32, most: Size, edit path: Path) -> Stre
     index = node.targets[slot]
   }
 
-  edit leaf = @nodes[index]
-  slot = leaf.slot_of(inner_rank)
-  available = leaf.ends[slot] - inner_rank
-  position = leaf.targets[slot] - available
-  if inner_rank > leaf.start_of(slot) {
-    if leaf.is_full() { return none }
-    leaf.insert(slot, inner_rank, position)
-  }
+  (index, inner_rank)
+}
 
-  // As a branch, this lets the next run start before this one's search has ended.
-  var length = most
-  if available < most {
-    hint.cold_path()
-    length = available
-  }
-
-  leaf.shrink(inner_rank, u32(length))
-  for level in 0..@height { @nodes[path[level].0].shrink(path[level].1, u32(length)) }
-  Stretch { first: @first + position, length }
+inline fn Tree.shrink(edit self, path: Path, leaf: u32, rank: u32, shirts: u32) {
+  @nodes[leaf].shrink(rank, shirts)
+  for level in 0..@height { @nodes[path[level].0].shrink(path[level].1, shirts) }
 }
 
 // Takes a step toward making room in the leaf that has this rank.
 fn Tree.make_room(edit self, rank: u32) {
-  hint.no_inline()
-
   if @make_room_under(0, @height, rank) { return }
   root = copy @nodes[0]
   @nodes[0] = Node.of(root.total(), u32(@nodes.size))
@@ -121,6 +135,8 @@ fn Tree.make_room(edit self, rank: u32) {
 
 // Returns false if this node has to be split first.
 simd fn Tree.make_room_under(edit self, index: u32, height: Size, rank: u32) -> Bool {
+  claim terminates
+
   simd512.enable()
 
   if height == 0 { return @nodes[index].drop_empty() }
@@ -195,8 +211,9 @@ inline fn Node.drop_empty(edit self) -> Bool {
 inline fn Node.split_off_front(edit self) -> Node {
   half = fanout / 2
   shirts = @ends[half - 1]
-  front = Node { ends: arrays.map(@ends, end => min(end, shirts)), targets: @targets }
+  var front = copy self
   for k in 0..fanout {
+    front.ends[k] = min(front.ends[k], shirts)
     from = min(k + half, fanout - 1)
     @ends[k] = @ends[from] - shirts
     @targets[k] = @targets[from]
