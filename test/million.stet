@@ -21,7 +21,7 @@ fn measure(shape: Str, checksum: u32, shipment: [List<u64>]) {
   end = Clock.monotonic()
 
   bits = (8.0 * F64(bytes.size) / F64(shirts)).to_fixed(2)
-  times = "encode {(encoded - start).ms()} ms, decode {(end - encoded).ms()} ms"
+  times = "encode {in_ms(encoded - start)}, decode {in_ms(end - encoded)}"
   Console.print("{shape}: {bytes.size} bytes, {bits} bits a shirt, {times}")
 
   if decoded != shipment.map(carton => carton.sorted()) {
@@ -32,13 +32,27 @@ fn measure(shape: Str, checksum: u32, shipment: [List<u64>]) {
   if end - start > time_limit { fail Failed { shape, reason: "too slow" } }
 }
 
+fn in_ms(time: Duration) -> Text { "{(1000.0 * time.float_seconds()).to_fixed(1)} ms" }
+
 fn in_cartons(serials: [u64], carton_size: Size) -> List<List<u64>> {
   serials.chunks(carton_size).map(carton => copy carton)
+}
+
+// The two cartons are far apart, so different cores look at them.
+fn check_refusal(take shipment: List<List<u64>>) {
+  serial = shipment[100][5]
+  shipment[12_000].push(serial)
+  _ = cartons.encode(shipment) catch duplicate {
+    if duplicate == :in_two_cartons(serial, 100, 12_000) { return }
+  }
+
+  fail Failed { shape: "a repeated number", reason: "not refused, or the wrong cartons named" }
 }
 
 fn main() {
   shipment = Plant {}.ship(shirts, 1)
   measure("a plant's shipment", 0x685c_5131, shipment)
+  check_refusal(shipment)
   measure("the same, scanned in any order", 0x685c_5131, scanned(shipment, 1))
   measure("eight lines", 0x77fb_670c, Plant {}.ship_from_lines(shirts, 8, 1))
   measure("assorted cartons", 0xe286_8cb2, scanned(Plant {}.ship_assorted(shirts, 1), 1))
