@@ -35,16 +35,25 @@ A serial number is any u64. A carton's numbers may be given in any order, and co
 2. A shirt can be packed only once, so each carton is coded by its shirts' ranks among those still unassigned. A counting tree turns shirts into ranks and back.
 3. Each carton's ranks use the smaller of run coding and interpolative coding. A carton that's just the next shirts off the line, and as full as the one before, takes at most four bits.
 
-The top of cartons.stet describes the format. These are the sizes and rough times for a million shirts on one core, which test/million.stet prints:
+The top of cartons.stet describes the format.
+
+## Speed
+Only two steps look at each shirt. `encode` starts by turning each carton into a few words of bits, with vector instructions, and `decode` ends by listing the numbers. All the rest works on whole runs of shirts. A large shipment is shared among the cores that are free, and the bytes are the same on any number of them.
+
+These are the sizes and rough times for a million shirts on four cores, which test/million.stet prints:
 
 | Shipment | Bits a shirt | Encode | Decode |
 |-|-:|-:|-:|
-| A plant's, with 72 to a carton, 2% rejected and 1% reworked | 0.42 | 12 ms | 8 ms |
-| The same, with each carton scanned in any order | 0.42 | 50 ms | 8 ms |
-| The same shirts, dealt to cartons at random | 14.22 | 65 ms | 65 ms |
-| One shirt to a carton | 20.75 | 75 ms | 120 ms |
-| All in one carton | 0.22 | 28 ms | 3 ms |
-| Random 64-bit numbers | 59.79 | 65 ms | 70 ms |
+| One line's, with 72 to a carton, 2% rejected and 1% reworked | 0.42 | 3 ms | 4 ms |
+| The same, with each carton scanned in any order | 0.42 | 3 ms | 4 ms |
+| Eight lines' | 0.69 | 3 ms | 3 ms |
+| Assorted cartons of four sizes | 1.76 | 4 ms | 4 ms |
+| One line's shirts, dealt to cartons at random | 14.22 | 45 ms | 120 ms |
+| One shirt to a carton | 20.75 | 70 ms | 145 ms |
+| All in one carton | 0.22 | 14 ms | 4 ms |
+| Random 64-bit numbers | 59.79 | 115 ms | 140 ms |
+
+On one core, as in a server's request, most take about twice as long. bench/main.stet is the load that the package was tuned on. `stet build bench/main.stet -o tmp/bench` builds it, and its 180 round trips take about a second.
 
 ## What's proved, and what isn't
 Proved:
@@ -52,7 +61,7 @@ Proved:
 - A number that's read within bounds is always inside them, whatever the bits are. Given a bounded number's code followed by any bits, the reader works out the same number and length. Getting those bits into and out of bytes is only tested.
 
 Only tested:
-- Each carton decodes to exactly its own numbers, and uses the smaller coding. The bytes are compared with those of a plain encoder that shares no code with the package, on every packing of six shirts in three cartons, on generated shipments and on made-up plants. The round trip is also run on the million-shirt shipments above.
-- A list with a flipped bit or a missing end is refused, and a forged one doesn't make `decode` panic as long as `max_shirts` fits in memory.
+- Each carton decodes to exactly its own numbers, and uses the smaller coding. The bytes are compared with those of a plain encoder that shares no code with the package, on every packing of six shirts in three cartons, on generated shipments and on made-up plants. The million-shirt shipments above are run on several cores, and have to read back, with the checksums that the package's first version wrote.
+- A list with a flipped bit or a missing end is refused, and a forged one doesn't make `decode` panic as long as `max_shirts` fits in memory. Forged lists are read or refused just as a plain decoder does, and never put a shirt in two cartons.
 
-Checked at run time: the counting tree never assigns a shirt twice, and no index or sum goes out of range. A failure of either would be a bug, and would panic.
+Checked at run time: `encode` never assigns a shirt twice, and no index goes out of range. Nor does a sum, apart from those in vector code, which are only tested. A failed check would be a bug, and would panic.
