@@ -21,6 +21,7 @@ import system
 import cursor/low_bits { Reader }
 import ./coder/codes { Malformed, Writer, put_open, read_open }
 import ./coder/decoder
+import ./coder/duplicate
 import ./coder/encoder
 import ./coder/shipment { Shipment }
 
@@ -29,7 +30,7 @@ const checksum_size = 4
 
 // Why `encode` refused a shipment. It's `:in_two_cartons(serial, first, second)` or
 // `:twice_in_one_carton(serial, carton)`, and a carton is named by its position, counting from 0.
-pub type Duplicate = shipment.Duplicate
+pub type Duplicate = duplicate.Duplicate
 
 // Why `decode` refused some bytes.
 pub type Unreadable =

@@ -1,25 +1,10 @@
 // Puts a shipment's shirts in order of serial number, which is also how a duplicate is found.
 
-import sorted/numbers
 import ./ascending { Ascending, Run }
 import ./codes { lowest_bits }
+import ./duplicate { Duplicate }
 import ./marks { Marks }
 import ./words { Word }
-
-// Cartons are named by their positions in the shipment, counting from 0.
-pub type Duplicate =
-  | in_two_cartons(serial: u64, first: Size, second: Size)
-  | twice_in_one_carton(serial: u64, carton: Size)
-
-pub Duplicate is Shown {
-  fn text(self) -> Text {
-    match self {
-      :in_two_cartons(serial, first, second) =>
-        "serial {serial} is in both carton {first} and carton {second}"
-      :twice_in_one_carton(serial, carton) => "serial {serial} is listed twice in carton {carton}"
-    }
-  }
-}
 
 // The cartons, in parts that can be worked on side by side.
 pub data Shipment { cartons: [List<u64>], shirts: Size, parts: List<Part> }
@@ -49,7 +34,7 @@ pub fn Shipment.of(cartons: [List<u64>], part_shirts: Size = min_part_shirts) ->
   // Each thread's heap stays as large as it has ever been, so the largest lists come from this one.
   var parts = groups.map(group => Part.with_room_for(group))
   parts.parallel_each((i, edit part) => part.fill(groups[i]))
-  if parts.any(part => part.has_repeat) { fail duplicate(cartons, lowest_repeat(cartons)) }
+  if parts.any(part => part.has_repeat) { fail Duplicate.of(cartons) }
 
   Shipment { cartons, shirts, parts }
 }
@@ -78,7 +63,7 @@ pub fn Shipment.serials(self) -> Ascending fails Duplicate {
   if @parts is [only] { return runs_of(only.set) }
 
   serials = runs_of(@set())
-  if serials.count < @shirts { fail duplicate(@cartons, lowest_repeat(@cartons)) }
+  if serials.count < @shirts { fail Duplicate.of(@cartons) }
   serials
 }
 
@@ -148,35 +133,4 @@ simd fn runs_of(set: [Word]) -> Ascending {
   }
 
   Ascending { runs, count }
-}
-
-fn lowest_repeat(cartons: [List<u64>]) -> u64 {
-  var serials = cartons.flatten()
-  numbers.sort_u64s(edit serials)
-  for i in 1..serials.size {
-    if serials[i] == serials[i - 1] { return serials[i] }
-  }
-
-  panic("a number is repeated")
-}
-
-// Says where a repeated serial number is listed.
-fn duplicate(cartons: [List<u64>], serial: u64) -> Duplicate {
-  // No carton is blamed for a number that it doesn't list, and two that share one are never passed
-  // off as one.
-  claim match result {
-    :in_two_cartons(named, a, b) =>
-      named == serial and a < b < cartons.size and cartons[a].has(serial) and cartons[b].has(serial)
-    :twice_in_one_carton(named, only) => named == serial
-      and only < cartons.size
-      and every i in 0..cartons.size { cartons[i].has(serial) == (i == only) }
-  }
-
-  first =
-    cartons.find_where(carton => carton.has(serial)) else panic("the serial came from a carton")
-  for second in first + 1..cartons.size {
-    if cartons[second].has(serial) { return :in_two_cartons(serial, first, second) }
-  }
-
-  :twice_in_one_carton(serial, first)
 }
