@@ -53,6 +53,11 @@ Unreadable is Shown {
 
 // Codes the serial numbers in each carton. A carton's numbers may be in any order.
 pub fn encode(cartons: [List<u64>]) -> List<u8> fails Duplicate {
+  // A shipment is refused just when it lists a number twice. The refusal is about the lowest such
+  // number, and names the first two cartons that list it, or the one if no other does.
+  claim fails == any serial: u64 { duplicate.is_repeated(cartons, serial) }
+  claim if fails refusal { refusal.describes(cartons) }
+
   sorted = Shipment.of(cartons)
   var output = Writer.new()
   output.put_bits(u64(format), 8)

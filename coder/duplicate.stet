@@ -1,6 +1,7 @@
 // Says which number a shipment repeats, and where. This only runs once a shipment is being refused.
 
 import sorted/numbers
+import ./counting { shirts_in }
 
 // Cartons are named by their positions in the shipment, counting from 0.
 pub type Duplicate =
@@ -18,7 +19,7 @@ pub Duplicate is Shown {
 }
 
 pub spec fn is_repeated(cartons: [List<u64>], serial: u64) -> Bool {
-  cartons.flat_map(carton => carton).count_of(serial) > 1
+  shirts_in(cartons).count_of(serial) > 1
 }
 
 // Whether this is the one right refusal of these cartons.
@@ -89,5 +90,5 @@ proof fn only_holder_has_all(cartons: [List<u64>], serial: u64, only: Int) {
   require 0 <= only < cartons.size
   require every i in 0..cartons.size { i == only or not cartons[i].has(serial) }
 
-  claim cartons.flat_map(carton => carton).count_of(serial) == cartons[only].count_of(serial)
+  claim shirts_in(cartons).count_of(serial) == cartons[only].count_of(serial)
 }

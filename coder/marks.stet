@@ -96,7 +96,9 @@ inline fn Marks.counted(take blocks: List<Block>) -> Marks {
 
 // `number` may be at most the limit.
 pub inline fn Marks.count_below(self, number: Size) -> Size {
+  require number / 64 < @blocks.size
   claim result == @rank(number)
+  claim never panics
 
   block = @blocks[number / 64]
   proof {
