@@ -5,7 +5,90 @@
 // `skipped` is how many lower values aren't in the list, and it rises from each run to the next.
 pub data Run { start: Size, skipped: u64 }
 
-pub data Ascending { runs: List<Run> = [], count: Size = 0 }
+pub type Ascending { pub readonly runs: List<Run> = [], pub readonly count: Size = 0 }
+  claim are_runs(@runs, @count)
+
+pub spec fn are_runs(runs: [Run], count: Int) -> Bool {
+  rise(runs)
+    and if runs.size == 0 {
+      count == 0
+    } else {
+      runs[0].start == 0
+        and runs[runs.size - 1].start < count
+        and runs[runs.size - 1].skipped + count <= 1 << 64
+    }
+}
+
+pub spec fn rise(runs: [Run]) -> Bool {
+  every j in 0..runs.size {
+    every i in 0..j {
+      runs[i].start < runs[j].start and runs[i].skipped < runs[j].skipped
+    }
+  }
+}
+
+// The numbers that the runs stand for.
+pub spec fn Ascending.numbers(self) -> [Int] {
+  opaque
+
+  claim result.size == @count
+  claim every i in 0..@count { result[i] == i + skipped_at(@runs, i) }
+
+  range_list(0, @count).map(i => i + skipped_at(@runs, i))
+}
+
+// What the last run to start at or before this index has skipped.
+pub spec fn skipped_at(runs: [Run], index: Int) -> Int {
+  claim result >= 0
+
+  last = runs.last() else return 0
+  if last.start <= index { last.skipped } else { skipped_at(runs[..runs.size - 1], index) }
+}
+
+// A run's numbers are consecutive, and it's as long as it can be.
+pub proof fn runs_are_whole(list: Ascending, run: Size) {
+  require run < list.runs.size
+
+  spec (start, end, numbers) = (list.runs[run].start, list.end_of(run), list.numbers())
+  claim start < end <= list.count
+  claim every i in start..end { numbers[i] == list.runs[run].skipped + i }
+  claim start == 0 or numbers[start - 1] + 1 < numbers[start]
+  claim end == list.count or numbers[end - 1] + 1 < numbers[end]
+
+  prove every i in start..end { numbers[i] == list.runs[run].skipped + i } by {
+    in_run(list.runs, run, i)
+  }
+
+  if run > 0 { in_run(list.runs, run - 1, start - 1) }
+  if run + 1 < list.runs.size { in_run(list.runs, run + 1, end) }
+}
+
+pub proof fn in_run(runs: [Run], run: Int, index: Int) {
+  require rise(runs), 0 <= run < runs.size, runs[run].start <= index
+  require run + 1 == runs.size or index < runs[run + 1].start
+
+  claim skipped_at(runs, index) == runs[run].skipped
+
+  if run + 1 < runs.size { in_run(runs[..runs.size - 1], run, index) }
+}
+
+pub proof fn skipped_rises(runs: [Run], low: Int, high: Int) {
+  require rise(runs), low <= high
+
+  claim skipped_at(runs, low) <= skipped_at(runs, high)
+  claim runs.size == 0 or skipped_at(runs, high) <= runs[runs.size - 1].skipped
+
+  if runs.size > 0 { skipped_rises(runs[..runs.size - 1], low, high) }
+}
+
+pub fn Ascending.new() -> Ascending { Ascending {} }
+
+pub inline fn Ascending.of_runs(take runs: List<Run>, count: Size) -> Ascending {
+  proved require are_runs(runs, count)
+  claim result.runs == runs and result.count == count
+
+  Ascending { runs, count }
+}
 
 pub fn Ascending.of(numbers: [u64]) -> Ascending {
   var list = Ascending {}
@@ -14,21 +97,29 @@ pub fn Ascending.of(numbers: [u64]) -> Ascending {
 }
 
 pub inline fn Ascending.clear(edit self) {
+  claim @count == 0
+
   @runs.clear()
   @count = 0
 }
 
 // Adds `length` consecutive numbers, which have to be above all the others.
 pub inline fn Ascending.add(edit self, first: u64, length: Size) {
-  require length > 0
+  require length > 0, u64(length - 1) <= u64.max_value() - first
+  claim @numbers() == (old self).numbers() + range_list(first, first + length)
 
   skipped = first - u64(@count)
+  if @runs.last() is some(last) and skipped < last.skipped { panic("the numbers ascend") }
   joins_last = @runs.last() is some(last) and last.skipped == skipped
 
   // Whether it joins the last run is hard to predict, so this takes no branch.
   @runs.push(Run { start: @count, skipped })
   @runs.truncate(@runs.size - Int(joins_last))
   @count += length
+  prove joins_last == (@runs == old @runs)
+  prove every i in 0..@count {
+    skipped_at(@runs, i) == if i < old @count { skipped_at(old @runs, i) } else { Int(skipped) }
+  }
 }
 
 // Returns the index after the last number of a run.

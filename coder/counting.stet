@@ -23,6 +23,13 @@ pub spec fn rank_in(serials: [u64], number: Int) -> Int {
   }
 }
 
+// Whether `numbers` has each of the list's numbers once, in ascending order.
+pub spec fn is_set_of(numbers: [Int], serials: [u64]) -> Bool {
+  numbers.size == rank_in(serials, serial_limit) and every serial in serials {
+    numbers.get(rank_in(serials, serial)) is some(n) and n == serial
+  }
+}
+
 pub spec fn has_no_repeat(serials: [u64]) -> Bool {
   opaque
   every serial: u64 { serials.count_of(serial) <= 1 }

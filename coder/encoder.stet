@@ -67,7 +67,7 @@ simd fn put_part(edit output: Writer, shipment: Shipment, index: Size) {
   }
 
   var previous_size = if index > 0 { shipment.parts[index - 1].last_size() } else { 0 }
-  var ranked = Ascending {}, start = 0
+  var ranked = Ascending.new(), start = 0
   for end in part.ends {
     ranked.clear()
     for word in part.words[start..end] { ranker.assign(word.key, word.bits, edit ranked) }

@@ -8,8 +8,10 @@
 
 import parallel
 import cursor/low_bits { Reader }
-import ./ascending { Ascending, Run }
+import ./ascending { Ascending, Run, rise }
 import ./codes { Malformed, Output, Writer, put_bounded, put_open, read_bounded, read_open }
+
+part proofs/spans
 
 // The `count` numbers from index `from`, and how many spare values their range has.
 data Span { from: Size, count: Size, spare: u64 }
@@ -36,6 +38,13 @@ inline fn Span.halves(self, below: u64) -> (Span, Span) {
 // Moves on to the first half that has spare values. It's hard to predict which that is, so this
 // takes no branch, and the coders don't use recursion.
 inline fn Span.descend(edit self, below: u64, edit waiting: Waiting, edit depth: Size) {
+  require depth < max_waiting
+  claim depth <= max_waiting
+    and if (old self).can_split(below) {
+      self == (old self).next(below)
+        and waiting[..depth] == (old self).leaves(below, (old waiting)[..old depth])
+    }
+
   (lower, upper) = @halves(below)
   waiting[depth] = upper
   depth += Int((below > 0) & (upper.spare > 0))
@@ -59,7 +68,7 @@ simd fn put_span<O: Output>(edit output: O, runs: [Run], whole: Span, skipped_be
   while span.spare > 0 {
     if span.is_one_gap() {
       gap = if rest.first() is some(run) { run.start - span.from } else { span.count }
-      code = u64(lone_gap_codes[span.count * short_count + gap])
+      code = u64(lone_gaps.codes[span.count * short_count + gap])
       output.put_bits(code, lone_gap_width(span.count, code))
       if depth == 0 { return }
       skipped += span.spare
@@ -111,34 +120,51 @@ pub inline fn least_bits(numbers: Ascending, spare: u64) -> Int {
 
 // Reads `count` numbers whose range starts at 0. The whole range has to fit in a u64.
 pub fn read(edit input: Reader, count: Size, spare: u64) -> Ascending {
+  proved require count > 0 and count + spare <= 1 << 64
+  claim if succeeds {
+    result.count == count and result.runs[result.runs.size - 1].skipped <= spare
+  }
+
   var runs: List<Run> = [Run { start: 0, skipped: 0 }]
   read_span(edit input, edit runs, Span { from: 0, count, spare }, 0)
 
   // A gap at either end of the range leaves a run with no numbers.
   if runs.get(1)?.start == 0 { runs.remove(0) }
   if runs.last()?.start == count { runs.pop() }
-  Ascending { runs, count }
+  Ascending.of_runs(runs, count)
 }
 
 // Adds a run for each gap.
 simd fn read_span(edit input: Reader, edit runs: List<Run>, whole: Span, skipped_before: u64) {
+  proved require runs == [Run { start: 0, skipped: skipped_before }]
+  proved require whole.end() <= 1 << 56 and skipped_before + whole.spare < 1 << 64
+  claim if succeeds {
+    has_gaps(runs, whole, whole.end() + 1, skipped_before, skipped_before + whole.spare)
+  }
+
   claim terminates
 
   var span = whole, skipped = skipped_before, waiting = none_waiting(), depth: Size = 0
   while span.spare > 0 {
+    invariant is_walk(whole, span, waiting[..depth], skipped - skipped_before)
+    invariant has_gaps(runs, whole, span.from, skipped_before, skipped)
     decreases (input.remaining(), depth)
 
     if span.is_one_gap() {
       upcoming = input.peek()
+      proof lone_gap_is_inside(span.count, Int(upcoming % short_count))
       input.skip(lone_gap_width(span.count, upcoming))
-      gap = lone_gaps[span.count * short_count + Int(upcoming % short_count)]
+      gap = lone_gaps.gaps[span.count * short_count + Int(upcoming % short_count)]
       skipped += span.spare
       runs.push(Run { start: span.from + gap, skipped })
+      proof walk_moves_on(whole, span, waiting[..depth], skipped - span.spare - skipped_before)
       if depth == 0 { return }
       depth -= 1
       span = copy waiting[depth]
     } else {
-      span.descend(read_bounded(edit input, span.spare), edit waiting, edit depth)
+      below = read_bounded(edit input, span.spare)
+      proof walk_descends(whole, span, waiting[..depth], skipped - skipped_before, below)
+      span.descend(below, edit waiting, edit depth)
     }
   }
 }
@@ -184,7 +210,9 @@ fn put_in_jobs(edit output: Writer, runs: [Run], whole: Span, skipped: u64, job_
 }
 
 pub fn read_set(edit input: Reader, count: Size) -> Ascending {
-  if count == 0 { return Ascending {} }
+  claim if succeeds { result.count == count }
+
+  if count == 0 { return Ascending.new() }
   low = read_open(edit input)
   var runs: List<Run> = [Run { start: 0, skipped: low }]
   if count > 1 {
@@ -193,7 +221,7 @@ pub fn read_set(edit input: Reader, count: Size) -> Ascending {
     read_span(edit input, edit runs, Span { from: 1, count: count - 2, spare }, low)
   }
 
-  Ascending { runs, count }
+  Ascending.of_runs(runs, count)
 }
 
 // Most of a shipment's code is for short ranges that lack just one value, a reject. Each of their
@@ -201,17 +229,33 @@ pub fn read_set(edit input: Reader, count: Size) -> Ascending {
 // code.
 const short_count = 128
 
-// Entry `count * short_count + gap` is the code for `count` numbers, of which `gap` are below the
-// gap.
-const lone_gap_codes: List<u8> = List.filled_by(short_count * short_count, i => {
-  lone_gap_code(i / short_count, i % short_count)
-})
+const entries = short_count * short_count
 
-// Entry `count * short_count + bits` is the gap for the code that those bits start with.
-const lone_gaps: List<u8> =
-  List.filled_by(short_count * short_count, i => { lone_gap(i / short_count, i % short_count) })
+type LoneGaps {
+  // Entry `count * short_count + gap` is the code for `count` numbers, of which `gap` are below the
+  // gap.
+  codes: List<u8>,
+
+  // Entry `count * short_count + bits` is the gap for the code that those bits start with.
+  gaps: List<u8>,
+}
+  claim @codes.size == entries and @gaps.size == entries
+  claim every i in 0..entries { @codes[i] == lone_gap_code(i / short_count, i % short_count) }
+  claim every i in 0..entries { @gaps[i] == lone_gap(i / short_count, i % short_count) }
+
+const lone_gaps: LoneGaps = LoneGaps.new()
+
+fn LoneGaps.new() -> LoneGaps {
+  LoneGaps {
+    codes: List.filled_by(entries, i => lone_gap_code(i / short_count, i % short_count)),
+    gaps: List.filled_by(entries, i => lone_gap(i / short_count, i % short_count)),
+  }
+}
 
 fn lone_gap(count: Size, bits: Size) -> u8 {
+  require count < short_count
+  claim result <= count
+
   var from = 0, to = count
   for bit in 0..7 {
     if from == to { break }

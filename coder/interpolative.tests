@@ -62,7 +62,7 @@ test "a range that lacks one value reads back, wherever that is, with and withou
 
 // Each pair is the width of a gap, and the length less 1 of the run that follows it.
 test "least_bits is never more than the real size" (shape: List<(u8, u8)>, last_gap: u32) {
-  var numbers = Ascending {}, skipped = u64(0)
+  var numbers = Ascending.new(), skipped = u64(0)
   for (width, length) in shape {
     skipped += (u64(1) << (width % 24)) - u64(width / 128)
     numbers.add(skipped + u64(numbers.count), 1 + Int(length % 40))
@@ -83,7 +83,7 @@ test "the size of a job changes nothing" (members: Set<u16>, job_size: u8) {
 
 test "the most numbers that a list can have, with a gap waiting at every depth, read back" {
   count = 1 << 56
-  var numbers = Ascending {}
+  var numbers = Ascending.new()
   for depth in 0..=56 {
     numbers.add(u64(numbers.count + 2 * depth + 2), (1 << depth) - numbers.count)
   }

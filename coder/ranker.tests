@@ -2,8 +2,8 @@ import random
 
 test "ranks leave out the shirts of earlier cartons, but not those of the same one" {
   var ranker = Ranker.new([Word { key: 0, bits: 0b111111 }])
-  var first = Ascending {}
-  var second = Ascending {}
+  var first = Ascending.new()
+  var second = Ascending.new()
   ranker.assign(0, 0b000110, edit first)
   ranker.assign(0, 0b101001, edit second)
   expect first == Ascending.of([1, 2]) and second == Ascending.of([0, 1, 3])
@@ -11,7 +11,7 @@ test "ranks leave out the shirts of earlier cartons, but not those of the same o
 
 test "a later part's shirts count, whether or not they share a word with this one's" {
   words = [Word { key: 1, bits: 0b1101 }, Word { key: 5, bits: 0b1 }]
-  var ranker = Ranker.new(words), ranks = Ascending {}
+  var ranker = Ranker.new(words), ranks = Ascending.new()
   ranker.add_later(words, [
     Word { key: 0, bits: 0b11 },
     Word { key: 1, bits: 0b10 },
@@ -39,7 +39,10 @@ fn expect_same_as_list(word_count: Size, seed: u8, level_limit: Size = max_level
     to = from + 1 + rng.below(left.size - from)
     one_in = [1, 1, 2, 100][rng.below(4)]
 
-    var expected = List<u64>(), carton = Map<Int, u64>(), kept = List<Int>(), ranks = Ascending {}
+    var expected = List<u64>()
+    var carton = Map<Int, u64>()
+    var kept = List<Int>()
+    var ranks = Ascending.new()
     for rank, bit in left {
       if from <= rank < to and rng.below(one_in) == 0 {
         expected.push(u64(rank))

@@ -35,7 +35,7 @@ test "every carton of up to ten shirts uses the smaller coding, and reads back" 
       expect bits.size == 1 + min(as_runs.size, as_interpolative.size)
 
       bytes = packed(bits)
-      var input = low_bits.reader(bytes), decoded = Ascending {}
+      var input = low_bits.reader(bytes), decoded = Ascending.new()
       read(
         edit input,
         ranks.size,

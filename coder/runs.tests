@@ -10,7 +10,7 @@ test "runs, worked by hand" {
 
 fn ranks_from(bits: Str, count: Size, limit: Size) -> List<u64> {
   bytes = packed(bits)
-  var input = low_bits.reader(bytes), ranks = Ascending {}
+  var input = low_bits.reader(bytes), ranks = Ascending.new()
   read(
     edit input,
     count,

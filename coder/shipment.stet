@@ -1,9 +1,10 @@
 // Puts a shipment's shirts in order of serial number, which is also how a duplicate is found.
 
-import ./ascending { Ascending, Run }
+import ./ascending { Ascending, Run, are_runs, skipped_at }
 import ./codes { lowest_bits }
 import ./counting {
-  counts_ones, has_no_repeat, rank_in, repeat_lowers_count, serial_limit, shirts_in,
+  counts_ones, has_no_repeat, is_set_of, lists, rank_in, repeat_lowers_count, serial_limit,
+  shirts_in,
 }
 import ./duplicate { Duplicate }
 import ./marks { Marks }
@@ -134,17 +135,13 @@ pub spec fn bits_in(words: [Word]) -> Int { words.sum(word => word.bits.count_on
 // Returns every serial number.
 pub fn Shipment.serials(self) -> Ascending fails Duplicate {
   claim succeeds == has_no_repeat(shirts_in(@cartons))
+  claim if succeeds { is_set_of(result.numbers(), shirts_in(@cartons)) }
   claim if fails refusal { refusal.describes(@cartons) }
 
-  if @parts is [only] { return runs_of(only.set) }
+  if @parts is [only] { return runs_of(only.set, proof_only(shirts_in(@cartons))) }
 
-  set = @set()
-  serials = runs_of(set)
-  proof {
-    counts_shirts(set, shirts_in(@cartons))
-    repeat_lowers_count(shirts_in(@cartons))
-  }
-
+  serials = runs_of(@set(), proof_only(shirts_in(@cartons)))
+  proof repeat_lowers_count(shirts_in(@cartons))
   if serials.count < @shirts { fail Duplicate.of(@cartons) }
   serials
 }
@@ -249,26 +246,49 @@ fn merge_by_sorting(edit all: [Word]) -> List<Word> {
   set
 }
 
-simd fn runs_of(set: [Word]) -> Ascending {
-  claim result.count == bits_in(set)
+simd fn runs_of(set: [Word], serials: ProofOnly<List<u64>>) -> Ascending {
+  proved require hold(set, serials)
+  claim is_set_of(result.numbers(), serials)
 
   var runs = List<Run>(), count = 0, continues_at = -1
   runs.reserve_exact(set.sum(word => (word.bits & ~(word.bits <<% 1)).count_ones()))
+  proof start_of_runs(set, serials)
   for at, word in set {
-    invariant count == bits_in(set[..at])
+    invariant are_runs_below(runs, serials, word_start(set, at))
+    invariant count == rank_in(serials, word_start(set, at))
+    invariant at == set.size
+      or (set[at].key == continues_at) == lists(serials, 64 * set[at].key - 1)
 
     (key, bits) = (word.key, word.bits)
+    proof word_has_all_its_bits(set, serials, at)
     var starts = bits & ~((bits <<% 1) | u64(key == continues_at))
+    proof finds_starts(serials, key, bits, key == continues_at, starts)
+    spec var done = 0
     while starts != 0 {
+      invariant are_runs_below(runs, serials, 64 * key + done)
+      invariant are_starts_from(serials, key, done, starts)
+      decreases starts
+
       bit = starts.trailing_zeros()
+      proof {
+        takes_lowest_start(runs, serials, key, done, starts)
+        counts_ones(bits, bit)
+        counting.rank_in_word(serials, key, bits, bit)
+      }
+
       start = count + lowest_bits(bits, bit).count_ones()
+      spec before = runs
       runs.push(Run { start, skipped: 64 * u64(key) + u64(bit) - u64(start) })
+      proof one_more_run(before, serials, 64 * key + bit, runs[runs.size - 1])
       starts &= starts - 1
+      spec done = bit + 1
     }
 
+    proof end_of_word(runs, set, serials, at, done)
     count += bits.count_ones()
     continues_at = key + Int(bits >> 63)
   }
 
-  Ascending { runs, count }
+  proof end_of_runs(runs, serials)
+  Ascending.of_runs(runs, count)
 }

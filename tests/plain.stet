@@ -7,6 +7,7 @@ import crc
 pub type Bits = List<Bool>
 
 fn width_of(number: i128) -> Int {
+  // allow(may-not-terminate): Each call halves the number.
   if number == 0 { 0 } else { 1 + width_of(number / 2) }
 }
 
@@ -33,6 +34,8 @@ fn interpolative(numbers: [i128], low: i128, high: i128) -> Bits {
   above = numbers[below.size + 1..]
   least = low + below.size
   greatest = high - above.size
+
+  // allow(may-not-terminate): Each call halves the list.
   halves = interpolative(below, low, middle - 1) + interpolative(above, middle + 1, high)
   bounded(middle - least, greatest - least) + halves
 }
@@ -130,6 +133,8 @@ fn Input.interpolative(edit self, count: Int, low: i128, high: i128) -> List<i12
   if count == 0 { return [] }
   (below, above) = (count / 2, count - count / 2 - 1)
   middle = low + below + @bounded(high - above - low - below)
+
+  // allow(may-not-terminate): Each call halves the count.
   lower_half = @interpolative(below, low, middle - 1)
   lower_half + [middle] + @interpolative(above, middle + 1, high)
 }

@@ -279,3 +279,162 @@ proof fn all_merged(given: [Word], indexes: [Int], all: [Word], set: [Word]) {
 
   prove every i in 0..given.size { set.get(all[i].key)?.key == given[i].key }
 }
+
+// Turning the set into runs.
+
+spec fn word_start(set: [Word], at: Int) -> Int {
+  if 0 <= at < set.size { 64 * set[at].key } else { serial_limit }
+}
+
+spec fn starts_run(serials: [u64], number: Int) -> Bool {
+  lists(serials, number) and not lists(serials, number - 1)
+}
+
+// Whether the runs have the numbers below `limit`.
+spec fn are_runs_below(runs: [Run], serials: [u64], limit: Int) -> Bool {
+  opaque
+  count = rank_in(serials, limit)
+  0 <= limit <= serial_limit
+    and are_runs(runs, count)
+    and (runs.size == 0
+      or if lists(serials, limit - 1) {
+        runs[runs.size - 1].skipped + count == limit
+      } else {
+        runs[runs.size - 1].skipped + count < limit
+      })
+    and every number in 0..limit {
+      if lists(serials, number) {
+        rank_in(serials, number) < count
+          and rank_in(serials, number) + skipped_at(runs, rank_in(serials, number)) == number
+      }
+    }
+}
+
+proof fn no_new_run(runs: [Run], serials: [u64], low: Int, high: Int) {
+  require are_runs_below(runs, serials, low), low <= high <= serial_limit
+  require every number in low..high { not starts_run(serials, number) }
+  decreases high - low
+
+  claim are_runs_below(runs, serials, high)
+
+  if low < high {
+    no_new_run(runs, serials, low, high - 1)
+    prove not starts_run(serials, high - 1)
+    unfold are_runs_below(runs, serials, high - 1)
+    unfold are_runs_below(runs, serials, high)
+  }
+}
+
+proof fn one_more_run(runs: [Run], serials: [u64], number: Int, run: Run) {
+  require are_runs_below(runs, serials, number), starts_run(serials, number)
+  require run.start == rank_in(serials, number), run.start + run.skipped == number
+
+  claim are_runs_below(runs + [run], serials, number + 1)
+
+  prove every i: Int {
+    skipped_at(runs + [run], i)
+      == if i < run.start { skipped_at(runs, i) } else { Int(run.skipped) }
+  }
+
+  unfold are_runs_below(runs, serials, number)
+  unfold are_runs_below(runs + [run], serials, number + 1)
+}
+
+proof fn nothing_between(set: [Word], serials: [u64], at: Int) {
+  require hold(set, serials), 0 <= at <= set.size
+
+  spec from = if at == 0 { 0 } else { 64 * set[at - 1].key + 64 }
+  claim from <= word_start(set, at)
+  claim every number in from..word_start(set, at) { not lists(serials, number) }
+
+  prove every number in from..word_start(set, at) { not lists(serials, number) } by {
+    prove not has_serial(set, u64(number))
+  }
+}
+
+proof fn start_of_runs(set: [Word], serials: [u64]) {
+  require hold(set, serials)
+
+  claim are_runs_below([], serials, word_start(set, 0))
+  claim rank_in(serials, word_start(set, 0)) == 0 and not lists(serials, word_start(set, 0) - 1)
+
+  nothing_between(set, serials, 0)
+  counting.gap_keeps_rank(serials, 0, word_start(set, 0))
+}
+
+spec fn are_starts_from(serials: [u64], key: Int, from: Int, starts: u64) -> Bool {
+  0 <= from <= 64 and every k in 0..64 {
+    has_bit(starts, k) == (k >= from and starts_run(serials, 64 * key + k))
+  }
+}
+
+proof fn finds_starts(serials: [u64], key: Int, bits: u64, continues: Bool, starts: u64) {
+  require counting.are_bits_of(serials, key, bits), continues == lists(serials, 64 * key - 1)
+  require starts == bits & ~((bits <<% 1) | u64(continues))
+
+  claim are_starts_from(serials, key, 0, starts)
+
+  prove every k in 0..64 {
+    has_bit(starts, k)
+      == (has_bit(bits, k) and not if k == 0 { continues } else { has_bit(bits, k - 1) })
+  } by bits
+}
+
+proof fn takes_lowest_start(runs: [Run], serials: [u64], key: Int, from: Int, starts: u64) {
+  require are_runs_below(runs, serials, 64 * key + from),
+    are_starts_from(serials, key, from, starts)
+  require starts != 0
+
+  spec bit = starts.trailing_zeros()
+  claim bit < 64
+    and starts_run(serials, 64 * key + bit)
+    and are_runs_below(runs, serials, 64 * key + bit)
+  claim are_starts_from(serials, key, bit + 1, starts & (starts - 1))
+    and starts & (starts - 1) < starts
+
+  prove bit < 64 and has_bit(starts, bit) and starts & (starts - 1) < starts by bits
+  prove every k in 0..64 {
+    (k >= bit or not has_bit(starts, k))
+      and has_bit(starts & (starts - 1), k) == (k > bit and has_bit(starts, k))
+  } by bits
+
+  prove every number in 64 * key + from..64 * key + bit { not starts_run(serials, number) } by {
+    prove not has_bit(starts, number - 64 * key)
+  }
+
+  no_new_run(runs, serials, 64 * key + from, 64 * key + bit)
+}
+
+proof fn end_of_word(runs: [Run], set: [Word], serials: [u64], at: Int, from: Int) {
+  require hold(set, serials), 0 <= at < set.size
+  require are_runs_below(runs, serials, 64 * set[at].key + from)
+  require are_starts_from(serials, set[at].key, from, 0)
+
+  spec (key, bits, next) = (set[at].key, set[at].bits, word_start(set, at + 1))
+  claim are_runs_below(runs, serials, next)
+  claim rank_in(serials, next) == rank_in(serials, 64 * key) + bits.count_ones()
+  claim lists(serials, next - 1) == (next == 64 * (key + Int(bits >> 63)))
+
+  nothing_between(set, serials, at + 1)
+  word_has_all_its_bits(set, serials, at)
+  zero_has_no_bits()
+  prove every number in 64 * key + from..next { not starts_run(serials, number) } by {
+    prove not has_bit(0, number - 64 * key)
+  }
+
+  no_new_run(runs, serials, 64 * key + from, next)
+  counting.gap_keeps_rank(serials, 64 * key + 64, next)
+  counting.rank_in_word(serials, key, bits, 64)
+  counts_ones(bits, 64)
+  prove Int(bits >> 63) == Int(has_bit(bits, 63))
+}
+
+proof fn end_of_runs(runs: [Run], serials: [u64]) {
+  require are_runs_below(runs, serials, serial_limit)
+
+  claim are_runs(runs, rank_in(serials, serial_limit))
+  claim every serial in serials {
+    rank_in(serials, serial) < rank_in(serials, serial_limit)
+      and rank_in(serials, serial) + skipped_at(runs, rank_in(serials, serial)) == serial
+  }
+}
