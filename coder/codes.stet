@@ -11,6 +11,9 @@
 // k bits of w + 1, and then the number without its top bit.
 
 import cursor/low_bits { Reader }
+import ./format { binary, bits_of, bounded_code, bounded_size, is_at, is_padded, open_code }
+
+part proofs/codes
 
 // The bits don't describe any shipment.
 pub data Malformed {}
@@ -19,8 +22,13 @@ type Width = Int where 0 <= it <= 64
 
 // Where bits go. A coding is measured by the same code that writes it, so the two can't disagree.
 pub trait Output {
+  // All the bits that it has taken.
+  spec written(self) -> [Bool]
+
   // Takes the lowest `width` bits of `value`.
-  put_bits(edit self, value: u64, width: Width)
+  put_bits(edit self, value: u64, width: Width) {
+    claim @written() == (old self).written() + binary(value, width)
+  }
 }
 
 // Unlike cursor's writer, this one stores eight bytes for each number, and so has no branch that's
@@ -29,79 +37,169 @@ pub type Writer {
   pub readonly size: Size = 0,  // In bits.
   bytes: List<u8> = [],
   last_byte: u64 = 0,  // The bits that don't yet fill a byte.
+  bits: ProofOnly<List<Bool>> = proof_only([]),
+}
+  claim @size == @bits.size and are_stored(@bits, @bytes, @last_byte)
+
+pub fn Writer.new() -> Writer {
+  claim result.written() == []
+
+  Writer {}
 }
 
-pub fn Writer.new() -> Writer { Writer {} }
-
 pub Writer is Output {
+  spec fn written(self) -> [Bool] { @bits }
+
   inline fn put_bits(edit self, value: u64, width: Width) {
     if width <= 56 {
       @put_short(value, width)
     } else {
       @put_short(value, 32)
       @put_short(value >> 32, width - 32)
+      proof binary_splits(value, 32, width - 32)
     }
   }
 }
 
 inline fn Writer.put_short(edit self, value: u64, width: Width) {
   require width <= 56
+  claim @bits == old @bits + binary(value, width)
 
   at = @size / 8
   if at + 8 > @bytes.size { @bytes.grow_to(at + 256, 0) }
 
+  spec grown = @bytes
   word = @last_byte | (lowest_bits(value, width) <<% (@size % 8))
   @bytes.store_le64(at, word)
+  prove every k in 0..8 { @bytes[at + k] == u8.wrap(word >> (8 * k)) }
+  proof stores_more(@bits, grown, @last_byte, value, width, word, @bytes)
   @last_byte = word >> ((@size % 8 + width) & 56)
   @size += width
+  @bits = proof_only(@bits + binary(value, width))
 }
 
 pub fn Writer.append(edit self, other: Writer) {
+  claim @written() == (old self).written() + other.written()
+
   @bytes.grow_to((@size + other.size) / 8 + 8, 0)
-  for bit in 0..other.size by 56 {
-    @put_short(low_bits.peek_at(other.bytes, bit), min(other.size - bit, 56))
+  for piece in 0..other.size.ceil_div(56) {
+    invariant @bits == old @bits + other.bits[..min(56 * piece, other.size)]
+
+    (bit, width) = (56 * piece, min(other.size - 56 * piece, 56))
+    word = low_bits.peek_at(other.bytes, bit)
+    proof buffer_has_bits(word, other.bytes, bit)
+    prove binary(word, width) == other.bits[bit..bit + width]
+    @put_short(word, width)
   }
 }
 
 // Takes back all but the first `size` bits.
 pub inline fn Writer.truncate(edit self, size: Size) {
   require size < @size
+  claim @written() == (old self).written()[..size]
 
+  proof keeps_low_bits(@bytes[size / 8], size % 8)
   @size = size
+  @bits = proof_only(@bits[..size])
   @last_byte = lowest_bits(u64(@bytes[size / 8]), size % 8)
   @bytes[size / 8] = u8(@last_byte)
 }
 
 // Returns the bits, padded with zeros to a whole byte.
 pub fn Writer.finish(take self) -> List<u8> {
-  @bytes.truncate(@size.ceil_div(8))
-  @bytes
+  claim is_padded(bits_of(result), @written())
+
+  var bytes = take @bytes
+  bytes.truncate(@size.ceil_div(8))
+  bytes
 }
 
 // An Output that only counts its bits.
-pub data Meter { bits: Int = 0 }
+pub type Meter { pub readonly bits: Int = 0, counted: ProofOnly<List<Bool>> = proof_only([]) }
+  claim @bits == @counted.size
 
-pub Meter is Output {
-  inline fn put_bits(edit self, _value: u64, width: Width) { @bits += width }
+pub inline fn Meter.new() -> Meter {
+  claim result.written() == []
+
+  Meter {}
 }
 
-pub inline fn put_flag<O: Output>(edit output: O, flag: Bool) { output.put_bits(u64(flag), 1) }
+pub Meter is Output {
+  spec fn written(self) -> [Bool] { @counted }
 
-pub inline fn read_flag(edit input: Reader) -> Bool { input.unsigned(1) == 1 }
+  inline fn put_bits(edit self, value: u64, width: Width) {
+    @bits += width
+    @counted = proof_only(@counted + binary(value, width))
+  }
+}
+
+// All the bits of a Reader's bytes, including those that it has passed.
+pub spec fn stream(input: Reader) -> [Bool] {
+  opaque
+
+  claim result.size == input.position + input.remaining()
+
+  bits_of(bytes_of(input))
+}
+
+pub spec fn is_next(input: Reader, code: [Bool]) -> Bool {
+  is_at(stream(input), input.position, code)
+}
+
+pub spec fn moves_on(before: Reader, after: Reader) -> Bool {
+  stream(after) == stream(before) and before.position <= after.position
+}
+
+pub inline fn put_flag<O: Output>(edit output: O, flag: Bool) {
+  claim output.written() == (old output).written() + [flag]
+
+  prove binary(u64(flag), 1) == [flag]
+  output.put_bits(u64(flag), 1)
+}
+
+pub inline fn read_flag(edit input: Reader) -> Bool {
+  claim moves_on(old input, input)
+  claim if succeeds { input.position == old input.position + 1 }
+  claim if is_next(old input, [true]) { succeeds and result }
+  claim if is_next(old input, [false]) { succeeds and not result }
+
+  upcoming = peek(input, 1)
+  skip(edit input, 1)
+  upcoming & 1 == 1
+}
 
 pub inline fn put_bounded<O: Output>(edit output: O, value: u64, most: u64) {
   require value <= most
+  claim output.written() == (old output).written() + bounded_code(value, most)
 
+  proof width_is_size(value, most)
   output.put_bits(value, bounded_width(value, most))
 }
 
 pub inline fn read_bounded(edit input: Reader, most: u64) -> u64 {
   // No bits, however damaged, give a number that's out of bounds.
   claim if succeeds { result <= most }
+  claim moves_on(old input, input)
+    and if succeeds and most > 0 { input.position > old input.position }
+  claim every value: u64 {
+    if value <= most and is_next(old input, bounded_code(value, most)) {
+      succeeds
+        and result == value
+        and input.position == old input.position + bounded_code(value, most).size
+    }
+  }
 
   upcoming = peek(input, most.bit_width())
   width = bounded_width(upcoming, most)
-  input.skip(width)
+  prove every value: u64 {
+    if value <= most and is_next(input, bounded_code(value, most)) {
+      width == bounded_code(value, most).size and lowest_bits(upcoming, width) == value
+    }
+  } by {
+    finds_bounded(stream(input), input.position, upcoming, value, most)
+  }
+
+  skip(edit input, width)
   lowest_bits(upcoming, width)
 }
 
@@ -137,10 +235,13 @@ proof fn agree_below(a: u64, b: u64, width: Width, narrower: Width) {
 }
 
 pub inline fn put_open<O: Output>(edit output: O, value: u64) {
+  claim output.written() == (old output).written() + open_code(value)
+
   width = value.bit_width()
   prefix = u64(width + 1)
   zeros = prefix.bit_width() - 1
   head = ((lowest_bits(prefix, zeros) << 1) | 1) << zeros
+  proof open_in_words(value, width, zeros, head)
   if width <= 44 {
     output.put_bits(head | (value <<% (2 * zeros + 1)), 2 * zeros + max(width, 1))
   } else {
@@ -150,31 +251,72 @@ pub inline fn put_open<O: Output>(edit output: O, value: u64) {
 }
 
 pub inline fn read_open(edit input: Reader) -> u64 {
+  claim moves_on(old input, input)
+  claim every value: u64 {
+    if is_next(old input, open_code(value)) {
+      succeeds and result == value and input.position == old input.position + open_code(value).size
+    }
+  }
+
+  upcoming = peek(input, 57)
+  prove every value: u64 {
+    if is_next(input, open_code(value)) {
+      starts_open(stream(input), input.position, upcoming, value)
+    }
+  } by {
+    finds_open(stream(input), input.position, upcoming, value)
+  }
+
   // The widest number has 64 bits, and its code starts with six zeros.
-  upcoming = input.peek()
   zeros = upcoming.trailing_zeros()
   if zeros > 6 { fail Malformed {} }
   width = (1 << zeros) + Int(lowest_bits(upcoming >> (zeros + 1), zeros)) - 1
   if width > 64 { fail Malformed {} }
   if width <= 44 {
-    input.skip(2 * zeros + max(width, 1))
+    skip(edit input, 2 * zeros + max(width, 1))
     return lowest_bits((upcoming >> (2 * zeros + 1)) | ((u64(1) << width) >> 1), width)
   }
 
-  input.skip(2 * zeros + 1)
-  rest = lowest_bits(peek(input, width - 1), width - 1)
-  input.skip(width - 1)
-  (u64(1) << (width - 1)) | rest
+  skip(edit input, 2 * zeros + 1)
+  rest = peek(input, width - 1)
+  prove every value: u64 {
+    if value.bit_width() == width and is_next(input, binary(value, width - 1)) {
+      (u64(1) << (width - 1)) | lowest_bits(rest, width - 1) == value
+    }
+  } by {
+    finds_wide(stream(input), input.position, rest, value, width)
+  }
+
+  skip(edit input, width - 1)
+  (u64(1) << (width - 1)) | lowest_bits(rest, width - 1)
 }
 
 // Returns the upcoming bits, of which at least `width` are valid. A Reader's own peek gives
 // only 57.
-inline fn peek(input: Reader, width: Width) -> u64 {
+pub inline fn peek(input: Reader, width: Width) -> u64 {
+  claim if succeeds { shows(stream(input), input.position, result, width) }
+  claim if width <= 57 or input.remaining() >= 32 { succeeds }
+
+  proof peek_shows(input)
   if width <= 57 { return input.peek() }
 
   var ahead = input
-  ahead.skip(32)
+  skip(edit ahead, 32)
+  proof peek_shows(ahead)
+  proof joins_peeks(stream(input), input.position, input.peek(), ahead.peek())
   lowest_bits(input.peek(), 32) | (ahead.peek() <<% 32)
+}
+
+// Whether the lowest bits of a word are a stream's from this position, as far as it goes.
+pub spec fn shows(stream: [Bool], at: Int, word: u64, width: Int) -> Bool {
+  at >= 0 and every k in 0..width { at + k >= stream.size or has_bit(word, k) == stream[at + k] }
+}
+
+pub inline fn skip(edit input: Reader, width: Size) {
+  claim moves_on(old input, input) and succeeds == (width <= (old input).remaining())
+  claim if succeeds { input.position == old input.position + width }
+
+  input.skip(width)
 }
 
 pub inline fn lowest_bits(bits: u64, width: Width) -> u64 {

@@ -39,7 +39,7 @@ test "numbers of every width read back from every bit of a byte, and are measure
 test "any number reads back" (a: u64, b: u64) { expect_round_trip(3, min(a, b), max(a, b)) }
 
 fn expect_round_trip(offset: Int, value: u64, most: u64) {
-  var writer = Writer.new(), meter = Meter {}
+  var writer = Writer.new(), meter = Meter.new()
   writer.put_bits(u64.max_value(), offset)
   put_bounded(edit writer, value, most)
   put_open(edit writer, value)

@@ -69,7 +69,7 @@ test "least_bits is never more than the real size" (shape: List<(u8, u8)>, last_
   }
 
   for spare in [skipped, skipped + u64(last_gap)] {
-    var meter = Meter {}
+    var meter = Meter.new()
     put(edit meter, numbers, spare)
     expect least_bits(numbers, spare) <= meter.bits
   }

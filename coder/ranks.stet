@@ -21,7 +21,7 @@ pub inline fn put(edit output: Writer, ranks: Ascending, limit: Size) {
   as_runs = output.size - start - 1
   if as_runs <= interpolative.least_bits(ranks, spare) { return }
 
-  var as_interpolative = Meter {}
+  var as_interpolative = Meter.new()
   interpolative.put(edit as_interpolative, ranks, spare)
   if as_runs <= as_interpolative.bits { return }
 

@@ -1,0 +1,247 @@
+// Why the words that are stored and loaded have the bits that the format says.
+
+part of codes
+
+spec fn bytes_of(input: Reader) -> [u8] {
+  var end = input
+  end.skip(input.remaining()) catch _ { return [] }
+  end.bytes_read()
+}
+
+pub proof fn stream_of_bytes(bytes: [u8]) { claim stream(low_bits.reader(bytes)) == bits_of(bytes) }
+
+proof fn buffer_has_bits(word: u64, bytes: [u8], at: Int) {
+  require at >= 0, low_bits.is_buffer_at(word, bytes, at, 64 - at % 8)
+
+  claim shows(bits_of(bytes), at, word, 57)
+
+  prove every byte: u8 {
+    every k in 0..8 { has_bit(byte, k) == (Int(byte >> k) % 2 == 1) }
+  }
+
+  prove every k in 0..57 { Int(has_bit(word, k)) == low_bits.bit_at(bytes, at + k) }
+}
+
+proof fn peek_shows(input: Reader) {
+  claim shows(stream(input), input.position, input.peek(), 57)
+
+  buffer_has_bits(input.peek(), bytes_of(input), input.position)
+}
+
+proof fn joins_peeks(stream: [Bool], at: Int, low: u64, high: u64) {
+  require shows(stream, at, low, 57), shows(stream, at + 32, high, 57)
+
+  claim shows(stream, at, lowest_bits(low, 32) | (high <<% 32), 64)
+
+  prove every k in 0..64 {
+    has_bit(lowest_bits(low, 32) | (high <<% 32), k)
+      == if k < 32 { has_bit(low, k) } else { has_bit(high, k - 32) }
+  } by bits
+}
+
+pub proof fn shows_binary(stream: [Bool], at: Int, word: u64, value: u64, width: Width) {
+  require shows(stream, at, word, width), is_at(stream, at, binary(value, width))
+
+  claim lowest_bits(word ^ value, width) == 0
+
+  prove every k in 0..width { has_bit(word, k) == has_bit(value, k) }
+
+  same_low_bits(word, value, width)
+}
+
+proof fn same_low_bits(a: u64, b: u64, width: Width) {
+  require every k in 0..width { has_bit(a, k) == has_bit(b, k) }
+  decreases width
+
+  claim lowest_bits(a ^ b, width) == 0
+
+  if width > 0 {
+    same_low_bits(a, b, width - 1)
+    prove has_bit(a, width - 1) == has_bit(b, width - 1)
+    prove lowest_bits(a ^ b, width) == 0 by bits
+  }
+}
+
+pub proof fn binary_splits(value: u64, low: Int, high: Int) {
+  require 0 <= low < 64, 0 <= high, low + high <= 64
+
+  claim binary(value, low + high) == binary(value, low) + binary(value >> low, high)
+
+  prove every k in 0..64 { has_bit(value >> low, k) == has_bit(value, low + k) } by bits
+}
+
+// Whether `bytes` starts with these bits, and zeros fill the byte that `last_byte` is a copy of.
+spec fn are_stored(bits: [Bool], bytes: [u8], last_byte: u64) -> Bool {
+  bits.size <= 8 * bytes.size
+    and (every at in 0..bits.size { bits[at] == has_bit(bytes[at / 8], at % 8) })
+    and (every k in bits.size % 8..64 { not has_bit(last_byte, k) })
+    and (bits.size % 8 == 0 or bytes[bits.size / 8] == last_byte)
+}
+
+proof fn keeps_low_bits(byte: u8, width: Int) {
+  require 0 <= width < 8
+
+  claim every k in 0..64 {
+    has_bit(lowest_bits(u64(byte), width), k) == (k < width and has_bit(byte, k))
+  } by bits
+}
+
+proof fn stores_more(
+  bits: [Bool],
+  bytes: [u8],
+  last_byte: u64,
+  value: u64,
+  width: Width,
+  word: u64,
+  stored: [u8],
+) {
+  spec (at, used) = (bits.size / 8, bits.size % 8)
+
+  require are_stored(bits, bytes, last_byte), width <= 56
+  require word == last_byte | (lowest_bits(value, width) <<% used)
+  require stored.size == bytes.size >= at + 8, every i in 0..at { stored[i] == bytes[i] }
+  require every k in 0..8 { stored[at + k] == u8.wrap(word >> (8 * k)) }
+
+  claim are_stored(bits + binary(value, width), stored, word >> ((used + width) & 56))
+
+  whole = (used + width) & 56
+  prove whole == (used + width) / 8 * 8
+  prove every k in 0..64 {
+    has_bit(word, k)
+      == (has_bit(last_byte, k) or used <= k < used + width and has_bit(value, k - used))
+  } by bits
+
+  prove every k in 0..64 {
+    has_bit(u8.wrap(word >> (8 * (k / 8))), k % 8) == has_bit(word, k)
+  } by bits
+
+  prove every k in 0..64 { has_bit(word >> whole, k) == has_bit(word, whole + k) } by bits
+  prove every i in 8 * at..8 * at + 64 {
+    has_bit(stored[i / 8], i % 8) == has_bit(word, i - 8 * at)
+  } by {
+    prove stored[at + (i - 8 * at) / 8] == u8.wrap(word >> (8 * ((i - 8 * at) / 8)))
+  }
+
+  prove every k in 0..64 { k < 8 or not has_bit(word >> whole, k) }
+  prove u8.wrap(word >> whole) == word >> whole by bits
+  prove stored[at + whole / 8] == word >> whole
+}
+
+proof fn width_is_size(value: u64, most: u64) {
+  require value <= most
+
+  claim bounded_width(value, most) == bounded_size(value, most) by bits
+}
+
+pub proof fn bounded_takes_bits(value: Int, most: Int) {
+  require 0 <= value <= most < 1 << 64
+
+  claim bounded_code(value, most).size >= u64(most).bit_width() - 1
+}
+
+proof fn finds_bounded(stream: [Bool], at: Int, upcoming: u64, value: u64, most: u64) {
+  require value <= most, shows(stream, at, upcoming, most.bit_width())
+  require is_at(stream, at, bounded_code(value, most))
+
+  claim bounded_width(upcoming, most) == bounded_code(value, most).size
+  claim lowest_bits(upcoming, bounded_width(upcoming, most)) == value
+
+  width_is_size(value, most)
+  shows_binary(stream, at, upcoming, value, bounded_width(value, most))
+  bounded_reads_back(value, most, upcoming)
+}
+
+spec fn zeros_for(value: u64) -> Int {
+  claim 0 <= result <= 6
+
+  u64(value.bit_width() + 1).bit_width() - 1
+}
+
+spec fn head_of(value: u64) -> u64 {
+  ((lowest_bits(u64(value.bit_width() + 1), zeros_for(value)) <<% 1) | 1) <<% zeros_for(value)
+}
+
+proof fn open_in_words(value: u64, width: Int, zeros: Int, head: u64) {
+  require width == value.bit_width(), zeros == zeros_for(value), head == head_of(value)
+
+  claim open_code(value) == binary(head, 2 * zeros + 1) + binary(value, width - 1)
+  claim width > 44
+    or open_code(value) == binary(head | (value <<% (2 * zeros + 1)), 2 * zeros + max(width, 1))
+
+  prefix = u64(width + 1)
+  prove every k in 0..64 {
+    has_bit(head, k) == (k == zeros or zeros < k <= 2 * zeros and has_bit(prefix, k - zeros - 1))
+  } by bits
+
+  zero_has_no_bits()
+  prove binary(head, 2 * zeros + 1) == binary(0, zeros) + [true] + binary(prefix, zeros)
+  prove every k in 0..64 {
+    has_bit(head | (value <<% (2 * zeros + 1)), k)
+      == (has_bit(head, k) or has_bit(value, k - 2 * zeros - 1))
+  } by bits
+}
+
+// What the first 57 bits of an open number's code tell its reader.
+spec fn starts_open(stream: [Bool], at: Int, upcoming: u64, value: u64) -> Bool {
+  (zeros, width) = (zeros_for(value), value.bit_width())
+  upcoming.trailing_zeros() == zeros
+    and (1 << zeros) + Int(lowest_bits(upcoming >> (zeros + 1), zeros)) - 1 == width
+    and open_code(value).size == 2 * zeros + max(width, 1)
+    and if width <= 44 {
+      lowest_bits((upcoming >> (2 * zeros + 1)) | ((u64(1) << width) >> 1), width) == value
+    } else {
+      is_at(stream, at + 2 * zeros + 1, binary(value, width - 1))
+    }
+}
+
+proof fn finds_open(stream: [Bool], at: Int, upcoming: u64, value: u64) {
+  require shows(stream, at, upcoming, 57), is_at(stream, at, open_code(value))
+
+  claim starts_open(stream, at, upcoming, value)
+
+  (zeros, width, head) = (zeros_for(value), value.bit_width(), head_of(value))
+  open_in_words(value, width, zeros, head)
+  format.is_at_join(stream, at, binary(head, 2 * zeros + 1), binary(value, width - 1))
+  shows_binary(stream, at, upcoming, head, 2 * zeros + 1)
+  reads_head(upcoming, value)
+  if width <= 44 {
+    shows_binary(
+      stream,
+      at,
+      upcoming,
+      head | (value <<% (2 * zeros + 1)),
+      2 * zeros + max(width, 1),
+    )
+    reads_narrow(upcoming, value, zeros, width, head)
+  }
+}
+
+proof fn reads_head(upcoming: u64, value: u64) {
+  spec zeros = zeros_for(value)
+
+  require lowest_bits(upcoming ^ head_of(value), 2 * zeros + 1) == 0
+
+  claim upcoming.trailing_zeros() == zeros by bits
+  claim (1 << zeros) + Int(lowest_bits(upcoming >> (zeros + 1), zeros)) - 1
+    == value.bit_width() by bits
+  claim head_of(value) >> (2 * zeros + 1) == 0 by bits
+}
+
+proof fn reads_narrow(upcoming: u64, value: u64, zeros: Int, width: Int, head: u64) {
+  require 0 <= zeros <= 6, width == value.bit_width(), width <= 44, head >> (2 * zeros + 1) == 0
+  require lowest_bits(upcoming ^ (head | (value <<% (2 * zeros + 1))), 2 * zeros + max(width, 1))
+    == 0
+
+  claim lowest_bits((upcoming >> (2 * zeros + 1)) | ((u64(1) << width) >> 1), width)
+    == value by bits
+}
+
+proof fn finds_wide(stream: [Bool], at: Int, rest: u64, value: u64, width: Int) {
+  require width == value.bit_width(), width > 0
+  require shows(stream, at, rest, width - 1), is_at(stream, at, binary(value, width - 1))
+
+  claim (u64(1) << (width - 1)) | lowest_bits(rest, width - 1) == value
+
+  shows_binary(stream, at, rest, value, width - 1)
+  prove (u64(1) << (width - 1)) | lowest_bits(rest, width - 1) == value by bits
+}
