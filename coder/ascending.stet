@@ -1,6 +1,8 @@
 // Strictly ascending numbers, held as runs of consecutive ones. Serial numbers and ranks both come
 // in long runs, so the coders work a run at a time and never visit each shirt.
 
+import ./format { Range }
+
 // From index `start` until the next run's, each number is its own index plus `skipped`. So
 // `skipped` is how many lower values aren't in the list, and it rises from each run to the next.
 pub data Run { start: Size, skipped: u64 }
@@ -79,6 +81,34 @@ pub proof fn skipped_rises(runs: [Run], low: Int, high: Int) {
   claim runs.size == 0 or skipped_at(runs, high) <= runs[runs.size - 1].skipped
 
   if runs.size > 0 { skipped_rises(runs[..runs.size - 1], low, high) }
+}
+
+// The numbers, in a range that has this many other values.
+pub spec fn Ascending.within(self, spare: Int) -> Range { Range { numbers: @numbers(), spare } }
+
+// The least `spare` of a range that has room for them.
+pub inline fn Ascending.least_spare(self) -> u64 { @runs.last()?.skipped else 0 }
+
+pub proof fn fits_range(list: Ascending, spare: u64) {
+  require list.least_spare() <= spare
+
+  spec range = list.within(spare)
+  claim range.is_valid()
+  claim every i in 0..list.count { range.skipped(i) == skipped_at(list.runs, i) }
+  claim every run in list.runs { range.skipped(run.start) == run.skipped }
+  claim list.count == 0 or range.skipped(list.count - 1) == list.least_spare()
+
+  prove every i in 0..list.count + 1 { range.skipped(i - 1) <= range.skipped(i) } by {
+    skipped_rises(list.runs, i - 1, i)
+  }
+
+  prove every run in 0..list.runs.size {
+    range.skipped(list.runs[run].start) == list.runs[run].skipped
+  } by {
+    in_run(list.runs, run, list.runs[run].start)
+  }
+
+  if list.count > 0 { in_run(list.runs, list.runs.size - 1, list.count - 1) }
 }
 
 pub fn Ascending.new() -> Ascending { Ascending {} }

@@ -34,6 +34,108 @@ pub spec fn open_code(value: Int) -> [Bool] {
   binary(0, zeros) + [true] + binary(u64(width + 1), zeros) + binary(u64(value), width - 1)
 }
 
+// Strictly ascending numbers in a range that starts at 0, and how many other values it has.
+pub spec data Range { numbers: List<Int>, spare: Int }
+
+// How many spare values are below the number at this index.
+pub spec fn Range.skipped(self, index: Int) -> Int {
+  if index < 0 { 0 } else if index < @numbers.size { @numbers[index] - index } else { @spare }
+}
+
+pub spec fn Range.is_valid(self) -> Bool {
+  opaque
+
+  claim not result or (0 <= @spare < 1 << 64 and @numbers.size <= 1 << 56)
+
+  0 <= @spare < 1 << 64
+    and @numbers.size <= 1 << 56
+    and every i in 0..@numbers.size + 1 { @skipped(i - 1) <= @skipped(i) }
+}
+
+pub proof fn Range.skipped_rises(self, low: Int, high: Int) {
+  require @is_valid(), low <= high
+
+  claim 0 <= @skipped(low) <= @skipped(high) <= @spare
+
+  @rises_between(min(low, -1), low)
+  @rises_between(low, high)
+  @rises_between(high, max(high, @numbers.size))
+}
+
+proof fn Range.rises_between(self, low: Int, high: Int) {
+  require @is_valid(), low <= high
+  decreases high - low
+
+  claim @skipped(low) <= @skipped(high)
+
+  if low < high { @rises_between(low, high - 1) }
+}
+
+// The interpolative coding of the `count` numbers from index `from`, given their two neighbors.
+pub spec fn Range.span_code(self, from: Int, count: Int) -> [Bool] {
+  decreases max(count, 0)
+
+  (low, high, middle) = (@skipped(from - 1), @skipped(from + count), from + count / 2)
+  if count <= 0 or low == high { return [] }
+  bounded_code(@skipped(middle) - low, high - low)
+    + @span_code(from, count / 2)
+    + @span_code(middle + 1, count - count / 2 - 1)
+}
+
+pub spec fn Range.interpolative_code(self) -> [Bool] { @span_code(0, @numbers.size) }
+
+// The run coding of the numbers from index `from`.
+pub spec fn run_code(numbers: [Int], from: Int) -> [Bool] {
+  decreases max(numbers.size - from, 0)
+
+  if not (0 <= from < numbers.size) { return [] }
+  (left, length) = (numbers.size - from, run_end(numbers, from) - from)
+  earliest = if from == 0 { 0 } else { numbers[from - 1] + 2 }
+  start = open_code(numbers[from] - earliest)
+  if length == left {
+    return if left == 1 { start } else { start + [true] }
+  }
+
+  start + [false] + bounded_code(length - 1, left - 2) + run_code(numbers, from + length)
+}
+
+// The index after the last of the consecutive numbers from index `from`.
+pub spec fn run_end(numbers: [Int], from: Int) -> Int {
+  require 0 <= from < numbers.size
+  decreases numbers.size - from
+  claim from < result <= numbers.size
+  claim every i in from..result { numbers[i] == numbers[from] + i - from }
+  claim result == numbers.size or numbers[result] != numbers[from] + result - from
+
+  if from + 1 < numbers.size and numbers[from + 1] == numbers[from] + 1 {
+    run_end(numbers, from + 1)
+  } else {
+    from + 1
+  }
+}
+
+// A carton's ranks, in the smaller coding. A tie goes to run coding.
+pub spec fn Range.smaller_code(self) -> [Bool] {
+  opaque
+  if @numbers.size == 0 { return [] }
+  (as_runs, as_interpolative) = (run_code(@numbers, 0), @interpolative_code())
+  if as_runs.size <= as_interpolative.size { [true] + as_runs } else { [false] + as_interpolative }
+}
+
+// The set of a shipment's numbers.
+pub spec fn set_code(numbers: [Int]) -> [Bool] {
+  opaque
+  if numbers.size == 0 { return [] }
+  if numbers.size == 1 { return open_code(numbers[0]) }
+  range = tight_range(numbers)
+  open_code(numbers[0]) + open_code(range.spare - numbers[0]) + range.span_code(1, numbers.size - 2)
+}
+
+// The range that ends with the last of these numbers.
+pub spec fn tight_range(numbers: [Int]) -> Range {
+  Range { numbers, spare: (numbers.last() else -1) + 1 - numbers.size }
+}
+
 pub spec fn bits_of(bytes: [u8]) -> [Bool] {
   opaque
 

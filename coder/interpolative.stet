@@ -8,10 +8,11 @@
 
 import parallel
 import cursor/low_bits { Reader }
-import ./ascending { Ascending, Run, rise }
+import ./ascending { Ascending, Run, rise, skipped_at }
 import ./codes { Malformed, Output, Writer, put_bounded, put_open, read_bounded, read_open }
+import ./format { Range, binary, bounded_code, set_code }
 
-part proofs/spans
+part proofs/spans, proofs/span_codes, proofs/least_bits
 
 // The `count` numbers from index `from`, and how many spare values their range has.
 data Span { from: Size, count: Size, spare: u64 }
@@ -55,22 +56,52 @@ inline fn Span.descend(edit self, below: u64, edit waiting: Waiting, edit depth:
 
 // Writes numbers whose range starts at 0.
 pub inline fn put<O: Output>(edit output: O, numbers: Ascending, spare: u64) {
+  require numbers.least_spare() <= spare
+  claim output.written() == (old output).written() + numbers.within(spare).interpolative_code()
+
   // The first run follows no gap if it starts the range.
   first = Int(numbers.runs.first()?.skipped == 0)
-  put_span(edit output, numbers.runs[first..], Span { from: 0, count: numbers.count, spare }, 0)
+  proof runs_follow_gaps(numbers, spare, first, 0, numbers.count)
+  whole = Span { from: 0, count: numbers.count, spare }
+  put_span(edit output, numbers.runs[first..], whole, 0, proof_only(numbers.within(spare)))
 }
 
 // `runs` are those that follow a gap in the range.
-simd fn put_span<O: Output>(edit output: O, runs: [Run], whole: Span, skipped_before: u64) {
+simd fn put_span<O: Output>(
+  edit output: O,
+  runs: [Run],
+  whole: Span,
+  skipped_before: u64,
+  range: ProofOnly<Range>,
+) {
+  proved require whole.is_in(range, skipped_before)
+    and are_gaps(runs, range, whole.from, whole.end())
+  claim output.written() == (old output).written() + whole.code(range)
   claim terminates
 
   var span = whole, skipped = skipped_before, rest = runs, waiting = none_waiting(), depth: Size = 0
   while span.spare > 0 {
+    invariant depth <= max_waiting
+      and is_walk(whole, span, waiting[..depth], skipped - skipped_before)
+    invariant is_walk_in(range, whole, span, waiting[..depth], skipped)
+    invariant are_gaps(rest, range, span.from, whole.end())
+    invariant output.written() + code_to_come(range, span, waiting[..depth])
+      == (old output).written() + whole.code(range)
+    decreases (whole.end() - span.from, span.count)
+
+    proof walk_moves_on(whole, span, waiting[..depth], skipped - skipped_before)
     if span.is_one_gap() {
       gap = if rest.first() is some(run) { run.start - span.from } else { span.count }
+      proof {
+        first_run_is_gap(rest, range, span, skipped, whole.end(), gap)
+        lone_gap_is_coded(range, span, skipped, gap)
+        code_moves_on(range, whole, span, waiting[..depth], skipped)
+      }
+
       code = u64(lone_gaps.codes[span.count * short_count + gap])
       output.put_bits(code, lone_gap_width(span.count, code))
       if depth == 0 { return }
+      proof gaps_skip(rest[1..], range, span.end() + 1, waiting[depth - 1].from, whole.end())
       skipped += span.spare
       rest = rest[1..]
       depth -= 1
@@ -78,6 +109,13 @@ simd fn put_span<O: Output>(edit output: O, runs: [Run], whole: Span, skipped_be
     } else {
       started = count_started(rest, span.middle())
       below = if started > 0 { rest[started - 1].skipped - skipped } else { 0 }
+      proof {
+        gaps_split(rest, range, span.from, span.middle(), whole.end(), started)
+        walk_descends(whole, span, waiting[..depth], skipped - skipped_before, below)
+        code_descends(range, whole, span, waiting[..depth], skipped, below)
+        gaps_skip(rest, range, span.from, span.next(below).from, whole.end())
+      }
+
       put_bounded(edit output, below, span.spare)
       span.descend(below, edit waiting, edit depth)
     }
@@ -86,9 +124,17 @@ simd fn put_span<O: Output>(edit output: O, runs: [Run], whole: Span, skipped_be
 
 // Returns how many of the runs start at or before `index`, which is nearly always a few.
 inline fn count_started(runs: [Run], index: Size) -> Size {
+  proved require rise(runs)
+  claim result <= runs.size and every i in 0..runs.size { (i < result) == (runs[i].start <= index) }
+
   if runs.size > 8 and runs[8].start > index {
     var count = 0
-    for k in 0..8 { count += Int(runs[k].start <= index) }
+    for k in 0..8 {
+      invariant count <= k and every i in 0..k { (i < count) == (runs[i].start <= index) }
+
+      count += Int(runs[k].start <= index)
+    }
+
     return count
   }
 
@@ -103,9 +149,24 @@ inline fn count_started(runs: [Run], index: Size) -> Size {
 // least log2(gap) bits. A range that's too short to reach back to the gap before isn't shared with
 // that one, so nothing is counted twice. Narrow gaps are ignored, as they'd only hide wide ones.
 pub inline fn least_bits(numbers: Ascending, spare: u64) -> Int {
+  require numbers.least_spare() <= spare
+  claim result <= numbers.within(spare).interpolative_code().size
+
+  spec range = numbers.within(spare)
+  proof {
+    ascending.fits_range(numbers, spare)
+    shares_fit_code(range, 0, numbers.count)
+  }
+
   depth = (numbers.count + 1).bit_width() - 1
   var bits = 0, skipped = u64(0), last_counted = -2 * numbers.count - 2
-  for i in 0..=numbers.runs.size {
+  for i in 0..numbers.runs.size + 1 {
+    spec seen = gaps_seen(numbers, i)
+
+    invariant skipped == range.skipped(seen - 1) and last_counted == last_wide(range, seen)
+    invariant bits == shares(range, 0, numbers.count, seen)
+
+    proof next_gap(numbers, spare, i)
     run = numbers.runs.get(i) else Run { start: numbers.count, skipped: spare }
     gap = run.skipped - skipped
     is_wide = gap > u64(numbers.count)
@@ -173,6 +234,9 @@ simd fn read_span(edit input: Reader, edit runs: List<Run>, whole: Span, skipped
 // many values are missing between it and the highest. Those two numbers are the bounds for the
 // rest.
 pub fn put_set(edit output: Writer, numbers: Ascending, job_size: Size = runs_in_job) {
+  claim output.written() == (old output).written() + set_code(numbers.numbers())
+
+  proof ascending.fits_range(numbers, numbers.least_spare())
   low = numbers.runs.first()?.skipped else return
   put_open(edit output, low)
   if numbers.count == 1 { return }
@@ -180,28 +244,52 @@ pub fn put_set(edit output: Writer, numbers: Ascending, job_size: Size = runs_in
   high = numbers.runs[numbers.runs.size - 1].skipped
   put_open(edit output, high - low)
   inside = Span { from: 1, count: numbers.count - 2, spare: high - low }
-  put_in_jobs(edit output, numbers.runs[1..], inside, low, job_size)
+  proof runs_follow_gaps(numbers, high, 1, 1, numbers.count - 1)
+  range: ProofOnly<Range> = proof_only(numbers.within(high))
+  put_in_jobs(
+    edit output,
+    Job { runs: numbers.runs[1..], span: inside, skipped: low, range },
+    job_size,
+  )
 }
 
 const runs_in_job = 8000
 
+// A span, and the runs that follow its gaps.
+type Job { runs: [Run], span: Span, skipped: u64, range: ProofOnly<Range> }
+  claim @span.is_in(@range, @skipped) and are_gaps(@runs, @range, @span.from, @span.end())
+
 // Does what `put_span` does, with the halves of a large range side by side.
-fn put_in_jobs(edit output: Writer, runs: [Run], whole: Span, skipped: u64, job_size: Size) {
+fn put_in_jobs(edit output: Writer, job: Job, job_size: Size) {
   require job_size > 0
+  claim output.written() == (old output).written() + job.span.code(job.range)
+  claim terminates
+  decreases job.span.count
 
-  if runs.size <= job_size { return put_span(edit output, runs, whole, skipped) }
-  started = count_started(runs, whole.middle())
+  Job { runs, span, skipped, range } = job
+  if runs.size <= job_size { return put_span(edit output, runs, span, skipped, range) }
+  started = count_started(runs, span.middle())
   below = if started > 0 { runs[started - 1].skipped - skipped } else { 0 }
-  put_bounded(edit output, below, whole.spare)
+  proof {
+    gaps_split(runs, range, span.from, span.middle(), span.end(), started)
+    prove runs[0].start < runs[1].start and runs[0].skipped < runs[1].skipped
+    range.skipped_rises(span.from - 1, runs[0].start)
+    range.skipped_rises(runs[1].start, span.end())
+    code_splits(range, span, skipped, below)
+  }
 
-  (lower, upper) = whole.halves(below)
+  put_bounded(edit output, below, span.spare)
 
-  // allow(may-not-terminate): Each call halves the list.
+  (lower_span, upper_span) = span.halves(below)
+  lower = Job { runs: runs[..started], span: lower_span, skipped, range }
+  upper = Job { runs: runs[started..], span: upper_span, skipped: skipped + below, range }
+
+  // allow(deep-input): Each call halves the list.
   (_, rest) = parallel.both_complete(
-    () => put_in_jobs(edit output, runs[..started], lower, skipped, job_size),
+    () => put_in_jobs(edit output, lower, job_size),
     () => {
       var piece = Writer.new()
-      put_in_jobs(edit piece, runs[started..], upper, skipped + below, job_size)
+      put_in_jobs(edit piece, upper, job_size)
       piece
     },
   )

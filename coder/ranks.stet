@@ -9,7 +9,11 @@ import ./runs
 
 // The ranks have to be below `limit`.
 pub inline fn put(edit output: Writer, ranks: Ascending, limit: Size) {
-  require ranks.count <= limit
+  require ranks.count <= limit, ranks.least_spare() <= limit - ranks.count
+
+  // Each carton uses the smaller of run coding and interpolative coding.
+  claim output.written()
+    == (old output).written() + ranks.within(limit - ranks.count).smaller_code()
 
   if ranks.count == 0 { return }
   spare = u64(limit - ranks.count)

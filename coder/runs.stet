@@ -11,10 +11,24 @@ import ./ascending { Ascending }
 import ./codes {
   Malformed, Output, put_bounded, put_flag, put_open, read_bounded, read_flag, read_open,
 }
+import ./format { binary, run_code, run_end }
 
 pub inline fn put<O: Output>(edit output: O, ranks: Ascending) {
+  claim output.written() == (old output).written() + run_code(ranks.numbers(), 0)
+
+  spec numbers = ranks.numbers()
   var least_skipped = u64(0)
   for i, run in ranks.runs {
+    spec from = ranks.runs.get(i)?.start else ranks.count
+
+    invariant output.written() + run_code(numbers, from)
+      == (old output).written() + run_code(numbers, 0)
+    invariant from == ranks.count
+      or least_skipped == if from == 0 { 0 } else { numbers[from - 1] + 2 - from }
+
+    proof ascending.runs_are_whole(ranks, i)
+    prove run_end(numbers, run.start) == ranks.end_of(i)
+    prove binary(1, 1) == [true] and binary(1, 0) == []
     left = ranks.count - run.start
     put_open(edit output, run.skipped - least_skipped)
     if i == ranks.runs.size - 1 {
