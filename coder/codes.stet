@@ -150,6 +150,11 @@ pub spec fn moves_on(before: Reader, after: Reader) -> Bool {
   stream(after) == stream(before) and before.position <= after.position
 }
 
+// Whether a reader moved past just this code.
+pub spec fn passed(before: Reader, after: Reader, code: [Bool]) -> Bool {
+  after.position == before.position + code.size
+}
+
 pub inline fn put_flag<O: Output>(edit output: O, flag: Bool) {
   claim output.written() == (old output).written() + [flag]
 
@@ -183,9 +188,7 @@ pub inline fn read_bounded(edit input: Reader, most: u64) -> u64 {
     and if succeeds and most > 0 { input.position > old input.position }
   claim every value: u64 {
     if value <= most and is_next(old input, bounded_code(value, most)) {
-      succeeds
-        and result == value
-        and input.position == old input.position + bounded_code(value, most).size
+      succeeds and result == value and passed(old input, input, bounded_code(value, most))
     }
   }
 
@@ -254,7 +257,7 @@ pub inline fn read_open(edit input: Reader) -> u64 {
   claim moves_on(old input, input)
   claim every value: u64 {
     if is_next(old input, open_code(value)) {
-      succeeds and result == value and input.position == old input.position + open_code(value).size
+      succeeds and result == value and passed(old input, input, open_code(value))
     }
   }
 

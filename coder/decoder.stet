@@ -10,7 +10,8 @@ import ./codes { Malformed, read_flag, read_open }
 import ./interpolative
 import ./ranks
 import ./serials { Serials }
-import ./unassigned { Stretch, Unassigned }
+import ./stretches { Stretch }
+import ./unassigned { Unassigned }
 
 const runs_in_batch = 320
 const batches_in_wave = 12
@@ -87,10 +88,7 @@ simd fn Parser.read_batch(edit self) -> Batch {
     if parser.carton_size > u64(parser.shirts_left) { fail Malformed {} }
 
     size = Size(parser.carton_size)
-    ranks.read(edit parser.input, size, parser.shirts_left, (skipped, length) => {
-      stretches.push(Stretch { first: skipped, length })
-    })
-
+    ranks.read(edit parser.input, size, parser.shirts_left, edit stretches)
     sizes.push(size)
     parser.shirts_left -= size
     parser.cartons_left -= 1

@@ -42,6 +42,19 @@ pub spec fn Range.skipped(self, index: Int) -> Int {
   if index < 0 { 0 } else if index < @numbers.size { @numbers[index] - index } else { @spare }
 }
 
+// `skipped` for each of the numbers.
+pub spec fn Range.picks(self) -> [Int] {
+  opaque
+
+  claim result.size == @numbers.size and every i in 0..result.size { result[i] == @skipped(i) }
+
+  range_list(0, @numbers.size).map(i => @skipped(i))
+}
+
+pub spec fn Range.has_shape(self, count: Int, spare: Int) -> Bool {
+  @is_valid() and @numbers.size == count and @spare == spare
+}
+
 pub spec fn Range.is_valid(self) -> Bool {
   opaque
 

@@ -1,5 +1,6 @@
 import ./ascending { Ascending }
 import ./codes { Writer }
+import ./stretches { Stretch }
 
 // Returns what `put` writes as 0s and 1s, in the order that they're read.
 pub fn written(put: fn(edit Writer)) -> Text {
@@ -28,4 +29,10 @@ pub fn numbers_of(list: Ascending) -> List<u64> {
   }
 
   numbers
+}
+
+pub fn ranks_in(runs: [Stretch]) -> Ascending {
+  var ranks = Ascending.new()
+  for run in runs { ranks.add(u64(run.first + ranks.count), run.length) }
+  ranks
 }

@@ -9,10 +9,13 @@
 import parallel
 import cursor/low_bits { Reader }
 import ./ascending { Ascending, Run, rise, skipped_at }
-import ./codes { Malformed, Output, Writer, put_bounded, put_open, read_bounded, read_open }
-import ./format { Range, binary, bounded_code, set_code }
+import ./codes {
+  Malformed, Output, Writer, is_next, moves_on, passed, peek, skip, stream, put_bounded, put_open,
+  read_bounded, read_open,
+}
+import ./format { Range, binary, bounded_code, is_at, open_code, set_code, tight_range }
 
-part proofs/spans, proofs/span_codes, proofs/least_bits
+part proofs/spans, proofs/span_codes, proofs/span_reading, proofs/least_bits
 
 // The `count` numbers from index `from`, and how many spare values their range has.
 data Span { from: Size, count: Size, spare: u64 }
@@ -182,16 +185,31 @@ pub inline fn least_bits(numbers: Ascending, spare: u64) -> Int {
 // Reads `count` numbers whose range starts at 0. The whole range has to fit in a u64.
 pub fn read(edit input: Reader, count: Size, spare: u64) -> Ascending {
   proved require count > 0 and count + spare <= 1 << 64
-  claim if succeeds {
-    result.count == count and result.runs[result.runs.size - 1].skipped <= spare
+  claim moves_on(old input, input)
+  claim if succeeds { result.count == count and result.least_spare() <= spare }
+  claim every range: Range {
+    if range.has_shape(count, spare) and is_next(old input, range.interpolative_code()) {
+      succeeds
+        and passed(old input, input, range.interpolative_code())
+        and result.within(spare) == range
+    }
   }
+
+  claim never panics
+  claim terminates
 
   var runs: List<Run> = [Run { start: 0, skipped: 0 }]
   read_span(edit input, edit runs, Span { from: 0, count, spare }, 0)
 
   // A gap at either end of the range leaves a run with no numbers.
-  if runs.get(1)?.start == 0 { runs.remove(0) }
+  spec untrimmed = runs
+  if runs.get(1)?.start == 0 {
+    proof first_run_is_unused(runs)
+    runs.remove(0)
+  }
+
   if runs.last()?.start == count { runs.pop() }
+  prove every i in 0..count { skipped_at(runs, i) == skipped_at(untrimmed, i) }
   Ascending.of_runs(runs, count)
 }
 
@@ -203,30 +221,75 @@ simd fn read_span(edit input: Reader, edit runs: List<Run>, whole: Span, skipped
     has_gaps(runs, whole, whole.end() + 1, skipped_before, skipped_before + whole.spare)
   }
 
+  claim moves_on(old input, input)
+  claim every range: Range {
+    if is_coded(range, whole, skipped_before, old input) {
+      succeeds
+        and passed(old input, input, whole.code(range))
+        and agree(runs, range, whole.from, whole.end() + 1)
+    }
+  }
+
+  claim never panics
   claim terminates
 
+  spec start = input
   var span = whole, skipped = skipped_before, waiting = none_waiting(), depth: Size = 0
   while span.spare > 0 {
     invariant is_walk(whole, span, waiting[..depth], skipped - skipped_before)
     invariant has_gaps(runs, whole, span.from, skipped_before, skipped)
+    invariant depth <= max_waiting and moves_on(start, input)
+    invariant every range: Range {
+      if is_coded(range, whole, skipped_before, start) {
+        has_read(range, whole, start, input.position, span, waiting[..depth], skipped, runs)
+      }
+    }
+
     decreases (input.remaining(), depth)
 
+    spec (at, stack, before) = (input.position, waiting[..depth], runs)
+    proof walk_moves_on(whole, span, stack, skipped - skipped_before)
     if span.is_one_gap() {
-      upcoming = input.peek()
+      upcoming = peek(input, 7)
+      width = lone_gap_width(span.count, upcoming)
       proof lone_gap_is_inside(span.count, Int(upcoming % short_count))
-      input.skip(lone_gap_width(span.count, upcoming))
       gap = lone_gaps.gaps[span.count * short_count + Int(upcoming % short_count)]
-      skipped += span.spare
-      runs.push(Run { start: span.from + gap, skipped })
-      proof walk_moves_on(whole, span, waiting[..depth], skipped - span.spare - skipped_before)
+      run = Run { start: span.from + gap, skipped: skipped + span.spare }
+      prove every range: Range {
+        if is_coded(range, whole, skipped_before, start) {
+          has_read_gap(range, whole, start, at + width, stack, before + [run], run.skipped)
+        }
+      } by {
+        reads_lone_gap(range, whole, start, at, span, stack, skipped, before, upcoming, run)
+      }
+
+      skip(edit input, width)
+      skipped = run.skipped
+      runs.push(run)
       if depth == 0 { return }
       depth -= 1
       span = copy waiting[depth]
     } else {
+      prove every range: Range {
+        if is_coded(range, whole, skipped_before, start) {
+          reads_middle(range, whole, start, at, span, stack, skipped, runs)
+        }
+      } by {
+        middle_is_next(range, whole, start, at, span, stack, skipped, runs)
+      }
+
       below = read_bounded(edit input, span.spare)
-      proof walk_descends(whole, span, waiting[..depth], skipped - skipped_before, below)
+      proof walk_descends(whole, span, stack, skipped - skipped_before, below)
       span.descend(below, edit waiting, edit depth)
     }
+  }
+
+  prove every range: Range {
+    if is_coded(range, whole, skipped_before, start) {
+      agree(runs, range, whole.from, whole.end() + 1)
+    }
+  } by {
+    last_run_goes_on(runs, range, whole.from, whole.from, whole.end() + 1)
   }
 }
 
@@ -298,9 +361,27 @@ fn put_in_jobs(edit output: Writer, job: Job, job_size: Size) {
 }
 
 pub fn read_set(edit input: Reader, count: Size) -> Ascending {
-  claim if succeeds { result.count == count }
+  claim moves_on(old input, input) and if succeeds { result.count == count }
+  claim every range: Range {
+    if is_set(range, count) and is_next(old input, set_code(range.numbers)) {
+      succeeds
+        and passed(old input, input, set_code(range.numbers))
+        and result.numbers() == range.numbers
+    }
+  }
+
+  claim never panics
+  claim terminates
 
   if count == 0 { return Ascending.new() }
+  prove every range: Range {
+    if is_set(range, count) and is_next(input, set_code(range.numbers)) {
+      has_set_fields(range, input)
+    }
+  } by {
+    set_fields_are_next(range, count, input)
+  }
+
   low = read_open(edit input)
   var runs: List<Run> = [Run { start: 0, skipped: low }]
   if count > 1 {
@@ -309,7 +390,16 @@ pub fn read_set(edit input: Reader, count: Size) -> Ascending {
     read_span(edit input, edit runs, Span { from: 1, count: count - 2, spare }, low)
   }
 
+  proof ascending.in_run(runs, 0, 0)
   Ascending.of_runs(runs, count)
+}
+
+// Whether the range ends with the last of its numbers, which is a u64.
+pub spec fn is_set(range: Range, count: Int) -> Bool {
+  range.is_valid()
+    and range.numbers.size == count
+    and range == tight_range(range.numbers)
+    and range.spare + count <= 1 << 64
 }
 
 // Most of a shipment's code is for short ranges that lack just one value, a reject. Each of their
@@ -342,12 +432,17 @@ fn LoneGaps.new() -> LoneGaps {
 
 fn lone_gap(count: Size, bits: Size) -> u8 {
   require count < short_count
-  claim result <= count
+  claim result == gap_of_bits(count, u64(bits))
 
   var from = 0, to = count
   for bit in 0..7 {
+    invariant 0 <= from <= to <= count and to - from < short_count >> bit
+    invariant from + gap_of_bits(to - from, u64(bits) >> bit) == gap_of_bits(count, u64(bits))
+
     if from == to { break }
     middle = from + (to - from) / 2
+    prove (u64(bits) >> bit) >> 1 == u64(bits) >> (bit + 1) by bits
+    prove has_bit(u64(bits) >> bit, 0) == ((bits >> bit) & 1 == 1) by bits
     if (bits >> bit) & 1 == 1 { to = middle } else { from = middle + 1 }
   }
 
@@ -372,8 +467,9 @@ fn lone_gap_code(count: Size, gap: Size) -> u8 {
 
 // Returns the width of the code that `bits` starts with. The gap has `count + 1` places to be in,
 // and each bit halves that, rounding up if it's set, until there's one.
-inline fn lone_gap_width(count: Size, bits: u64) -> Int {
+inline fn lone_gap_width(count: Size, bits: u64) -> Size {
   require count < short_count
+  claim result <= 7 and (result == 0) == (count == 0) by bits
 
   places = count + 1
   short = places.bit_width() - 1

@@ -3,9 +3,11 @@
 
 import cursor/low_bits { Reader }
 import ./ascending { Ascending }
-import ./codes { Meter, Writer, put_flag, read_flag }
+import ./codes { Meter, Writer, is_next, moves_on, passed, put_flag, read_flag }
+import ./format { Range }
 import ./interpolative
 import ./runs
+import ./stretches { Stretch, are_ranks, picks_of }
 
 // The ranks have to be below `limit`.
 pub inline fn put(edit output: Writer, ranks: Ascending, limit: Size) {
@@ -34,15 +36,54 @@ pub inline fn put(edit output: Writer, ranks: Ascending, limit: Size) {
   interpolative.put(edit output, ranks, spare)
 }
 
-// Reads `count` ranks that are below `limit`. For each run in turn, passes `add` how many ranks
-// are skipped below it, and its length. The first is the run's rank once the lower runs are
-// assigned.
-pub inline fn read(edit input: Reader, count: Size, limit: Size, add: fn(Size, Size)) {
+// Reads `count` ranks that are below `limit`, and adds a stretch for each run. That starts at the
+// run's rank once the lower runs are assigned.
+pub inline fn read(edit input: Reader, count: Size, limit: Size, edit found: List<Stretch>) {
   require count <= limit
+  claim moves_on(old input, input)
+  claim if succeeds {
+    (old found).is_prefix_of(found) and are_ranks(found[old found.size..], count, limit - count)
+  }
+
+  claim every range: Range {
+    if range.has_shape(count, limit - count) and is_next(old input, range.smaller_code()) {
+      succeeds
+        and passed(old input, input, range.smaller_code())
+        and picks_of(found[old found.size..]) == range.picks()
+    }
+  }
+
+  claim never panics
+  claim terminates
 
   if count == 0 { return }
-  if read_flag(edit input) { return runs.read(edit input, count, limit - count, add) }
+  if read_flag(edit input) {
+    return runs.read(edit input, count, limit - count, edit found)
+  }
 
-  ranks = interpolative.read(edit input, count, u64(limit - count))
-  for i, run in ranks.runs { add(Size(run.skipped), ranks.end_of(i) - run.start) }
+  add_runs(
+    interpolative.read(edit input, count, u64(limit - count)),
+    proof_only(limit - count),
+    edit found,
+  )
+}
+
+inline fn add_runs(ranks: Ascending, spare: ProofOnly<Size>, edit found: List<Stretch>) {
+  proved require ranks.least_spare() <= spare
+  claim (old found).is_prefix_of(found) and are_ranks(found[old found.size..], ranks.count, spare)
+  claim picks_of(found[old found.size..]) == ranks.within(spare).picks()
+  claim never panics
+
+  spec (first, picks) = (found.size, ranks.within(spare).picks())
+  for i, run in ranks.runs {
+    spec done = ranks.runs.get(i)?.start else ranks.count
+
+    invariant (old found).is_prefix_of(found) and are_ranks(found[first..], done, spare)
+    invariant picks_of(found[first..]) == picks[..done]
+
+    proof ascending.runs_are_whole(ranks, i)
+    stretch = Stretch { first: Size(run.skipped), length: ranks.end_of(i) - run.start }
+    proof stretches.one_more_run(found, first, stretch)
+    found.push(stretch)
+  }
 }

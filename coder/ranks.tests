@@ -1,5 +1,5 @@
 import cursor/low_bits
-import ./helpers { packed, written }
+import ./helpers { packed, ranks_in, written }
 
 fn bits_of(ranks: [u64], limit: Size) -> Text {
   written((edit out) => put(edit out, Ascending.of(ranks), limit))
@@ -35,14 +35,9 @@ test "every carton of up to ten shirts uses the smaller coding, and reads back" 
       expect bits.size == 1 + min(as_runs.size, as_interpolative.size)
 
       bytes = packed(bits)
-      var input = low_bits.reader(bytes), decoded = Ascending.new()
-      read(
-        edit input,
-        ranks.size,
-        limit,
-        (skipped, length) => decoded.add(u64(skipped + decoded.count), length),
-      )
-      expect decoded == Ascending.of(ranks) and input.position == bits.size
+      var input = low_bits.reader(bytes), found = List<Stretch>()
+      read(edit input, ranks.size, limit, edit found)
+      expect ranks_in(found) == Ascending.of(ranks) and input.position == bits.size
     }
   }
 }

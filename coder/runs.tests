@@ -1,4 +1,4 @@
-import ./helpers { numbers_of, packed, written }
+import ./helpers { numbers_of, packed, ranks_in, written }
 
 test "runs, worked by hand" {
   expect written((edit out) => put(edit out, Ascending.of([0, 1, 2, 3]))) == "1" + "1"
@@ -10,14 +10,9 @@ test "runs, worked by hand" {
 
 fn ranks_from(bits: Str, count: Size, limit: Size) -> List<u64> {
   bytes = packed(bits)
-  var input = low_bits.reader(bytes), ranks = Ascending.new()
-  read(
-    edit input,
-    count,
-    limit - count,
-    (skipped, length) => ranks.add(u64(skipped + ranks.count), length),
-  )
-  numbers_of(ranks)
+  var input = low_bits.reader(bytes), runs = List<Stretch>()
+  read(edit input, count, limit - count, edit runs)
+  numbers_of(ranks_in(runs))
 }
 
 test "any ranks read back, and are refused if the limit is one too low" (members: Set<u8>) {

@@ -4,7 +4,7 @@
 import cpu/simd512
 import ./ascending { Ascending }
 import ./marks { Marks }
-import ./unassigned { Stretch }
+import ./stretches { Stretch }
 
 pub type Serials { set: Ascending, starts: Marks }
 

@@ -7,6 +7,7 @@
 
 import masks
 import cpu/simd512
+import ./stretches { Stretch }
 
 const fanout = 16
 
@@ -16,8 +17,6 @@ const max_tree_size = (1 << 32) - 1
 
 // A node is only split when it's full, and then in half, so no tree gets this high.
 const max_height = 16
-
-pub data Stretch { first: Size, length: Size }
 
 pub type Unassigned { trees: List<Tree> }
 
