@@ -47,3 +47,85 @@ pub proof fn one_more_run(runs: [Stretch], start: Int, run: Stretch) {
   claim (runs + [run])[start..] == runs[start..] + [run]
   claim picks_of(runs[start..] + [run]) == picks_of(runs[start..]) + repeated(run.first, run.length)
 }
+
+pub spec fn positions_of(stretches: [Stretch]) -> [Int] {
+  claim result.size == total(stretches)
+
+  last = stretches.last() else return []
+  positions_of(stretches[..stretches.size - 1]) + range_list(last.first, last.first + last.length)
+}
+
+// Whether some of the first stretches have just this many shirts, so that a carton can end there.
+pub spec fn has_cut(stretches: [Stretch], shirts: Int) -> Bool {
+  claim not result or 0 <= shirts <= total(stretches)
+
+  shirts == total(stretches)
+    or stretches.size > 0 and has_cut(stretches[..stretches.size - 1], shirts)
+}
+
+pub spec fn has_cuts_of(stretches: [Stretch], other: [Stretch]) -> Bool {
+  every shirts in 0..total(other) + 1 { not has_cut(other, shirts) or has_cut(stretches, shirts) }
+}
+
+pub proof fn prefix_keeps_cuts(prefix: [Stretch], stretches: [Stretch]) {
+  require prefix.is_prefix_of(stretches)
+  decreases stretches.size
+
+  claim has_cuts_of(stretches, prefix)
+
+  if prefix.size < stretches.size {
+    prefix_keeps_cuts(prefix, stretches[..stretches.size - 1])
+  } else {
+    prove prefix == stretches
+  }
+}
+
+// Whether each pick is the rank of a shirt, when there are this many at first.
+pub spec fn can_pick(picks: [Int], shirts: Int) -> Bool {
+  every i in 0..picks.size { 0 <= picks[i] < shirts - i }
+}
+
+// The plain meaning of picks: each takes one item out of a list. These are the items that are left,
+pub spec fn unpicked(items: [Int], picks: [Int]) -> [Int] {
+  claim not can_pick(picks, items.size) or result.size == items.size - picks.size
+
+  pick = picks.last() else return items
+  left = unpicked(items, picks[..picks.size - 1])
+  if 0 <= pick < left.size { left[..pick] + left[pick + 1..] } else { left }
+}
+
+// and these are the ones that were taken.
+pub spec fn picked(items: [Int], picks: [Int]) -> [Int] {
+  claim result.size == picks.size
+
+  pick = picks.last() else return []
+  earlier = picks[..picks.size - 1]
+  picked(items, earlier) + [unpicked(items, earlier).get(pick) else 0]
+}
+
+pub proof fn picking_goes_on(items: [Int], a: [Int], b: [Int]) {
+  decreases b.size
+
+  claim unpicked(items, a + b) == unpicked(unpicked(items, a), b)
+  claim picked(items, a + b) == picked(items, a) + picked(unpicked(items, a), b)
+
+  if b.size > 0 {
+    picking_goes_on(items, a, b[..b.size - 1])
+    prove (a + b)[..a.size + b.size - 1] == a + b[..b.size - 1]
+  } else {
+    prove a + b == a
+  }
+}
+
+pub proof fn run_picks_neighbors(items: [Int], first: Int, length: Int) {
+  require 0 <= first, 0 <= length, first + length <= items.size
+  decreases length
+
+  claim unpicked(items, repeated(first, length)) == items[..first] + items[first + length..]
+  claim picked(items, repeated(first, length)) == items[first..first + length]
+
+  if length > 0 {
+    run_picks_neighbors(items, first, length - 1)
+    prove repeated(first, length)[..length - 1] == repeated(first, length - 1)
+  }
+}
