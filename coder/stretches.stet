@@ -80,6 +80,33 @@ pub proof fn prefix_keeps_cuts(prefix: [Stretch], stretches: [Stretch]) {
   }
 }
 
+// Whether the stretches are those of cartons of these sizes, one carton after another.
+pub spec fn are_divided(stretches: [Stretch], sizes: [Size]) -> Bool {
+  none_is_empty(stretches)
+    and total(stretches) == sizes.sum()
+    and every i in 0..sizes.size { has_cut(stretches, sizes[..i + 1].sum()) }
+}
+
+pub proof fn cut_is_not_crossed(stretches: [Stretch], count: Int, cut: Int) {
+  require 0 <= count <= stretches.size, has_cut(stretches, cut), total(stretches[..count]) < cut
+  decreases stretches.size
+
+  claim count < stretches.size and total(stretches[..count + 1]) <= cut
+
+  if cut < total(stretches) and count < stretches.size {
+    cut_is_not_crossed(stretches[..stretches.size - 1], count, cut)
+  }
+}
+
+pub proof fn positions_join(a: [Stretch], b: [Stretch]) {
+  claim positions_of(a + b) == positions_of(a) + positions_of(b)
+
+  if b.size > 0 {
+    positions_join(a, b[..b.size - 1])
+    prove (a + b)[..a.size + b.size - 1] == a + b[..b.size - 1]
+  }
+}
+
 // Whether each pick is the rank of a shirt, when there are this many at first.
 pub spec fn can_pick(picks: [Int], shirts: Int) -> Bool {
   every i in 0..picks.size { 0 <= picks[i] < shirts - i }
