@@ -19,13 +19,15 @@ import crc
 import cursor
 import system
 import cursor/low_bits { Reader }
-import ./coder/codes { Malformed, Writer, put_open, read_open }
+import ./coder/codes { Malformed, Writer, put_open, read_open, stream }
+import ./coder/counting { has_no_repeat, shirts_in }
 import ./coder/decoder
 import ./coder/duplicate
 import ./coder/encoder
+import ./coder/format { ends_with, is_list_of, is_tidy, shipment_code }
 import ./coder/shipment { Shipment }
 
-const format: u8 = 1
+const version: u8 = 1
 const checksum_size = 4
 
 // Why `encode` refused a shipment. It's `:in_two_cartons(serial, first, second)` or
@@ -43,7 +45,7 @@ Unreadable is Shown {
   fn text(self) -> Text {
     match self {
       :damaged => "the carton list is damaged: its checksum doesn't match"
-      :unknown_format(found) => "the carton list is in format {found}, and only {format} is known"
+      :unknown_format(found) => "the carton list is in format {found}, and only {version} is known"
       :malformed => "the carton list doesn't describe a shipment"
       :too_many_shirts(shirts, max_shirts) =>
         "the carton list has {shirts} shirts, and max_shirts is {max_shirts}"
@@ -60,7 +62,7 @@ pub fn encode(cartons: [List<u64>]) -> List<u8> fails Duplicate {
 
   sorted = Shipment.of(cartons)
   var output = Writer.new()
-  output.put_bits(u64(format), 8)
+  output.put_bits(u64(version), 8)
   put_open(edit output, u64(cartons.size))
   put_open(edit output, u64(sorted.shirts))
   encoder.put(edit output, sorted)
@@ -75,11 +77,28 @@ pub fn encode(cartons: [List<u64>]) -> List<u8> fails Duplicate {
 // It's checked before any memory is set aside for them.
 pub fn decode(bytes: [u8], max_shirts: Size = system.default_decode_limit) -> List<List<u64>>
     fails Unreadable {
+  // No list, even a forged one, puts a shirt in two cartons or has more shirts than were allowed.
+  claim if succeeds {
+    has_no_repeat(shirts_in(result)) and shirts_in(result).size <= max_shirts
+  }
+
+  // A list that's in the format gives back the shipment that it's for.
+  claim every sent: List<List<u64>> {
+    if is_tidy(sent) and is_list_of(bytes, sent) and shirts_in(sent).size <= max_shirts {
+      succeeds and result == sent
+    }
+  }
+
+  // The one recursion is down a tree that has fewer than 16 levels.
+  claim never panics except ["deep recursion"]
+  claim terminates
+
   if bytes.size <= checksum_size { fail :damaged }
   end = bytes.size - checksum_size
   if bytes.load_le32(end) != crc.crc32(0, bytes[..end]) { fail :damaged }
-  if bytes[0] != format { fail :unknown_format(bytes[0]) }
+  if bytes[0] != version { fail :unknown_format(bytes[0]) }
 
+  proof codes.stream_of_bytes(bytes[1..end])
   read_cartons(low_bits.reader(bytes[1..end]), max_shirts) catch e {
     match e {
       Unreadable(reason) => fail reason
@@ -89,6 +108,21 @@ pub fn decode(bytes: [u8], max_shirts: Size = system.default_decode_limit) -> Li
 }
 
 fn read_cartons(take input: Reader, max_shirts: Size) -> List<List<u64>> {
+  claim if succeeds {
+    has_no_repeat(shirts_in(result)) and shirts_in(result).size <= max_shirts
+  }
+
+  claim every sent: List<List<u64>> {
+    if is_tidy(sent)
+        and ends_with(stream(old input), old input.position, shipment_code(sent))
+        and shirts_in(sent).size <= max_shirts {
+      succeeds and result == sent
+    }
+  }
+
+  claim never panics except ["deep recursion"]
+  claim terminates
+
   carton_count = read_open(edit input)
   shirts = read_open(edit input)
   if shirts > u64(max_shirts) { fail Unreadable.too_many_shirts(shirts, max_shirts) }

@@ -315,6 +315,24 @@ pub spec fn shows(stream: [Bool], at: Int, word: u64, width: Int) -> Bool {
   at >= 0 and every k in 0..width { at + k >= stream.size or has_bit(word, k) == stream[at + k] }
 }
 
+// Whether all that's left is zeros that fill the last byte.
+pub fn is_at_end(input: Reader) -> Bool {
+  claim result == format.is_padding(stream(input), input.position)
+  claim never panics
+
+  if input.remaining() >= 8 { return false }
+  proof {
+    peek_shows(input)
+    low_bits_are_zero(input.peek(), input.remaining())
+  }
+
+  prove every at in input.position..stream(input).size {
+    stream(input)[at] == has_bit(input.peek(), at - input.position)
+  }
+
+  lowest_bits(input.peek(), input.remaining()) == 0
+}
+
 pub inline fn skip(edit input: Reader, width: Size) {
   claim moves_on(old input, input) and succeeds == (width <= (old input).remaining())
   claim if succeeds { input.position == old input.position + width }

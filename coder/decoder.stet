@@ -6,18 +6,27 @@
 
 import parallel
 import cursor/low_bits { Reader }
-import ./codes { Malformed, read_flag, read_open }
+import ./ascending { Ascending }
+import ./codes { Malformed, is_at_end, is_next, read_flag, read_open, stream }
+import ./counting { has_no_repeat, shirts_in }
+import ./format { body_code, cartons_code, ends_with, is_tidy, ranks_of, set_of, size_of }
 import ./interpolative
+import ./ranking { picks_for }
 import ./ranks
-import ./serials { Serials }
-import ./stretches { Stretch }
+import ./serials { Serials, are_listed }
+import ./stretches {
+  Stretch, are_divided, can_pick, has_cut, picked, picks_of, positions_of, unpicked,
+}
 import ./unassigned { Unassigned }
+
+part proofs/decoder
 
 const runs_in_batch = 320
 const batches_in_wave = 12
 
 // The stretches are of ranks at first, and then of positions.
-data Batch { sizes: List<Size>, stretches: List<Stretch> }
+type Batch { sizes: List<Size>, stretches: List<Stretch> }
+  claim are_divided(@stretches, @sizes)
 
 pub fn read(
   take input: Reader,
@@ -25,44 +34,238 @@ pub fn read(
   shirts: Size,
   batch_size: Size = runs_in_batch,
 ) -> List<List<u64>> {
+  require 0 < batch_size <= 1 << 32
+  claim if succeeds {
+    has_no_repeat(shirts_in(result)) and shirts_in(result).size == shirts
+  }
+
+  claim every sent: List<List<u64>> {
+    if is_body_of(sent, old input, carton_count, shirts) { succeeds and result == sent }
+  }
+
+  claim never panics except ["deep recursion"]
+  claim terminates
+
+  spec start = input
+  prove every sent: List<List<u64>> {
+    if is_body_of(sent, start, carton_count, shirts) { has_set_first(sent, start, shirts) }
+  } by {
+    set_is_first(sent, start, carton_count, shirts)
+  }
+
   serials = Serials.new(interpolative.read_set(edit input, shirts))
+  prove every sent: List<List<u64>> {
+    if is_body_of(sent, start, carton_count, shirts) {
+      serials.set.numbers() == set_of(sent)
+        and ends_with(stream(input), input.position, cartons_code(sent, 0))
+    }
+  }
 
   // Each carton takes at least a bit.
   if carton_count > u64(input.remaining()) { fail Malformed {} }
   var parser = Parser { input, batch_size, cartons_left: Size(carton_count), shirts_left: shirts }
-  var unassigned = Unassigned.new(shirts), cartons = List<List<u64>>()
-  cartons.reserve_exact(Size(carton_count))
+  prove every sent: List<List<u64>> {
+    not is_body_of(sent, start, carton_count, shirts) or parser.follows(sent)
+  } by {
+    prove sent[0..] == sent
+  }
 
-  var ranked = parser.read_wave(), placed = List<Batch>()
-  if parser.cartons_left == 0 {
-    // One wave isn't worth starting threads for.
-    for batch in place(edit unassigned, ranked) {
-      cartons.append(serials.list(batch.sizes, batch.stretches))
+  cartons = read_cartons(edit parser, serials)
+  if parser.shirts_left > 0 or not is_at_end(parser.input) { fail Malformed {} }
+
+  proof no_shirt_is_repeated(cartons, parser, serials.set)
+  prove every sent: List<List<u64>> {
+    not is_body_of(sent, start, carton_count, shirts) or cartons == sent
+  } by {
+    if is_body_of(sent, start, carton_count, shirts) {
+      cartons_are_those_sent(cartons, parser, sent)
     }
   }
 
-  while cartons.size < Size(carton_count) {
+  cartons
+}
+
+// Whether the rest of the input is the code of this shipment, which has these counts.
+pub spec fn is_body_of(
+  cartons: [List<u64>],
+  input: Reader,
+  carton_count: Int,
+  shirts: Int,
+) -> Bool {
+  is_tidy(cartons)
+    and cartons.size == carton_count
+    and shirts_in(cartons).size == shirts
+    and ends_with(stream(input), input.position, body_code(cartons))
+}
+
+fn read_cartons(edit parser: Parser, serials: Serials) -> List<List<u64>> {
+  spec shirts = serials.set.count
+  spec numbers = serials.set.numbers()
+  proved require parser.is_sound()
+    and parser.sizes == []
+    and parser.picks == []
+    and parser.shirts_left == shirts
+  claim if succeeds {
+    parser.goes_on_from(old parser)
+      and parser.cartons_left == 0
+      and are_listed(result, parser.sizes, numbers, picked(range_list(0, shirts), parser.picks))
+  }
+
+  claim every sent: List<List<u64>> {
+    if (old parser).follows(sent) { succeeds and parser.follows(sent) }
+  }
+
+  claim never panics except ["deep recursion"]
+  claim terminates
+
+  carton_count = parser.cartons_left
+  var unassigned = Unassigned.new(serials.set.count), cartons = List<List<u64>>()
+  cartons.reserve_exact(carton_count)
+
+  var ranked = parser.read_wave(), placed = List<Batch>()
+  spec var done = Progress {}
+  if parser.cartons_left == 0 {
+    // One wave isn't worth starting threads for.
+    placed = place(edit unassigned, ranked)
+    proof ranking.positions_stand_for_items(numbers, parser.picks)
+    add_wave(
+      edit cartons,
+      placed.map(batch => serials.list(batch.sizes, batch.stretches)),
+      proof_only(placed),
+      proof_only(done),
+      proof_only(Numbers { all: numbers }),
+    )
+    return cartons
+  }
+
+  while cartons.size < carton_count {
+    invariant parser.goes_on_from(old parser)
+    invariant every sent: List<List<u64>> { not (old parser).follows(sent) or parser.follows(sent) }
+    invariant done.is_behind(parser, ranked, placed, unassigned.left(), shirts)
+    invariant are_listed(cartons, done.sizes, numbers, done.positions)
+    decreases 3 * parser.cartons_left + 2 * sizes_in(ranked).size + sizes_in(placed).size
+
+    spec (earlier, left) = (parser, unassigned.left())
+    proof stages_can_run(done, parser, ranked, placed, left, numbers)
     (next_placed, (next_ranked, listed)) = parallel.both_complete(
       () => place(edit unassigned, ranked),
-      () => parallel.both_complete(
-        () => parser.read_wave(),
-        () => parallel.map(placed, batch => serials.list(batch.sizes, batch.stretches)),
-      ),
+      () => read_and_list(edit parser, serials, placed),
     )
 
-    for batch in take listed { cartons.append(batch) }
+    proof stages_move_on(
+      done,
+      earlier,
+      ranked,
+      placed,
+      left,
+      shirts,
+      parser,
+      next_ranked,
+      next_placed,
+      unassigned.left(),
+    )
+    add_wave(
+      edit cartons,
+      listed,
+      proof_only(placed),
+      proof_only(done),
+      proof_only(Numbers { all: numbers }),
+    )
+    spec done = done.after(ranked, placed)
     (ranked, placed) = (next_ranked, next_placed)
   }
 
-  if parser.shirts_left > 0 or parser.input.align() != 0 or parser.input.remaining() > 0 {
-    fail Malformed {}
+  proof {
+    no_cartons_no_shirts(ranked)
+    no_cartons_no_shirts(placed)
   }
 
   cartons
 }
 
 fn place(edit unassigned: Unassigned, wave: [Batch]) -> List<Batch> {
-  wave.map(batch => Batch { sizes: batch.sizes, stretches: unassigned.assign(batch.stretches) })
+  proved require can_pick(picks_in(wave), unassigned.left().size)
+  claim is_placing(wave, (old unassigned).left(), result, unassigned.left())
+  claim never panics except ["deep recursion"]
+  claim terminates
+
+  spec shirts = unassigned.left()
+  var placed = List<Batch>()
+  for i, batch in wave {
+    invariant is_placing(wave[..i], shirts, placed, unassigned.left())
+
+    proof batch_can_be_placed(wave, i, shirts)
+    positions = unassigned.assign(batch.stretches)
+    prove every k in 0..batch.sizes.size { has_cut(positions, batch.sizes[..k + 1].sum()) } by {
+      prove has_cut(batch.stretches, batch.sizes[..k + 1].sum())
+    }
+
+    placed.push(Batch { sizes: batch.sizes, stretches: positions })
+  }
+
+  placed
+}
+
+// A proof can't follow one parallel call that's written inside another, so each has a function.
+fn read_and_list(
+  edit parser: Parser,
+  serials: Serials,
+  placed: [Batch],
+) -> (List<Batch>, List<List<List<u64>>>) {
+  proved require parser.is_sound() and are_inside(placed, serials.set.count)
+  claim if succeeds {
+    parser.has_read_wave(old parser, result.0)
+      and lists_each(result.1, placed, serials.set.numbers())
+  }
+
+  claim every sent: List<List<u64>> {
+    if (old parser).follows(sent) { succeeds and parser.follows(sent) }
+  }
+
+  claim never panics
+  claim terminates
+
+  parallel.both_complete(() => parser.read_wave(), () => list_wave(serials, placed))
+}
+
+fn list_wave(serials: Serials, wave: [Batch]) -> List<List<List<u64>>> {
+  proved require are_inside(wave, serials.set.count)
+  claim lists_each(result, wave, serials.set.numbers())
+  claim never panics
+  claim terminates
+
+  parallel.map(wave, batch => serials.list(batch.sizes, batch.stretches))
+}
+
+// `listed` has the cartons of each batch of `wave`.
+inline fn add_wave(
+  edit cartons: List<List<u64>>,
+  take listed: List<List<List<u64>>>,
+  wave: ProofOnly<List<Batch>>,
+  done: ProofOnly<Progress>,
+  numbers: ProofOnly<Numbers>,
+) {
+  proved require are_listed(cartons, done.sizes, numbers.all, done.positions)
+  proved require lists_each(listed, wave, numbers.all)
+  claim are_listed(
+    cartons,
+    done.sizes + sizes_in(wave),
+    numbers.all,
+    done.positions + positions_in(wave),
+  )
+  claim never panics
+
+  for i, batch in take listed {
+    invariant are_listed(
+      cartons,
+      done.sizes + sizes_in(wave[..i]),
+      numbers.all,
+      done.positions + positions_in(wave[..i]),
+    )
+
+    proof one_more_listed(cartons, done, wave, i, batch, numbers.all)
+    cartons.append(batch)
+  }
 }
 
 data Parser {
@@ -71,29 +274,113 @@ data Parser {
   cartons_left: Size,
   shirts_left: Size,
   carton_size: u64 = 0,
+
+  // All that it has read.
+  sizes: ProofOnly<List<Size>> = proof_only([]),
+  picks: ProofOnly<List<Int>> = proof_only([]),
 }
 
 fn Parser.read_wave(edit self) -> List<Batch> {
+  proved require @is_sound()
+  claim if succeeds { @has_read_wave(old self, result) }
+  claim every sent: List<List<u64>> {
+    if (old self).follows(sent) { succeeds and @follows(sent) }
+  }
+
+  claim never panics
+  claim terminates
+
   var wave = List<Batch>()
-  while @cartons_left > 0 and wave.size < batches_in_wave { wave.push(@read_batch()) }
+  while @cartons_left > 0 and wave.size < batches_in_wave {
+    invariant @has_read(old self, sizes_in(wave), picks_in(wave))
+      and @cartons_left + wave.size <= old @cartons_left
+    invariant every sent: List<List<u64>> { not (old self).follows(sent) or @follows(sent) }
+
+    wave.push(@read_batch())
+  }
+
   wave
 }
 
 simd fn Parser.read_batch(edit self) -> Batch {
-  // Working on a copy keeps it in registers, and away from memory that other cores are reading.
-  var parser = self, sizes = List<Size>(), stretches = List<Stretch>()
-  stretches.reserve(min(@batch_size + 32, @shirts_left))
-  while parser.cartons_left > 0 and stretches.size < parser.batch_size {
-    if not read_flag(edit parser.input) { parser.carton_size = read_open(edit parser.input) }
-    if parser.carton_size > u64(parser.shirts_left) { fail Malformed {} }
+  proved require @is_sound() and @cartons_left > 0
+  claim if succeeds {
+    @has_read(old self, result.sizes, picks_of(result.stretches))
+      and @cartons_left < old @cartons_left
+  }
 
-    size = Size(parser.carton_size)
-    ranks.read(edit parser.input, size, parser.shirts_left, edit stretches)
+  claim every sent: List<List<u64>> {
+    if (old self).follows(sent) { succeeds and @follows(sent) }
+  }
+
+  claim never panics
+  claim terminates
+
+  // Working on a copy keeps it in registers, and away from memory that other cores are reading.
+  var parser = self, sizes = List<Size>(), runs = List<Stretch>()
+  runs.reserve(min(@batch_size + 32, @shirts_left))
+  while parser.cartons_left > 0 and runs.size < parser.batch_size {
+    invariant parser.has_read(self, sizes, picks_of(runs)) and are_divided(runs, sizes)
+    invariant runs.size == 0 or sizes.size > 0
+    invariant every sent: List<List<u64>> { not @follows(sent) or parser.follows(sent) }
+    decreases parser.cartons_left
+
+    spec before = runs
+    size = parser.read_carton(edit runs)
+    proof one_more_carton(before, sizes, runs, size)
     sizes.push(size)
-    parser.shirts_left -= size
-    parser.cartons_left -= 1
   }
 
   self = parser
-  Batch { sizes, stretches }
+  Batch { sizes, stretches: runs }
+}
+
+// Adds a carton's runs of ranks, and returns its size.
+inline fn Parser.read_carton(edit self, edit runs: List<Stretch>) -> Size {
+  proved require @is_sound() and @cartons_left > 0
+  claim if succeeds {
+    (old runs).is_prefix_of(runs)
+      and stretches.are_ranks(runs[old runs.size..], result, @shirts_left)
+      and @has_read(old self, [result], picks_of(runs[old runs.size..]))
+  }
+
+  claim every sent: List<List<u64>> {
+    if (old self).follows(sent) { succeeds and @follows(sent) }
+  }
+
+  claim never panics
+  claim terminates
+
+  spec (before, at) = (self, @sizes.size)
+  prove every sent: List<List<u64>> {
+    not before.follows(sent) or before.has_carton_next(sent)
+  } by {
+    carton_is_next(before, sent)
+  }
+
+  if not read_flag(edit @input) { @carton_size = read_open(edit @input) }
+  prove every sent: List<List<u64>> {
+    if before.follows(sent) {
+      @carton_size == size_of(sent, at) and @input.position == before.ranks_start(sent)
+    }
+  }
+
+  if @carton_size > u64(@shirts_left) { fail Malformed {} }
+
+  size = Size(@carton_size)
+  ranks.read(edit @input, size, @shirts_left, edit runs)
+  @shirts_left -= size
+  @cartons_left -= 1
+
+  spec picks = picks_of(runs[old runs.size..])
+  @sizes = proof_only(@sizes + [size])
+  @picks = proof_only(@picks + picks)
+  prove every sent: List<List<u64>> { not before.follows(sent) or @follows(sent) } by {
+    if before.follows(sent) {
+      prove picks == ranks_of(sent, at).picks()
+      carton_is_read(before, self, sent)
+    }
+  }
+
+  size
 }

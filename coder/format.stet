@@ -2,6 +2,10 @@
 // shares nothing with the code that it judges. codes.stet, runs.stet and interpolative.stet
 // describe each code in words.
 
+import crc
+import sorted/numbers { sorted_copy }
+import ./counting { has_no_repeat, shirts_in }
+
 pub spec fn binary(value: u64, width: Int) -> [Bool] {
   opaque
 
@@ -149,6 +153,71 @@ pub spec fn tight_range(numbers: [Int]) -> Range {
   Range { numbers, spare: (numbers.last() else -1) + 1 - numbers.size }
 }
 
+pub spec fn count_below(serials: [u64], serial: Int) -> Int {
+  claim 0 <= result <= serials.size
+
+  serials.count(other => other < serial)
+}
+
+// The rest is about a shipment that repeats no number, with each carton's numbers ascending.
+pub spec fn is_tidy(cartons: [List<u64>]) -> Bool {
+  opaque
+  has_no_repeat(shirts_in(cartons))
+    and shirts_in(cartons).size <= 1 << 56
+    and every carton in cartons { is_ascending(carton) }
+}
+
+pub spec fn is_ascending(serials: [u64]) -> Bool {
+  every j in 0..serials.size {
+    every i in 0..j { serials[i] < serials[j] }
+  }
+}
+
+pub spec fn set_of(cartons: [List<u64>]) -> [Int] {
+  sorted_copy(shirts_in(cartons)).map(serial => Int(serial))
+}
+
+// A carton's ranks among the shirts that aren't in an earlier carton.
+pub spec fn ranks_of(cartons: [List<u64>], at: Int) -> Range {
+  opaque
+  if not (0 <= at < cartons.size) { return Range { numbers: [], spare: 0 } }
+  Range {
+    numbers: cartons[at].map(serial => count_below(shirts_in(cartons[at..]), serial)),
+    spare: shirts_in(cartons[at + 1..]).size,
+  }
+}
+
+pub spec fn size_of(cartons: [List<u64>], at: Int) -> Int { cartons.get(at)?.size else 0 }
+
+pub spec fn carton_code(cartons: [List<u64>], at: Int) -> [Bool] {
+  claim result.size > 0
+
+  size = size_of(cartons, at)
+  ranks = ranks_of(cartons, at).smaller_code()
+  if size == size_of(cartons, at - 1) { [true] + ranks } else { [false] + open_code(size) + ranks }
+}
+
+// The cartons from this one to the last.
+pub spec fn cartons_code(cartons: [List<u64>], from: Int) -> [Bool] {
+  decreases max(cartons.size - from, 0)
+  claim result.size >= cartons.size - from
+
+  if from < cartons.size {
+    carton_code(cartons, from) + cartons_code(cartons, from + 1)
+  } else {
+    []
+  }
+}
+
+pub spec fn body_code(cartons: [List<u64>]) -> [Bool] {
+  set_code(set_of(cartons)) + cartons_code(cartons, 0)
+}
+
+// All that's between the format byte and the padding.
+pub spec fn shipment_code(cartons: [List<u64>]) -> [Bool] {
+  open_code(cartons.size) + open_code(shirts_in(cartons).size) + body_code(cartons)
+}
+
 pub spec fn bits_of(bytes: [u8]) -> [Bool] {
   opaque
 
@@ -182,4 +251,22 @@ pub spec fn is_padded(stream: [Bool], bits: [Bool]) -> Bool {
   bits.is_prefix_of(stream)
     and stream.size < bits.size + 8
     and every at in bits.size..stream.size { not stream[at] }
+}
+
+// Whether all that's left of a stream is this code, and then zeros up to a whole byte.
+pub spec fn ends_with(stream: [Bool], at: Int, code: [Bool]) -> Bool {
+  is_at(stream, at, code) and is_padding(stream, at + code.size)
+}
+
+pub spec fn is_padding(stream: [Bool], from: Int) -> Bool {
+  0 <= from <= stream.size < from + 8 and every at in from..stream.size { not stream[at] }
+}
+
+// Whether these bytes are the list for this shipment.
+pub spec fn is_list_of(bytes: [u8], cartons: [List<u64>]) -> Bool {
+  end = bytes.size - 4
+  end >= 1
+    and bytes[0] == 1
+    and ends_with(bits_of(bytes[1..end]), 0, shipment_code(cartons))
+    and bytes.le32(end) == crc.crc32(0, bytes[..end])
 }

@@ -62,6 +62,11 @@ proof fn same_low_bits(a: u64, b: u64, width: Width) {
   }
 }
 
+proof fn low_bits_are_zero(bits: u64, width: Width) {
+  claim (lowest_bits(bits, width) == 0)
+    == every k in 0..64 { k >= width or not has_bit(bits, k) } by bits
+}
+
 pub proof fn binary_splits(value: u64, low: Int, high: Int) {
   require 0 <= low < 64, 0 <= high, low + high <= 64
 

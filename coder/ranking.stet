@@ -1,0 +1,304 @@
+// Why a shipment's ranks lead back to its shirts, and why no ranks lead to one shirt twice. Nothing
+// here runs.
+
+import sorted/numbers { sorted_copy }
+import ./counting { has_no_repeat, shirts_in }
+import ./format { count_below, is_ascending, is_tidy, ranks_of, set_of, tight_range }
+import ./stretches { can_pick, picked, unpicked }
+
+proof fn count_rises(serials: [u64], low: u64, high: u64) {
+  require low < high
+
+  claim count_below(serials, low) + Int(serials.has(low)) <= count_below(serials, high)
+}
+
+proof fn count_leaves_one_out(serials: [u64], serial: u64) {
+  require serials.has(serial)
+
+  claim count_below(serials, serial) < serials.size
+}
+
+pub proof fn index_is_count(serials: [u64], at: Int) {
+  require is_ascending(serials), 0 <= at < serials.size
+
+  claim count_below(serials, serials[at]) == at
+
+  prove serials[..at] + serials[at..] == serials
+
+  count_join(serials[..at], serials[at..], other => other < serials[at])
+  prove count_below(serials[..at], serials[at]) == at
+  prove count_below(serials[at..], serials[at]) == 0
+}
+
+pub proof fn parts_have_no_repeat(a: [u64], b: [u64]) {
+  require has_no_repeat(a + b)
+
+  claim has_no_repeat(a) and has_no_repeat(b) and every serial in a { not b.has(serial) }
+
+  prove every serial: u64 { a.count_of(serial) + b.count_of(serial) <= 1 } by {
+    count_of_concat(a, b, serial)
+  }
+
+  prove every serial in a { not b.has(serial) } by {
+    count_of_positive(a, serial)
+    count_of_positive(b, serial)
+  }
+}
+
+pub proof fn sorting_ascends(serials: [u64]) {
+  require has_no_repeat(serials)
+
+  spec sorted = sorted_copy(serials)
+  claim is_ascending(sorted) and is_permutation(sorted, serials) and sorted.size == serials.size
+  claim every at in 0..sorted.size { count_below(serials, sorted[at]) == at }
+
+  prove every serial: u64 { sorted.count_of(serial) <= 1 } by {
+    permutation_count_of(sorted, serials, serial)
+  }
+
+  prove every j in 0..sorted.size {
+    every i in 0..j { sorted[i] < sorted[j] }
+  } by {
+    prove sorted[..j] + sorted[j..] == sorted
+    parts_have_no_repeat(sorted[..j], sorted[j..])
+    prove sorted[..j].has(sorted[i]) and sorted[j..][0] == sorted[j]
+  }
+
+  prove every at in 0..sorted.size { count_below(serials, sorted[at]) == at } by {
+    index_is_count(sorted, at)
+    order_keeps_count(sorted, serials, sorted[at])
+  }
+}
+
+pub proof fn order_keeps_count(a: [u64], b: [u64], serial: Int) {
+  require is_permutation(a, b)
+
+  claim count_below(a, serial) == count_below(b, serial)
+}
+
+pub proof fn shirts_split(cartons: [List<u64>], at: Int) {
+  require 0 <= at <= cartons.size
+
+  claim shirts_in(cartons) == shirts_in(cartons[..at]) + shirts_in(cartons[at..])
+  claim at == cartons.size or shirts_in(cartons[at..]) == cartons[at] + shirts_in(cartons[at + 1..])
+  claim at == cartons.size or shirts_in(cartons[..at + 1]) == shirts_in(cartons[..at]) + cartons[at]
+
+  prove cartons[..at] + cartons[at..] == cartons
+
+  flat_map_join(cartons[..at], cartons[at..], carton => carton)
+}
+
+pub proof fn set_is_valid(cartons: [List<u64>]) {
+  require is_tidy(cartons)
+
+  spec (range, count) = (tight_range(set_of(cartons)), shirts_in(cartons).size)
+  claim range.is_valid() and range.numbers.size == count and range.spare + count <= 1 << 64
+
+  sorting_ascends(shirts_in(cartons))
+  prove every i in 0..count + 1 { range.skipped(i - 1) <= range.skipped(i) }
+  prove every i in -1..count + 1 { range.skipped(i) >= 0 }
+}
+
+// A shirt's pick is how many lower shirts are in later cartons.
+pub proof fn ranks_are_valid(cartons: [List<u64>], at: Int) {
+  require is_tidy(cartons), 0 <= at < cartons.size
+
+  spec (carton, later, range) = (cartons[at], shirts_in(cartons[at + 1..]), ranks_of(cartons, at))
+  claim range.has_shape(carton.size, later.size)
+  claim every i in 0..carton.size { range.skipped(i) == count_below(later, carton[i]) }
+
+  shirts_split(cartons, at)
+  prove every i in 0..carton.size { range.skipped(i) == count_below(later, carton[i]) } by {
+    index_is_count(carton, i)
+    count_join(carton, later, other => other < carton[i])
+  }
+
+  prove every i in 0..carton.size + 1 { range.skipped(i - 1) <= range.skipped(i) } by {
+    if 0 < i < carton.size { count_rises(later, carton[i - 1], carton[i]) }
+  }
+}
+
+// The picks of the first `count` cartons.
+pub spec fn picks_for(cartons: [List<u64>], count: Int) -> [Int] {
+  decreases max(count, 0)
+
+  if count <= 0 {
+    []
+  } else {
+    picks_for(cartons, count - 1) + ranks_of(cartons, count - 1).picks()
+  }
+}
+
+// Whether each pick is how many lower shirts come after its own.
+spec fn are_picks(picks: [Int], serials: [u64]) -> Bool {
+  picks.size <= serials.size
+    and every i in 0..picks.size { picks[i] == count_below(serials[i..], serials[i]) }
+}
+
+proof fn picks_count_later_shirts(cartons: [List<u64>], count: Int) {
+  require is_tidy(cartons), 0 <= count <= cartons.size
+  decreases count
+
+  claim picks_for(cartons, count).size == shirts_in(cartons[..count]).size
+  claim are_picks(picks_for(cartons, count), shirts_in(cartons))
+
+  if count > 0 {
+    picks_count_later_shirts(cartons, count - 1)
+    shirts_split(cartons, count - 1)
+    ranks_are_valid(cartons, count - 1)
+    (all, start) = (shirts_in(cartons), shirts_in(cartons[..count - 1]).size)
+    (carton, later) = (cartons[count - 1], shirts_in(cartons[count..]))
+    prove every i in start..start + carton.size {
+      picks_for(cartons, count)[i] == count_below(all[i..], all[i])
+    } by {
+      prove all[i..] == carton[i - start..] + later and all[i] == carton[i - start]
+      count_join(carton[i - start..], later, other => other < all[i])
+      prove count_below(carton[i - start..], all[i]) == 0
+    }
+  }
+}
+
+// Whether each serial number is at its rank in `items`.
+spec fn is_ranked(items: [Int], serials: [u64]) -> Bool {
+  items.size == serials.size and every serial in serials {
+    count_below(serials, serial) < items.size and items[count_below(serials, serial)] == serial
+  }
+}
+
+proof fn first_is_taken_out(items: [Int], serials: [u64]) {
+  require is_ranked(items, serials), has_no_repeat(serials), serials.size > 0
+
+  spec pick = count_below(serials, serials[0])
+  claim pick < items.size and items[pick] == serials[0]
+  claim is_ranked(items[..pick] + items[pick + 1..], serials[1..]) and has_no_repeat(serials[1..])
+
+  (first, rest) = (serials[0], serials[1..])
+  prove [first] + rest == serials
+  parts_have_no_repeat([first], rest)
+  prove every serial in rest {
+    count_below(rest, serial) < rest.size
+      and (items[..pick] + items[pick + 1..])[count_below(rest, serial)] == serial
+  } by {
+    prove serials.has(serial) and serial != first
+    count_join([first], rest, other => other < serial)
+    count_leaves_one_out(rest, serial)
+    if serial < first {
+      count_rises(serials, serial, first)
+    } else {
+      count_rises(serials, first, serial)
+    }
+  }
+}
+
+proof fn picks_find_shirts(items: [Int], picks: [Int], serials: [u64]) {
+  require is_ranked(items, serials), has_no_repeat(serials), are_picks(picks, serials)
+  decreases picks.size
+
+  claim is_ranked(unpicked(items, picks), serials[picks.size..])
+    and has_no_repeat(serials[picks.size..])
+  claim every i in 0..picks.size { picked(items, picks)[i] == serials[i] }
+
+  if picks.size > 0 {
+    earlier = picks[..picks.size - 1]
+    picks_find_shirts(items, earlier, serials)
+    first_is_taken_out(unpicked(items, earlier), serials[earlier.size..])
+    prove serials[earlier.size..][1..] == serials[picks.size..]
+    prove picks[earlier.size] == count_below(serials[earlier.size..], serials[earlier.size..][0])
+  } else {
+    prove serials[0..] == serials
+  }
+}
+
+// Picking a shipment's ranks from its set gives its shirts, in the order of their cartons.
+pub proof fn ranks_lead_back(cartons: [List<u64>]) {
+  require is_tidy(cartons)
+
+  spec (picks, serials) = (picks_for(cartons, cartons.size), shirts_in(cartons))
+  claim picks.size == serials.size
+  claim every i in 0..serials.size { picked(set_of(cartons), picks)[i] == serials[i] }
+
+  prove cartons[..cartons.size] == cartons
+  picks_count_later_shirts(cartons, cartons.size)
+  sorting_ascends(serials)
+  prove every serial in serials { sorted_copy(serials).has(serial) }
+  picks_find_shirts(set_of(cartons), picks, serials)
+}
+
+// The decoder picks positions, and looks them up afterward.
+pub proof fn positions_stand_for_items(items: [Int], picks: [Int]) {
+  require can_pick(picks, items.size)
+  decreases picks.size
+
+  spec all = range_list(0, items.size)
+  claim stand_for(unpicked(all, picks), unpicked(items, picks), items)
+  claim stand_for(picked(all, picks), picked(items, picks), items)
+
+  if picks.size > 0 {
+    prove can_pick(picks[..picks.size - 1], items.size)
+    positions_stand_for_items(items, picks[..picks.size - 1])
+  }
+}
+
+pub spec fn stand_for(positions: [Int], found: [Int], items: [Int]) -> Bool {
+  positions.size == found.size and every i in 0..found.size {
+    0 <= positions[i] < items.size and found[i] == items[positions[i]]
+  }
+}
+
+pub spec fn are_different(items: [Int]) -> Bool {
+  every j in 0..items.size {
+    every i in 0..j { items[i] != items[j] }
+  }
+}
+
+// Whatever the picks are, no item is taken twice.
+pub proof fn nothing_is_picked_twice(items: [Int], picks: [Int]) {
+  require can_pick(picks, items.size), are_different(items)
+  decreases picks.size
+
+  spec (taken, left) = (picked(items, picks), unpicked(items, picks))
+  claim are_different(taken) and are_different(left)
+  claim every i in 0..taken.size {
+    every j in 0..left.size { taken[i] != left[j] }
+  }
+
+  if picks.size > 0 {
+    prove can_pick(picks[..picks.size - 1], items.size)
+    nothing_is_picked_twice(items, picks[..picks.size - 1])
+  }
+}
+
+pub proof fn different_are_not_repeated(serials: [u64]) {
+  require every j in 0..serials.size {
+    every i in 0..j { serials[i] != serials[j] }
+  }
+
+  claim has_no_repeat(serials)
+
+  if serials.size > 0 {
+    earlier = serials[..serials.size - 1]
+    different_are_not_repeated(earlier)
+    prove not earlier.has(serials[earlier.size])
+    prove every serial: u64 { serials.count_of(serial) <= 1 } by { count_of_last(serials, serial) }
+  }
+}
+
+pub proof fn sizes_settle_cartons(a: [List<u64>], b: [List<u64>]) {
+  require shirts_in(a) == shirts_in(b),
+    a.size == b.size,
+    every i in 0..a.size { a[i].size == b[i].size }
+  decreases a.size
+
+  claim a == b
+
+  if a.size > 0 {
+    shirts_split(a, 0)
+    shirts_split(b, 0)
+    prove a[0..] == a and b[0..] == b
+    prove a[0] == shirts_in(a)[..a[0].size] and b[0] == shirts_in(b)[..a[0].size]
+    prove shirts_in(a[1..]) == shirts_in(a)[a[0].size..]
+      and shirts_in(b[1..]) == shirts_in(b)[a[0].size..]
+    sizes_settle_cartons(a[1..], b[1..])
+    prove a == [a[0]] + a[1..] and b == [b[0]] + b[1..]
+  }
+}
