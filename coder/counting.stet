@@ -92,6 +92,28 @@ pub proof fn gap_keeps_rank(serials: [u64], low: Int, high: Int) {
   if low < high { gap_keeps_rank(serials, low, high - 1) }
 }
 
+pub proof fn ones_stay(bits: u64, low: Int, high: Int) {
+  require 0 <= low <= high, every k in low..high { not has_bit(bits, k) }
+  decreases high
+
+  claim ones_below(bits, high) == ones_below(bits, low)
+
+  if low < high { ones_stay(bits, low, high - 1) }
+}
+
+pub spec fn share_nothing(a: [u64], b: [u64]) -> Bool {
+  every serial in a { not b.has(serial) }
+}
+
+pub proof fn ranks_add_up(a: [u64], b: [u64], number: Int) {
+  require share_nothing(a, b)
+  decreases max(number, 0)
+
+  claim rank_in(a + b, number) == rank_in(a, number) + rank_in(b, number)
+
+  if number > 0 { ranks_add_up(a, b, number - 1) }
+}
+
 // Whether bit k says if the list has number `64 * key + k`.
 pub spec fn are_bits_of(serials: [u64], key: Int, bits: u64) -> Bool {
   key >= 0 and every k in 0..64 { has_bit(bits, k) == lists(serials, 64 * key + k) }

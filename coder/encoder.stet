@@ -60,17 +60,16 @@ simd fn put_part(edit output: Writer, shipment: Shipment, index: Size) {
   simd512.enable()
 
   part = shipment.parts[index]
-  var ranker = Ranker.new(part.set), limit = part.shirts
+  var ranker = Ranker.new(part.set, proof_only(shirts_in(part.cartons))), limit = part.shirts
   for other in shipment.parts[index + 1..] {
-    ranker.add_later(part.set, other.set)
+    ranker.add_later(part.set, other.set, proof_only(shirts_in(other.cartons)))
     limit += other.shirts
   }
 
   var previous_size = if index > 0 { shipment.parts[index - 1].last_size() } else { 0 }
   var ranked = Ascending.new(), start = 0
   for end in part.ends {
-    ranked.clear()
-    for word in part.words[start..end] { ranker.assign(word.key, word.bits, edit ranked) }
+    ranker.assign_carton(part.words[start..end], edit ranked, proof_only([]), proof_only([]))
     start = end
 
     put_flag(edit output, ranked.count == previous_size)

@@ -1,7 +1,10 @@
 import random
 
+// Tests don't keep the lists that are only for proofs.
+fn unlisted() -> ProofOnly<List<u64>> { proof_only([]) }
+
 test "ranks leave out the shirts of earlier cartons, but not those of the same one" {
-  var ranker = Ranker.new([Word { key: 0, bits: 0b111111 }])
+  var ranker = Ranker.new([Word { key: 0, bits: 0b111111 }], unlisted())
   var first = Ascending.new()
   var second = Ascending.new()
   ranker.assign(0, 0b000110, edit first)
@@ -11,13 +14,13 @@ test "ranks leave out the shirts of earlier cartons, but not those of the same o
 
 test "a later part's shirts count, whether or not they share a word with this one's" {
   words = [Word { key: 1, bits: 0b1101 }, Word { key: 5, bits: 0b1 }]
-  var ranker = Ranker.new(words), ranks = Ascending.new()
-  ranker.add_later(words, [
-    Word { key: 0, bits: 0b11 },
-    Word { key: 1, bits: 0b10 },
-    Word { key: 9, bits: 1 },
-  ])
-  ranker.add_later(words, [Word { key: 3, bits: 0b111 }])
+  var ranker = Ranker.new(words, unlisted()), ranks = Ascending.new()
+  ranker.add_later(
+    words,
+    [Word { key: 0, bits: 0b11 }, Word { key: 1, bits: 0b10 }, Word { key: 9, bits: 1 }],
+    unlisted(),
+  )
+  ranker.add_later(words, [Word { key: 3, bits: 0b111 }], unlisted())
   ranker.assign(0, 0b1101, edit ranks)
   ranker.assign(1, 0b1, edit ranks)
   expect ranks == Ascending.of([2, 4, 5, 9])
@@ -31,8 +34,11 @@ fn expect_same_as_list(word_count: Size, seed: u8, level_limit: Size = max_level
     if (words[bit / 64] >> (bit % 64)) & 1 == 1 { left.push(bit) }
   }
 
-  var ranker =
-    Ranker.new(List.filled_by(word_count, key => Word { key, bits: words[key] }), level_limit)
+  var ranker = Ranker.new(
+    List.filled_by(word_count, key => Word { key, bits: words[key] }),
+    unlisted(),
+    level_limit,
+  )
   while not left.is_empty() {
     // A carton takes some or all of a stretch of what's left, which may empty whole nodes.
     from = rng.below(left.size)
