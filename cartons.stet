@@ -24,7 +24,8 @@ import ./coder/counting { has_no_repeat, shirts_in }
 import ./coder/decoder
 import ./coder/duplicate
 import ./coder/encoder
-import ./coder/format { ends_with, is_list_of, is_tidy, shipment_code }
+import ./coder/format { ends_with, is_list_of, is_tidy, shipment_code, sorted_each }
+import ./coder/ranking
 import ./coder/shipment { Shipment }
 
 const version: u8 = 1
@@ -60,6 +61,11 @@ pub fn encode(cartons: [List<u64>]) -> List<u8> fails Duplicate {
   claim fails == any serial: u64 { duplicate.is_repeated(cartons, serial) }
   claim if fails refusal { refusal.describes(cartons) }
 
+  // The bytes are those that coder/format.stet defines, so each carton uses the smaller coding.
+  claim if succeeds {
+    is_tidy(sorted_each(cartons)) and is_list_of(result, sorted_each(cartons))
+  }
+
   sorted = Shipment.of(cartons)
   var output = Writer.new()
   output.put_bits(u64(version), 8)
@@ -67,7 +73,14 @@ pub fn encode(cartons: [List<u64>]) -> List<u8> fails Duplicate {
   put_open(edit output, u64(sorted.shirts))
   encoder.put(edit output, sorted)
   var bytes = output.finish()
+  spec unsealed = bytes
+  proof {
+    ranking.sorting_tidies(cartons)
+    codes.first_byte_is_written(bytes, version, shipment_code(sorted_each(cartons)))
+  }
+
   bytes.put_le32(crc.crc32(0, bytes))
+  prove bytes[..unsealed.size] == unsealed and bytes[1..unsealed.size] == unsealed[1..]
   bytes
 }
 

@@ -159,6 +159,10 @@ pub spec fn count_below(serials: [u64], serial: Int) -> Int {
   serials.count(other => other < serial)
 }
 
+pub spec fn sorted_each(cartons: [List<u64>]) -> [List<u64>] {
+  cartons.map(carton => sorted_copy(carton))
+}
+
 // The rest is about a shipment that repeats no number, with each carton's numbers ascending.
 pub spec fn is_tidy(cartons: [List<u64>]) -> Bool {
   opaque

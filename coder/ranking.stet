@@ -3,7 +3,7 @@
 
 import sorted/numbers { sorted_copy }
 import ./counting { has_no_repeat, shirts_in }
-import ./format { count_below, is_ascending, is_tidy, ranks_of, set_of, tight_range }
+import ./format { count_below, is_ascending, is_tidy, ranks_of, set_of, sorted_each, tight_range }
 import ./stretches { can_pick, picked, unpicked }
 
 proof fn count_rises(serials: [u64], low: u64, high: u64) {
@@ -86,6 +86,43 @@ pub proof fn shirts_split(cartons: [List<u64>], at: Int) {
   prove cartons[..at] + cartons[at..] == cartons
 
   flat_map_join(cartons[..at], cartons[at..], carton => carton)
+}
+
+pub proof fn sorting_keeps_shirts(cartons: [List<u64>], from: Int) {
+  require 0 <= from <= cartons.size
+
+  claim is_permutation(shirts_in(sorted_each(cartons)[from..]), shirts_in(cartons[from..]))
+
+  permutation_flat_map(sorted_each(cartons)[from..], cartons[from..], carton => carton)
+}
+
+pub proof fn carton_has_no_repeat(cartons: [List<u64>], at: Int) {
+  require has_no_repeat(shirts_in(cartons)), 0 <= at < cartons.size
+
+  claim has_no_repeat(cartons[at]) and has_no_repeat(shirts_in(cartons[at..]))
+
+  shirts_split(cartons, at)
+  parts_have_no_repeat(shirts_in(cartons[..at]), shirts_in(cartons[at..]))
+  parts_have_no_repeat(cartons[at], shirts_in(cartons[at + 1..]))
+}
+
+pub proof fn sorting_tidies(cartons: [List<u64>]) {
+  require has_no_repeat(shirts_in(cartons)), shirts_in(cartons).size <= 1 << 56
+
+  spec sorted = sorted_each(cartons)
+  claim is_tidy(sorted) and is_permutation(shirts_in(sorted), shirts_in(cartons))
+  claim shirts_in(sorted).size == shirts_in(cartons).size
+
+  sorting_keeps_shirts(cartons, 0)
+  prove sorted[0..] == sorted and cartons[0..] == cartons
+  prove every serial: u64 { shirts_in(sorted).count_of(serial) <= 1 } by {
+    permutation_count_of(shirts_in(sorted), shirts_in(cartons), serial)
+  }
+
+  prove every at in 0..cartons.size { is_ascending(sorted[at]) } by {
+    carton_has_no_repeat(cartons, at)
+    sorting_ascends(cartons[at])
+  }
 }
 
 pub proof fn set_is_valid(cartons: [List<u64>]) {

@@ -4,7 +4,7 @@
 import cursor/low_bits { Reader }
 import ./ascending { Ascending }
 import ./codes { Meter, Writer, is_next, moves_on, passed, put_flag, read_flag }
-import ./format { Range }
+import ./format { Range, run_code }
 import ./interpolative
 import ./runs
 import ./stretches { Stretch, are_ranks, picks_of }
@@ -14,8 +14,11 @@ pub inline fn put(edit output: Writer, ranks: Ascending, limit: Size) {
   require ranks.count <= limit, ranks.least_spare() <= limit - ranks.count
 
   // Each carton uses the smaller of run coding and interpolative coding.
-  claim output.written()
-    == (old output).written() + ranks.within(limit - ranks.count).smaller_code()
+  spec range = ranks.within(limit - ranks.count)
+  claim output.written() == (old output).written() + range.smaller_code()
+  claim ranks.count == 0
+    or output.size - old output.size
+      == 1 + min(run_code(range.numbers, 0).size, range.interpolative_code().size)
 
   if ranks.count == 0 { return }
   spare = u64(limit - ranks.count)

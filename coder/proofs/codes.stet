@@ -132,6 +132,21 @@ proof fn stores_more(
   prove stored[at + whole / 8] == word >> whole
 }
 
+pub proof fn first_byte_is_written(bytes: [u8], byte: u8, code: [Bool]) {
+  require is_padded(bits_of(bytes), binary(byte, 8) + code)
+
+  claim bytes.size > 0 and bytes[0] == byte and format.ends_with(bits_of(bytes[1..]), 0, code)
+
+  first = bytes[0]
+  prove every k in 0..8 { has_bit(first, k) == has_bit(byte, k) } by {
+    prove bits_of(bytes)[k] == binary(byte, 8)[k]
+  }
+
+  prove first == byte by bits
+  prove every at in 0..8 * bytes.size - 8 { bits_of(bytes[1..])[at] == bits_of(bytes)[at + 8] }
+  prove every at in 0..code.size { bits_of(bytes)[at + 8] == code[at] }
+}
+
 proof fn width_is_size(value: u64, most: u64) {
   require value <= most
 
