@@ -113,7 +113,7 @@ pub proof fn fits_range(list: Ascending, spare: u64) {
 
 pub fn Ascending.new() -> Ascending { Ascending {} }
 
-pub inline fn Ascending.of_runs(take runs: List<Run>, count: Size) -> Ascending {
+internal inline fn Ascending.of_runs(take runs: List<Run>, count: Size) -> Ascending {
   proved require are_runs(runs, count)
   claim result.runs == runs and result.count == count
 

@@ -4,6 +4,8 @@
 // and the positions become serial numbers. Only the last can do several batches at once, but all
 // three run side by side, each a wave of batches behind the one before.
 
+must only panic explicitly
+
 import parallel
 import cursor/low_bits { Reader }
 import ./ascending { Ascending }
@@ -101,10 +103,7 @@ pub spec fn is_body_of(
 fn read_cartons(edit parser: Parser, serials: Serials) -> List<List<u64>> {
   spec shirts = serials.set.count
   spec numbers = serials.set.numbers()
-  proved require parser.is_sound()
-    and parser.sizes == []
-    and parser.picks == []
-    and parser.shirts_left == shirts
+  proved require parser.sizes == [] and parser.picks == [] and parser.shirts_left == shirts
   claim if succeeds {
     parser.goes_on_from(old parser)
       and parser.cartons_left == 0
@@ -119,18 +118,20 @@ fn read_cartons(edit parser: Parser, serials: Serials) -> List<List<u64>> {
   claim terminates
 
   carton_count = parser.cartons_left
-  var unassigned = Unassigned.new(serials.set.count), cartons = List<List<u64>>()
+  var placer = Placer { unassigned: Unassigned.new(serials.set.count), wave: [] }
+  var cartons = List<List<u64>>()
   cartons.reserve_exact(carton_count)
 
   var ranked = parser.read_wave(), placed = List<Batch>()
   spec var done = Progress {}
   if parser.cartons_left == 0 {
     // One wave isn't worth starting threads for.
-    placed = place(edit unassigned, ranked)
+    placed = place(edit placer.unassigned, ranked)
     proof ranking.positions_stand_for_items(numbers, parser.picks)
+    proof batches_are_inside(placed, shirts)
     add_wave(
       edit cartons,
-      placed.map(batch => serials.list(batch.sizes, batch.stretches)),
+      Lister { serials, wave: placed }.list_in_turn(),
       proof_only(placed),
       proof_only(done),
       proof_only(Numbers { all: numbers }),
@@ -141,28 +142,28 @@ fn read_cartons(edit parser: Parser, serials: Serials) -> List<List<u64>> {
   while cartons.size < carton_count {
     invariant parser.goes_on_from(old parser)
     invariant every sent: List<List<u64>> { not (old parser).follows(sent) or parser.follows(sent) }
-    invariant done.is_behind(parser, ranked, placed, unassigned.left(), shirts)
+    invariant done.is_behind(parser, ranked, placed, placer.unassigned.left(), shirts)
     invariant are_listed(cartons, done.sizes, numbers, done.positions)
     decreases 3 * parser.cartons_left + 2 * sizes_in(ranked).size + sizes_in(placed).size
 
-    spec (earlier, left) = (parser, unassigned.left())
+    spec (earlier, left, given) = (parser, placer.unassigned.left(), ranked)
     proof stages_can_run(done, parser, ranked, placed, left, numbers)
-    (next_placed, (next_ranked, listed)) = parallel.both_complete(
-      () => place(edit unassigned, ranked),
-      () => read_and_list(edit parser, serials, placed),
-    )
+    placer.wave = ranked
+    lister = Lister { serials, wave: placed }
+    (next_placed, (next_ranked, listed)) =
+      parallel.both_complete(() => placer.place(), () => read_and_list(edit parser, lister))
 
     proof stages_move_on(
       done,
       earlier,
-      ranked,
+      given,
       placed,
       left,
       shirts,
       parser,
       next_ranked,
       next_placed,
-      unassigned.left(),
+      placer.unassigned.left(),
     )
     add_wave(
       edit cartons,
@@ -171,7 +172,7 @@ fn read_cartons(edit parser: Parser, serials: Serials) -> List<List<u64>> {
       proof_only(done),
       proof_only(Numbers { all: numbers }),
     )
-    spec done = done.after(ranked, placed)
+    spec done = done.after(given, placed)
     (ranked, placed) = (next_ranked, next_placed)
   }
 
@@ -181,6 +182,20 @@ fn read_cartons(edit parser: Parser, serials: Serials) -> List<List<u64>> {
   }
 
   cartons
+}
+
+// What each stage needs is a claim on its type. An importer's proofs can't follow a
+// `proved require` into a closure, so one there would fail the claims of any caller of `decode`.
+type Placer { unassigned: Unassigned, wave: List<Batch> }
+  claim can_pick(picks_in(@wave), @unassigned.left().size)
+
+fn Placer.place(edit self) -> List<Batch> {
+  claim is_placing(old @wave, (old @unassigned).left(), result, @unassigned.left())
+  claim never panics except ["deep recursion"]
+  claim terminates
+
+  wave = @wave.take()
+  place(edit @unassigned, wave)
 }
 
 fn place(edit unassigned: Unassigned, wave: [Batch]) -> List<Batch> {
@@ -207,15 +222,9 @@ fn place(edit unassigned: Unassigned, wave: [Batch]) -> List<Batch> {
 }
 
 // A proof can't follow one parallel call that's written inside another, so each has a function.
-fn read_and_list(
-  edit parser: Parser,
-  serials: Serials,
-  placed: [Batch],
-) -> (List<Batch>, List<List<List<u64>>>) {
-  proved require parser.is_sound() and are_inside(placed, serials.set.count)
+fn read_and_list(edit parser: Parser, lister: Lister) -> (List<Batch>, List<List<List<u64>>>) {
   claim if succeeds {
-    parser.has_read_wave(old parser, result.0)
-      and lists_each(result.1, placed, serials.set.numbers())
+    parser.has_read_wave(old parser, result.0) and lister.has_listed(result.1)
   }
 
   claim every sent: List<List<u64>> {
@@ -225,16 +234,44 @@ fn read_and_list(
   claim never panics
   claim terminates
 
-  parallel.both_complete(() => parser.read_wave(), () => list_wave(serials, placed))
+  parallel.both_complete(() => parser.read_wave(), () => lister.list())
 }
 
-fn list_wave(serials: Serials, wave: [Batch]) -> List<List<List<u64>>> {
-  proved require are_inside(wave, serials.set.count)
-  claim lists_each(result, wave, serials.set.numbers())
+type Lister { serials: read Serials, wave: [Batch] }
+  claim are_inside(@wave, @serials.set.count)
+
+spec fn Lister.has_listed(self, listed: [List<List<u64>>]) -> Bool {
+  lists_each(listed, @wave, @serials.set.numbers())
+}
+
+fn Lister.list(self) -> List<List<List<u64>>> {
+  claim @has_listed(result)
   claim never panics
   claim terminates
 
-  parallel.map(wave, batch => serials.list(batch.sizes, batch.stretches))
+  parallel.filled_by(@wave.size, at => @list_batch(at))
+}
+
+fn Lister.list_in_turn(self) -> List<List<List<u64>>> {
+  claim @has_listed(result)
+  claim never panics
+  claim terminates
+
+  List.filled_by(@wave.size, at => @list_batch(at))
+}
+
+fn Lister.list_batch(self, at: Size) -> List<List<u64>> {
+  require at < @wave.size
+  claim are_listed(
+    result,
+    @wave[at].sizes,
+    @serials.set.numbers(),
+    positions_of(@wave[at].stretches),
+  )
+  claim never panics
+  claim terminates
+
+  @serials.list(@wave[at].sizes, @wave[at].stretches)
 }
 
 // `listed` has the cartons of each batch of `wave`.
@@ -268,7 +305,7 @@ inline fn add_wave(
   }
 }
 
-data Parser {
+type Parser {
   input: Reader,
   batch_size: Size,
   cartons_left: Size,
@@ -279,9 +316,9 @@ data Parser {
   sizes: ProofOnly<List<Size>> = proof_only([]),
   picks: ProofOnly<List<Int>> = proof_only([]),
 }
+  claim 0 < @batch_size <= 1 << 32 and can_pick(@picks, @picks.size + @shirts_left)
 
 fn Parser.read_wave(edit self) -> List<Batch> {
-  proved require @is_sound()
   claim if succeeds { @has_read_wave(old self, result) }
   claim every sent: List<List<u64>> {
     if (old self).follows(sent) { succeeds and @follows(sent) }
@@ -303,7 +340,7 @@ fn Parser.read_wave(edit self) -> List<Batch> {
 }
 
 simd fn Parser.read_batch(edit self) -> Batch {
-  proved require @is_sound() and @cartons_left > 0
+  proved require @cartons_left > 0
   claim if succeeds {
     @has_read(old self, result.sizes, picks_of(result.stretches))
       and @cartons_left < old @cartons_left
@@ -337,7 +374,7 @@ simd fn Parser.read_batch(edit self) -> Batch {
 
 // Adds a carton's runs of ranks, and returns its size.
 inline fn Parser.read_carton(edit self, edit runs: List<Stretch>) -> Size {
-  proved require @is_sound() and @cartons_left > 0
+  proved require @cartons_left > 0
   claim if succeeds {
     (old runs).is_prefix_of(runs)
       and stretches.are_ranks(runs[old runs.size..], result, @shirts_left)

@@ -43,6 +43,7 @@ spec fn is_lowest_repeat(cartons: [List<u64>], serial: u64) -> Bool {
 // Some number has to be repeated.
 pub fn Duplicate.of(cartons: [List<u64>]) -> Duplicate {
   claim result.describes(cartons)
+  claim terminates
 
   serial = lowest_repeat(cartons)
   first =

@@ -76,6 +76,7 @@ fn put_job(edit output: Writer, shipment: Shipment, job: Size) fails Duplicate {
   }
 
   claim if fails refusal { refusal.describes(shipment.cartons) }
+  claim terminates
 
   if job == 0 {
     serials = shipment.serials()

@@ -183,7 +183,7 @@ pub inline fn least_bits(numbers: Ascending, spare: u64) -> Int {
 }
 
 // Reads `count` numbers whose range starts at 0. The whole range has to fit in a u64.
-pub fn read(edit input: Reader, count: Size, spare: u64) -> Ascending {
+internal fn read(edit input: Reader, count: Size, spare: u64) -> Ascending {
   proved require count > 0 and count + spare <= 1 << 64
   claim moves_on(old input, input)
   claim if succeeds { result.count == count and result.least_spare() <= spare }

@@ -1,6 +1,8 @@
 // Turns positions in a shipment into serial numbers. This is the only part of the decoder that
 // looks at each shirt.
 
+must only panic explicitly
+
 import cpu/simd512
 import ./ascending { Ascending }
 import ./marks { Marks }
@@ -49,7 +51,7 @@ pub proof fn are_at_join(a: [u64], at_a: [Int], b: [u64], at_b: [Int], numbers: 
 const step = 32
 
 // Returns cartons of these sizes. The first has the first few stretches, and so on.
-pub simd fn Serials.list(self, sizes: [Size], placed: [Stretch]) -> List<List<u64>> {
+internal simd fn Serials.list(self, sizes: [Size], placed: [Stretch]) -> List<List<u64>> {
   proved require are_divided(placed, sizes)
   proved require every position in positions_of(placed) { position < @set.count }
   claim are_listed(result, sizes, @set.numbers(), positions_of(placed))

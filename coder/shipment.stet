@@ -108,6 +108,7 @@ fn Part.with_room_for(cartons: [List<u64>]) -> Part {
 fn Part.fill(edit self) {
   claim @cartons == old @cartons and @shirts == old @shirts
   claim if @cartons.size > 0 and @shirts == shirts_in(@cartons).size { @is_filled() }
+  claim terminates
 
   // The lists grow in variables, so that cores don't write to neighboring memory.
   var all = @words.take(), ends = @ends.take()

@@ -5,6 +5,8 @@
 // Those shirts lie in *stretches* of consecutive positions, and this is a B-tree of the stretches.
 // A plant leaves only one for each line and each shirt in rework, so the tree stays small.
 
+must only panic explicitly
+
 import masks
 import cpu/simd512
 import ./stretches {
@@ -68,7 +70,7 @@ fn Tree.new(first: Size, size: u32) -> Tree {
 }
 
 // Assigns each run of ranks in turn, and returns the positions of their shirts.
-pub fn Unassigned.assign(edit self, runs: [Stretch]) -> List<Stretch> {
+internal fn Unassigned.assign(edit self, runs: [Stretch]) -> List<Stretch> {
   proved require none_is_empty(runs) and can_pick(picks_of(runs), @left().size)
 
   // It does just what taking each shirt out of a plain list would.

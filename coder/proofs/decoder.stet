@@ -39,13 +39,8 @@ proof fn no_cartons_no_shirts(wave: [Batch]) {
 
 // Reading.
 
-spec fn Parser.is_sound(self) -> Bool {
-  0 < @batch_size <= 1 << 32 and can_pick(@picks, @picks.size + @shirts_left)
-}
-
 spec fn Parser.goes_on_from(self, before: Parser) -> Bool {
-  @is_sound()
-    and @sizes.size + @cartons_left == before.sizes.size + before.cartons_left
+  @sizes.size + @cartons_left == before.sizes.size + before.cartons_left
     and @picks.size + @shirts_left == before.picks.size + before.shirts_left
 }
 
