@@ -73,14 +73,12 @@ pub fn encode(cartons: [List<u64>]) -> List<u8> fails Duplicate {
   put_open(edit output, u64(sorted.shirts))
   encoder.put(edit output, sorted)
   var bytes = output.finish()
-  spec unsealed = bytes
   proof {
     ranking.sorting_tidies(cartons)
     codes.first_byte_is_written(bytes, version, shipment_code(sorted_each(cartons)))
   }
 
   bytes.put_le32(crc.crc32(0, bytes))
-  prove bytes[..unsealed.size] == unsealed and bytes[1..unsealed.size] == unsealed[1..]
   bytes
 }
 
@@ -111,7 +109,6 @@ pub fn decode(bytes: [u8], max_shirts: Size = system.default_decode_limit) -> Li
   if bytes.load_le32(end) != crc.crc32(0, bytes[..end]) { fail :damaged }
   if bytes[0] != version { fail :unknown_format(bytes[0]) }
 
-  proof codes.stream_of_bytes(bytes[1..end])
   read_cartons(low_bits.reader(bytes[1..end]), max_shirts) catch e {
     match e {
       Unreadable(reason) => fail reason

@@ -19,9 +19,6 @@ pub proof fn round_trip(shipment: [List<u64>], max_shirts: Size) {
   }
 
   ranking.sorting_keeps_shirts(shipment, 0)
-  prove sorted[0..] == sorted and shipment[0..] == shipment
-  permutation_size(shirts_in(sorted), shirts_in(shipment))
-  prove every i in 0..shipment.size { sorted[i].size == shipment[i].size }
   if encode(shipment) returns bytes { reads_back(bytes, sorted, max_shirts) }
 }
 

@@ -56,13 +56,6 @@ pub proof fn runs_are_whole(list: Ascending, run: Size) {
   claim every i in start..end { numbers[i] == list.runs[run].skipped + i }
   claim start == 0 or numbers[start - 1] + 1 < numbers[start]
   claim end == list.count or numbers[end - 1] + 1 < numbers[end]
-
-  prove every i in start..end { numbers[i] == list.runs[run].skipped + i } by {
-    in_run(list.runs, run, i)
-  }
-
-  if run > 0 { in_run(list.runs, run - 1, start - 1) }
-  if run + 1 < list.runs.size { in_run(list.runs, run + 1, end) }
 }
 
 pub proof fn in_run(runs: [Run], run: Int, index: Int) {
@@ -104,11 +97,7 @@ pub proof fn fits_range(list: Ascending, spare: u64) {
 
   prove every run in 0..list.runs.size {
     range.skipped(list.runs[run].start) == list.runs[run].skipped
-  } by {
-    in_run(list.runs, run, list.runs[run].start)
   }
-
-  if list.count > 0 { in_run(list.runs, list.runs.size - 1, list.count - 1) }
 }
 
 pub fn Ascending.new() -> Ascending { Ascending {} }
@@ -146,10 +135,6 @@ pub inline fn Ascending.add(edit self, first: u64, length: Size) {
   @runs.push(Run { start: @count, skipped })
   @runs.truncate(@runs.size - Int(joins_last))
   @count += length
-  prove joins_last == (@runs == old @runs)
-  prove every i in 0..@count {
-    skipped_at(@runs, i) == if i < old @count { skipped_at(old @runs, i) } else { Int(skipped) }
-  }
 }
 
 // Returns the index after the last number of a run.

@@ -56,7 +56,6 @@ pub Writer is Output {
     } else {
       @put_short(value, 32)
       @put_short(value >> 32, width - 32)
-      proof binary_splits(value, 32, width - 32)
     }
   }
 }
@@ -71,7 +70,6 @@ inline fn Writer.put_short(edit self, value: u64, width: Width) {
   spec grown = @bytes
   word = @last_byte | (lowest_bits(value, width) <<% (@size % 8))
   @bytes.store_le64(at, word)
-  prove every k in 0..8 { @bytes[at + k] == u8.wrap(word >> (8 * k)) }
   proof stores_more(@bits, grown, @last_byte, value, width, word, @bytes)
   @last_byte = word >> ((@size % 8 + width) & 56)
   @size += width
@@ -87,7 +85,6 @@ pub fn Writer.append(edit self, other: Writer) {
 
     (bit, width) = (56 * piece, min(other.size - 56 * piece, 56))
     word = low_bits.peek_at(other.bytes, bit)
-    proof buffer_has_bits(word, other.bytes, bit)
     prove binary(word, width) == other.bits[bit..bit + width]
     @put_short(word, width)
   }
@@ -98,7 +95,6 @@ pub inline fn Writer.truncate(edit self, size: Size) {
   require size < @size
   claim @written() == (old self).written()[..size]
 
-  proof keeps_low_bits(@bytes[size / 8], size % 8)
   @size = size
   @bits = proof_only(@bits[..size])
   @last_byte = lowest_bits(u64(@bytes[size / 8]), size % 8)
@@ -158,7 +154,6 @@ pub spec fn passed(before: Reader, after: Reader, code: [Bool]) -> Bool {
 pub inline fn put_flag<O: Output>(edit output: O, flag: Bool) {
   claim output.written() == (old output).written() + [flag]
 
-  prove binary(u64(flag), 1) == [flag]
   output.put_bits(u64(flag), 1)
 }
 
@@ -305,8 +300,6 @@ pub inline fn peek(input: Reader, width: Width) -> u64 {
 
   var ahead = input
   skip(edit ahead, 32)
-  proof peek_shows(ahead)
-  proof joins_peeks(stream(input), input.position, input.peek(), ahead.peek())
   lowest_bits(input.peek(), 32) | (ahead.peek() <<% 32)
 }
 
@@ -321,14 +314,7 @@ pub fn is_at_end(input: Reader) -> Bool {
   claim never panics
 
   if input.remaining() >= 8 { return false }
-  proof {
-    peek_shows(input)
-    low_bits_are_zero(input.peek(), input.remaining())
-  }
-
-  prove every at in input.position..stream(input).size {
-    stream(input)[at] == has_bit(input.peek(), at - input.position)
-  }
+  proof peek_shows(input)
 
   lowest_bits(input.peek(), input.remaining()) == 0
 }

@@ -134,7 +134,6 @@ pub proof fn repeat_lowers_count(serials: [u64]) {
   claim (rank_in(serials, serial_limit) == serials.size) == has_no_repeat(serials)
 
   rank_is_count(serials, serial_limit)
-  prove serials.count(serial => serial < serial_limit) == serials.size
 }
 
 pub proof fn rank_is_count(serials: [u64], number: Int) {
@@ -145,14 +144,5 @@ pub proof fn rank_is_count(serials: [u64], number: Int) {
   claim (rank_in(serials, number) == serials.count(serial => serial < number))
     == every serial: u64 { serial >= number or serials.count_of(serial) <= 1 }
 
-  if number > 0 {
-    rank_is_count(serials, number - 1)
-    count_step(serials, u64(number - 1))
-    count_of_positive(serials, u64(number - 1))
-  }
-}
-
-proof fn count_step(serials: [u64], number: u64) {
-  claim serials.count(serial => serial < number + 1)
-    == serials.count(serial => serial < number) + serials.count_of(number)
+  if number > 0 { rank_is_count(serials, number - 1) }
 }

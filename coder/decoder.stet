@@ -56,20 +56,12 @@ pub fn read(
   }
 
   serials = Serials.new(interpolative.read_set(edit input, shirts))
-  prove every sent: List<List<u64>> {
-    if is_body_of(sent, start, carton_count, shirts) {
-      serials.set.numbers() == set_of(sent)
-        and ends_with(stream(input), input.position, cartons_code(sent, 0))
-    }
-  }
 
   // Each carton takes at least a bit.
   if carton_count > u64(input.remaining()) { fail Malformed {} }
   var parser = Parser { input, batch_size, cartons_left: Size(carton_count), shirts_left: shirts }
   prove every sent: List<List<u64>> {
     not is_body_of(sent, start, carton_count, shirts) or parser.follows(sent)
-  } by {
-    prove sent[0..] == sent
   }
 
   cartons = read_cartons(edit parser, serials)
@@ -142,8 +134,10 @@ fn read_cartons(edit parser: Parser, serials: Serials) -> List<List<u64>> {
   while cartons.size < carton_count {
     invariant parser.goes_on_from(old parser)
     invariant every sent: List<List<u64>> { not (old parser).follows(sent) or parser.follows(sent) }
+
+    // Each carton that has been read is in just one stage, or has been listed.
     invariant done.is_behind(parser, ranked, placed, placer.unassigned.left(), shirts)
-    invariant are_listed(cartons, done.sizes, numbers, done.positions)
+      and are_listed(cartons, done.sizes, numbers, done.positions)
     decreases 3 * parser.cartons_left + 2 * sizes_in(ranked).size + sizes_in(placed).size
 
     spec (earlier, left, given) = (parser, placer.unassigned.left(), ranked)
@@ -176,10 +170,7 @@ fn read_cartons(edit parser: Parser, serials: Serials) -> List<List<u64>> {
     (ranked, placed) = (next_ranked, next_placed)
   }
 
-  proof {
-    no_cartons_no_shirts(ranked)
-    no_cartons_no_shirts(placed)
-  }
+  proof no_cartons_no_shirts(placed)
 
   cartons
 }
@@ -300,7 +291,6 @@ inline fn add_wave(
       done.positions + positions_in(wave[..i]),
     )
 
-    proof one_more_listed(cartons, done, wave, i, batch, numbers.all)
     cartons.append(batch)
   }
 }
@@ -357,9 +347,8 @@ simd fn Parser.read_batch(edit self) -> Batch {
   var parser = self, sizes = List<Size>(), runs = List<Stretch>()
   runs.reserve(min(@batch_size + 32, @shirts_left))
   while parser.cartons_left > 0 and runs.size < parser.batch_size {
+    // The batch has just what has been read since it began.
     invariant parser.has_read(self, sizes, picks_of(runs)) and are_divided(runs, sizes)
-    invariant runs.size == 0 or sizes.size > 0
-    invariant every sent: List<List<u64>> { not @follows(sent) or parser.follows(sent) }
     decreases parser.cartons_left
 
     spec before = runs
@@ -388,7 +377,7 @@ inline fn Parser.read_carton(edit self, edit runs: List<Stretch>) -> Size {
   claim never panics
   claim terminates
 
-  spec (before, at) = (self, @sizes.size)
+  spec before = self
   prove every sent: List<List<u64>> {
     not before.follows(sent) or before.has_carton_next(sent)
   } by {
@@ -396,11 +385,6 @@ inline fn Parser.read_carton(edit self, edit runs: List<Stretch>) -> Size {
   }
 
   if not read_flag(edit @input) { @carton_size = read_open(edit @input) }
-  prove every sent: List<List<u64>> {
-    if before.follows(sent) {
-      @carton_size == size_of(sent, at) and @input.position == before.ranks_start(sent)
-    }
-  }
 
   if @carton_size > u64(@shirts_left) { fail Malformed {} }
 
@@ -409,15 +393,7 @@ inline fn Parser.read_carton(edit self, edit runs: List<Stretch>) -> Size {
   @shirts_left -= size
   @cartons_left -= 1
 
-  spec picks = picks_of(runs[old runs.size..])
   @sizes = proof_only(@sizes + [size])
-  @picks = proof_only(@picks + picks)
-  prove every sent: List<List<u64>> { not before.follows(sent) or @follows(sent) } by {
-    if before.follows(sent) {
-      prove picks == ranks_of(sent, at).picks()
-      carton_is_read(before, self, sent)
-    }
-  }
-
+  @picks = proof_only(@picks + picks_of(runs[old runs.size..]))
   size
 }

@@ -60,15 +60,9 @@ fn lowest_repeat(cartons: [List<u64>]) -> u64 {
   claim is_lowest_repeat(cartons, result)
 
   var serials = cartons.flatten()
-  spec listed = serials
   numbers.sort_u64s(edit serials)
-  prove every serial: u64 { serials.count_of(serial) == listed.count_of(serial) } by {
-    permutation_count_of(serials, listed, serial)
-  }
 
   for i in 1..serials.size {
-    invariant every k in 1..min(i, serials.size) { serials[k - 1] < serials[k] }
-
     if serials[i] == serials[i - 1] {
       proof first_tie_is_lowest(serials, i)
       return serials[i]

@@ -146,11 +146,6 @@ inline fn ranker_for(shipment: Shipment, index: Size) -> (Ranker, Size) {
   part = shipment.parts[index]
   var tree = Ranker.new(part.set, proof_only(own)), limit = part.shirts
   for other in index + 1..shipment.parts.size {
-    spec counted = shirts_in(cartons_in(shipment.parts[index + 1..other]))
-
-    invariant tree.model == Model { words: part.set, own, later: counted }
-    invariant limit == own.size + counted.size and (tree.is_right() or not is_sound)
-
     proof part_is_new(shipment, index, other)
     tree.add_later(
       part.set,

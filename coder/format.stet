@@ -74,9 +74,7 @@ pub proof fn Range.skipped_rises(self, low: Int, high: Int) {
 
   claim 0 <= @skipped(low) <= @skipped(high) <= @spare
 
-  @rises_between(min(low, -1), low)
   @rises_between(low, high)
-  @rises_between(high, max(high, @numbers.size))
 }
 
 proof fn Range.rises_between(self, low: Int, high: Int) {
@@ -245,9 +243,6 @@ pub spec fn is_at(stream: [Bool], at: Int, code: [Bool]) -> Bool {
 pub proof fn is_at_join(stream: [Bool], at: Int, a: [Bool], b: [Bool]) {
   about is_at(stream, at, a + b)
   claim is_at(stream, at, a + b) == (is_at(stream, at, a) and is_at(stream, at + a.size, b))
-
-  prove every k in 0..a.size { (a + b)[k] == a[k] }
-  prove every k in 0..b.size { (a + b)[a.size + k] == b[k] }
 }
 
 // Whether a stream is these bits, and then zeros up to a whole byte.

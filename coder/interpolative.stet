@@ -84,10 +84,11 @@ simd fn put_span<O: Output>(
 
   var span = whole, skipped = skipped_before, rest = runs, waiting = none_waiting(), depth: Size = 0
   while span.spare > 0 {
+    // The spans to come are in order, and `rest` has a run for each of their gaps.
     invariant depth <= max_waiting
       and is_walk(whole, span, waiting[..depth], skipped - skipped_before)
+      and are_gaps(rest, range, span.from, whole.end())
     invariant is_walk_in(range, whole, span, waiting[..depth], skipped)
-    invariant are_gaps(rest, range, span.from, whole.end())
     invariant output.written() + code_to_come(range, span, waiting[..depth])
       == (old output).written() + whole.code(range)
     decreases (whole.end() - span.from, span.count)
@@ -132,11 +133,7 @@ inline fn count_started(runs: [Run], index: Size) -> Size {
 
   if runs.size > 8 and runs[8].start > index {
     var count = 0
-    for k in 0..8 {
-      invariant count <= k and every i in 0..k { (i < count) == (runs[i].start <= index) }
-
-      count += Int(runs[k].start <= index)
-    }
+    for k in 0..8 { count += Int(runs[k].start <= index) }
 
     return count
   }
@@ -202,14 +199,12 @@ internal fn read(edit input: Reader, count: Size, spare: u64) -> Ascending {
   read_span(edit input, edit runs, Span { from: 0, count, spare }, 0)
 
   // A gap at either end of the range leaves a run with no numbers.
-  spec untrimmed = runs
   if runs.get(1)?.start == 0 {
     proof first_run_is_unused(runs)
     runs.remove(0)
   }
 
   if runs.last()?.start == count { runs.pop() }
-  prove every i in 0..count { skipped_at(runs, i) == skipped_at(untrimmed, i) }
   Ascending.of_runs(runs, count)
 }
 
@@ -238,7 +233,6 @@ simd fn read_span(edit input: Reader, edit runs: List<Run>, whole: Span, skipped
   while span.spare > 0 {
     invariant is_walk(whole, span, waiting[..depth], skipped - skipped_before)
     invariant has_gaps(runs, whole, span.from, skipped_before, skipped)
-    invariant depth <= max_waiting and moves_on(start, input)
     invariant every range: Range {
       if is_coded(range, whole, skipped_before, start) {
         has_read(range, whole, start, input.position, span, waiting[..depth], skipped, runs)
@@ -333,13 +327,7 @@ fn put_in_jobs(edit output: Writer, job: Job, job_size: Size) {
   if runs.size <= job_size { return put_span(edit output, runs, span, skipped, range) }
   started = count_started(runs, span.middle())
   below = if started > 0 { runs[started - 1].skipped - skipped } else { 0 }
-  proof {
-    gaps_split(runs, range, span.from, span.middle(), span.end(), started)
-    prove runs[0].start < runs[1].start and runs[0].skipped < runs[1].skipped
-    range.skipped_rises(span.from - 1, runs[0].start)
-    range.skipped_rises(runs[1].start, span.end())
-    code_splits(range, span, skipped, below)
-  }
+  proof gaps_split(runs, range, span.from, span.middle(), span.end(), started)
 
   put_bounded(edit output, below, span.spare)
 
@@ -374,13 +362,6 @@ pub fn read_set(edit input: Reader, count: Size) -> Ascending {
   claim terminates
 
   if count == 0 { return Ascending.new() }
-  prove every range: Range {
-    if is_set(range, count) and is_next(input, set_code(range.numbers)) {
-      has_set_fields(range, input)
-    }
-  } by {
-    set_fields_are_next(range, count, input)
-  }
 
   low = read_open(edit input)
   var runs: List<Run> = [Run { start: 0, skipped: low }]
@@ -441,8 +422,6 @@ fn lone_gap(count: Size, bits: Size) -> u8 {
 
     if from == to { break }
     middle = from + (to - from) / 2
-    prove (u64(bits) >> bit) >> 1 == u64(bits) >> (bit + 1) by bits
-    prove has_bit(u64(bits) >> bit, 0) == ((bits >> bit) & 1 == 1) by bits
     if (bits >> bit) & 1 == 1 { to = middle } else { from = middle + 1 }
   }
 

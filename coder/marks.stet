@@ -50,7 +50,6 @@ pub inline fn Marks.of<T>(items: [T], limit: Size, number_of: fn(T) -> Size) -> 
 
   var blocks = List.filled(limit / 64 + 1, Block {})
   for at, item in items {
-    invariant blocks.size == limit / 64 + 1
     invariant every i in 0..at { is_marked(blocks, number_of(items[i])) }
     invariant every number in 0..64 * blocks.size {
       if is_marked(blocks, number) {
@@ -70,7 +69,6 @@ inline fn mark(edit blocks: [Block], number: Size) {
     is_marked(blocks, other) == (other == number or is_marked(old blocks, other))
   }
 
-  proof set_bit_if(blocks[number / 64].bits, number % 64, true)
   blocks[number / 64].bits |= u64(1) << (number % 64)
 }
 
@@ -82,15 +80,12 @@ inline fn Marks.counted(take blocks: List<Block>) -> Marks {
   var size = 0
   for at, edit block in blocks {
     invariant blocks.size == marked.size and size == ones_in(marked, at)
-    invariant every i in 0..blocks.size { blocks[i].bits == marked[i].bits }
-    invariant every i in 0..at { blocks[i].before == ones_in(marked, i) }
 
     proof counts_ones(block.bits, 64)
     block.before = size
     size += block.bits.count_ones()
   }
 
-  prove every i in 0..blocks.size + 1 { ones_in(blocks, i) == ones_in(marked, i) }
   Marks { size, blocks }
 }
 

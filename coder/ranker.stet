@@ -66,8 +66,6 @@ pub simd fn Ranker.new(
   var levels = List<List<Node>>(), counts = words.map(word => u32(word.bits.count_ones()))
   proof if is_held { words_are_counted(model, counts) }
   while counts.size > 1 and levels.size < level_limit {
-    invariant not is_held or model.has_tree(levels, counts)
-
     spec (lower_levels, unpadded) = (levels, counts)
     counts.grow_to(counts.size.round_up(fanout), 0)
     spec padded = counts
@@ -89,10 +87,6 @@ inline fn level_above(edit counts: List<u32>) -> List<Node> {
   spec children = counts
   var level = List.filled(counts.size / fanout, [u32(0); fanout])
   for i, edit node in level {
-    invariant level.size == children.size / fanout and counts.size == children.size
-    invariant every j in i..counts.size { counts[j] == children[j] }
-    invariant every j in 0..i { is_node_above(children, j, level[j], counts[j]) }
-
     var total = u32(0)
     for k in 0..fanout {
       invariant total == first_children(children, i, k)
@@ -127,16 +121,11 @@ pub simd fn Ranker.add_later(
   spec leaves = @leaves
   var at = 0, count = 0
   for i, edit leaf in @leaves {
-    invariant 0 <= at <= later.size
-      and count == bits_in(later[..at])
-      and @leaves.size == leaves.size
-    invariant every j in i..leaves.size { @leaves[j] == leaves[j] }
     invariant not applies or at == 0 or i == words.size or later[at - 1].key < words[i].key
     invariant not applies or every j in 0..i { model.with_later(serials).has_leaf(j, @leaves[j]) }
 
     while at < later.size and later[at].key < words[i].key {
       invariant 0 <= at <= later.size and count == bits_in(later[..at])
-      invariant not applies or at == 0 or later[at - 1].key < words[i].key
 
       count += later[at].bits.count_ones()
       at += 1
@@ -150,7 +139,6 @@ pub simd fn Ranker.add_later(
   }
 
   @model = proof_only(model.with_later(serials))
-  proof if applies { tree_ignores_later(model, serials, @levels, @totals) }
 }
 
 // Assigns a carton's shirts, and sets `ranks` to theirs. Each word has its index for a key.
@@ -176,7 +164,6 @@ pub inline fn Ranker.assign_carton(
   }
 
   ranks.clear()
-  proof if applies { carton_starts(model, keyed, carton, rest) }
   for i, word in words {
     invariant @model.words == model.words and @model.later == model.later
     invariant not applies
@@ -255,7 +242,6 @@ inline fn take_from_tree(
   var before = 0, child = index
   for height, edit level in levels {
     invariant levels.size == given.size and child == ancestor(index, height)
-    invariant every h in height..given.size { levels[h] == given[h] }
     invariant not applies or before + model.under(height, child) == model.under(0, index)
     invariant not applies or every h in 0..height { after.has_level(h, levels[h]) }
 
@@ -311,8 +297,10 @@ inline fn add_ranks(edit ranks: Ascending, before: Int, shirts: u64, others: u64
   var rest = shirts
   spec var done = 0
   while rest != 0 {
-    invariant 0 <= done <= 64 and rest == shirts ^ lowest_bits(shirts, done)
-    invariant has_ranks_below((old ranks).numbers(), ranks.numbers(), before, shirts, others, done)
+    // The shirts below bit `done` have their ranks, and `rest` has the others.
+    invariant 0 <= done <= 64
+      and rest == shirts ^ lowest_bits(shirts, done)
+      and has_ranks_below((old ranks).numbers(), ranks.numbers(), before, shirts, others, done)
     decreases 64 - done
 
     below = (rest - 1) & ~rest

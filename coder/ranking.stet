@@ -6,43 +6,16 @@ import ./counting { has_no_repeat, shirts_in }
 import ./format { count_below, is_ascending, is_tidy, ranks_of, set_of, sorted_each, tight_range }
 import ./stretches { can_pick, picked, unpicked }
 
-proof fn count_rises(serials: [u64], low: u64, high: u64) {
-  require low < high
-
-  claim count_below(serials, low) + Int(serials.has(low)) <= count_below(serials, high)
-}
-
-proof fn count_leaves_one_out(serials: [u64], serial: u64) {
-  require serials.has(serial)
-
-  claim count_below(serials, serial) < serials.size
-}
-
 pub proof fn index_is_count(serials: [u64], at: Int) {
   require is_ascending(serials), 0 <= at < serials.size
 
   claim count_below(serials, serials[at]) == at
-
-  prove serials[..at] + serials[at..] == serials
-
-  count_join(serials[..at], serials[at..], other => other < serials[at])
-  prove count_below(serials[..at], serials[at]) == at
-  prove count_below(serials[at..], serials[at]) == 0
 }
 
 pub proof fn parts_have_no_repeat(a: [u64], b: [u64]) {
   require has_no_repeat(a + b)
 
   claim has_no_repeat(a) and has_no_repeat(b) and every serial in a { not b.has(serial) }
-
-  prove every serial: u64 { a.count_of(serial) + b.count_of(serial) <= 1 } by {
-    count_of_concat(a, b, serial)
-  }
-
-  prove every serial in a { not b.has(serial) } by {
-    count_of_positive(a, serial)
-    count_of_positive(b, serial)
-  }
 }
 
 pub proof fn sorting_ascends(serials: [u64]) {
@@ -52,16 +25,10 @@ pub proof fn sorting_ascends(serials: [u64]) {
   claim is_ascending(sorted) and is_permutation(sorted, serials) and sorted.size == serials.size
   claim every at in 0..sorted.size { count_below(serials, sorted[at]) == at }
 
-  prove every serial: u64 { sorted.count_of(serial) <= 1 } by {
-    permutation_count_of(sorted, serials, serial)
-  }
-
   prove every j in 0..sorted.size {
     every i in 0..j { sorted[i] < sorted[j] }
   } by {
-    prove sorted[..j] + sorted[j..] == sorted
     parts_have_no_repeat(sorted[..j], sorted[j..])
-    prove sorted[..j].has(sorted[i]) and sorted[j..][0] == sorted[j]
   }
 
   prove every at in 0..sorted.size { count_below(serials, sorted[at]) == at } by {
@@ -82,10 +49,6 @@ pub proof fn shirts_split(cartons: [List<u64>], at: Int) {
   claim shirts_in(cartons) == shirts_in(cartons[..at]) + shirts_in(cartons[at..])
   claim at == cartons.size or shirts_in(cartons[at..]) == cartons[at] + shirts_in(cartons[at + 1..])
   claim at == cartons.size or shirts_in(cartons[..at + 1]) == shirts_in(cartons[..at]) + cartons[at]
-
-  prove cartons[..at] + cartons[at..] == cartons
-
-  flat_map_join(cartons[..at], cartons[at..], carton => carton)
 }
 
 pub proof fn sorting_keeps_shirts(cartons: [List<u64>], from: Int) {
@@ -100,10 +63,6 @@ pub proof fn carton_has_no_repeat(cartons: [List<u64>], at: Int) {
   require has_no_repeat(shirts_in(cartons)), 0 <= at < cartons.size
 
   claim has_no_repeat(cartons[at]) and has_no_repeat(shirts_in(cartons[at..]))
-
-  shirts_split(cartons, at)
-  parts_have_no_repeat(shirts_in(cartons[..at]), shirts_in(cartons[at..]))
-  parts_have_no_repeat(cartons[at], shirts_in(cartons[at + 1..]))
 }
 
 pub proof fn sorting_tidies(cartons: [List<u64>]) {
@@ -114,10 +73,6 @@ pub proof fn sorting_tidies(cartons: [List<u64>]) {
   claim shirts_in(sorted).size == shirts_in(cartons).size
 
   sorting_keeps_shirts(cartons, 0)
-  prove sorted[0..] == sorted and cartons[0..] == cartons
-  prove every serial: u64 { shirts_in(sorted).count_of(serial) <= 1 } by {
-    permutation_count_of(shirts_in(sorted), shirts_in(cartons), serial)
-  }
 
   prove every at in 0..cartons.size { is_ascending(sorted[at]) } by {
     carton_has_no_repeat(cartons, at)
@@ -132,7 +87,6 @@ pub proof fn set_is_valid(cartons: [List<u64>]) {
   claim range.is_valid() and range.numbers.size == count and range.spare + count <= 1 << 64
 
   sorting_ascends(shirts_in(cartons))
-  prove every i in 0..count + 1 { range.skipped(i - 1) <= range.skipped(i) }
   prove every i in -1..count + 1 { range.skipped(i) >= 0 }
 }
 
@@ -144,14 +98,8 @@ pub proof fn ranks_are_valid(cartons: [List<u64>], at: Int) {
   claim range.has_shape(carton.size, later.size)
   claim every i in 0..carton.size { range.skipped(i) == count_below(later, carton[i]) }
 
-  shirts_split(cartons, at)
   prove every i in 0..carton.size { range.skipped(i) == count_below(later, carton[i]) } by {
     index_is_count(carton, i)
-    count_join(carton, later, other => other < carton[i])
-  }
-
-  prove every i in 0..carton.size + 1 { range.skipped(i - 1) <= range.skipped(i) } by {
-    if 0 < i < carton.size { count_rises(later, carton[i - 1], carton[i]) }
   }
 }
 
@@ -189,8 +137,6 @@ proof fn picks_count_later_shirts(cartons: [List<u64>], count: Int) {
       picks_for(cartons, count)[i] == count_below(all[i..], all[i])
     } by {
       prove all[i..] == carton[i - start..] + later and all[i] == carton[i - start]
-      count_join(carton[i - start..], later, other => other < all[i])
-      prove count_below(carton[i - start..], all[i]) == 0
     }
   }
 }
@@ -211,20 +157,6 @@ proof fn first_is_taken_out(items: [Int], serials: [u64]) {
 
   (first, rest) = (serials[0], serials[1..])
   prove [first] + rest == serials
-  parts_have_no_repeat([first], rest)
-  prove every serial in rest {
-    count_below(rest, serial) < rest.size
-      and (items[..pick] + items[pick + 1..])[count_below(rest, serial)] == serial
-  } by {
-    prove serials.has(serial) and serial != first
-    count_join([first], rest, other => other < serial)
-    count_leaves_one_out(rest, serial)
-    if serial < first {
-      count_rises(serials, serial, first)
-    } else {
-      count_rises(serials, first, serial)
-    }
-  }
 }
 
 proof fn picks_find_shirts(items: [Int], picks: [Int], serials: [u64]) {
@@ -239,10 +171,6 @@ proof fn picks_find_shirts(items: [Int], picks: [Int], serials: [u64]) {
     earlier = picks[..picks.size - 1]
     picks_find_shirts(items, earlier, serials)
     first_is_taken_out(unpicked(items, earlier), serials[earlier.size..])
-    prove serials[earlier.size..][1..] == serials[picks.size..]
-    prove picks[earlier.size] == count_below(serials[earlier.size..], serials[earlier.size..][0])
-  } else {
-    prove serials[0..] == serials
   }
 }
 
@@ -254,10 +182,8 @@ pub proof fn ranks_lead_back(cartons: [List<u64>]) {
   claim picks.size == serials.size
   claim every i in 0..serials.size { picked(set_of(cartons), picks)[i] == serials[i] }
 
-  prove cartons[..cartons.size] == cartons
   picks_count_later_shirts(cartons, cartons.size)
   sorting_ascends(serials)
-  prove every serial in serials { sorted_copy(serials).has(serial) }
   picks_find_shirts(set_of(cartons), picks, serials)
 }
 
@@ -270,10 +196,7 @@ pub proof fn positions_stand_for_items(items: [Int], picks: [Int]) {
   claim stand_for(unpicked(all, picks), unpicked(items, picks), items)
   claim stand_for(picked(all, picks), picked(items, picks), items)
 
-  if picks.size > 0 {
-    prove can_pick(picks[..picks.size - 1], items.size)
-    positions_stand_for_items(items, picks[..picks.size - 1])
-  }
+  if picks.size > 0 { positions_stand_for_items(items, picks[..picks.size - 1]) }
 }
 
 pub spec fn stand_for(positions: [Int], found: [Int], items: [Int]) -> Bool {
@@ -299,10 +222,7 @@ pub proof fn nothing_is_picked_twice(items: [Int], picks: [Int]) {
     every j in 0..left.size { taken[i] != left[j] }
   }
 
-  if picks.size > 0 {
-    prove can_pick(picks[..picks.size - 1], items.size)
-    nothing_is_picked_twice(items, picks[..picks.size - 1])
-  }
+  if picks.size > 0 { nothing_is_picked_twice(items, picks[..picks.size - 1]) }
 }
 
 pub proof fn different_are_not_repeated(serials: [u64]) {
@@ -315,8 +235,6 @@ pub proof fn different_are_not_repeated(serials: [u64]) {
   if serials.size > 0 {
     earlier = serials[..serials.size - 1]
     different_are_not_repeated(earlier)
-    prove not earlier.has(serials[earlier.size])
-    prove every serial: u64 { serials.count_of(serial) <= 1 } by { count_of_last(serials, serial) }
   }
 }
 
@@ -328,14 +246,5 @@ pub proof fn sizes_settle_cartons(a: [List<u64>], b: [List<u64>]) {
 
   claim a == b
 
-  if a.size > 0 {
-    shirts_split(a, 0)
-    shirts_split(b, 0)
-    prove a[0..] == a and b[0..] == b
-    prove a[0] == shirts_in(a)[..a[0].size] and b[0] == shirts_in(b)[..a[0].size]
-    prove shirts_in(a[1..]) == shirts_in(a)[a[0].size..]
-      and shirts_in(b[1..]) == shirts_in(b)[a[0].size..]
-    sizes_settle_cartons(a[1..], b[1..])
-    prove a == [a[0]] + a[1..] and b == [b[0]] + b[1..]
-  }
+  if a.size > 0 { sizes_settle_cartons(a[1..], b[1..]) }
 }

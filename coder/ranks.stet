@@ -81,12 +81,10 @@ inline fn add_runs(ranks: Ascending, spare: ProofOnly<Size>, edit found: List<St
   for i, run in ranks.runs {
     spec done = ranks.runs.get(i)?.start else ranks.count
 
-    invariant (old found).is_prefix_of(found) and are_ranks(found[first..], done, spare)
     invariant picks_of(found[first..]) == picks[..done]
 
     proof ascending.runs_are_whole(ranks, i)
     stretch = Stretch { first: Size(run.skipped), length: ranks.end_of(i) - run.start }
-    proof stretches.one_more_run(found, first, stretch)
     found.push(stretch)
   }
 }

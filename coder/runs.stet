@@ -31,8 +31,6 @@ pub inline fn put<O: Output>(edit output: O, ranks: Ascending) {
       or least_skipped == if from == 0 { 0 } else { numbers[from - 1] + 2 - from }
 
     proof ascending.runs_are_whole(ranks, i)
-    prove run_end(numbers, run.start) == ranks.end_of(i)
-    prove binary(1, 1) == [true] and binary(1, 0) == []
     left = ranks.count - run.start
     put_open(edit output, run.skipped - least_skipped)
     if i == ranks.runs.size - 1 {
@@ -92,7 +90,6 @@ pub inline fn read(edit input: Reader, count: Size, spare: Int, edit runs: List<
     is_last = left == 1 or read_flag(edit input)
     length = if is_last { left } else { Int(read_bounded(edit input, u64(left - 2))) + 1 }
 
-    proof stretches.one_more_run(runs, first, Stretch { first: skipped, length })
     prove every range: Range {
       if is_coded(range, count, spare, start) {
         has_read(range, start, input.position, picks + repeated(skipped, length), skipped + 1)

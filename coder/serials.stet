@@ -77,10 +77,8 @@ internal simd fn Serials.list(self, sizes: [Size], placed: [Stretch]) -> List<Li
     var at = 0
     while at < size {
       invariant first <= next <= placed.size and 0 <= at <= size and size + step <= scratch.size
-      invariant total(placed[..next]) == sizes[..done].sum() + at
       invariant are_at(scratch[..at], numbers, positions_of(placed[first..next]))
 
-      spec before = scratch[..at]
       proof {
         stretches.cut_is_not_crossed(placed, next, sizes[..done + 1].sum())
         stretch_is_inside(placed, next, @set.count)
@@ -88,17 +86,6 @@ internal simd fn Serials.list(self, sizes: [Size], placed: [Stretch]) -> List<Li
 
       stretch = placed[next]
       @write(stretch, edit scratch[at..])
-      proof {
-        are_at_join(
-          before,
-          positions_of(placed[first..next]),
-          scratch[at..at + stretch.length],
-          range_list(stretch.first, stretch.first + stretch.length),
-          numbers,
-        )
-        prove scratch[..at + stretch.length] == before + scratch[at..at + stretch.length]
-        prove placed[first..next + 1][..next - first] == placed[first..next]
-      }
 
       at += stretch.length
       next += 1
@@ -140,7 +127,6 @@ inline fn Serials.write(self, stretch: Stretch, edit out: [u64]) {
   var run = @starts.count_below(stretch.first + 1) - 1, at: Size = 0
   while at < stretch.length {
     invariant run >= 0 and (at >= stretch.length or @has_in_run(run, stretch.first + at))
-    invariant every i in 0..min(at, stretch.length) { out[i] == @set.numbers()[stretch.first + i] }
     decreases stretch.length - at
 
     proof ascending.runs_are_whole(@set, run)
@@ -176,7 +162,6 @@ proof fn stretch_is_inside(placed: [Stretch], at: Int, count: Int) {
   claim placed[at].first + placed[at].length <= count
 
   stretches.positions_join(placed[..at + 1], placed[at + 1..])
-  prove placed[..at + 1] + placed[at + 1..] == placed
   prove positions_of(placed)[total(placed[..at + 1]) - 1]
     == placed[at].first + placed[at].length - 1
 }

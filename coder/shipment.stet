@@ -77,19 +77,12 @@ pub fn Shipment.of(cartons: [List<u64>], part_shirts: Size = min_part_shirts) ->
     parts.push(Part.with_room_for(group))
   }
 
-  spec empty = parts
   parts.parallel_each((at, edit part) => {
-    invariant parts.size == empty.size
-    invariant every i in 0..parts.size {
-      parts[i].cartons == empty[i].cartons and parts[i].shirts == empty[i].shirts
-    }
-
     invariant every i in 0..at { parts[i].is_filled() }
 
     part.fill()
   })
 
-  proof flat_map_same(parts, part => part.cartons, empty, part => part.cartons)
   if parts.any(part => part.has_repeat) { fail Duplicate.of(cartons) }
 
   Shipment { cartons, shirts, parts }
@@ -153,8 +146,6 @@ fn Shipment.set(self) -> List<Word> {
   var all = List<Word>()
   all.reserve_exact(@parts.sum(part => part.set.size))
   for at, part in @parts {
-    invariant have_same_numbers(all, shirts_in(cartons_in(@parts[..at])))
-
     proof one_more_part(all, @parts, at)
     all.extend(part.set)
   }
@@ -202,9 +193,7 @@ simd fn merge(edit all: [Word]) -> List<Word> {
 
   var set = List.filled(keys.size, Word { key: 0, bits: 0 })
   for at, edit word in all {
-    invariant all.size == given.size and set.size == keys.size
-    invariant every i in at..all.size { all[i] == given[i] }
-    invariant every i in 0..at { all[i].key == places[i] and all[i].bits == given[i].bits }
+    // The set has the bits of the words so far, each at its key's rank.
     invariant has_placed(set, given, places, at)
 
     index = keys.count_below(in_pages(pages, word.key - lowest))
@@ -230,10 +219,8 @@ fn merge_by_sorting(edit all: [Word]) -> List<Word> {
   var order = List.filled_by(all.size, i => (all[i].key, i)), set = List<Word>()
   order.sort_by_int(((key, _)) => key)
   spec indexes = order.map(pair => pair.1)
-  prove every pair in order { 0 <= pair.1 < given.size and pair.0 == given[pair.1].key }
-  prove every i in 0..given.size { order.has((given[i].key, i)) }
-  prove visits_in_order(given, indexes)
   for at, (key, i) in order {
+    // The set has the words that have been visited, and each of those has its index.
     invariant has_merged(given, indexes, at, all, set)
 
     spec (all_before, set_before) = (all, set)
@@ -263,11 +250,11 @@ simd fn runs_of(set: [Word], serials: ProofOnly<List<u64>>) -> Ascending {
     (key, bits) = (word.key, word.bits)
     proof word_has_all_its_bits(set, serials, at)
     var starts = bits & ~((bits <<% 1) | u64(key == continues_at))
-    proof finds_starts(serials, key, bits, key == continues_at, starts)
     spec var done = 0
     while starts != 0 {
+      // The runs have the numbers below bit `done`, and `starts` marks where the others start.
       invariant are_runs_below(runs, serials, 64 * key + done)
-      invariant are_starts_from(serials, key, done, starts)
+        and are_starts_from(serials, key, done, starts)
       decreases starts
 
       bit = starts.trailing_zeros()
@@ -290,6 +277,5 @@ simd fn runs_of(set: [Word], serials: ProofOnly<List<u64>>) -> Ascending {
     continues_at = key + Int(bits >> 63)
   }
 
-  proof end_of_runs(runs, serials)
   Ascending.of_runs(runs, count)
 }

@@ -28,10 +28,7 @@ pub spec fn repeated(pick: Int, count: Int) -> [Int] {
 pub proof fn picks_join(a: [Stretch], b: [Stretch]) {
   claim picks_of(a + b) == picks_of(a) + picks_of(b)
 
-  if b.size > 0 {
-    picks_join(a, b[..b.size - 1])
-    prove (a + b)[..a.size + b.size - 1] == a + b[..b.size - 1]
-  }
+  if b.size > 0 { picks_join(a, b[..b.size - 1]) }
 }
 
 // Whether these are the runs of `count` ranks, in a range that has `spare` other values.
@@ -73,11 +70,7 @@ pub proof fn prefix_keeps_cuts(prefix: [Stretch], stretches: [Stretch]) {
 
   claim has_cuts_of(stretches, prefix)
 
-  if prefix.size < stretches.size {
-    prefix_keeps_cuts(prefix, stretches[..stretches.size - 1])
-  } else {
-    prove prefix == stretches
-  }
+  if prefix.size < stretches.size { prefix_keeps_cuts(prefix, stretches[..stretches.size - 1]) }
 }
 
 // Whether the stretches are those of cartons of these sizes, one carton after another.
@@ -101,10 +94,7 @@ pub proof fn cut_is_not_crossed(stretches: [Stretch], count: Int, cut: Int) {
 pub proof fn positions_join(a: [Stretch], b: [Stretch]) {
   claim positions_of(a + b) == positions_of(a) + positions_of(b)
 
-  if b.size > 0 {
-    positions_join(a, b[..b.size - 1])
-    prove (a + b)[..a.size + b.size - 1] == a + b[..b.size - 1]
-  }
+  if b.size > 0 { positions_join(a, b[..b.size - 1]) }
 }
 
 // Whether each pick is the rank of a shirt, when there are this many at first.
@@ -136,12 +126,7 @@ pub proof fn picking_goes_on(items: [Int], a: [Int], b: [Int]) {
   claim unpicked(items, a + b) == unpicked(unpicked(items, a), b)
   claim picked(items, a + b) == picked(items, a) + picked(unpicked(items, a), b)
 
-  if b.size > 0 {
-    picking_goes_on(items, a, b[..b.size - 1])
-    prove (a + b)[..a.size + b.size - 1] == a + b[..b.size - 1]
-  } else {
-    prove a + b == a
-  }
+  if b.size > 0 { picking_goes_on(items, a, b[..b.size - 1]) }
 }
 
 pub proof fn run_picks_neighbors(items: [Int], first: Int, length: Int) {
@@ -151,8 +136,5 @@ pub proof fn run_picks_neighbors(items: [Int], first: Int, length: Int) {
   claim unpicked(items, repeated(first, length)) == items[..first] + items[first + length..]
   claim picked(items, repeated(first, length)) == items[first..first + length]
 
-  if length > 0 {
-    run_picks_neighbors(items, first, length - 1)
-    prove repeated(first, length)[..length - 1] == repeated(first, length - 1)
-  }
+  if length > 0 { run_picks_neighbors(items, first, length - 1) }
 }

@@ -51,9 +51,6 @@ pub fn Unassigned.new(shirts: Size, tree_size: Size = max_tree_size) -> Unassign
 
   var trees = List<Tree>(), first: Size = 0
   while first < shirts {
-    invariant first <= shirts and left_in(trees) == range_list(0, first)
-    invariant every tree in trees { tree.is_valid() }
-
     size = u32(min(shirts - first, tree_size))
     trees.push(Tree.new(first, size))
     first += size
@@ -83,7 +80,6 @@ internal fn Unassigned.assign(edit self, runs: [Stretch]) -> List<Stretch> {
   spec shirts = @left()
   var stretches = List<Stretch>()
   for i, run in runs {
-    invariant every tree in @trees { tree.is_valid() }
     invariant has_assigned(shirts, runs[..i], left_in(@trees), stretches)
 
     spec (left, before) = (left_in(@trees), stretches)
@@ -253,15 +249,6 @@ inline fn Tree.assign_run(
       break
     }
 
-    proof takes_more(
-      old @shape.left,
-      first,
-      first + length - left,
-      unassigned,
-      old stretches,
-      stretches,
-      Stretch { first: @first + position, length: available },
-    )
     @shrink(path, index, rank, available)
     stretches.push(Stretch { first: @first + position, length: available })
     left -= available
@@ -301,7 +288,6 @@ inline fn Tree.shrink(edit self, path: Path, leaf: u32, rank: u32, shirts: u32) 
   proof path_has_each_level(self, path, first, leaf, shirts)
   @nodes[leaf].shrink(rank, shirts)
   for level in 0..@height {
-    invariant @height == before.height and @nodes.size == before.nodes.size
     invariant every n in 0..@nodes.size {
       if before.has(n, first) and not (0 < before.level(n) <= @height - level) {
         before.nodes[n].shrinks_to(@nodes[n], first - before.offset(n), shirts)
@@ -402,7 +388,6 @@ inline fn Tree.drop_empty(edit self, index: u32, shirt: ProofOnly<Int>) -> Bool 
   dropped = @nodes[index].drop_empty()
   proof if dropped {
     dropping_keeps_tree(before, self, index)
-    prove @has_room(shirt, @level(index))
     room_is_nearer(before, self, shirt, @level(index))
   }
 
@@ -424,8 +409,6 @@ inline fn Node.slot_of(self, rank: u32) -> Size {
   claim result < fanout and @start(result) <= rank < @ends[result]
 
   later = masks.bitmask_x16(k => @ends[k] > rank)
-  prove has_bit(u64(later), fanout - 1)
-  proof lowest_set_bit(later)
   later.trailing_zeros()
 }
 
@@ -492,7 +475,6 @@ inline fn Node.drop_empty(edit self) -> Bool {
     previous = @ends[k]
   }
 
-  prove every j in kept..fanout { node.ends[j] == @total() and not node.is_live(j) }
   proof steps_are_in_order(node)
   self = node
   kept < fanout
@@ -503,19 +485,10 @@ inline fn Node.split_off_front(edit self) -> Node {
   claim (old self).splits_to(result, self)
   claim never panics
 
-  spec whole = self
   half = fanout / 2
   shirts = @ends[half - 1]
   var front = copy self
   for k in 0..fanout {
-    invariant front.targets == whole.targets
-    invariant every j in 0..k { whole.splits_at(j, front, self) }
-    invariant every j in k..fanout {
-      front.ends[j] == whole.ends[j]
-        and @ends[j] == whole.ends[j]
-        and @targets[j] == whole.targets[j]
-    }
-
     front.ends[k] = min(front.ends[k], shirts)
     from = min(k + half, fanout - 1)
     @ends[k] = @ends[from] - shirts

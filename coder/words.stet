@@ -61,9 +61,6 @@ pub simd fn add_cartons(edit words: List<Word>, cartons: [List<u64>], edit ends:
   ends.clear()
   var rows = [[u32(0); lanes]; max_rows], sorted = List<u64>()
   for i, carton in cartons {
-    invariant hold_each(words, ends, cartons[..i])
-
-    spec before = words
     if cartons.get(i + 2) is some(soon) {
       for at in 0..min(soon.size, lanes * max_rows) by 8 { soon.prefetch(at) }
     }
@@ -75,7 +72,6 @@ pub simd fn add_cartons(edit words: List<Word>, cartons: [List<u64>], edit ends:
       add_any(edit words, carton, edit sorted)
     }
 
-    proof one_more_carton(before, words, ends, cartons, i)
     ends.push(words.size)
   }
 }
@@ -91,32 +87,17 @@ inline fn add_clustered(edit words: List<Word>, carton: [u64], edit rows: Rows) 
   var next = load_rows(carton, row_count, edit rows) else return false
   top = carton[0] >> 32
   spec start = words.size
-  proof nothing_below(carton, top, next)
   for _ in 0..4 * row_count {
-    invariant (old words).is_prefix_of(words)
     invariant hold_below(words[start..], carton, key_of(top, next))
 
     base = next & ~u32(63)
     (bits, beyond) = scan_rows(rows, row_count, base)
-    spec before = words
     spec first = next
     words.push(Word { key: key_of(top, base), bits })
     next = beyond +% base +% 64
-    proof {
-      scan_finds_word(carton, rows, row_count, top, first, base, bits, beyond, next)
-      one_more_word(
-        before[start..],
-        carton,
-        Word { key: key_of(top, base), bits },
-        key_after(top, base, next),
-      )
-      prove words[start..] == before[start..] + [Word { key: key_of(top, base), bits }]
-    }
+    proof scan_finds_word(carton, rows, row_count, top, first, base, bits, beyond, next)
 
-    if next <= base | 63 {
-      proof all_below(words[start..], carton)
-      return true
-    }
+    if next <= base | 63 { return true }
   }
 
   false
@@ -144,7 +125,6 @@ inline fn load_rows(carton: [u64], row_count: Size, edit rows: Rows) -> u32? {
   first = carton[0]
   var differences = [u64(0); lanes], lowest = [u32.max_value(); lanes]
   for row in 0..row_count {
-    invariant are_rows_of(rows, row, carton)
     invariant every r in 0..row {
       every k in 0..lanes {
         lowest[k] <= rows[r][k]
@@ -167,9 +147,6 @@ inline fn load_rows(carton: [u64], row_count: Size, edit rows: Rows) -> u32? {
 
   if difference >> 32 != 0 { return none }
   proof rows_have_all(rows, row_count, carton)
-  prove every i in 0..carton.size {
-    carton[i] >> 32 == first >> 32 and lowest[lane_of(carton, i)] <= u32.wrap(carton[i])
-  }
 
   least(lowest)
 }
@@ -190,8 +167,6 @@ inline fn scan_rows(rows: Rows, row_count: Size, base: u32) -> (u64, u32) {
       invariant every j in 0..k {
         is_lane_scan(rows, row + 1, j, base, low[j], high[j], beyond[j])
       }
-
-      invariant every j in k..lanes { is_lane_scan(rows, row, j, base, low[j], high[j], beyond[j]) }
 
       proof lane_step(rows, row, k, base, low[k], high[k], beyond[k])
       low[k] |= bit_at(rows[row][k] -% base)
@@ -220,11 +195,7 @@ inline fn union(row: Row) -> u32 {
   claim is_union(row, lanes, result)
 
   var bits = u32(0)
-  for k in 0..lanes {
-    invariant is_union(row, k, bits)
-
-    bits |= row[k]
-  }
+  for k in 0..lanes { bits |= row[k] }
 
   bits
 }
@@ -247,7 +218,6 @@ fn add_sorted(edit words: List<Word>, serials: [u64]) {
   spec start = words.size
   var at = 0
   while at < serials.size {
-    invariant (old words).is_prefix_of(words)
     invariant hold_below(words[start..], serials, key_at(serials, at))
     invariant every i in 0..at { serials[i] / 64 < key_at(serials, at) }
 
@@ -256,7 +226,6 @@ fn add_sorted(edit words: List<Word>, serials: [u64]) {
     var bits = u64(1) << (serials[at] % 64)
     at += 1
     while at < serials.size and serials[at] / 64 == key {
-      invariant first < at <= serials.size and every i in first..at { serials[i] / 64 == key }
       invariant every k in 0..64 {
         has_bit(bits, k) == any i in first..at { serials[i] % 64 == k }
       }
@@ -265,11 +234,6 @@ fn add_sorted(edit words: List<Word>, serials: [u64]) {
       at += 1
     }
 
-    spec before = words
-    proof one_more_word(words[start..], serials, Word { key: Int(key), bits }, key_at(serials, at))
     words.push(Word { key: Int(key), bits })
-    prove words[start..] == before[start..] + [Word { key: Int(key), bits }]
   }
-
-  proof all_below(words[start..], serials)
 }

@@ -40,9 +40,6 @@ proof fn takes_more(
     before,
     after + [next],
   )
-
-  prove every i in 0..next.length { items[to + i] == left[from + i] }
-  prove items[to..to + next.length] == range_list(next.first, next.first + next.length)
 }
 
 proof fn takes_join(
@@ -84,8 +81,6 @@ proof fn first_picks(runs: [Stretch], i: Int) {
   claim picks_of(runs[..i + 1]).is_prefix_of(picks_of(runs))
 
   prove runs[..i + 1][..i] == runs[..i] and runs[..i + 1] + runs[i + 1..] == runs
-
-  stretches.picks_join(runs[..i + 1], runs[i + 1..])
 }
 
 proof fn run_fits(items: [Int], runs: [Stretch], i: Int) {
@@ -94,8 +89,6 @@ proof fn run_fits(items: [Int], runs: [Stretch], i: Int) {
   claim runs[i].first + runs[i].length <= unpicked(items, picks_of(runs[..i])).size
 
   first_picks(runs, i)
-  prove can_pick(picks_of(runs[..i]), items.size)
-  prove picks_of(runs)[picks_of(runs[..i + 1]).size - 1] == runs[i].first
 }
 
 proof fn one_more_assigned(
@@ -112,7 +105,6 @@ proof fn one_more_assigned(
 
   claim has_assigned(items, runs[..i + 1], new_left, after)
 
-  first_picks(runs, i)
   stretches.picking_goes_on(
     items,
     picks_of(runs[..i]),
@@ -120,5 +112,4 @@ proof fn one_more_assigned(
   )
   stretches.run_picks_neighbors(left, runs[i].first, runs[i].length)
   stretches.prefix_keeps_cuts(before, after)
-  prove runs[..i + 1][..i] == runs[..i]
 }

@@ -8,16 +8,10 @@ spec fn bytes_of(input: Reader) -> [u8] {
   end.bytes_read()
 }
 
-pub proof fn stream_of_bytes(bytes: [u8]) { claim stream(low_bits.reader(bytes)) == bits_of(bytes) }
-
 proof fn buffer_has_bits(word: u64, bytes: [u8], at: Int) {
   require at >= 0, low_bits.is_buffer_at(word, bytes, at, 64 - at % 8)
 
   claim shows(bits_of(bytes), at, word, 57)
-
-  prove every byte: u8 {
-    every k in 0..8 { has_bit(byte, k) == (Int(byte >> k) % 2 == 1) }
-  }
 
   prove every k in 0..57 { Int(has_bit(word, k)) == low_bits.bit_at(bytes, at + k) }
 }
@@ -28,51 +22,16 @@ proof fn peek_shows(input: Reader) {
   buffer_has_bits(input.peek(), bytes_of(input), input.position)
 }
 
-proof fn joins_peeks(stream: [Bool], at: Int, low: u64, high: u64) {
-  require shows(stream, at, low, 57), shows(stream, at + 32, high, 57)
-
-  claim shows(stream, at, lowest_bits(low, 32) | (high <<% 32), 64)
-
-  prove every k in 0..64 {
-    has_bit(lowest_bits(low, 32) | (high <<% 32), k)
-      == if k < 32 { has_bit(low, k) } else { has_bit(high, k - 32) }
-  } by bits
-}
-
 pub proof fn shows_binary(stream: [Bool], at: Int, word: u64, value: u64, width: Width) {
   require shows(stream, at, word, width), is_at(stream, at, binary(value, width))
 
   claim lowest_bits(word ^ value, width) == 0
-
-  prove every k in 0..width { has_bit(word, k) == has_bit(value, k) }
-
-  same_low_bits(word, value, width)
-}
-
-proof fn same_low_bits(a: u64, b: u64, width: Width) {
-  require every k in 0..width { has_bit(a, k) == has_bit(b, k) }
-  decreases width
-
-  claim lowest_bits(a ^ b, width) == 0
-
-  if width > 0 {
-    same_low_bits(a, b, width - 1)
-    prove has_bit(a, width - 1) == has_bit(b, width - 1)
-    prove lowest_bits(a ^ b, width) == 0 by bits
-  }
-}
-
-proof fn low_bits_are_zero(bits: u64, width: Width) {
-  claim (lowest_bits(bits, width) == 0)
-    == every k in 0..64 { k >= width or not has_bit(bits, k) } by bits
 }
 
 pub proof fn binary_splits(value: u64, low: Int, high: Int) {
   require 0 <= low < 64, 0 <= high, low + high <= 64
 
   claim binary(value, low + high) == binary(value, low) + binary(value >> low, high)
-
-  prove every k in 0..64 { has_bit(value >> low, k) == has_bit(value, low + k) } by bits
 }
 
 // Whether `bytes` starts with these bits, and zeros fill the byte that `last_byte` is a copy of.
@@ -81,14 +40,6 @@ spec fn are_stored(bits: [Bool], bytes: [u8], last_byte: u64) -> Bool {
     and (every at in 0..bits.size { bits[at] == has_bit(bytes[at / 8], at % 8) })
     and (every k in bits.size % 8..64 { not has_bit(last_byte, k) })
     and (bits.size % 8 == 0 or bytes[bits.size / 8] == last_byte)
-}
-
-proof fn keeps_low_bits(byte: u8, width: Int) {
-  require 0 <= width < 8
-
-  claim every k in 0..64 {
-    has_bit(lowest_bits(u64(byte), width), k) == (k < width and has_bit(byte, k))
-  } by bits
 }
 
 proof fn stores_more(
@@ -110,26 +61,8 @@ proof fn stores_more(
   claim are_stored(bits + binary(value, width), stored, word >> ((used + width) & 56))
 
   whole = (used + width) & 56
-  prove whole == (used + width) / 8 * 8
-  prove every k in 0..64 {
-    has_bit(word, k)
-      == (has_bit(last_byte, k) or used <= k < used + width and has_bit(value, k - used))
-  } by bits
-
-  prove every k in 0..64 {
-    has_bit(u8.wrap(word >> (8 * (k / 8))), k % 8) == has_bit(word, k)
-  } by bits
-
-  prove every k in 0..64 { has_bit(word >> whole, k) == has_bit(word, whole + k) } by bits
-  prove every i in 8 * at..8 * at + 64 {
-    has_bit(stored[i / 8], i % 8) == has_bit(word, i - 8 * at)
-  } by {
-    prove stored[at + (i - 8 * at) / 8] == u8.wrap(word >> (8 * ((i - 8 * at) / 8)))
-  }
 
   prove every k in 0..64 { k < 8 or not has_bit(word >> whole, k) }
-  prove u8.wrap(word >> whole) == word >> whole by bits
-  prove stored[at + whole / 8] == word >> whole
 }
 
 pub proof fn first_byte_is_written(bytes: [u8], byte: u8, code: [Bool]) {
@@ -137,26 +70,13 @@ pub proof fn first_byte_is_written(bytes: [u8], byte: u8, code: [Bool]) {
 
   claim bytes.size > 0 and bytes[0] == byte and format.ends_with(bits_of(bytes[1..]), 0, code)
 
-  first = bytes[0]
-  prove every k in 0..8 { has_bit(first, k) == has_bit(byte, k) } by {
-    prove bits_of(bytes)[k] == binary(byte, 8)[k]
-  }
-
-  prove first == byte by bits
   prove every at in 0..8 * bytes.size - 8 { bits_of(bytes[1..])[at] == bits_of(bytes)[at + 8] }
-  prove every at in 0..code.size { bits_of(bytes)[at + 8] == code[at] }
 }
 
 proof fn width_is_size(value: u64, most: u64) {
   require value <= most
 
   claim bounded_width(value, most) == bounded_size(value, most) by bits
-}
-
-pub proof fn bounded_takes_bits(value: Int, most: Int) {
-  require 0 <= value <= most < 1 << 64
-
-  claim bounded_code(value, most).size >= u64(most).bit_width() - 1
 }
 
 proof fn finds_bounded(stream: [Bool], at: Int, upcoming: u64, value: u64, most: u64) {
@@ -167,7 +87,6 @@ proof fn finds_bounded(stream: [Bool], at: Int, upcoming: u64, value: u64, most:
   claim lowest_bits(upcoming, bounded_width(upcoming, most)) == value
 
   width_is_size(value, most)
-  shows_binary(stream, at, upcoming, value, bounded_width(value, most))
   bounded_reads_back(value, most, upcoming)
 }
 
@@ -189,16 +108,8 @@ proof fn open_in_words(value: u64, width: Int, zeros: Int, head: u64) {
     or open_code(value) == binary(head | (value <<% (2 * zeros + 1)), 2 * zeros + max(width, 1))
 
   prefix = u64(width + 1)
-  prove every k in 0..64 {
-    has_bit(head, k) == (k == zeros or zeros < k <= 2 * zeros and has_bit(prefix, k - zeros - 1))
-  } by bits
 
-  zero_has_no_bits()
   prove binary(head, 2 * zeros + 1) == binary(0, zeros) + [true] + binary(prefix, zeros)
-  prove every k in 0..64 {
-    has_bit(head | (value <<% (2 * zeros + 1)), k)
-      == (has_bit(head, k) or has_bit(value, k - 2 * zeros - 1))
-  } by bits
 }
 
 // What the first 57 bits of an open number's code tell its reader.
@@ -222,7 +133,6 @@ proof fn finds_open(stream: [Bool], at: Int, upcoming: u64, value: u64) {
   (zeros, width, head) = (zeros_for(value), value.bit_width(), head_of(value))
   open_in_words(value, width, zeros, head)
   format.is_at_join(stream, at, binary(head, 2 * zeros + 1), binary(value, width - 1))
-  shows_binary(stream, at, upcoming, head, 2 * zeros + 1)
   reads_head(upcoming, value)
   if width <= 44 {
     shows_binary(
@@ -263,5 +173,4 @@ proof fn finds_wide(stream: [Bool], at: Int, rest: u64, value: u64, width: Int) 
   claim (u64(1) << (width - 1)) | lowest_bits(rest, width - 1) == value
 
   shows_binary(stream, at, rest, value, width - 1)
-  prove (u64(1) << (width - 1)) | lowest_bits(rest, width - 1) == value by bits
 }

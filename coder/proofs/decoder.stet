@@ -31,10 +31,7 @@ proof fn no_cartons_no_shirts(wave: [Batch]) {
 
   claim picks_in(wave) == [] and positions_in(wave) == []
 
-  if wave.size > 0 {
-    wave_splits(wave, wave.size - 1)
-    no_cartons_no_shirts(wave[..wave.size - 1])
-  }
+  if wave.size > 0 { no_cartons_no_shirts(wave[..wave.size - 1]) }
 }
 
 // Reading.
@@ -90,31 +87,7 @@ proof fn carton_is_next(parser: Parser, sent: [List<u64>]) {
 
   claim parser.has_carton_next(sent)
 
-  unfold parser.follows(sent)
   ranking.ranks_are_valid(sent, parser.sizes.size)
-  ranking.shirts_split(sent, parser.sizes.size)
-  prove is_next(parser.input, format.carton_code(sent, parser.sizes.size))
-}
-
-proof fn carton_is_read(before: Parser, after: Parser, sent: [List<u64>]) {
-  spec (size, range) = (size_of(sent, before.sizes.size), ranks_of(sent, before.sizes.size))
-
-  require before.follows(sent), after.cartons_left == before.cartons_left - 1
-  require after.carton_size == size, after.shirts_left == before.shirts_left - size
-  require after.sizes.size == before.sizes.size + 1,
-    before.sizes.is_prefix_of(after.sizes),
-    after.sizes[before.sizes.size] == size
-  require after.picks == before.picks + range.picks(), stream(after.input) == stream(before.input)
-  require after.input.position == before.ranks_start(sent) + range.smaller_code().size
-
-  claim after.follows(sent)
-
-  unfold before.follows(sent)
-  ranking.shirts_split(sent, before.sizes.size)
-  code = format.carton_code(sent, before.sizes.size)
-  prove after.input.position == before.input.position + code.size
-  prove cartons_code(sent, before.sizes.size) == code + cartons_code(sent, after.sizes.size)
-  unfold after.follows(sent)
 }
 
 proof fn one_more_carton(before: [Stretch], sizes: [Size], after: [Stretch], size: Size) {
@@ -125,14 +98,8 @@ proof fn one_more_carton(before: [Stretch], sizes: [Size], after: [Stretch], siz
   claim are_divided(after, sizes + [size])
   claim picks_of(after) == picks_of(before) + picks_of(after[before.size..])
 
-  prove before + after[before.size..] == after
-
   stretches.picks_join(before, after[before.size..])
   stretches.prefix_keeps_cuts(before, after)
-  prove every i in 0..sizes.size { has_cut(after, (sizes + [size])[..i + 1].sum()) } by {
-    prove (sizes + [size])[..i + 1] == sizes[..i + 1]
-    prove has_cut(before, sizes[..i + 1].sum())
-  }
 }
 
 // Placing.
@@ -141,15 +108,6 @@ spec fn is_placing(ranked: [Batch], before: [Int], placed: [Batch], after: [Int]
   sizes_in(placed) == sizes_in(ranked)
     and positions_in(placed) == picked(before, picks_in(ranked))
     and after == unpicked(before, picks_in(ranked))
-}
-
-proof fn later_picks_fit(items: [Int], a: [Int], b: [Int]) {
-  require can_pick(a + b, items.size)
-
-  claim can_pick(a, items.size) and can_pick(b, unpicked(items, a).size)
-
-  prove every i in 0..a.size { (a + b)[i] == a[i] }
-  prove every i in 0..b.size { (a + b)[a.size + i] == b[i] }
 }
 
 proof fn batch_can_be_placed(wave: [Batch], at: Int, items: [Int]) {
@@ -163,8 +121,6 @@ proof fn batch_can_be_placed(wave: [Batch], at: Int, items: [Int]) {
     == picked(items, picks_in(wave[..at])) + picked(left, picks)
 
   wave_splits(wave, at)
-  later_picks_fit(items, picks_in(wave[..at + 1]), picks_in(wave[at + 1..]))
-  later_picks_fit(items, picks_in(wave[..at]), picks)
   stretches.picking_goes_on(items, picks_in(wave[..at]), picks)
 }
 
@@ -228,12 +184,7 @@ proof fn stages_can_run(
   claim can_pick(picks_in(ranked), left.size)
   claim are_inside(placed, numbers.size)
 
-  later_picks_fit(range_list(0, numbers.size), done.picks, picks_in(ranked))
   ranking.positions_stand_for_items(numbers, done.picks)
-  prove every i in 0..positions_in(placed).size {
-    positions_in(placed)[i]
-      == picked(range_list(0, numbers.size), done.picks)[done.positions.size + i]
-  }
 
   batches_are_inside(placed, numbers.size)
 }
@@ -258,41 +209,6 @@ proof fn stages_move_on(
     .is_behind(next_parser, next_ranked, next_placed, next_left, shirts)
 
   stretches.picking_goes_on(range_list(0, shirts), done.picks, picks_in(ranked))
-}
-
-proof fn one_more_listed(
-  cartons: [List<u64>],
-  done: Progress,
-  wave: [Batch],
-  at: Int,
-  listed: [List<u64>],
-  numbers: [Int],
-) {
-  require 0 <= at < wave.size,
-    are_listed(listed, wave[at].sizes, numbers, positions_of(wave[at].stretches))
-  require are_listed(
-    cartons,
-    done.sizes + sizes_in(wave[..at]),
-    numbers,
-    done.positions + positions_in(wave[..at]),
-  )
-
-  claim are_listed(
-    cartons + listed,
-    done.sizes + sizes_in(wave[..at + 1]),
-    numbers,
-    done.positions + positions_in(wave[..at + 1]),
-  )
-
-  wave_splits(wave, at)
-  flat_map_join(cartons, listed, carton => carton)
-  serials.are_at_join(
-    shirts_in(cartons),
-    done.positions + positions_in(wave[..at]),
-    shirts_in(listed),
-    positions_of(wave[at].stretches),
-    numbers,
-  )
 }
 
 // The whole shipment.
@@ -330,8 +246,6 @@ proof fn no_shirt_is_repeated(cartons: [List<u64>], parser: Parser, set: Ascendi
   numbers = set.numbers()
   prove every j in 0..set.count {
     every i in 0..j { numbers[i] < numbers[j] }
-  } by {
-    ascending.skipped_rises(set.runs, i, j)
   }
 
   ranking.positions_stand_for_items(numbers, parser.picks)
@@ -339,8 +253,6 @@ proof fn no_shirt_is_repeated(cartons: [List<u64>], parser: Parser, set: Ascendi
   prove every i in 0..parser.picks.size {
     shirts_in(cartons)[i] == picked(numbers, parser.picks)[i]
   }
-
-  ranking.different_are_not_repeated(shirts_in(cartons))
 }
 
 proof fn cartons_are_those_sent(cartons: [List<u64>], parser: Parser, sent: [List<u64>]) {
@@ -356,9 +268,7 @@ proof fn cartons_are_those_sent(cartons: [List<u64>], parser: Parser, sent: [Lis
 
   claim cartons == sent
 
-  unfold parser.follows(sent)
   ranking.ranks_lead_back(sent)
   ranking.positions_stand_for_items(numbers, parser.picks)
-  prove every i in 0..parser.picks.size { shirts_in(cartons)[i] == shirts_in(sent)[i] }
   ranking.sizes_settle_cartons(cartons, sent)
 }

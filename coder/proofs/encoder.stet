@@ -48,8 +48,6 @@ proof fn parts_split(parts: [Part], at: Int) {
   claim cartons_in(parts[..at + 1]) == cartons_in(parts[..at]) + parts[at].cartons
   claim cartons_in(parts)
     == cartons_in(parts[..at]) + parts[at].cartons + cartons_in(parts[at + 1..])
-
-  prove parts[..at + 1] == parts[..at] + [parts[at]] and parts[..at + 1] + parts[at + 1..] == parts
 }
 
 proof fn first_jobs_code(shipment: Shipment, parts: Int) {
@@ -62,7 +60,6 @@ proof fn first_jobs_code(shipment: Shipment, parts: Int) {
 
   if parts > 0 {
     first_jobs_code(shipment, parts - 1)
-    parts_split(shipment.parts, parts - 1)
     code_splits(sorted, first_carton(shipment, parts - 1), first_carton(shipment, parts))
   }
 }
@@ -71,7 +68,6 @@ proof fn jobs_code_all(shipment: Shipment) {
   claim jobs_code(shipment, shipment.parts.size + 1) == body_code(sorted_each(shipment.cartons))
 
   first_jobs_code(shipment, shipment.parts.size)
-  prove shipment.parts[..shipment.parts.size] == shipment.parts
 }
 
 proof fn part_is_in_place(shipment: Shipment, index: Int) {
@@ -89,11 +85,6 @@ proof fn part_is_in_place(shipment: Shipment, index: Int) {
   }
 
   parts_split(shipment.parts, index)
-  flat_map_join(part.cartons, later, carton => carton)
-  if index > 0 {
-    parts_split(shipment.parts, index - 1)
-    prove shipment.parts[index - 1].is_filled()
-  }
 }
 
 proof fn part_is_new(shipment: Shipment, index: Int, other: Int) {
@@ -107,15 +98,10 @@ proof fn part_is_new(shipment: Shipment, index: Int, other: Int) {
 
   (later, at) = (shipment.parts[index + 1..], other - index - 1)
   parts_split(later, at)
-  prove later[..at] == shipment.parts[index + 1..other]
-    and later[..at + 1] == shipment.parts[index + 1..other + 1]
   part_is_in_place(shipment, index)
   after = shirts_in(cartons_in(later[at + 1..]))
   prove shirts_in(cartons_in(later)) == counted + added + after
   if has_no_repeat(shirts_in(shipment.cartons)) {
-    prove shipment.parts[index].is_filled()
-    ranking.carton_has_no_repeat(shipment.cartons, first_carton(shipment, index))
-    prove own + (counted + added + after) == (own + counted) + (added + after)
     ranking.parts_have_no_repeat(own + counted, added + after)
   }
 }
@@ -137,18 +123,12 @@ proof fn carton_is_next(shipment: Shipment, index: Int, at: Int) {
   claim hold(with_keys(part.words[start_of(part.ends, at)..part.ends[at]], part.set), carton)
 
   part_is_in_place(shipment, index)
-  prove part.is_filled()
   (start, end, later_cartons) =
     (start_of(part.ends, at), part.ends[at], cartons_in(shipment.parts[index + 1..]))
   prove with_keys(part.words[start..end], part.set) == with_keys(part.words, part.set)[start..end]
-  prove all[position..] == all[position - at..][at..]
-    and all[position + 1..] == all[position - at..][at + 1..]
   prove all[position..] == part.cartons[at..] + later_cartons
     and all[position + 1..] == part.cartons[at + 1..] + later_cartons
   ranking.shirts_split(part.cartons, at)
-  flat_map_join(part.cartons[at..], later_cartons, each => each)
-  flat_map_join(part.cartons[at + 1..], later_cartons, each => each)
-  ranking.carton_has_no_repeat(part.cartons, at)
   ranking.parts_have_no_repeat(carton, rest)
 }
 
@@ -172,7 +152,6 @@ proof fn ranks_are_sorted(cartons: [List<u64>], at: Int, numbers: [Int]) {
     and size_of(sorted, at - 1) == size_of(cartons, at - 1)
   claim ranks_of(sorted, at) == format.Range { numbers, spare: shirts_in(cartons[at + 1..]).size }
 
-  ranking.carton_has_no_repeat(cartons, at)
   counting.repeat_lowers_count(cartons[at])
   ranking.sorting_ascends(cartons[at])
   ranking.sorting_keeps_shirts(cartons, at)
@@ -182,12 +161,8 @@ proof fn ranks_are_sorted(cartons: [List<u64>], at: Int, numbers: [Int]) {
   } by {
     serial = sorted[at][i]
     prove cartons[at].has(serial)
-    rank_is_count(cartons[at], serial)
     rank_is_count(shirts_in(cartons[at..]), serial)
-    ranking.order_keeps_count(shirts_in(sorted[at..]), shirts_in(cartons[at..]), serial)
   }
-
-  prove numbers == ranks_of(sorted, at).numbers
 }
 
 proof fn set_is_sorted(cartons: [List<u64>], numbers: [Int]) {
@@ -199,13 +174,11 @@ proof fn set_is_sorted(cartons: [List<u64>], numbers: [Int]) {
 
   (listed, tidied) = (shirts_in(cartons), shirts_in(sorted_each(cartons)))
   ranking.sorting_tidies(cartons)
-  prove has_no_repeat(tidied)
   ranking.sorting_ascends(tidied)
   counting.repeat_lowers_count(listed)
   prove every i in 0..numbers.size { numbers[i] == set_of(sorted_each(cartons))[i] } by {
     serial = sorted_copy(tidied)[i]
     prove tidied.has(serial) and listed.has(serial)
     rank_is_count(listed, serial)
-    ranking.order_keeps_count(tidied, listed, serial)
   }
 }

@@ -11,24 +11,6 @@ spec fn log2(number: Int) -> Int {
   if 0 <= number < 1 << 64 { u64(number).bit_width() - 1 } else { -1 }
 }
 
-proof fn log2_rises(low: Int, high: Int) {
-  require 0 <= low <= high < 1 << 64
-
-  claim log2(low) <= log2(high) and (low == 0 or log2(low) >= 0)
-
-  (a, b) = (u64(low), u64(high))
-  prove a.bit_width() <= b.bit_width() by bits
-}
-
-proof fn log2_of_half(number: Int, half: Int) {
-  require 1 <= number < 1 << 64, number / 2 <= half < 1 << 64
-
-  claim log2(number) <= log2(half) + 1
-
-  (a, b) = (u64(number), u64(half))
-  prove a.bit_width() <= b.bit_width() + 1 by bits
-}
-
 spec fn gap_size(range: Range, gap: Int) -> Int { range.skipped(gap) - range.skipped(gap - 1) }
 
 spec fn is_wide_gap(range: Range, gap: Int) -> Bool { gap_size(range, gap) > range.numbers.size }
@@ -82,14 +64,6 @@ proof fn gap_fits_span(range: Range, from: Int, count: Int, gap: Int) {
   claim 0 <= gap_size(range, gap) <= spare_in(range, from, count) < 1 << 64
 
   range.skipped_rises(from - 1, gap - 1)
-  range.skipped_rises(gap - 1, gap)
-  range.skipped_rises(gap, from + count)
-}
-
-proof fn scaled_bound(a: Int, b: Int, extra: Int, weight: Int) {
-  require a <= b + extra, weight >= 0
-
-  claim a * weight <= b * weight + extra * weight
 }
 
 // A gap has as large a share of its half, apart from the span's first wide gap, which the middle
@@ -111,18 +85,7 @@ proof fn share_of_half(
     <= share(range, half_from, half_count, gap)
       + if is_first { log2(spare_in(range, from, count)) } else { 0 }
 
-  if is_wide_gap(range, gap) {
-    (before, weight) = (last_wide(range, gap), log2(gap_size(range, gap)))
-    gap_fits_span(range, from, count, gap)
-    log2_rises(gap_size(range, gap), spare_in(range, from, count))
-    log2_of_half(if before < from { count + 1 } else { gap - before + 1 }, half_count + 1)
-    scaled_bound(
-      own_ranges_of(range, from, count, gap),
-      own_ranges_of(range, half_from, half_count, gap),
-      Int(is_first),
-      weight,
-    )
-  }
+  if is_wide_gap(range, gap) { gap_fits_span(range, from, count, gap) }
 }
 
 proof fn shares_split(range: Range, from: Int, count: Int, limit: Int) {
@@ -145,18 +108,6 @@ proof fn shares_split(range: Range, from: Int, count: Int, limit: Int) {
   }
 }
 
-proof fn no_spare_no_shares(range: Range, from: Int, count: Int, limit: Int) {
-  require is_span(range, from, count), spare_in(range, from, count) == 0, limit <= from + count + 1
-  decreases max(limit - from, 0)
-
-  claim shares(range, from, count, limit) == 0
-
-  if limit > from {
-    no_spare_no_shares(range, from, count, limit - 1)
-    gap_fits_span(range, from, count, limit - 1)
-  }
-}
-
 proof fn shares_fit_code(range: Range, from: Int, count: Int) {
   require is_span(range, from, count)
   decreases count
@@ -164,14 +115,9 @@ proof fn shares_fit_code(range: Range, from: Int, count: Int) {
   claim shares(range, from, count, from + count + 1) <= range.span_code(from, count).size
 
   (middle, spare) = (from + count / 2, spare_in(range, from, count))
-  if count == 0 {
-    prove share(range, from, 0, from) == 0
-  } else if spare == 0 {
-    no_spare_no_shares(range, from, count, from + count + 1)
-  } else {
+  if count == 0 {} else if spare == 0 {} else {
     range.skipped_rises(from - 1, middle)
     range.skipped_rises(middle, from + count)
-    codes.bounded_takes_bits(range.skipped(middle) - range.skipped(from - 1), spare)
     shares_split(range, from, count, from + count + 1)
     shares_fit_code(range, from, count / 2)
     shares_fit_code(range, middle + 1, count - count / 2 - 1)
@@ -192,10 +138,7 @@ proof fn empty_gaps(range: Range, low: Int, high: Int) {
     and last_wide(range, high) == last_wide(range, low)
   claim shares(range, 0, range.numbers.size, high) == shares(range, 0, range.numbers.size, low)
 
-  if low < high {
-    empty_gaps(range, low, high - 1)
-    prove gap_size(range, high - 1) == 0
-  }
+  if low < high { empty_gaps(range, low, high - 1) }
 }
 
 proof fn next_gap(numbers: Ascending, spare: u64, run: Int) {
@@ -211,23 +154,10 @@ proof fn next_gap(numbers: Ascending, spare: u64, run: Int) {
     == shares(range, 0, count, seen)
       + if is_wide_gap(range, gap) { own * log2(gap_size(range, gap)) } else { 0 }
 
-  ascending.fits_range(numbers, spare)
   if run > 0 { ascending.runs_are_whole(numbers, run - 1) }
   empty_gaps(range, seen, gap)
   before = last_wide(range, gap)
-  prove before >= 0 or before == -2 * count - 2 by { first_is_far(range, gap) }
-  log2_rises(count + 1, count + 1)
-  if before >= 0 {
-    log2_rises(2, gap - before + 1)
-    log2_rises(gap - before + 1, count + 1)
-  } else {
-    (places, reach) = (u64(count + 1), u64(gap - before + 1))
-    prove places.bit_width() < reach.bit_width() by bits
-  }
+  prove before >= 0 or before == -2 * count - 2
 
   prove own == own_ranges_of(range, 0, count, gap)
-}
-
-proof fn first_is_far(range: Range, gap: Int) {
-  claim last_wide(range, gap) >= 0 or last_wide(range, gap) == -2 * range.numbers.size - 2
 }

@@ -50,15 +50,7 @@ proof fn under_rises(model: Model, height: Int, low: Int, high: Int) {
 
   claim model.under(height, low) <= model.under(height, high)
 
-  if height > 0 {
-    under_rises(model, height - 1, fanout * low, fanout * high)
-  } else {
-    counting.ranks_rise(
-      model.own,
-      start_of_word(model.words, low),
-      start_of_word(model.words, high),
-    )
-  }
+  if height > 0 { under_rises(model, height - 1, fanout * low, fanout * high) }
 }
 
 // Past the last leaf's ancestor, the children are empty.
@@ -80,10 +72,6 @@ proof fn words_are_counted(model: Model, counts: [u32]) {
   words = model.words
   prove every i in 0..counts.size + 1 { model.under(0, i) == bits_in(words[..i]) } by {
     shipment.rank_of_key(words, model.own, i, start_of_word(words, i) / 64)
-  }
-
-  prove every i in 0..counts.size { counts[i] == model.under(0, i + 1) - model.under(0, i) } by {
-    prove model.under(0, i + 1) == bits_in(words[..i + 1])
   }
 }
 
@@ -108,20 +96,6 @@ spec fn is_level_above(children: [u32], level: [Node], totals: [u32]) -> Bool {
     and every at in 0..level.size { is_node_above(children, at, level[at], totals[at]) }
 }
 
-proof fn children_add_up(model: Model, height: Int, children: [u32], node: Int, count: Int) {
-  require every t in 0..children.size {
-    children[t] == model.under(height, t + 1) - model.under(height, t)
-  }
-
-  require 0 <= node, 0 <= count, fanout * node + count <= children.size
-  decreases count
-
-  claim first_children(children, node, count)
-    == model.under(height, fanout * node + count) - model.under(height, fanout * node)
-
-  if count > 0 { children_add_up(model, height, children, node, count - 1) }
-}
-
 proof fn one_more_level(
   model: Model,
   levels: [List<Node>],
@@ -143,29 +117,8 @@ proof fn one_more_level(
   prove every t in 0..padded.size {
     padded[t] == model.under(height, t + 1) - model.under(height, t)
   } by {
-    if t >= counts.size {
-      under_ends(model, height, t)
-      under_ends(model, height, t + 1)
-    }
+    if t >= counts.size { under_ends(model, height, t) }
   }
-
-  prove every n in 0..level.size {
-    every k in 0..fanout {
-      level[n][k] == model.under(height, fanout * n + k) - model.under(height, fanout * n)
-    }
-  } by {
-    prove is_node_above(padded, n, level[n], totals[n])
-    children_add_up(model, height, padded, n, k)
-  }
-
-  prove every t in 0..totals.size {
-    totals[t] == model.under(height + 1, t + 1) - model.under(height + 1, t)
-  } by {
-    prove is_node_above(padded, t, level[t], totals[t])
-    children_add_up(model, height, padded, t, fanout)
-  }
-
-  prove model.has_totals(height + 1, totals)
 }
 
 // Whether `after` has `count` fewer shirts under this leaf, and as many under the others.
@@ -256,7 +209,6 @@ proof fn totals_lose(
 
   claim after.has_totals(height, changed)
 
-  ancestors_lose(model, after, leaf, count, height, 0)
   prove every t in 0..totals.size {
     totals.size <= 1 or changed[t] == after.under(height, t + 1) - after.under(height, t)
   } by {
@@ -287,10 +239,6 @@ proof fn words_are_leaves(model: Model, leaves: [Leaf]) {
   claim model.has_leaves(leaves)
 
   prove model.own + model.later == model.own
-  prove every i in 0..leaves.size { model.has_leaf(i, leaves[i]) } by {
-    shipment.word_has_all_its_bits(model.words, model.own, i)
-    counting.gap_keeps_rank([], 0, 64 * model.words[i].key)
-  }
 }
 
 pub spec fn Model.with_later(self, serials: [u64]) -> Model {
@@ -324,52 +272,16 @@ proof fn leaf_counts_later(
 
   claim model.with_later(serials).has_leaf(at, changed)
 
-  unfold model.has_leaf(at, leaf)
   shipment.rank_of_key(later, serials, passed, key)
-  prove share_nothing(model.later, serials) by {
-    prove every serial in model.later { (model.own + model.later).has(serial) }
-  }
 
   counting.ranks_add_up(model.later, serials, 64 * key)
   if passed < later.size and later[passed].key == key {
     shipment.word_has_all_its_bits(later, serials, passed)
   } else {
-    prove every k in 0..64 { not lists(serials, 64 * key + k) } by {
-      prove not words.has_serial(later, u64(64 * key + k))
-    }
+    prove every k in 0..64 { not lists(serials, 64 * key + k) }
   }
-
-  prove are_bits_of(serials, key, added)
-  prove every k in 0..64 {
-    has_bit(leaf.unassigned | added, k) == (has_bit(leaf.unassigned, k) or has_bit(added, k))
-  } by bits
 
   prove are_bits_of(model.own + (model.later + serials), key, changed.unassigned)
-}
-
-proof fn under_ignores_later(model: Model, serials: [u64], height: Int, child: Int) {
-  decreases max(height, 0)
-
-  claim model.with_later(serials).under(height, child) == model.under(height, child)
-
-  if height > 0 {
-    under_ignores_later(model, serials, height - 1, fanout * child)
-  }
-}
-
-proof fn tree_ignores_later(model: Model, serials: [u64], levels: [List<Node>], totals: [u32]) {
-  require model.has_tree(levels, totals)
-
-  spec after = model.with_later(serials)
-  claim after.has_tree(levels, totals)
-
-  prove every h in 0..levels.size + 1 {
-    every child in 0..fanout * ((levels.get(h)?.size else 0) + totals.size) + 1 {
-      after.under(h, child) == model.under(h, child)
-    }
-  } by {
-    under_ignores_later(model, serials, h, child)
-  }
 }
 
 // Assigning a word.
@@ -397,7 +309,6 @@ proof fn rank_without(model: Model, word: Word, number: Int) {
   if number > 0 {
     rank_without(model, word, number - 1)
     is_left_without(model, word, number - 1)
-    prove not has_bit(word.bits, number - 1 - 64 * word.key) or lists(model.own, number - 1)
   }
 }
 
@@ -427,19 +338,12 @@ proof fn word_leaves_leaf(model: Model, leaves: [Leaf], at: Int, word: Word, cha
   spec after = model.without(word)
   claim after.has_leaves(changed) and share_nothing(after.own, after.later)
 
-  bits = leaves[at].unassigned
-  prove every k in 0..64 {
-    has_bit(bits ^ word.bits, k) == (has_bit(bits, k) != has_bit(word.bits, k))
-  } by bits
-
   prove every i in 0..leaves.size { after.has_leaf(i, changed[i]) } by {
-    unfold model.has_leaf(i, leaves[i])
     key = model.words[i].key
     prove every k in 0..64 {
       has_bit(changed[i].unassigned, k) == lists(after.own + after.later, 64 * key + k)
     } by {
       is_left_without(model, word, 64 * key + k)
-      prove has_bit(leaves[i].unassigned, k) == lists(model.own + model.later, 64 * key + k)
     }
   }
 }
@@ -506,12 +410,6 @@ proof fn clearing_goes_on(bits: u64, low: Int, high: Int) {
   claim rest ^ lowest_bits(rest, high) == bits ^ lowest_bits(bits, high) by bits
 }
 
-proof fn no_bit_is_shared(a: u64, b: u64) {
-  require a & b == 0
-
-  claim every k in 0..64 { not (has_bit(a, k) and has_bit(b, k)) } by bits
-}
-
 proof fn run_is_between_others(
   shirts: u64,
   others: u64,
@@ -538,14 +436,8 @@ proof fn run_is_between_others(
   }
 
   lowest_bit_is_first(rest, low)
-  lowest_bit_is_first(others & ~below, end)
-  masks_keep_bits(shirts, done)
   masks_keep_bits(others, low)
   masks_keep_bits(rest, end)
-  no_bit_is_shared(shirts, others)
-  prove has_bit(rest, low) and done <= low
-  prove end == 64 or has_bit(others & ~below, end)
-  prove low < end
   clearing_goes_on(shirts, done, end)
 }
 
@@ -597,8 +489,6 @@ proof fn no_shirts_above(shirts: u64, done: Int) {
     and every k in done..64 { not has_bit(shirts, k) }
 
   prove every k in 0..64 { k < done or not has_bit(shirts, k) } by bits
-
-  counting.ones_stay(shirts, done, 64)
 }
 
 // Whether each of the word's shirts has its rank added, counting the carton's lower shirts too.
@@ -612,19 +502,6 @@ spec fn adds_word(model: Model, word: Word, earlier: [Int], numbers: [Int]) -> B
           and numbers[at] == earlier.size + rank_in(model.own + model.later, 64 * word.key + k)
       }
     }
-}
-
-proof fn ones_add_up(all: u64, taken: u64, width: Int) {
-  require taken & ~all == 0
-  decreases max(width, 0)
-
-  claim ones_below(all, width) == ones_below(taken, width) + ones_below(all ^ taken, width)
-
-  prove every k in 0..64 {
-    Int(has_bit(all, k)) == Int(has_bit(taken, k)) + Int(has_bit(all ^ taken, k))
-  } by bits
-
-  if width > 0 { ones_add_up(all, taken, width - 1) }
 }
 
 proof fn word_has_ranks(
@@ -650,14 +527,10 @@ proof fn word_has_ranks(
 
   claim adds_word(model, word, earlier, numbers)
 
-  unfold model.has_leaf(at, leaves[at])
   counting.ranks_add_up(model.own, model.later, 64 * word.key)
   prove every k in 0..64 {
     rank_in(model.own + model.later, 64 * word.key + k)
       == before + ones_below(word.bits, k) + ones_below(leaves[at].unassigned ^ word.bits, k)
-  } by {
-    counting.rank_in_word(model.own + model.later, word.key, leaves[at].unassigned, k)
-    ones_add_up(leaves[at].unassigned, word.bits, k)
   }
 }
 
@@ -677,20 +550,6 @@ spec fn has_ranked(model: Model, numbers: [Int], carton: [u64], rest: [u64], lim
     }
 }
 
-proof fn carton_starts(model: Model, keyed: [Word], carton: [u64], rest: [u64]) {
-  require hold(keyed, carton),
-    model.owns(carton + rest),
-    share_nothing(carton, rest),
-    share_nothing(model.own, model.later)
-
-  claim has_ranked(model, [], carton, rest, start_of_word(keyed, 0))
-
-  shipment.rank_of_key(keyed, carton, 0, start_of_word(keyed, 0) / 64)
-  prove every serial in carton { serial >= start_of_word(keyed, 0) and model.own.has(serial) } by {
-    prove words.has_serial(keyed, serial)
-  }
-}
-
 proof fn word_is_owned(
   model: Model,
   numbers: [Int],
@@ -704,8 +563,6 @@ proof fn word_is_owned(
     has_ranked(model, numbers, carton, rest, 64 * keyed[at].key)
 
   claim model.owns_word(keyed[at])
-
-  shipment.word_has_all_its_bits(keyed, carton, at)
 }
 
 proof fn lower_shirts_count(
@@ -748,12 +605,6 @@ proof fn one_more_word(
   claim has_ranked(model.without(word), numbers, carton, rest, next)
 
   shipment.word_has_all_its_bits(keyed, carton, at)
-  prove in_order(keyed) and start + 64 <= next
-  prove every serial: u64 {
-    word.has(serial) == (carton.has(serial) and start <= serial < next)
-  } by {
-    prove carton.has(serial) == words.has_serial(keyed, serial)
-  }
 
   counting.gap_keeps_rank(carton, start + 64, next)
   counting.rank_in_word(carton, word.key, word.bits, 64)
@@ -767,9 +618,5 @@ proof fn one_more_word(
       counting.rank_in_word(carton, word.key, word.bits, serial - start)
       lower_shirts_count(model, earlier, carton, rest, start, serial)
     }
-  }
-
-  prove every serial: u64 {
-    model.without(word).own.has(serial) == (model.own.has(serial) and not word.has(serial))
   }
 }

@@ -38,7 +38,6 @@ proof fn next_run(range: Range, start: Reader, at: Int, picks: [Int], least_skip
   claim is_run_at(range, stream(start), at, picks.size, least_skipped)
 
   range.skipped_rises(picks.size - 1, picks.size)
-  unfold run_code(range.numbers, picks.size)
 }
 
 proof fn run_is_read(
@@ -67,7 +66,5 @@ proof fn run_is_read(
 
   claim has_read(range, start, end, picks + repeated(skipped, length), skipped + 1)
 
-  range.skipped_rises(picks.size, picks.size + length)
-  unfold run_code(range.numbers, picks.size)
   prove (picks + repeated(skipped, length)).is_prefix_of(range.picks())
 }

@@ -10,10 +10,6 @@ proof fn joined_words(a: [Word], in_a: [u64], b: [Word], in_b: [u64]) {
   require have_same_numbers(a, in_a), hold(b, in_b)
 
   claim have_same_numbers(a + b, in_a + in_b)
-
-  prove every serial: u64 { has_serial(a + b, serial) == (in_a + in_b).has(serial) } by {
-    words.has_serial_join(a, b, serial)
-  }
 }
 
 proof fn one_more_part(all: [Word], parts: [Part], at: Int) {
@@ -22,9 +18,6 @@ proof fn one_more_part(all: [Word], parts: [Part], at: Int) {
 
   claim have_same_numbers(all + parts[at].set, shirts_in(cartons_in(parts[..at + 1])))
 
-  prove cartons_in(parts[..at + 1]) == cartons_in(parts[..at]) + parts[at].cartons
-
-  flat_map_join(cartons_in(parts[..at]), parts[at].cartons, carton => carton)
   joined_words(all, shirts_in(cartons_in(parts[..at])), parts[at].set, shirts_in(parts[at].cartons))
 }
 
@@ -35,7 +28,6 @@ proof fn merged_words_hold_all(all: [Word], ends: [Size], cartons: [List<u64>], 
   claim hold(set, shirts_in(cartons))
 
   first_words_have(all, ends, cartons, cartons.size)
-  prove all[..all.size] == all and cartons[..cartons.size] == cartons
 }
 
 proof fn first_words_have(all: [Word], ends: [Size], cartons: [List<u64>], count: Int) {
@@ -48,8 +40,6 @@ proof fn first_words_have(all: [Word], ends: [Size], cartons: [List<u64>], count
     (start, end) = (words.start_of(ends, count - 1), ends[count - 1])
     first_words_have(all, ends, cartons, count - 1)
     joined_words(all[..start], shirts_in(cartons[..count - 1]), all[start..end], cartons[count - 1])
-    prove all[..start] + all[start..end] == all[..end]
-    prove shirts_in(cartons[..count]) == shirts_in(cartons[..count - 1]) + cartons[count - 1]
   }
 }
 
@@ -59,14 +49,6 @@ pub proof fn word_has_all_its_bits(set: [Word], serials: [u64], at: Int) {
   require hold(set, serials), 0 <= at < set.size
 
   claim counting.are_bits_of(serials, set[at].key, set[at].bits)
-
-  prove every k in 0..64 {
-    has_bit(set[at].bits, k) == counting.lists(serials, 64 * set[at].key + k)
-  } by {
-    serial = u64(64 * set[at].key + k)
-    prove serial / 64 == set[at].key and serial % 64 == k
-    prove has_serial(set, serial) == set[at].has(serial)
-  }
 }
 
 // The first `count` words have the numbers below any key between theirs and the others'.
@@ -78,11 +60,8 @@ pub proof fn rank_of_key(set: [Word], serials: [u64], count: Int, key: Int) {
   claim rank_in(serials, 64 * key) == bits_in(set[..count])
 
   start = if count == 0 { 0 } else { 64 * set[count - 1].key + 64 }
-  prove every number in start..64 * key { not counting.lists(serials, number) } by {
-    if number < serial_limit { prove not has_serial(set, u64(number)) }
-  }
+  prove every number in start..64 * key { not counting.lists(serials, number) }
 
-  counting.gap_keeps_rank(serials, start, 64 * key)
   if count > 0 {
     last = set[count - 1]
     rank_of_key(set, serials, count - 1, last.key)
@@ -118,9 +97,6 @@ proof fn pages_keep_order(pages: Marks, keys: Marks, a: Int, b: Int) {
   require 0 <= a < b, pages.has(a / 64), keys.has(paged(pages, a))
 
   claim keys.rank(paged(pages, a)) < keys.rank(paged(pages, b))
-
-  marks.keeps_order(pages, a / 64, b / 64)
-  marks.keeps_order(keys, paged(pages, a), paged(pages, b))
 }
 
 proof fn every_rank_is_taken(keys: Marks, limit: Int, rank: Int) {
@@ -178,10 +154,6 @@ spec fn has_placed(set: [Word], given: [Word], places: [Int], count: Int) -> Boo
     }
 }
 
-proof fn bits_of_union(a: u64, b: u64) {
-  claim every k in 0..64 { has_bit(a | b, k) == (has_bit(a, k) or has_bit(b, k)) } by bits
-}
-
 proof fn one_more_placed(set: [Word], given: [Word], places: [Int], at: Int) {
   require are_places(given, places, set.size),
     0 <= at < given.size,
@@ -197,8 +169,6 @@ proof fn one_more_placed(set: [Word], given: [Word], places: [Int], at: Int) {
       places,
       at + 1,
     )
-
-  bits_of_union(set[places[at]].bits, given[at].bits)
 }
 
 proof fn all_placed(set: [Word], given: [Word], places: [Int], indexed: [Word]) {
@@ -209,9 +179,6 @@ proof fn all_placed(set: [Word], given: [Word], places: [Int], indexed: [Word]) 
   }
 
   claim is_merge(given, indexed, set)
-
-  prove in_order(set)
-  prove every serial: u64 { has_serial(set, serial) == has_serial(given, serial) }
 }
 
 // Merging by sorting.
@@ -262,22 +229,12 @@ proof fn one_more_merged(
     }
 
   claim has_merged(given, indexes, at + 1, new_all, new_set)
-
-  if set.last() is some(last) { bits_of_union(last.bits, word.bits) }
-  prove every serial: u64 {
-    has_serial(new_set, serial) == (has_serial(set, serial) or word.has(serial))
-  } by {
-    prove every i in 0..set.size { not set[i].has(serial) or new_set[i].has(serial) }
-    prove not word.has(serial) or new_set[new_set.size - 1].has(serial)
-  }
 }
 
 proof fn all_merged(given: [Word], indexes: [Int], all: [Word], set: [Word]) {
   require has_merged(given, indexes, indexes.size, all, set)
 
   claim is_merge(given, all, set)
-
-  prove every i in 0..given.size { set.get(all[i].key)?.key == given[i].key }
 }
 
 // Turning the set into runs.
@@ -317,12 +274,7 @@ proof fn no_new_run(runs: [Run], serials: [u64], low: Int, high: Int) {
 
   claim are_runs_below(runs, serials, high)
 
-  if low < high {
-    no_new_run(runs, serials, low, high - 1)
-    prove not starts_run(serials, high - 1)
-    unfold are_runs_below(runs, serials, high - 1)
-    unfold are_runs_below(runs, serials, high)
-  }
+  if low < high { no_new_run(runs, serials, low, high - 1) }
 }
 
 proof fn one_more_run(runs: [Run], serials: [u64], number: Int, run: Run) {
@@ -330,26 +282,6 @@ proof fn one_more_run(runs: [Run], serials: [u64], number: Int, run: Run) {
   require run.start == rank_in(serials, number), run.start + run.skipped == number
 
   claim are_runs_below(runs + [run], serials, number + 1)
-
-  prove every i: Int {
-    skipped_at(runs + [run], i)
-      == if i < run.start { skipped_at(runs, i) } else { Int(run.skipped) }
-  }
-
-  unfold are_runs_below(runs, serials, number)
-  unfold are_runs_below(runs + [run], serials, number + 1)
-}
-
-proof fn nothing_between(set: [Word], serials: [u64], at: Int) {
-  require hold(set, serials), 0 <= at <= set.size
-
-  spec from = if at == 0 { 0 } else { 64 * set[at - 1].key + 64 }
-  claim from <= word_start(set, at)
-  claim every number in from..word_start(set, at) { not lists(serials, number) }
-
-  prove every number in from..word_start(set, at) { not lists(serials, number) } by {
-    prove not has_serial(set, u64(number))
-  }
 }
 
 proof fn start_of_runs(set: [Word], serials: [u64]) {
@@ -357,27 +289,12 @@ proof fn start_of_runs(set: [Word], serials: [u64]) {
 
   claim are_runs_below([], serials, word_start(set, 0))
   claim rank_in(serials, word_start(set, 0)) == 0 and not lists(serials, word_start(set, 0) - 1)
-
-  nothing_between(set, serials, 0)
-  counting.gap_keeps_rank(serials, 0, word_start(set, 0))
 }
 
 spec fn are_starts_from(serials: [u64], key: Int, from: Int, starts: u64) -> Bool {
   0 <= from <= 64 and every k in 0..64 {
     has_bit(starts, k) == (k >= from and starts_run(serials, 64 * key + k))
   }
-}
-
-proof fn finds_starts(serials: [u64], key: Int, bits: u64, continues: Bool, starts: u64) {
-  require counting.are_bits_of(serials, key, bits), continues == lists(serials, 64 * key - 1)
-  require starts == bits & ~((bits <<% 1) | u64(continues))
-
-  claim are_starts_from(serials, key, 0, starts)
-
-  prove every k in 0..64 {
-    has_bit(starts, k)
-      == (has_bit(bits, k) and not if k == 0 { continues } else { has_bit(bits, k - 1) })
-  } by bits
 }
 
 proof fn takes_lowest_start(runs: [Run], serials: [u64], key: Int, from: Int, starts: u64) {
@@ -392,15 +309,10 @@ proof fn takes_lowest_start(runs: [Run], serials: [u64], key: Int, from: Int, st
   claim are_starts_from(serials, key, bit + 1, starts & (starts - 1))
     and starts & (starts - 1) < starts
 
-  prove bit < 64 and has_bit(starts, bit) and starts & (starts - 1) < starts by bits
   prove every k in 0..64 {
     (k >= bit or not has_bit(starts, k))
       and has_bit(starts & (starts - 1), k) == (k > bit and has_bit(starts, k))
   } by bits
-
-  prove every number in 64 * key + from..64 * key + bit { not starts_run(serials, number) } by {
-    prove not has_bit(starts, number - 64 * key)
-  }
 
   no_new_run(runs, serials, 64 * key + from, 64 * key + bit)
 }
@@ -415,26 +327,7 @@ proof fn end_of_word(runs: [Run], set: [Word], serials: [u64], at: Int, from: In
   claim rank_in(serials, next) == rank_in(serials, 64 * key) + bits.count_ones()
   claim lists(serials, next - 1) == (next == 64 * (key + Int(bits >> 63)))
 
-  nothing_between(set, serials, at + 1)
-  word_has_all_its_bits(set, serials, at)
-  zero_has_no_bits()
-  prove every number in 64 * key + from..next { not starts_run(serials, number) } by {
-    prove not has_bit(0, number - 64 * key)
-  }
-
   no_new_run(runs, serials, 64 * key + from, next)
   counting.gap_keeps_rank(serials, 64 * key + 64, next)
   counting.rank_in_word(serials, key, bits, 64)
-  counts_ones(bits, 64)
-  prove Int(bits >> 63) == Int(has_bit(bits, 63))
-}
-
-proof fn end_of_runs(runs: [Run], serials: [u64]) {
-  require are_runs_below(runs, serials, serial_limit)
-
-  claim are_runs(runs, rank_in(serials, serial_limit))
-  claim every serial in serials {
-    rank_in(serials, serial) < rank_in(serials, serial_limit)
-      and rank_in(serials, serial) + skipped_at(runs, rank_in(serials, serial)) == serial
-  }
 }

@@ -22,8 +22,6 @@ proof fn code_splits(range: Range, span: Span, skipped: Int, below: u64) {
     == bounded_code(below, span.spare)
       + span.lower(below).code(range)
       + span.upper(below).code(range)
-
-  range.skipped_rises(span.from + span.count / 2, span.end())
 }
 
 spec fn wait_in(range: Range, waiting: [Span], skipped: Int, end: Int) -> Bool {
@@ -61,10 +59,6 @@ proof fn code_descends(
   claim code_to_come(range, span, waiting)
     == bounded_code(below, span.spare)
       + code_to_come(range, span.next(below), span.leaves(below, waiting))
-
-  code_splits(range, span, skipped, below)
-  prove below > 0 or span.lower(below).code(range) == []
-  prove below < span.spare or span.upper(below).code(range) == []
 }
 
 proof fn code_moves_on(range: Range, whole: Span, span: Span, waiting: [Span], skipped: Int) {
@@ -115,10 +109,7 @@ proof fn no_gap_between(range: Range, low: Int, high: Int) {
 
   claim range.skipped(low) == range.skipped(high)
 
-  if low < high {
-    no_gap_between(range, low, high - 1)
-    range.skipped_rises(high - 1, high)
-  }
+  if low < high { no_gap_between(range, low, high - 1) }
 }
 
 proof fn change_starts_run(runs: [Run], index: Int) {
@@ -155,10 +146,7 @@ proof fn gaps_skip(runs: [Run], range: Range, first: Int, later: Int, last: Int)
 
   claim are_gaps(runs, range, later, last)
 
-  prove every run in runs { run.start >= later } by {
-    range.skipped_rises(first - 1, run.start - 1)
-    if run.start < later { range.skipped_rises(run.start, later - 1) }
-  }
+  prove every run in runs { run.start >= later }
 }
 
 proof fn gaps_split(runs: [Run], range: Range, first: Int, middle: Int, last: Int, started: Int) {
@@ -171,7 +159,6 @@ proof fn gaps_split(runs: [Run], range: Range, first: Int, middle: Int, last: In
   claim range.skipped(middle)
     == if started > 0 { Int(runs[started - 1].skipped) } else { range.skipped(first - 1) }
 
-  unfold are_gaps(runs, range, first, last)
   no_gap_between(range, if started > 0 { runs[started - 1].start } else { first - 1 }, middle)
 }
 
@@ -199,17 +186,6 @@ proof fn first_run_is_gap(
   claim span.has_gap_at(range, gap)
   claim span.end() == range.numbers.size
     or runs.size > 0 and are_gaps(runs[1..], range, span.end() + 1, last)
-
-  unfold are_gaps(runs, range, span.from, last)
-  no_gap_between(range, span.from - 1, span.from + gap - 1)
-  if gap > span.count { range.skipped_rises(span.end(), span.from + gap - 1) }
-  range.skipped_rises(span.from + gap, span.end())
-  if runs.size > 0 {
-    prove are_gaps(runs[1..], range, span.from + gap + 1, last)
-    gaps_skip(runs[1..], range, span.from + gap + 1, span.end() + 1, last)
-  } else if span.end() < range.numbers.size {
-    prove not is_gap(range, span.end())
-  }
 }
 
 spec fn lone_bits(count: Size, gap: Size) -> [Bool] {
@@ -232,9 +208,6 @@ proof fn lone_gap_is_coded(range: Range, span: Span, skipped: Int, gap: Size) {
     if gap <= half {
       range.skipped_rises(span.from + gap, span.from + half)
       range.skipped_rises(span.from + half, span.end())
-    } else {
-      range.skipped_rises(span.from - 1, span.from + half)
-      range.skipped_rises(span.from + half, span.from + gap - 1)
     }
 
     code_splits(range, span, skipped, below)

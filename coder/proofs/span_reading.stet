@@ -58,11 +58,6 @@ proof fn last_run_goes_on(runs: [Run], range: Range, first: Int, from: Int, to: 
     range.skipped(to - 1) <= last.skipped
 
   claim agree(runs, range, first, to)
-
-  prove every i in from..to { range.skipped(i) == last.skipped } by {
-    range.skipped_rises(from, i)
-    range.skipped_rises(i, to - 1)
-  }
 }
 
 // Whether the middle number's code is at `at`, and the walk is right once it has been read.
@@ -110,9 +105,6 @@ proof fn middle_is_next(
   claim reads_middle(range, whole, start, at, span, waiting, skipped, runs)
 
   middle = span.from + span.count / 2
-  range.skipped_rises(span.from - 1, span.from)
-  range.skipped_rises(span.from - 1, middle)
-  range.skipped_rises(middle, span.end())
   below = u64(range.skipped(middle) - skipped)
   code_descends(range, whole, span, waiting, skipped, below)
   if below == 0 {
@@ -164,8 +156,6 @@ proof fn lone_gap_reads_back(count: Size, gap: Size, upcoming: u64) {
   claim lone_gap(count, Int(upcoming % short_count)) == gap
 
   same_start_same_width(count, code, upcoming)
-  width = lone_gap_width(count, code)
-  prove codes.lowest_bits((upcoming % short_count) ^ code, width) == 0 by bits
   bits_lead_to_gap(count, gap, upcoming % short_count)
 }
 
@@ -243,17 +233,9 @@ proof fn reads_lone_gap(
   code = u64(lone_gap_code(span.count, gap))
   codes.shows_binary(stream(start), at, upcoming, code, lone_gap_width(span.count, code))
   lone_gap_reads_back(span.count, gap, upcoming)
-  code_moves_on(range, whole, span, waiting, skipped)
 
   last_run_goes_on(runs, range, whole.from, span.from, run.start)
   prove agree(runs + [run], range, whole.from, run.start)
-  last_run_goes_on(
-    runs + [run],
-    range,
-    whole.from,
-    run.start,
-    waiting.last()?.from else whole.end() + 1,
-  )
 }
 
 proof fn first_run_is_unused(runs: [Run]) {
@@ -261,38 +243,5 @@ proof fn first_run_is_unused(runs: [Run]) {
 
   claim every i in 0..1 << 56 { skipped_at(runs[1..], i) == skipped_at(runs, i) }
 
-  if runs.size > 2 {
-    first_run_is_unused(runs[..runs.size - 1])
-    prove runs[1..][..runs.size - 2] == runs[..runs.size - 1][1..]
-  }
-}
-
-// Whether each field of a set is where the reader looks for it.
-spec fn has_set_fields(range: Range, input: Reader) -> Bool {
-  (count, low) = (range.numbers.size, range.skipped(0))
-  if not (0 <= low <= range.spare < 1 << 64) { return false }
-  (first, second) = (open_code(u64(low)), open_code(u64(range.spare - low)))
-  is_next(input, first)
-    and if count == 1 {
-      set_code(range.numbers) == first
-    } else {
-      is_at(stream(input), input.position + first.size, second)
-        and is_at(
-          stream(input),
-          input.position + first.size + second.size,
-          range.span_code(1, count - 2),
-        )
-        and set_code(range.numbers).size
-          == first.size + second.size + range.span_code(1, count - 2).size
-        and range.skipped(count - 1) == range.spare
-    }
-}
-
-proof fn set_fields_are_next(range: Range, count: Int, input: Reader) {
-  require is_set(range, count), count > 0, is_next(input, set_code(range.numbers))
-
-  claim has_set_fields(range, input)
-
-  range.skipped_rises(0, 0)
-  unfold set_code(range.numbers)
+  if runs.size > 2 { first_run_is_unused(runs[..runs.size - 1]) }
 }

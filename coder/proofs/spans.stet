@@ -48,12 +48,6 @@ spec fn is_small(count: Size, depth: Int) -> Bool {
   0 <= depth <= max_waiting and u64(count) >> (max_waiting - depth) == 0
 }
 
-proof fn halves_are_small(count: Size, half: Size, depth: Int) {
-  require is_small(count, depth), count > 0, half <= count / 2
-
-  claim depth < max_waiting and is_small(half, depth) and is_small(half, depth + 1) by bits
-}
-
 // `passed` is how many of the whole range's spare values are below this span.
 spec fn is_walk(whole: Span, span: Span, waiting: [Span], passed: Int) -> Bool {
   whole.end() <= 1 << 56
@@ -69,9 +63,6 @@ proof fn walk_descends(whole: Span, span: Span, waiting: [Span], passed: Int, be
 
   claim span.can_split(below) and waiting.size < max_waiting
   claim is_walk(whole, span.next(below), span.leaves(below, waiting), passed)
-
-  halves_are_small(span.count, span.lower(below).count, waiting.size)
-  halves_are_small(span.count, span.upper(below).count, waiting.size)
 }
 
 proof fn walk_moves_on(whole: Span, span: Span, waiting: [Span], passed: Int) {

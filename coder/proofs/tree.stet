@@ -58,13 +58,6 @@ proof fn steps_are_in_order(node: Node) {
   claim node.is_in_order()
 }
 
-proof fn lowest_set_bit(mask: u16) {
-  require has_bit(u64(mask), fanout - 1)
-
-  spec k = mask.trailing_zeros()
-  claim k < fanout and has_bit(u64(mask), k) and not has_bit(u64(mask), k - 1) by bits
-}
-
 spec fn Tree.entry_is_right(self, n: Int, k: Int) -> Bool {
   require 0 <= n < @nodes.size, 0 <= k < fanout
 
@@ -183,8 +176,6 @@ proof fn leaf_has_positions(tree: Tree, n: Int, k: Int, rank: Int) {
   claim every i in 0..available {
     tree.shape.left[from + i] == tree.first + target - available + i
   }
-
-  entry_is_sound(tree, n, k)
 }
 
 // Finding a leaf.
@@ -257,18 +248,13 @@ proof fn path_has_each_level(tree: Tree, path: Path, first: Int, leaf: Int, shir
         or n == if tree.level(n) == 0 { leaf } else { Int(path[tree.height - tree.level(n)].0) })
   }
 
-  prove tree.node_is_right(leaf) and first + shirts <= tree.end(leaf)
   prove every n in 0..tree.nodes.size {
     tree.can_shrink(n, first, shirts)
       and (not tree.has(n, first)
         or n == if tree.level(n) == 0 { leaf } else { Int(path[tree.height - tree.level(n)].0) })
   } by {
-    prove tree.node_is_right(n)
     on_path = if tree.level(n) == 0 { leaf } else { Int(path[tree.height - tree.level(n)].0) }
     prove tree.has(on_path, first) and tree.level(on_path) == tree.level(n)
-    prove tree.has_no_end_in(on_path, first, first + shirts)
-    prove first + shirts <= tree.end(on_path)
-    nodes_are_apart(tree, on_path)
   }
 }
 
@@ -303,9 +289,6 @@ proof fn node_has_moved(before: Tree, after: Tree, first: Int, shirts: u32, n: I
 
   claim before.offset(n) == before.end(n) or before.has_no_end_in(n, first, first + shirts)
   claim before.offset(n) == before.end(n) or not (first < before.offset(n) < first + shirts)
-
-  prove before.node_is_right(n) and before.can_shrink(n, first, shirts)
-  prove every k in 0..fanout { before.nodes[n].ends[k] <= before.nodes[n].ends[fanout - 1] }
 }
 
 proof fn shrunk_entry_is_right(before: Tree, after: Tree, first: Int, shirts: u32, n: Int, k: Int) {
@@ -313,20 +296,6 @@ proof fn shrunk_entry_is_right(before: Tree, after: Tree, first: Int, shirts: u3
   require after.nodes[n].is_live(k)
 
   claim after.entry_is_right(n, k)
-
-  node_has_moved(before, after, first, shirts, n)
-  prove before.node_is_right(n) and before.can_shrink(n, first, shirts)
-  (from, to) =
-    (before.offset(n) + before.nodes[n].start(k), before.offset(n) + before.nodes[n].ends[k])
-  prove after.offset(n) + after.nodes[n].start(k) == moved(from, first, shirts)
-  prove after.offset(n) + after.nodes[n].ends[k] == moved(to, first, shirts)
-  prove before.nodes[n].is_live(k)
-  entry_is_sound(before, n, k)
-  if before.level(n) > 0 {
-    node_has_moved(before, after, first, shirts, before.nodes[n].targets[k])
-  } else {
-    prove to <= first or from == first and first + shirts <= to or first + shirts <= from
-  }
 }
 
 proof fn shrinking_keeps_tree(before: Tree, after: Tree, first: Int, shirts: u32) {
@@ -335,23 +304,12 @@ proof fn shrinking_keeps_tree(before: Tree, after: Tree, first: Int, shirts: u32
   claim after.is_sound()
 
   prove after.has_right_root() by { node_has_moved(before, after, first, shirts, 0) }
-  prove every n in 0..after.nodes.size { after.node_is_right(n) } by {
-    node_has_moved(before, after, first, shirts, n)
-    prove before.node_is_right(n)
-  }
+  prove every n in 0..after.nodes.size { after.node_is_right(n) }
 
   prove every n in 0..after.nodes.size {
     every k in 0..fanout { not after.nodes[n].is_live(k) or after.entry_is_right(n, k) }
   } by {
     shrunk_entry_is_right(before, after, first, shirts, n, k)
-  }
-
-  prove every n in 0..after.nodes.size {
-    every m in 0..after.nodes.size { n == m or after.are_apart(n, m) }
-  } by {
-    nodes_are_apart(before, n)
-    node_has_moved(before, after, first, shirts, n)
-    node_has_moved(before, after, first, shirts, m)
   }
 }
 
@@ -386,20 +344,10 @@ proof fn one_node_changes(before: Tree, after: Tree, changed: Int) {
       and after.level(n) == before.level(n)
   }
 
-  prove every n in 0..after.nodes.size { after.node_is_right(n) } by {
-    prove before.node_is_right(n)
-  }
+  prove every n in 0..after.nodes.size { after.node_is_right(n) }
 
   prove every n in 0..after.nodes.size {
     every k in 0..fanout { not after.nodes[n].is_live(k) or after.entry_is_right(n, k) }
-  } by {
-    if n != changed { entry_is_sound(before, n, k) }
-  }
-
-  prove every n in 0..after.nodes.size {
-    every m in 0..after.nodes.size { n == m or after.are_apart(n, m) }
-  } by {
-    nodes_are_apart(before, n)
   }
 }
 
@@ -456,7 +404,6 @@ proof fn cut_keeps_tree(before: Tree, after: Tree, leaf: Int, slot: Int, rank: I
   claim after.is_sound() and before.changes_only(after, leaf) and after.cost() == before.cost() + 1
   claim after.starts_stretch(leaf, rank, node.ends[slot] - rank)
 
-  prove before.node_is_right(leaf)
   grown_node_is_in_order(
     node,
     after.nodes[leaf],
@@ -465,15 +412,8 @@ proof fn cut_keeps_tree(before: Tree, after: Tree, leaf: Int, slot: Int, rank: I
     position,
     before.shape.load(leaf).credits,
   )
-  prove every k in 0..fanout {
-    not after.nodes[leaf].is_live(k) or after.entry_is_right(leaf, k)
-  } by {
-    entry_is_sound(before, leaf, if k <= slot { k } else { k - 1 })
-  }
 
   one_node_changes(before, after, leaf)
-  prove after.nodes[leaf].start(slot + 1) == rank
-  sum_with(before.shape.loads, leaf, after.shape.load(leaf), load => worth(load))
 }
 
 spec fn Node.has_entry_of(self, k: Int, other: Node) -> Bool {
@@ -494,15 +434,6 @@ proof fn dropping_keeps_tree(before: Tree, after: Tree, n: Int) {
 
   claim after.is_sound()
 
-  prove before.node_is_right(n)
-  prove every j in 0..fanout {
-    not before.nodes[n].is_live(j) or before.entry_is_right(n, j)
-  } by {
-    entry_is_sound(before, n, j)
-  }
-
-  prove every k in 0..fanout { not after.nodes[n].is_live(k) or after.entry_is_right(n, k) }
-
   one_node_changes(before, after, n)
 }
 
@@ -515,13 +446,8 @@ proof fn full_node_was_paid_for(tree: Tree, n: Int) {
     and tree.level(n) < max_height - 1
     and tree.nodes.size < 1 << 31
 
-  prove tree.node_is_right(n)
-
   load = tree.shape.load(n)
-  sum_without(tree.shape.loads, n, each => worth(each))
-  prove load.credits >= 8
   prove 8 * weight(load.level) <= worth(load) <= max_tree_size
-  prove weight(15) == 1 << 30 by { unfold weight(15) 16 }
 }
 
 spec fn Shape.with_new_root(self) -> Shape {
@@ -552,32 +478,15 @@ proof fn new_root_keeps_tree(before: Tree, after: Tree, rank: Int) {
   }
 
   prove after.has_right_root()
-  prove every n in 0..last + 1 { after.node_is_right(n) } by {
-    prove before.node_is_right(was(n, last, 0))
-  }
+  prove every n in 0..last + 1 { after.node_is_right(n) }
 
   prove every n in 0..last + 1 {
     every k in 0..fanout { not after.nodes[n].is_live(k) or after.entry_is_right(n, k) }
-  } by {
-    prove before.node_is_right(was(n, last, 0))
-    if n > 0 { entry_is_sound(before, was(n, last, 0), k) }
   }
 
   prove every n in 0..last + 1 {
     every m in 0..last + 1 { n == m or after.are_apart(n, m) }
-  } by {
-    nodes_are_apart(before, was(n, last, 0))
-    prove before.node_is_right(was(n, last, 0)) and before.node_is_right(was(m, last, 0))
   }
-
-  sum_with(
-    before.shape.loads,
-    0,
-    Load { level: before.height + 1, credits: 0 },
-    load => worth(load),
-  )
-  prove after.cost() == before.cost()
-  prove after.has(0, rank)
 }
 
 // The node that node `n` came from, given that the last is new and came from `source`.
@@ -612,12 +521,6 @@ proof fn halves_are_in_order(node: Node, front: Node, back: Node) {
         and front.total() + back.start(k) == node.start(k + 8)
         and front.total() + back.ends[k] == node.ends[k + 8]
         and back.targets[k] == node.targets[k + 8]
-  }
-
-  prove node.is_live(0) and node.is_live(8)
-  prove every k in 0..fanout { front.ends[k] == min(node.ends[k], node.ends[7]) }
-  prove every k in 0..fanout {
-    back.ends[k] == node.ends[min(k + 8, fanout - 1)] - node.ends[7]
   }
 }
 
@@ -687,8 +590,6 @@ proof fn split_keeps_nodes(before: Tree, after: Tree, parent: Int, slot: Int, ch
     before.shape.load(parent).credits,
   )
   prove before.has_ranges_split(after, child)
-  prove after.node_is_right(parent)
-  prove after.node_is_right(child) and after.node_is_right(last)
   prove every n in 0..last { after.node_is_right(n) } by { prove before.node_is_right(n) }
 }
 
@@ -701,13 +602,6 @@ proof fn child_has_one_parent(tree: Tree, parent: Int, slot: Int, n: Int, k: Int
     tree.nodes[n].is_live(k)
 
   claim tree.nodes[n].targets[k] != tree.nodes[parent].targets[slot] or n == parent and k == slot
-
-  entry_is_sound(tree, parent, slot)
-  entry_is_sound(tree, n, k)
-  nodes_are_apart(tree, n)
-  prove tree.node_is_right(n) and tree.node_is_right(parent)
-  prove tree.nodes[n].ends[k] <= tree.nodes[n].total()
-    and tree.nodes[parent].ends[slot] <= tree.nodes[parent].total()
 }
 
 // An entry is still right if it's the same as one that was, and doesn't lead to the child.
@@ -737,8 +631,6 @@ proof fn entry_is_kept(
   require after.level(n) == 0 or after.nodes[n].targets[k] != child
 
   claim after.entry_is_right(n, k)
-
-  entry_is_sound(before, old_n, old_k)
 }
 
 proof fn split_entry_is_right(
@@ -783,9 +675,6 @@ proof fn split_is_paid_for(shape: Shape, parent: Int, child: Int, front_shirts: 
     <= shape.loads.sum(load => worth(load))
 
   (paid, level) = (shape.with_entry(parent), shape.load(child).level)
-  sum_with(shape.loads, parent, paid.load(parent), load => worth(load))
-  sum_with(paid.loads, child, Load { level, credits: 0 }, load => worth(load))
-  prove worth(paid.load(parent)) == worth(shape.load(parent)) + 4 * weight(level)
   prove worth(shape.load(child)) >= 8 * weight(level)
 }
 
@@ -814,14 +703,9 @@ proof fn split_keeps_tree(
     every m in 0..last + 1 { n == m or after.are_apart(n, m) }
   } by {
     nodes_are_apart(before, was(n, last, child))
-    prove was(n, last, child) == was(m, last, child)
-      or before.are_apart(was(n, last, child), was(m, last, child))
   }
 
-  entry_is_sound(before, parent, slot)
-  prove before.node_is_right(parent) and before.node_is_right(child)
   split_is_paid_for(before.shape, parent, child, after.nodes[last].total())
-  prove after.has(child, shirt) or after.has(last, shirt)
 }
 
 // Why making room comes to an end: each step leaves room nearer to the leaf.
@@ -843,22 +727,10 @@ spec fn Tree.lowest_room(self, rank: Int, from: Int) -> Int {
   if from > max_height or @has_room(rank, from) { from } else { @lowest_room(rank, from + 1) }
 }
 
-proof fn lowest_room_is_lowest(tree: Tree, rank: Int, from: Int, level: Int) {
-  require from <= level <= max_height
-  decreases level - from
-
-  claim (tree.lowest_room(rank, from) <= level)
-    == any lower in from..level + 1 { tree.has_room(rank, lower) }
-
-  if from < level { lowest_room_is_lowest(tree, rank, from + 1, level) }
-}
-
 proof fn no_room_at(tree: Tree, rank: Int, n: Int) {
   require tree.is_sound(), tree.has(n, rank), tree.nodes[n].is_full()
 
   claim not tree.has_room(rank, tree.level(n))
-
-  nodes_are_apart(tree, n)
 }
 
 proof fn room_is_nearer(before: Tree, after: Tree, rank: Int, level: Int) {
@@ -866,11 +738,4 @@ proof fn room_is_nearer(before: Tree, after: Tree, rank: Int, level: Int) {
   require before.has_no_room(rank, min(level, before.height))
 
   claim after.lowest_room(rank, 0) < before.lowest_room(rank, 0)
-
-  prove every n in 0..before.nodes.size { before.level(n) <= before.height } by {
-    prove before.node_is_right(n)
-  }
-
-  lowest_room_is_lowest(before, rank, 0, level)
-  lowest_room_is_lowest(after, rank, 0, level)
 }

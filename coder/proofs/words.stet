@@ -19,48 +19,6 @@ spec fn is_next_word(serials: [u64], word: Word, limit: Int) -> Bool {
   }
 }
 
-proof fn one_more_word(words: [Word], serials: [u64], word: Word, limit: Int) {
-  require hold_below(words, serials, word.key), is_next_word(serials, word, limit)
-
-  claim hold_below(words + [word], serials, limit)
-
-  prove every serial: u64 {
-    has_serial(words + [word], serial) == (has_serial(words, serial) or word.has(serial))
-  } by {
-    has_serial_join(words, [word], serial)
-  }
-}
-
-pub proof fn has_serial_join(a: [Word], b: [Word], serial: u64) {
-  claim has_serial(a + b, serial) == (has_serial(a, serial) or has_serial(b, serial))
-
-  prove every i in 0..a.size { (a + b)[i] == a[i] }
-  prove every i in 0..b.size { (a + b)[a.size + i] == b[i] }
-}
-
-proof fn all_below(words: [Word], serials: [u64]) {
-  require hold_below(words, serials, key_limit)
-
-  claim hold(words, serials)
-}
-
-proof fn one_more_carton(
-  before: [Word],
-  words: [Word],
-  ends: [Size],
-  cartons: [List<u64>],
-  i: Int,
-) {
-  require 0 <= i < cartons.size, hold_each(before, ends, cartons[..i])
-  require before.is_prefix_of(words), words.size <= 1 << 56, hold(words[before.size..], cartons[i])
-
-  claim hold_each(words, ends + [Size(words.size)], cartons[..i + 1])
-
-  prove every c in 0..i {
-    words[start_of(ends, c)..ends[c]] == before[start_of(ends, c)..ends[c]]
-  }
-}
-
 spec fn key_at(serials: [u64], at: Int) -> Int {
   if 0 <= at < serials.size { serials[at] / 64 } else { key_limit }
 }
@@ -85,13 +43,6 @@ proof fn rows_have_all(rows: Rows, count: Int, carton: [u64]) {
       and 0 <= lane_of(carton, i) < lanes
       and rows[i / lanes][lane_of(carton, i)] == u32.wrap(carton[i])
   }
-}
-
-proof fn nothing_below(carton: [u64], top: u64, least: u32) {
-  require top < 1 << 32,
-    every serial in carton { serial >> 32 == top and least <= u32.wrap(serial) }
-
-  claim hold_below([], carton, key_of(top, least))
 }
 
 spec fn is_union(row: Row, count: Int, bits: u32) -> Bool {
@@ -134,15 +85,6 @@ proof fn lane_step(rows: Rows, row: Int, k: Int, base: u32, low: u32, high: u32,
     high | bit_at(rows[row][k] -% (base +% 32)),
     min(beyond, rows[row][k] -% (base +% 64)),
   )
-
-  sets_one_bit(low, rows[row][k] -% base)
-  sets_one_bit(high, rows[row][k] -% (base +% 32))
-}
-
-proof fn sets_one_bit(bits: u32, offset: u32) {
-  claim every b in 0..32 {
-    has_bit32(bits | bit_at(offset), b) == (has_bit32(bits, b) or offset == b)
-  } by bits
 }
 
 // What all the lanes know after all the rows.
@@ -178,11 +120,6 @@ proof fn lanes_join(
   require every k in 0..lanes { beyond <= beyonds[k] }
 
   claim is_scan(rows, count, base, u64(low) | (u64(high) << 32), beyond)
-
-  bits = u64(low) | (u64(high) << 32)
-  prove every b in 0..64 {
-    has_bit(bits, b) == if b < 32 { has_bit32(low, b) } else { has_bit32(high, b - 32) }
-  } by bits
 }
 
 spec fn key_after(top: u64, base: u32, next: u32) -> Int {
@@ -210,9 +147,4 @@ proof fn scan_finds_word(
   claim is_next_word(carton, Word { key: key_of(top, base), bits }, key_after(top, base, next))
 
   rows_have_all(rows, count, carton)
-  prove base == first / 64 * 64 and base | 63 == base + 63 by bits
-  prove every serial in carton { beyond <= u32.wrap(serial) -% (base +% 64) }
-  prove every b in 0..64 {
-    has_bit(bits, b) == any serial in carton { u32.wrap(serial) -% base == b }
-  }
 }
