@@ -35,7 +35,7 @@ A serial number is any u64. A carton's numbers may be given in any order, and co
 2. A shirt can be packed only once, so each carton is coded by its shirts' ranks among those still unassigned. A counting tree turns shirts into ranks and back.
 3. Each carton's ranks use the smaller of run coding and interpolative coding. A carton that's just the next shirts off the line, and as full as the one before, takes at most four bits.
 
-The top of cartons.stet describes the format.
+The top of cartons.stet describes the format, and coder/format.stet defines it for the proofs.
 
 ## Speed
 Only two steps look at each shirt. `encode` starts by turning each carton into a few words of bits, with vector instructions, and `decode` ends by listing the numbers. All the rest works on whole runs of shirts. A large shipment is shared among the cores that are free, and the bytes are the same on any number of them.
@@ -53,15 +53,31 @@ These are the sizes and rough times for a million shirts on four cores, which te
 | All in one carton | 0.22 | 14 ms | 4 ms |
 | Random 64-bit numbers | 59.79 | 115 ms | 140 ms |
 
-On one core, as in a server's request, most take about twice as long. bench/main.stet is the load that the package was tuned on. `stet build bench/main.stet -o tmp/bench` builds it, and its 180 round trips take about a second.
+On one core, as in a server's request, most take about twice as long. The script fails if a round trip takes about twice what one core needs, measured against a fixed job in the same run. bench/main.stet is the load that the package was tuned on. `stet build bench/main.stet -o tmp/bench` builds it, and its 180 round trips take about a second.
 
 ## What's proved, and what isn't
-Proved:
-- Once a repeated number has been found, the cartons that are named do list it, and two different ones are named whenever two list it. Finding the number is only tested.
-- A number that's read within bounds is always inside them, whatever the bits are. Given a bounded number's code followed by any bits, the reader works out the same number and length. Getting those bits into and out of bytes is only tested.
+The claims are at the top of `encode` and `decode`, and in proved.stet. They're about the tuned code itself, with its vector passes, its trees and its work side by side. coder/proofs/ has most of the lemmas.
+
+Proved, whenever `encode` returns or refuses:
+- **Each carton decodes to exactly its own numbers,** ascending, and the cartons keep their order, as long as `max_shirts` allows the shipment.
+- **A shipment is refused just when it lists a number twice,** however far apart the two are. The refusal is about the lowest such number. It names the first two cartons that list it, or else the one carton, which does list it twice.
+- **Each carton uses the smaller of run coding and interpolative coding,** and run coding in a tie. The bytes are those that coder/format.stet defines. Each run in that coding is consecutive, and as long as it can be.
+
+Proved of `decode`, for any bytes, even forged ones:
+- It ends, and doesn't panic.
+- It never puts a shirt in two cartons, or twice in one, and never returns more than `max_shirts`.
+
+Where the proofs stop:
+- They assume that memory doesn't run out, so you still need `max_shirts`. They also leave out running out of stack, in a recursion down a tree that's proved to have at most 16 levels.
+- They say nothing of how long a call takes.
+- They take on trust the claims of Stet's own libraries, and that work on several cores gives what it would in turn.
+- That `encode` doesn't panic isn't proved. The loops that sort, rank and write the shirts are proved to end.
 
 Only tested:
-- Each carton decodes to exactly its own numbers, and uses the smaller coding. The bytes are compared with those of a plain encoder that shares no code with the package, on every packing of six shirts in three cartons, on generated shipments and on made-up plants. The million-shirt shipments above are run on several cores, and have to read back, with the checksums that the package's first version wrote.
-- A list with a flipped bit or a missing end is refused, and a forged one doesn't make `decode` panic as long as `max_shirts` fits in memory. Forged lists are read or refused just as a plain decoder does, and never put a shirt in two cartons.
+- That `encode` doesn't panic, and that coder/format.stet is the format that the comments describe. The bytes are compared with those of a plain encoder that shares no code with the package, on every packing of six shirts in three cartons, on generated shipments and on made-up plants. The million-shirt shipments above are run on several cores, and have to read back, with the checksums that the package's first version wrote.
+- Which lists `decode` refuses, and with which reason. A list with a flipped bit or a missing end is refused. Forged lists are read or refused just as a plain decoder does, and test/forged.stet tries ones that are long enough for the decoder's stages to run side by side.
+- The speed.
 
-Checked at run time: `encode` never assigns a shirt twice, and no index goes out of range. Nor does a sum, apart from those in vector code, which are only tested. A failed check would be a bug, and would panic.
+Checked at run time: `encode` never assigns a shirt twice, a carton's ranks ascend and stay below the number of shirts that are left, and none of its indexes or sums goes out of range. A failed check would be a bug, and would panic.
+
+`stet add` counts some guards and loops as unproved, since it doesn't look at the claims. All those loops are proved to end, and no guard can fail in `decode`. After a change to the proofs, run slow/importer.sh, which checks that a program with claims of its own can still import the package.
