@@ -86,6 +86,11 @@ test "a few bytes that describe a trillion shirts are refused before they take a
   expect decode(forged, max_shirts: 1_000_000) fails :too_many_shirts(1_099_511_627_776, 1_000_000)
 }
 
+test "max_shirts also stops a flood of empty cartons, which take a bit each" {
+  flood = encode(List.filled(80_000, List<u64>()))
+  expect decode(flood, max_shirts: 1000) fails
+}
+
 test "a list with a right checksum is refused if it doesn't add up" {
   // There's one carton and one shirt, whose number is 0.
   header = "010 010 1"
