@@ -93,6 +93,12 @@ pub fn decode(bytes: [u8], max_shirts: Size = system.default_decode_limit) -> Li
     has_no_repeat(shirts_in(result)) and shirts_in(result).size <= max_shirts
   }
 
+  // The limit covers all that takes memory, and is checked before any is set aside.
+  claim if succeeds { result.size <= max_shirts }
+  claim before decoder.read(_, carton_count, shirts) {
+    carton_count <= max_shirts and shirts <= max_shirts
+  }
+
   // A list that's in the format gives back the shipment that it's for.
   claim every sent: List<List<u64>> {
     if is_tidy(sent) and is_list_of(bytes, sent) and shirts_in(sent).size <= max_shirts {
@@ -121,6 +127,8 @@ fn read_cartons(take input: Reader, max_shirts: Size) -> List<List<u64>> {
   claim if succeeds {
     has_no_repeat(shirts_in(result)) and shirts_in(result).size <= max_shirts
   }
+
+  claim if succeeds { result.size <= max_shirts }
 
   claim every sent: List<List<u64>> {
     if is_tidy(sent)
