@@ -27,8 +27,9 @@ A serial number is any u64. A carton's numbers may be given in any order, and co
 | | `:unknown_format(byte)` | The list is in a format that this version doesn't know. |
 | | `:malformed` | The checksum matches, but the contents aren't a shipment. |
 | | `:too_many_shirts(shirts, max_shirts)` | The list has more shirts than you allowed. |
+| | `:too_many_cartons(cartons, max_shirts)` | The list has more cartons than that, which takes some empty ones. |
 
-**Pass `max_shirts` unless you trust the sender.** There's no limit without it, and a few bytes can describe more shirts than fit in memory. The checksum catches accidents, and not forgery.
+**Pass `max_shirts` unless you trust the sender.** There's no limit without it, and a few bytes can describe more shirts than fit in memory. It limits the number of cartons too, since even an empty one takes memory. The checksum catches accidents, and not forgery.
 
 ## How it works
 1. The set of all the shipment's numbers is coded by placing its middle number within known bounds, and then each half in the same way. An unbroken bundle takes no bits.
@@ -65,7 +66,7 @@ Proved, whenever `encode` returns or refuses:
 
 Proved of `decode`, for any bytes, even forged ones:
 - It ends, and doesn't panic.
-- It never puts a shirt in two cartons, or twice in one, and never returns more than `max_shirts`.
+- It never puts a shirt in two cartons, or twice in one, and never returns more than `max_shirts` shirts or cartons. It checks both counts before it decodes either.
 
 Where the proofs stop:
 - They assume that memory doesn't run out, so you still need `max_shirts`. They also leave out running out of stack, in a recursion down a tree that's proved to have at most 16 levels.

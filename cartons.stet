@@ -20,7 +20,7 @@ import cursor
 import system
 import cursor/low_bits { Reader }
 import ./coder/codes { Malformed, Writer, put_open, read_open, stream }
-import ./coder/counting { has_no_repeat, shirts_in }
+import ./coder/counting { has_no_repeat, is_within, shirts_in }
 import ./coder/decoder
 import ./coder/duplicate
 import ./coder/encoder
@@ -41,6 +41,7 @@ pub type Unreadable =
   | unknown_format(u8)
   | malformed  // The checksum is right, but the contents don't describe a shipment.
   | too_many_shirts(shirts: u64, max_shirts: Size)
+  | too_many_cartons(cartons: u64, max_shirts: Size)
 
 Unreadable is Shown {
   fn text(self) -> Text {
@@ -50,6 +51,8 @@ Unreadable is Shown {
       :malformed => "the carton list doesn't describe a shipment"
       :too_many_shirts(shirts, max_shirts) =>
         "the carton list has {shirts} shirts, and max_shirts is {max_shirts}"
+      :too_many_cartons(cartons, max_shirts) =>
+        "the carton list has {cartons} cartons, and max_shirts allows only {max_shirts}"
     }
   }
 }
@@ -85,23 +88,22 @@ pub fn encode(cartons: [List<u64>]) -> List<u8> fails Duplicate {
 // Returns the cartons in the order that they were coded, each with its serial numbers ascending.
 //
 // A few bytes can describe billions of shirts, so pass `max_shirts` unless you trust the sender.
-// It's checked before any memory is set aside for them.
+// It limits the number of cartons too, since even an empty one takes memory.
 pub fn decode(bytes: [u8], max_shirts: Size = system.default_decode_limit) -> List<List<u64>>
     fails Unreadable {
-  // No list, even a forged one, puts a shirt in two cartons or has more shirts than were allowed.
+  // No list, even a forged one, puts a shirt in two cartons or is larger than was allowed.
   claim if succeeds {
-    has_no_repeat(shirts_in(result)) and shirts_in(result).size <= max_shirts
+    has_no_repeat(shirts_in(result)) and is_within(result, max_shirts)
   }
 
-  // The limit covers all that takes memory, and is checked before any is set aside.
-  claim if succeeds { result.size <= max_shirts }
+  // The limit is checked before any memory is set aside for the shirts or the cartons.
   claim before decoder.read(_, carton_count, shirts) {
     carton_count <= max_shirts and shirts <= max_shirts
   }
 
   // A list that's in the format gives back the shipment that it's for.
   claim every sent: List<List<u64>> {
-    if is_tidy(sent) and is_list_of(bytes, sent) and shirts_in(sent).size <= max_shirts {
+    if is_tidy(sent) and is_list_of(bytes, sent) and is_within(sent, max_shirts) {
       succeeds and result == sent
     }
   }
@@ -125,15 +127,13 @@ pub fn decode(bytes: [u8], max_shirts: Size = system.default_decode_limit) -> Li
 
 fn read_cartons(take input: Reader, max_shirts: Size) -> List<List<u64>> {
   claim if succeeds {
-    has_no_repeat(shirts_in(result)) and shirts_in(result).size <= max_shirts
+    has_no_repeat(shirts_in(result)) and is_within(result, max_shirts)
   }
-
-  claim if succeeds { result.size <= max_shirts }
 
   claim every sent: List<List<u64>> {
     if is_tidy(sent)
         and ends_with(stream(old input), old input.position, shipment_code(sent))
-        and shirts_in(sent).size <= max_shirts {
+        and is_within(sent, max_shirts) {
       succeeds and result == sent
     }
   }
@@ -144,5 +144,6 @@ fn read_cartons(take input: Reader, max_shirts: Size) -> List<List<u64>> {
   carton_count = read_open(edit input)
   shirts = read_open(edit input)
   if shirts > u64(max_shirts) { fail Unreadable.too_many_shirts(shirts, max_shirts) }
+  if carton_count > u64(max_shirts) { fail Unreadable.too_many_cartons(carton_count, max_shirts) }
   decoder.read(input, carton_count, Size(shirts))
 }

@@ -88,7 +88,20 @@ test "a few bytes that describe a trillion shirts are refused before they take a
 
 test "max_shirts also stops a flood of empty cartons, which take a bit each" {
   flood = encode(List.filled(80_000, List<u64>()))
-  expect decode(flood, max_shirts: 1000) fails
+  expect decode(flood, max_shirts: 1000) fails :too_many_cartons(80_000, 1000)
+}
+
+test "a list is read just when neither its shirts nor its cartons are more than max_shirts" {
+  (shirts, empty_cartons, limit) = (each(0..5), each(0..5), each(0..7))
+  shipment = [List.filled_by(shirts, i => u64(i))] + List.filled(empty_cartons, List<u64>())
+  bytes = encode(shipment)
+  if shirts > limit {
+    expect decode(bytes, max_shirts: limit) fails :too_many_shirts(u64(shirts), limit)
+  } else if shipment.size > limit {
+    expect decode(bytes, max_shirts: limit) fails :too_many_cartons(u64(shipment.size), limit)
+  } else {
+    expect decode(bytes, max_shirts: limit) == shipment
+  }
 }
 
 test "a list with a right checksum is refused if it doesn't add up" {
@@ -111,12 +124,12 @@ test "a list with a right checksum is refused if it doesn't add up" {
 // Anyone can work out a checksum, so this is what holds whatever the stream has in it.
 fn expect_refused_or_sound(stream: [u8]) {
   cartons = decode(sealed(stream), max_shirts: 1000) catch e {
-    expect e is :malformed | :too_many_shirts(_, _)
+    expect e is :malformed | :too_many_shirts(_, _) | :too_many_cartons(_, _)
     return
   }
 
   serials = cartons.flat_map(carton => carton)
-  expect serials.size <= 1000 and Set.of(serials).size == serials.size
+  expect cartons.size <= 1000 and serials.size <= 1000 and Set.of(serials).size == serials.size
   expect cartons.all(carton => carton.is_sorted())
 }
 
@@ -144,4 +157,5 @@ test message {
   :unknown_format(2)       => "the carton list is in format 2, and only 1 is known"
   :malformed               => "the carton list doesn't describe a shipment"
   :too_many_shirts(15, 14) => "the carton list has 15 shirts, and max_shirts is 14"
+  :too_many_cartons(5, 4)  => "the carton list has 5 cartons, and max_shirts allows only 4"
 }

@@ -1,14 +1,14 @@
 // The rule that's about `encode` and `decode` together. The others are claims on those two.
 
 import ./cartons { decode, encode }
-import ./coder/counting { shirts_in }
+import ./coder/counting { is_within }
 import ./coder/format { is_list_of, is_tidy, sorted_each }
 import ./coder/ranking
 
 // Each carton decodes to exactly its own serial numbers, ascending, and the cartons keep their
 // order. That `encode` returns, and doesn't panic, is only tested.
 pub proof fn round_trip(shipment: [List<u64>], max_shirts: Size) {
-  require shirts_in(shipment).size <= max_shirts
+  require is_within(shipment, max_shirts)
 
   spec sorted = sorted_each(shipment)
   claim if encode(shipment) returns bytes { decode(bytes, max_shirts) == sorted }
@@ -23,7 +23,7 @@ pub proof fn round_trip(shipment: [List<u64>], max_shirts: Size) {
 }
 
 proof fn reads_back(bytes: [u8], sent: [List<u64>], max_shirts: Size) {
-  require is_tidy(sent), is_list_of(bytes, sent), shirts_in(sent).size <= max_shirts
+  require is_tidy(sent), is_list_of(bytes, sent), is_within(sent, max_shirts)
 
   // No list that a program holds is longer than this.
   require sent.size <= 1 << 48, every carton in sent { carton.size <= 1 << 48 }

@@ -7,6 +7,10 @@ pub const serial_limit: i128 = 1 << 64
 
 pub spec fn shirts_in(cartons: [List<u64>]) -> [u64] { cartons.flat_map(carton => carton) }
 
+pub spec fn is_within(cartons: [List<u64>], limit: Int) -> Bool {
+  shirts_in(cartons).size <= limit and cartons.size <= limit
+}
+
 pub spec fn lists(serials: [u64], number: Int) -> Bool {
   0 <= number < serial_limit and serials.has(u64(number))
 }

@@ -38,7 +38,9 @@ pub fn read(
 ) -> List<List<u64>> {
   require 0 < batch_size <= 1 << 32
   claim if succeeds {
-    has_no_repeat(shirts_in(result)) and shirts_in(result).size == shirts
+    has_no_repeat(shirts_in(result))
+      and shirts_in(result).size == shirts
+      and result.size == carton_count
   }
 
   claim every sent: List<List<u64>> {

@@ -160,6 +160,10 @@ pub fn plain_decode(stream: Bits, max_shirts: Size) -> List<List<u64>> {
     fail cartons.Unreadable.too_many_shirts(u64(shirts), max_shirts)
   }
 
+  if carton_count > max_shirts {
+    fail cartons.Unreadable.too_many_cartons(u64(carton_count), max_shirts)
+  }
+
   if shirts > 0 { unassigned.push(input.open()) }
   if shirts > 1 {
     highest = unassigned[0] + shirts - 1 + input.open()
