@@ -34,7 +34,7 @@ A serial number is any u64. A carton's numbers may be given in any order, and co
 ## How it works
 1. The set of all the shipment's numbers is coded by placing its middle number within known bounds, and then each half in the same way. An unbroken bundle takes no bits.
 2. A shirt can be packed only once, so each carton is coded by its shirts' ranks among those still unassigned. A counting tree turns shirts into ranks and back.
-3. Each carton's ranks use the smaller of run coding and interpolative coding. A carton that's just the next shirts off the line, and as full as the one before, takes at most four bits.
+3. Each carton's ranks use the smaller of run coding and interpolative coding. A carton that has the lowest numbers still unassigned, and is as full as the one before, takes at most four bits. It takes a few more while a lower shirt is away in rework.
 
 The top of cartons.stet describes the format, and coder/format.stet defines it for the proofs.
 

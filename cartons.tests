@@ -44,6 +44,14 @@ test "each carton decodes to exactly its own numbers" (carton_of: Map<u64, u8>) 
   expect decode(encode(cartons)) == cartons.map(carton => carton.sorted())
 }
 
+test "a carton of the next shirts takes four bits, or six while a lower shirt is in rework" {
+  line = List.filled_by(100, carton => List.filled_by(12, i => u64(100 + 12 * carton + i)))
+
+  // Both lengths have headers of the same size, so the difference is that of eight cartons.
+  expect encode(line).size - encode(line[..92]).size == 4
+  expect encode(line + [[99]]).size - encode(line[..92] + [[99]]).size == 6
+}
+
 test "a number in two cartons is refused, with both named" {
   expect encode([[1, 2], [3, 4], [5, 2]]) fails :in_two_cartons(2, 0, 2)
 }
