@@ -96,6 +96,8 @@ pub fn sealed(bits: [Bool]) -> List<u8> {
 
 // Returns the bits between the format byte and the checksum.
 pub fn stream_of(bytes: [u8]) -> Bits {
+  require bytes.size >= 5
+
   List.filled_by(8 * (bytes.size - 5), at => (bytes[1 + at / 8] >> (at % 8)) & 1 == 1)
 }
 
