@@ -1,22 +1,28 @@
 # Notes
 
 ## Open questions about the spec
-- **What names a carton?** The spec gives cartons no labels, so a carton is named by its position in the list, counting from 0. A caller who has labels keeps them in the same order. They aren't coded.
-- **Does the order of the numbers in a carton matter?** Coding by ranks treats a carton as a set, so numbers may be given in any order, and come back in ascending order.
-- **What about a number that's listed twice in one carton?** It's refused too, since dropping one listing would change the carton's count without telling anyone.
-- **How large is a serial number?** The spec gives no limit, so it's any u64.
-- **Should cartons have a limit of their own?** The spec gives no limits. `max_shirts` bounds the number of cartons too, so that one number protects a buyer from a forged list. An honest shipment only notices if its empty cartons take it over that limit. The alternative is a separate `max_cartons`.
+None.
 
 ## Rules that must always hold
 1. Each carton decodes to exactly its own serial numbers, and the cartons keep their order.
-2. A number that's listed in two cartons is refused, and both cartons are named. A shipment that lists no number twice is never refused.
+2. A number that's listed in two cartons is refused, and both cartons are named. A shipment is never refused if it lists no number twice, and any labels that it has are good and all different.
 3. Each carton uses the smaller of run coding and interpolative coding.
-4. A damaged list is refused, and doesn't crash the buyer's program. No list, even a forged one, decodes to a shirt in two cartons.
-5. `max_shirts` bounds the memory that `decode` takes, whatever the list has in it.
-6. A million-shirt shipment is quick, however its shirts are spread among the cartons.
+4. A damaged list is refused, and no list crashes the buyer's program. No list, even a forged one, decodes or opens with a shirt in two cartons, a bad label, or one label on two cartons.
+5. `max_shirts` bounds the memory that `decode` and `open` take, whatever the list has in it.
+6. A million-shirt shipment is quick to code and to open, however its shirts are spread among the cartons. No question searches the whole shipment.
+7. A label gives exactly the shirts that were packed under it, and a shirt gives exactly the label that it was packed under.
+8. A check reports nothing just when the scanned tags are exactly the carton's, and changes no later answer.
+9. `decode` accepts a list just when `open` does.
+10. A shipment without labels is coded to the same bytes as before there were labels.
+11. With 1,000 cartons or more, labels that differ only in a final number add at most 4 bits a carton if it rises by one, and at most 2 bytes if it rises by 1 to 20.
 
 ## Other rules
 - A carton may be empty, and so may a shipment.
+- A label is 1 to 48 characters from space to tilde. It comes back exactly as given, and is compared exactly.
+- A labelled shipment is refused for its first bad label, or else for the earliest carton that repeats a label, or else for a repeated number.
 - If several numbers are repeated, the refusal is about the lowest. It names the first two cartons that list that number, or the one carton if no other does.
+- A label's final number is its last run of digits, however long, even if other characters follow it.
+- In a list without labels, a carton's label is its position in decimal.
+- A list that has a bad label, or one label on two cartons, is refused as malformed. One that's also over the limit is refused for the limit.
 - If both codings of a carton are the same size, it uses run coding.
-- `decode` has no limit on a shipment's size unless the caller passes `max_shirts`. Without one, a forged list with a right checksum can ask for more memory than there is.
+- `decode` and `open` have no limit on a shipment's size unless the caller passes `max_shirts`. Without one, a forged list with a right checksum can ask for more memory than there is.
