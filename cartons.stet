@@ -22,9 +22,11 @@ import cursor/low_bits { Reader }
 import ./coder/codes { Malformed, Writer, put_open, read_open, stream }
 import ./coder/counting { has_no_repeat, is_within, shirts_in }
 import ./coder/decoder
+import ./coder/delivery
 import ./coder/duplicate
 import ./coder/encoder
 import ./coder/format { ends_with, is_list_of, is_tidy, shipment_code, sorted_each }
+import ./coder/labels { Labels }
 import ./coder/ranking
 import ./coder/shipment { Shipment }
 
@@ -35,7 +37,12 @@ const checksum_size = 4
 // `:twice_in_one_carton(serial, carton)`, and a carton is named by its position, counting from 0.
 pub type Duplicate = duplicate.Duplicate
 
-// Why `decode` refused some bytes.
+// A list that a buyer has opened. coder/delivery.stet has its questions and their answers.
+pub type Delivery = delivery.Delivery
+pub type Contents = delivery.Contents
+pub type Place = delivery.Place
+
+// Why `decode` or `open` refused some bytes.
 pub type Unreadable =
   | damaged  // The checksum is wrong, as it is when bytes are changed, lost or added.
   | unknown_format(u8)
@@ -123,6 +130,13 @@ pub fn decode(bytes: [u8], max_shirts: Size = system.default_decode_limit) -> Li
       Malformed(_) | cursor.Error(_) => fail :malformed
     }
   }
+}
+
+// Reads a list as `decode` does, for a buyer to look up its cartons and shirts.
+pub fn open(bytes: [u8], max_shirts: Size = system.default_decode_limit) -> Delivery
+    fails Unreadable {
+  cartons = decode(bytes, max_shirts)
+  delivery.index(Labels.numbered(cartons.size), cartons)
 }
 
 fn read_cartons(take input: Reader, max_shirts: Size) -> List<List<u64>> {
