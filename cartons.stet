@@ -41,6 +41,9 @@ pub type Duplicate = duplicate.Duplicate
 pub type Delivery = delivery.Delivery
 pub type Contents = delivery.Contents
 pub type Place = delivery.Place
+pub type Report = delivery.Report
+pub type Misplaced = delivery.Misplaced
+pub type UnknownLabel = delivery.UnknownLabel
 
 // Why `decode` or `open` refused some bytes.
 pub type Unreadable =

@@ -43,3 +43,41 @@ pub fn Delivery.find_shirt(self, serial: u64) -> Place? {
   position = try @positions.get(serial)
   Place { label: @labelling.all[position], position }
 }
+
+// How a carton's scans differ from the list. All three are in ascending order of serial number.
+pub data Report {
+  missing: List<u64> = [],          // Listed in this carton, and not scanned.
+  misplaced: List<Misplaced> = [],  // Scanned, and listed in another carton.
+  unknown: List<u64> = [],          // Scanned, and not in the shipment.
+}
+
+// The label is that of the carton that lists the shirt.
+pub data Misplaced { serial: u64, label: Text }
+
+pub fn Report.is_empty(self) -> Bool {
+  @missing.is_empty() and @misplaced.is_empty() and @unknown.is_empty()
+}
+
+pub data UnknownLabel { label: Text }
+
+pub UnknownLabel is Shown {
+  fn text(self) -> Text { "no carton has the label \"{@label}\"" }
+}
+
+// Compares the tags that were scanned in a carton with the list. They may be in any order, and a
+// tag that was read twice counts once.
+pub fn Delivery.check(self, label: Str, scans: [u64]) -> Report fails UnknownLabel {
+  carton = @find_carton(label) else fail UnknownLabel { label }
+  scanned = Set.of(scans)
+  var report = Report { missing: carton.serials.filter(serial => not scanned.has(serial)) }
+  for serial in scanned.keys().sorted() {
+    match @positions.get(serial) {
+      none => report.unknown.push(serial)
+      some(position) => if position != carton.position {
+        report.misplaced.push(Misplaced { serial, label: @labelling.all[position] })
+      }
+    }
+  }
+
+  report
+}
