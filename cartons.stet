@@ -37,10 +37,12 @@ const checksum_size = 4
 // `:twice_in_one_carton(serial, carton)`, and a carton is named by its position, counting from 0.
 pub type Duplicate = duplicate.Duplicate
 
+// A carton's `label` and its `position`.
+pub type Place = labels.Place
+
 // A list that a buyer has opened. coder/delivery.stet has its questions and their answers.
 pub type Delivery = delivery.Delivery
 pub type Contents = delivery.Contents
-pub type Place = delivery.Place
 pub type Report = delivery.Report
 pub type Misplaced = delivery.Misplaced
 pub type UnknownLabel = delivery.UnknownLabel

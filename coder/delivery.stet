@@ -3,16 +3,13 @@
 
 must only panic explicitly
 
-import ./labels { Labels }
+import ./labels { Labels, Place }
 
 pub type Delivery {
   labelling: Labels,
   cartons: List<List<u64>>,
   positions: Map<u64, Size>,  // Which carton each shirt is in.
 }
-
-// Which carton something is in. Positions count from 0.
-pub data Place { label: Text, position: Size }
 
 // A carton's position, and its serial numbers in ascending order.
 pub data Contents { position: Size, serials: [u64] }
@@ -40,8 +37,7 @@ pub fn Delivery.find_carton(self, label: Str) -> Contents? {
 
 // Returns none if the shirt isn't in the shipment.
 pub fn Delivery.find_shirt(self, serial: u64) -> Place? {
-  position = try @positions.get(serial)
-  Place { label: @labelling.all[position], position }
+  @labelling.place(try @positions.get(serial))
 }
 
 // How a carton's scans differ from the list. All three are in ascending order of serial number.
