@@ -1,11 +1,12 @@
-// Compresses the lists of serial numbers in a shipment's cartons.
+// Compresses the lists of serial numbers in a shipment's cartons, and the cartons' labels.
 //
 // A coded shipment is a format byte, a stream of bits that's padded with zeros to a whole byte, and
 // a little-endian CRC-32 of all that. The stream has:
 //
 //   open     how many cartons there are (coder/codes.stet has the codes for numbers)
 //   open     how many shirts there are
-//   the set of all their serial numbers (coder/interpolative.stet)
+//   the cartons' labels, in format 2 but not in format 1 (coder/label_codes.stet)
+//   the set of all the serial numbers (coder/interpolative.stet)
 //
 // and then, for each carton:
 //
@@ -26,16 +27,28 @@ import ./coder/delivery
 import ./coder/duplicate
 import ./coder/encoder
 import ./coder/format { ends_with, is_list_of, is_tidy, shipment_code, sorted_each }
+import ./coder/label_codes
 import ./coder/labels { Labels }
 import ./coder/ranking
 import ./coder/shipment { Shipment }
 
-const version: u8 = 1
+const unlabelled_format: u8 = 1
+const labelled_format: u8 = 2
 const checksum_size = 4
 
 // Why `encode` refused a shipment. It's `:in_two_cartons(serial, first, second)` or
 // `:twice_in_one_carton(serial, carton)`, and a carton is named by its position, counting from 0.
 pub type Duplicate = duplicate.Duplicate
+
+// A carton as the plant packed it. Its serial numbers may be in any order.
+pub data Carton { label: Text, serials: List<u64> }
+
+// Why `encode_labelled` refused a shipment. It's the first of these that applies:
+// - `:bad_label(position)`
+// - `:label_on_two_cartons(label, first, second)`, with the two positions
+// - `:in_two_cartons(serial, first, second)` or `:twice_in_one_carton(serial, carton)`, which name
+//   each carton by a Place
+pub type Refusal = labels.Refusal
 
 // A carton's `label` and its `position`.
 pub type Place = labels.Place
@@ -59,7 +72,7 @@ Unreadable is Shown {
   fn text(self) -> Text {
     match self {
       :damaged => "the carton list is damaged: its checksum doesn't match"
-      :unknown_format(found) => "the carton list is in format {found}, and only {version} is known"
+      :unknown_format(found) => "the carton list is in format {found}, and only 1 and 2 are known"
       :malformed => "the carton list doesn't describe a shipment"
       :too_many_shirts(shirts, max_shirts) =>
         "the carton list has {shirts} shirts, and max_shirts is {max_shirts}"
@@ -81,11 +94,26 @@ pub fn encode(cartons: [List<u64>]) -> List<u8> fails Duplicate {
     is_tidy(sorted_each(cartons)) and is_list_of(result, sorted_each(cartons))
   }
 
+  write_list(Labels.empty(), cartons)
+}
+
+// Codes each carton's label too. A label is 1 to 48 characters from space to tilde.
+pub fn encode_labelled(cartons: [Carton]) -> List<u8> fails Refusal {
+  labelling = Labels.of(cartons.map(carton => carton.label))
+  write_list(labelling, cartons.map(carton => carton.serials)) catch repeat {
+    fail labelling.refusal_for(repeat)
+  }
+}
+
+// There's a label for each carton, or there are none.
+fn write_list(labelling: Labels, cartons: [List<u64>]) -> List<u8> fails Duplicate {
+  version = if labelling.all.is_empty() { unlabelled_format } else { labelled_format }
   sorted = Shipment.of(cartons)
   var output = Writer.new()
   output.put_bits(u64(version), 8)
   put_open(edit output, u64(cartons.size))
   put_open(edit output, u64(sorted.shirts))
+  label_codes.put(edit output, labelling)
   encoder.put(edit output, sorted)
   var bytes = output.finish()
   proof {
@@ -98,6 +126,7 @@ pub fn encode(cartons: [List<u64>]) -> List<u8> fails Duplicate {
 }
 
 // Returns the cartons in the order that they were coded, each with its serial numbers ascending.
+// Any labels are checked, and left out.
 //
 // A few bytes can describe billions of shirts, so pass `max_shirts` unless you trust the sender.
 // It limits the number of cartons too, since even an empty one takes memory.
@@ -124,12 +153,28 @@ pub fn decode(bytes: [u8], max_shirts: Size = system.default_decode_limit) -> Li
   claim never panics except ["deep recursion"]
   claim terminates
 
+  (_, cartons) = read_list(bytes, max_shirts)
+  cartons
+}
+
+// Reads a list as `decode` does, for a buyer to look up its cartons and shirts. If it has no
+// labels, each carton's label is its position in decimal.
+pub fn open(bytes: [u8], max_shirts: Size = system.default_decode_limit) -> Delivery
+    fails Unreadable {
+  (coded, cartons) = read_list(bytes, max_shirts)
+  labelling = if coded.all.is_empty() { Labels.numbered(cartons.size) } else { coded }
+  delivery.index(labelling, cartons)
+}
+
+// Returns a label for each carton, or no labels if the list has none.
+fn read_list(bytes: [u8], max_shirts: Size) -> (Labels, List<List<u64>>) fails Unreadable {
   if bytes.size <= checksum_size { fail :damaged }
   end = bytes.size - checksum_size
   if bytes.load_le32(end) != crc.crc32(0, bytes[..end]) { fail :damaged }
-  if bytes[0] != version { fail :unknown_format(bytes[0]) }
+  has_labels = bytes[0] == labelled_format
+  if not has_labels and bytes[0] != unlabelled_format { fail :unknown_format(bytes[0]) }
 
-  read_cartons(low_bits.reader(bytes[1..end]), max_shirts) catch e {
+  read_stream(low_bits.reader(bytes[1..end]), has_labels, max_shirts) catch e {
     match e {
       Unreadable(reason) => fail reason
       Malformed(_) | cursor.Error(_) => fail :malformed
@@ -137,23 +182,21 @@ pub fn decode(bytes: [u8], max_shirts: Size = system.default_decode_limit) -> Li
   }
 }
 
-// Reads a list as `decode` does, for a buyer to look up its cartons and shirts.
-pub fn open(bytes: [u8], max_shirts: Size = system.default_decode_limit) -> Delivery
-    fails Unreadable {
-  cartons = decode(bytes, max_shirts)
-  delivery.index(Labels.numbered(cartons.size), cartons)
-}
-
-fn read_cartons(take input: Reader, max_shirts: Size) -> List<List<u64>> {
+fn read_stream(
+  take input: Reader,
+  has_labels: Bool,
+  max_shirts: Size,
+) -> (Labels, List<List<u64>>) {
   claim if succeeds {
-    has_no_repeat(shirts_in(result)) and is_within(result, max_shirts)
+    has_no_repeat(shirts_in(result.1)) and is_within(result.1, max_shirts)
   }
 
   claim every sent: List<List<u64>> {
-    if is_tidy(sent)
+    if not has_labels
+        and is_tidy(sent)
         and ends_with(stream(old input), old input.position, shipment_code(sent))
         and is_within(sent, max_shirts) {
-      succeeds and result == sent
+      succeeds and result.1 == sent
     }
   }
 
@@ -164,5 +207,6 @@ fn read_cartons(take input: Reader, max_shirts: Size) -> List<List<u64>> {
   shirts = read_open(edit input)
   if shirts > u64(max_shirts) { fail Unreadable.too_many_shirts(shirts, max_shirts) }
   if carton_count > u64(max_shirts) { fail Unreadable.too_many_cartons(carton_count, max_shirts) }
-  decoder.read(input, carton_count, Size(shirts))
+  labelling = label_codes.read(edit input, if has_labels { Size(carton_count) } else { 0 })
+  (labelling, decoder.read(input, carton_count, Size(shirts)))
 }

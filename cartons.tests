@@ -77,9 +77,9 @@ test "a list with any bit flipped, or any bytes lost or added at its end, is ref
 }
 
 test "a later format isn't taken for this one" {
-  var bytes: List<u8> = [2, 0b11]
+  var bytes: List<u8> = [3, 0b11]
   bytes.put_le32(crc.crc32(0, bytes))
-  expect decode(bytes) fails :unknown_format(2)
+  expect decode(bytes) fails :unknown_format(3)
 }
 
 test "max_shirts is the most that a list may have" {
@@ -162,7 +162,7 @@ fn message(reason: Unreadable) -> Text { "{reason}" }
 
 test message {
   :damaged                 => "the carton list is damaged: its checksum doesn't match"
-  :unknown_format(2)       => "the carton list is in format 2, and only 1 is known"
+  :unknown_format(3)       => "the carton list is in format 3, and only 1 and 2 are known"
   :malformed               => "the carton list doesn't describe a shipment"
   :too_many_shirts(15, 14) => "the carton list has 15 shirts, and max_shirts is 14"
   :too_many_cartons(5, 4)  => "the carton list has 5 cartons, and max_shirts allows only 4"

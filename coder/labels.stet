@@ -7,8 +7,8 @@ import ./duplicate { Duplicate }
 pub const max_label_size = 48
 
 pub type Labels {
-  pub readonly all: List<Text>,  // In the cartons' order.
-  positions: Map<Text, Size>,
+  pub readonly all: List<Text> = [],  // In the cartons' order.
+  positions: Map<Text, Size> = Map(),
 }
 
 // A carton's label and its position, which counts from 0.
@@ -39,6 +39,8 @@ fn Place.name(self) -> Text { "\"{@label}\" (carton {@position})" }
 fn has_good_form(label: Str) -> Bool {
   1 <= label.size <= max_label_size and label.bytes.all(c => c is ' '..='~')
 }
+
+pub fn Labels.empty() -> Labels { Labels {} }
 
 // All labels come through here, whether they're a plant's or were read from a list.
 pub fn Labels.of(take all: List<Text>) -> Labels fails Refusal {

@@ -1,6 +1,112 @@
 // Labels and receiving, as a plant and a buyer see them.
 
-import cartons { Contents, Misplaced, Place, Report, UnknownLabel, encode, open }
+import cartons {
+  Carton, decode, encode_labelled, Contents, Misplaced, Place, Report, UnknownLabel, encode, open,
+}
+
+fn labelled(pairs: [(Text, List<u64>)]) -> List<Carton> {
+  pairs.map(((label, serials)) => Carton { label, serials })
+}
+
+const sample =
+  labelled([("CTN-0099", [1004, 1000, 1002]), ("CTN-0100", [1005, 1006, 1001]), ("CTN 7", [])])
+
+test "a buyer finds a carton by its label, and a shirt by its number" {
+  delivery = open(encode_labelled(sample))
+  expect delivery.labels() == ["CTN-0099", "CTN-0100", "CTN 7"]
+  expect delivery.find_carton("CTN-0100") == Contents { position: 1, serials: [1001, 1005, 1006] }
+  expect delivery.find_carton("CTN 7") == Contents { position: 2, serials: [] }
+  for label in ["CTN-100", "1", "ctn 7", "CTN 7 "] { expect delivery.find_carton(label) is none }
+
+  expect delivery.find_shirt(1001) == Place { label: "CTN-0100", position: 1 }
+  for serial in [999, 1003, 1007] { expect delivery.find_shirt(u64(serial)) is none }
+}
+
+test "plain decoding gives a labelled list's cartons" {
+  expect decode(encode_labelled(sample)) == [[1000, 1002, 1004], [1001, 1005, 1006], []]
+}
+
+test "a check names what's missing, misplaced and unknown, and changes no later answer" {
+  delivery = open(encode_labelled(sample))
+  expect delivery.check("CTN-0099", [1002, 1006, 1003, 1000, 1002, 77, 1006]) == Report {
+    missing: [1004],
+    misplaced: [Misplaced { serial: 1006, label: "CTN-0100" }],
+    unknown: [77, 1003],
+  }
+
+  expect delivery.check("CTN-0099", [1004, 1002, 1000, 1000]) == Report {}
+  expect delivery.check("CTN-0099", []) == Report { missing: [1000, 1002, 1004] }
+  expect delivery.check("CTN-0101", []) fails UnknownLabel { label: "CTN-0101" }
+}
+
+test "labels that look like numbers come back exactly" {
+  labels: List<Text> = [
+    "7",
+    "008",
+    "9",
+    "10",
+    "010",
+    "18446744073709551615",
+    "18446744073709551616",
+    "9".repeat(48),
+    " ",
+  ]
+
+  delivery = open(encode_labelled(List.filled_by(9, i => Carton {
+    label: labels[i],
+    serials: [u64(i + 1)],
+  })))
+
+  expect delivery.labels() == labels
+  for position, label in labels {
+    expect delivery.find_carton(label) == Contents { position, serials: [u64(position + 1)] }
+    expect delivery.find_shirt(u64(position + 1)) == Place { label, position }
+  }
+}
+
+test "a bad label is refused before a repeated label, and that before a repeated number" {
+  shipment = labelled([("A", [1]), ("B", [2]), ("B", [3]), ("A", [1])])
+  expect encode_labelled(shipment) fails :label_on_two_cartons("B", 1, 2)
+  for label in ["", "x".repeat(49), "\t", "é"] {
+    expect encode_labelled(shipment + [Carton { label, serials: [] }]) fails :bad_label(4)
+  }
+}
+
+test "a repeated number's cartons are named by label and position" {
+  (a, b, c) = (
+    Place { label: "A", position: 0 },
+    Place { label: "B", position: 1 },
+    Place { label: "C", position: 2 },
+  )
+  shipment = labelled([("A", [5, 9]), ("B", [9, 3]), ("C", [3])])
+  expect encode_labelled(shipment) fails :in_two_cartons(3, b, c)
+  expect encode_labelled(labelled([("A", [4, 4])])) fails :twice_in_one_carton(4, a)
+}
+
+test "a labelled shipment may have no cartons" {
+  expect open(encode_labelled([])).labels().is_empty()
+}
+
+test "opening a labelled list has decoding's limit" {
+  bytes = encode_labelled(sample)
+  expect open(bytes, max_shirts: 6).labels().size == 3
+  expect open(bytes, max_shirts: 5) fails :too_many_shirts(6, 5)
+
+  empties = encode_labelled(labelled([("A", []), ("B", []), ("C", [])]))
+  expect open(empties, max_shirts: 3).labels() == ["A", "B", "C"]
+  expect open(empties, max_shirts: 2) fails :too_many_cartons(3, 2)
+}
+
+test "a labelled list with any bit flipped, or its end lost, is refused as damaged" {
+  bytes = encode_labelled(sample)
+  for bit in 0..8 * bytes.size {
+    var flipped = copy bytes
+    flipped[bit / 8] ^= u8(1) << (bit % 8)
+    expect open(flipped) fails :damaged
+  }
+
+  for size in 0..bytes.size { expect open(bytes[..size]) fails :damaged }
+}
 
 test "a list without labels keeps its bytes, and opens with the positions for labels" {
   bytes = encode([[1000, 1002, 1004], [1005, 1006, 1001]])
