@@ -74,3 +74,14 @@ fn Line.sew_bundle(edit self, edit rng: Rng) {
 
   @bundle_start += size + if rng.chance(0.1) { u64(rng.between(24, 120)) } else { 0 }
 }
+
+// Returns a carton's 18-digit shipping code, whose last digit checks the others.
+pub fn shipping_code(position: Size) -> Text {
+  digits = (614_141_000_000_001 + position).zero_pad(17)
+  var sum = 0
+  for at, digit in digits.bytes {
+    sum += Int(digit - '0') * if at % 2 == 0 { 3 } else { 1 }
+  }
+
+  "{digits}{(-sum).floor_mod(10)}"
+}
