@@ -57,12 +57,41 @@ fn run_coded(ranks: [i128]) -> Bits {
   bits
 }
 
-pub fn plain_encode(shipment: [List<u64>]) -> List<u8> {
+// Adds one to a label's last run of digits, as an odometer would.
+fn next_label(label: Str) -> Text? {
+  last = try label.bytes.find_last_where(c => '0' <= c <= '9')
+  var first = last
+  while label.get(first) == '9' { first -= 1 }
+
+  rest = "0".repeat(last - first) + label[last + 1..]
+  if label.get(first) is some(digit) and '0' <= digit <= '8' {
+    "{label[..first]}{digit - '0' + 1}{rest}"
+  } else {
+    "{label[..first + 1]}1{rest}"
+  }
+}
+
+fn label_coded(previous: Str, label: Str) -> Bits {
+  var stepped: Text = previous
+  for step in 1..=31 {
+    stepped = next_label(stepped) else break
+    if stepped == label {
+      return if step == 1 { [true] } else { [false] + bounded(step, 31) }
+    }
+  }
+
+  characters = label.bytes.flat_map(c => bounded(c - 32, 94))
+  [false] + bounded(0, 31) + bounded(label.size - 1, 47) + characters
+}
+
+pub fn plain_encode(shipment: [List<u64>], labels: [Text] = []) -> List<u8> {
   lists = shipment.map(carton => carton.map(serial => i128(serial)).sorted())
   var unassigned = lists.flat_map(carton => carton).sorted()
   shirts = unassigned.size
 
   var bits = open(lists.size) + open(shirts)
+  for i, label in labels { bits += label_coded(labels.get(i - 1) else "", label) }
+
   if shirts > 0 { bits += open(unassigned[0]) }
   if shirts > 1 {
     (lowest, highest) = (unassigned[0], unassigned[shirts - 1])
@@ -84,11 +113,11 @@ pub fn plain_encode(shipment: [List<u64>]) -> List<u8> {
     unassigned.retain(serial => not carton.has(serial))
   }
 
-  sealed(bits)
+  sealed(bits, if labels.is_empty() { 1 } else { 2 })
 }
 
-pub fn sealed(bits: [Bool]) -> List<u8> {
-  var bytes = concat([[1], List.filled(bits.size.ceil_div(8), u8(0))])
+pub fn sealed(bits: [Bool], format: u8 = 1) -> List<u8> {
+  var bytes = concat([[format], List.filled(bits.size.ceil_div(8), u8(0))])
   for at, bit in bits { bytes[1 + at / 8] |= u8(bit) << (at % 8) }
   bytes.put_le32(crc.crc32(0, bytes))
   bytes
@@ -154,7 +183,30 @@ fn Input.run_coded(edit self, count: Int) -> List<i128> {
   ranks
 }
 
+fn Input.label(edit self, previous: Str) -> Text {
+  step = if @flag() { 1 } else { Int(@bounded(31)) }
+  var label: Text = previous
+  for _ in 0..step {
+    label = next_label(label) else fail cartons.Unreadable.malformed
+  }
+
+  if step == 0 {
+    label.clear()
+    for _ in 0..Int(@bounded(47)) + 1 { label.push_char(Char(u8(@bounded(94) + 32))) }
+  }
+
+  label
+}
+
 pub fn plain_decode(stream: Bits, max_shirts: Size) -> List<List<u64>> {
+  plain_read(stream, max_shirts, has_labels: false).1
+}
+
+pub fn plain_read(
+  stream: Bits,
+  max_shirts: Size,
+  has_labels: Bool,
+) -> (List<Text>, List<List<u64>>) {
   var input = Input { bits: stream }, unassigned = List<i128>()
   carton_count = input.open()
   shirts = input.open()
@@ -164,6 +216,13 @@ pub fn plain_decode(stream: Bits, max_shirts: Size) -> List<List<u64>> {
 
   if carton_count > max_shirts {
     fail cartons.Unreadable.too_many_cartons(u64(carton_count), max_shirts)
+  }
+
+  var labels = List<Text>()
+  while has_labels and labels.size < carton_count {
+    label = input.label(labels.last() else "")
+    if label.size > 48 or labels.has(label) { fail cartons.Unreadable.malformed }
+    labels.push(label)
   }
 
   if shirts > 0 { unassigned.push(input.open()) }
@@ -193,5 +252,5 @@ pub fn plain_decode(stream: Bits, max_shirts: Size) -> List<List<u64>> {
     fail cartons.Unreadable.malformed
   }
 
-  shipment
+  (labels, shipment)
 }

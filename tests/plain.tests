@@ -75,3 +75,142 @@ test "and so is a real one with any bit flipped, or cut short anywhere" {
     }
   }
 }
+
+fn expect_answers(delivery: cartons.Delivery, labels: [Text], shipment: [List<u64>]) {
+  expect delivery.labels() == labels
+  for position, label in labels {
+    serials = shipment[position].sorted()
+    expect delivery.find_carton(label) == cartons.Contents { position, serials }
+    expect delivery.check(label, shipment[position]).is_empty()
+    for serial in serials {
+      expect delivery.find_shirt(serial) == cartons.Place { label, position }
+    }
+  }
+}
+
+// The labels may be bad, or repeated. The shipment repeats no number.
+fn expect_labelled_as_plain(labels: [Text], shipment: [List<u64>]) {
+  labelled =
+    List.filled_by(labels.size, i => cartons.Carton { label: labels[i], serials: shipment[i] })
+  for position, label in labels {
+    if not (1 <= label.size <= 48) or label.bytes.any(c => c < 32 or c > 126) {
+      expect cartons.encode_labelled(labelled) fails :bad_label(position)
+      return
+    }
+  }
+
+  for second, label in labels {
+    if labels[..second].find(label) is some(first) {
+      expect cartons.encode_labelled(labelled) fails :label_on_two_cartons(label, first, second)
+      return
+    }
+  }
+
+  bytes = plain_encode(shipment, labels)
+  expect cartons.encode_labelled(labelled) == bytes
+  expect cartons.decode(bytes) == shipment.map(carton => carton.sorted())
+  expect_answers(cartons.open(bytes), labels, shipment)
+}
+
+test "any text for labels, on any cartons" (labels: List<Text>, carton_of: Map<u64, u8>) {
+  var shipment = List.filled(labels.size, List<u64>())
+  if not labels.is_empty() {
+    for serial, carton in carton_of { shipment[Int(carton) % labels.size].push(serial) }
+  }
+
+  expect_labelled_as_plain(labels, shipment)
+}
+
+test "every pair of labels of up to three characters, from those that matter to a step" {
+  set_time_limit(120s)
+
+  var labels: List<Text> = [""]
+  for at in 0..1 + 5 + 25 {
+    for c in ["0", "1", "8", "9", "-"] { labels.push(labels[at] + c) }
+  }
+
+  for first in labels {
+    for second in labels { expect_labelled_as_plain([first, second], [[], [1]]) }
+  }
+}
+
+// Each way that a plant's next label can differ from its last.
+type Change = rise(u8) | fall(u8) | pad_to(u8) | start_with(u8) | end_with(u8)
+
+test "labels that rise, fall and change their shape" (start: u16, changes: List<Change>) {
+  affixes: List<Text> = ["", "CTN-", "9", "0", " of 7", "~".repeat(24)]
+  var number = Int(start), width = 0, prefix = "", suffix = "", labels = List<Text>()
+  for change in changes {
+    match change {
+      :rise(step) => number += Int(step) % 40
+      :fall(step) => number -= Int(step)
+      :pad_to(digits) => width = Int(digits) % 50
+      :start_with(choice) => prefix = affixes[choice % 6]
+      :end_with(choice) => suffix = affixes[choice % 6]
+    }
+
+    number += 1
+    labels.push("{prefix}{number.zero_pad(width)}{suffix}")
+  }
+
+  expect_labelled_as_plain(labels, List.filled_by(labels.size, i => [u64(i)]))
+}
+
+fn expect_opened_as_plain(stream: Bits) {
+  bytes = sealed(stream, format: 2)
+  (labels, shipment) = plain_read(stream, 500, has_labels: true) catch reason {
+    expect cartons.open(bytes, max_shirts: 500) fails reason
+    expect cartons.decode(bytes, max_shirts: 500) fails reason
+    return
+  }
+
+  expect cartons.decode(bytes, max_shirts: 500) == shipment
+  expect_answers(cartons.open(bytes, max_shirts: 500), labels, shipment)
+}
+
+test "any labelled stream is opened, decoded or refused as the plain decoder does" (
+  bytes: List<u8>,
+) {
+  expect_opened_as_plain(stream_of(concat([[2], bytes, [0; 4]])))
+}
+
+test "and so is a real labelled one with any bit flipped, or cut short anywhere" {
+  set_time_limit(120s)
+
+  // One bit makes some of these repeat, lose their number or grow too long.
+  labels: List<Text> = [
+    "A8",
+    "A9",
+    "A10",
+    "A30",
+    "C9",
+    "B",
+    "C",
+    "9".repeat(47) + "7",
+    "9".repeat(48),
+  ]
+  shipment = Plant { carton_size: 4, rework_rate: 0.2 }.ship(32, 1) + [[]]
+  stream = stream_of(plain_encode(shipment, labels))
+  for at in 0..stream.size {
+    var forged = copy stream
+    forged[at] = not forged[at]
+    expect_opened_as_plain(forged)
+    if at % 8 == 0 { expect_opened_as_plain(copy stream[..at]) }
+  }
+}
+
+test "a list that's sound but for a repeated or overlong label is neither opened nor decoded" {
+  for (first, second) in [("A", "A"), ("9".repeat(48)[..], "1{0.zero_pad(48)}"[..])] {
+    bytes = plain_encode([[1], [2]], [first, second])
+    expect cartons.open(bytes) fails :malformed
+    expect cartons.decode(bytes) fails :malformed
+  }
+}
+
+test "a flood of labels, which take a bit each, is refused for the limit before any is read" {
+  // The last label is a repeat, so reading them would give another reason.
+  labels = List.filled_by(2000, i => "{i % 1999}")
+  flood = plain_encode(List.filled(2000, List<u64>()), labels)
+  expect cartons.open(flood, max_shirts: 1999) fails :too_many_cartons(2000, 1999)
+  expect cartons.open(flood, max_shirts: 2000) fails :malformed
+}

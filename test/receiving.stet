@@ -1,0 +1,107 @@
+// Labels a million shirts, spread among cartons in several ways, and times what the plant and the
+// buyer do with them. Every answer is checked.
+
+import cartons { Carton, Contents, Delivery, Misplaced, Place, Report }
+import random
+import ../demo/plant { Plant, shipping_code }
+
+const shirts = 1_000_000
+
+// A job may take a few seconds. One that searched the shipment each time would take hours.
+const budget = 5s
+const max_tries = 3
+
+data Failed { shape: Text, reason: Text }
+
+// A job that's too slow is tried again, so that a busy moment doesn't fail the script.
+fn timed<E>(shape: Str, job: Str, is_right: fn() -> Bool fails E) -> Text {
+  for _ in 0..max_tries {
+    start = Clock.monotonic()
+    if not is_right() { fail Failed { shape, reason: "{job} gave a wrong answer" } }
+    time = Clock.monotonic() - start
+    if time <= budget { return "{job} {time.ms()} ms" }
+  }
+
+  fail Failed { shape, reason: "{job} is too slow" }
+}
+
+// Each carton is scanned with the last shirt of the next carton in place of its own last.
+fn checks_all(delivery: Delivery, shipment: [Carton]) -> Bool {
+  for position, carton in shipment {
+    next = shipment[(position + 1) % shipment.size]
+    last = carton.serials.size - 1
+    stray = next.serials[next.serials.size - 1]
+    expected = if shipment.size == 1 {
+      Report {}
+    } else {
+      Report {
+        missing: [carton.serials[last]],
+        misplaced: [Misplaced { serial: stray, label: next.label }],
+      }
+    }
+
+    if delivery.check(carton.label, carton.serials[..last] + [stray]) != expected { return false }
+  }
+
+  true
+}
+
+fn measure(shape: Str, packed: [List<u64>], label_for: fn(Size) -> Text) {
+  shipment = List.filled_by(packed.size, i => Carton { label: label_for(i), serials: packed[i] })
+  var wanted = List<(u64, Size)>(), rng = random.new(1)
+  for position, serials in packed { wanted.append(serials.map(serial => (serial, position))) }
+  rng.shuffle(edit wanted)
+
+  var bytes = List<u8>(), delivery = cartons.open(cartons.encode([]))
+  times = [
+    timed(shape, "encode", () => {
+      bytes = cartons.encode_labelled(shipment)
+      true
+    }),
+    timed(shape, "open", () => {
+      delivery = cartons.open(bytes, max_shirts: shirts)
+      delivery.labels().size == shipment.size
+    }),
+    timed(
+      shape,
+      "find shirts",
+      () => wanted.all(
+        ((serial, position)) => delivery.find_shirt(serial)
+          == Place { label: shipment[position].label, position }
+      ),
+    ),
+    timed(shape, "check cartons", () => checks_all(delivery, shipment)),
+  ]
+
+  for position, carton in shipment {
+    serials = carton.serials.sorted()
+    if delivery.find_carton(carton.label) != Contents { position, serials } {
+      fail Failed { shape, reason: "carton {position} has the wrong shirts" }
+    }
+  }
+
+  added = bytes.size - cartons.encode(packed).size
+  Console.print("{shape}: labels add {added} bytes, {times.join(", ")}")
+}
+
+fn in_cartons(serials: [u64], carton_size: Size) -> List<List<u64>> {
+  serials.chunks(carton_size).map(carton => copy carton)
+}
+
+fn main() {
+  shipment = Plant {}.ship(shirts, 1)
+  measure("a plant's shipment", shipment, i => shipping_code(i))
+
+  var rng = random.new(1), serials = shipment.flatten()
+  rng.shuffle(edit serials)
+  measure("shirts dealt at random", in_cartons(serials, 72), i => "PO4471-{i.zero_pad(5)}")
+  measure("one carton", in_cartons(serials, shirts), _ => "ALL")
+
+  singles = in_cartons(serials, 1)
+  measure("one shirt to a carton", singles, i => shipping_code(i))
+  measure("the same, with 48 digits in no order", singles, i => Int(serials[i]).zero_pad(48))
+
+  // These differ only in their high bits, which a weak hash would put in one bucket.
+  spaced = serials.map(serial => serial << 37)
+  measure("numbers far apart", in_cartons(spaced, 72), i => shipping_code(i))
+}
