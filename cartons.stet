@@ -26,7 +26,9 @@ import ./coder/decoder
 import ./coder/delivery
 import ./coder/duplicate
 import ./coder/encoder
-import ./coder/format { ends_with, is_list_of, is_tidy, shipment_code, sorted_each }
+import ./coder/format {
+  are_labels, can_label, ends_with, is_list_of, is_tidy, shipment_code, sorted_each,
+}
 import ./coder/label_codes
 import ./coder/labels { Labels }
 import ./coder/ranking
@@ -91,7 +93,7 @@ pub fn encode(cartons: [List<u64>]) -> List<u8> fails Duplicate {
 
   // The bytes are those that coder/format.stet defines, so each carton uses the smaller coding.
   claim if succeeds {
-    is_tidy(sorted_each(cartons)) and is_list_of(result, sorted_each(cartons))
+    is_tidy(sorted_each(cartons)) and is_list_of(result, [], sorted_each(cartons))
   }
 
   write_list(Labels.empty(), cartons)
@@ -99,14 +101,38 @@ pub fn encode(cartons: [List<u64>]) -> List<u8> fails Duplicate {
 
 // Codes each carton's label too. A label is 1 to 48 characters from space to tilde.
 pub fn encode_labelled(cartons: [Carton]) -> List<u8> fails Refusal {
+  spec all = labels_on(cartons)
+  spec shipment = serials_in(cartons)
+
+  // A shipment is refused just when a label is bad or repeated, or it lists a number twice. The
+  // refusal is for the first of those.
+  claim fails
+    == (not are_labels(all) or any serial: u64 { duplicate.is_repeated(shipment, serial) })
+  claim if fails refusal { refusal.describes(all, shipment) }
+  claim if succeeds {
+    is_tidy(sorted_each(shipment)) and is_list_of(result, all, sorted_each(shipment))
+  }
+
   labelling = Labels.of(cartons.map(carton => carton.label))
   write_list(labelling, cartons.map(carton => carton.serials)) catch repeat {
     fail labelling.refusal_for(repeat)
   }
 }
 
+internal spec fn labels_on(cartons: [Carton]) -> [Text] { cartons.map(carton => carton.label) }
+
+internal spec fn serials_in(cartons: [Carton]) -> [List<u64>] {
+  cartons.map(carton => carton.serials)
+}
+
 // There's a label for each carton, or there are none.
 fn write_list(labelling: Labels, cartons: [List<u64>]) -> List<u8> fails Duplicate {
+  claim fails == any serial: u64 { duplicate.is_repeated(cartons, serial) }
+  claim if fails refusal { refusal.describes(cartons) }
+  claim if succeeds {
+    is_tidy(sorted_each(cartons)) and is_list_of(result, labelling.all, sorted_each(cartons))
+  }
+
   version = if labelling.all.is_empty() { unlabelled_format } else { labelled_format }
   sorted = Shipment.of(cartons)
   var output = Writer.new()
@@ -118,7 +144,7 @@ fn write_list(labelling: Labels, cartons: [List<u64>]) -> List<u8> fails Duplica
   var bytes = output.finish()
   proof {
     ranking.sorting_tidies(cartons)
-    codes.first_byte_is_written(bytes, version, shipment_code(sorted_each(cartons)))
+    codes.first_byte_is_written(bytes, version, shipment_code(labelling.all, sorted_each(cartons)))
   }
 
   bytes.put_le32(crc.crc32(0, bytes))
@@ -137,15 +163,16 @@ pub fn decode(bytes: [u8], max_shirts: Size = system.default_decode_limit) -> Li
     has_no_repeat(shirts_in(result)) and is_within(result, max_shirts)
   }
 
-  // The limit is checked before any memory is set aside for the shirts or the cartons.
+  // The limit is checked before any memory is set aside for the labels, shirts or cartons.
+  claim before label_codes.read(_, count) { count <= max_shirts }
   claim before decoder.read(_, carton_count, shirts) {
     carton_count <= max_shirts and shirts <= max_shirts
   }
 
   // A list that's in the format gives back the shipment that it's for.
   claim every sent: List<List<u64>> {
-    if is_tidy(sent) and is_list_of(bytes, sent) and is_within(sent, max_shirts) {
-      succeeds and result == sent
+    every all: List<Text> {
+      if is_sent(bytes, all, sent, max_shirts) { succeeds and result == sent }
     }
   }
 
@@ -161,13 +188,64 @@ pub fn decode(bytes: [u8], max_shirts: Size = system.default_decode_limit) -> Li
 // labels, each carton's label is its position in decimal.
 pub fn open(bytes: [u8], max_shirts: Size = system.default_decode_limit) -> Delivery
     fails Unreadable {
+  // The limit is checked as early as in `decode`.
+  claim before label_codes.read(_, count) { count <= max_shirts }
+  claim before decoder.read(_, carton_count, shirts) {
+    carton_count <= max_shirts and shirts <= max_shirts
+  }
+
+  // No list, even a forged one, has a bad label, one label on two cartons or a shirt in two.
+  claim if succeeds {
+    are_labels(result.labels())
+      and has_no_repeat(shirts_in(result.shipment()))
+      and is_within(result.shipment(), max_shirts)
+  }
+
+  // A list that's in the format gives back the shipment that it's for, and its labels.
+  claim every sent: List<List<u64>> {
+    every all: List<Text> {
+      if is_sent(bytes, all, sent, max_shirts) {
+        succeeds
+          and result.shipment() == sent
+          and if all.size > 0 {
+            result.labels() == all
+          } else {
+            every i in 0..sent.size { result.labels()[i].bytes == signed_decimal(i) }
+          }
+      }
+    }
+  }
+
+  claim never panics except ["deep recursion"]
+  claim terminates
+
   (coded, cartons) = read_list(bytes, max_shirts)
   labelling = if coded.all.is_empty() { Labels.numbered(cartons.size) } else { coded }
   delivery.index(labelling, cartons)
 }
 
+// Whether these bytes are the list for this shipment, and the limit allows it.
+internal spec fn is_sent(bytes: [u8], all: [Text], sent: [List<u64>], max_shirts: Size) -> Bool {
+  is_tidy(sent)
+    and can_label(all, sent)
+    and is_list_of(bytes, all, sent)
+    and is_within(sent, max_shirts)
+}
+
 // Returns a label for each carton, or no labels if the list has none.
 fn read_list(bytes: [u8], max_shirts: Size) -> (Labels, List<List<u64>>) fails Unreadable {
+  claim if succeeds { is_sound(result.0, result.1, max_shirts) }
+  claim every sent: List<List<u64>> {
+    every all: List<Text> {
+      if is_sent(bytes, all, sent, max_shirts) {
+        succeeds and result.0.all == all and result.1 == sent
+      }
+    }
+  }
+
+  claim never panics except ["deep recursion"]
+  claim terminates
+
   if bytes.size <= checksum_size { fail :damaged }
   end = bytes.size - checksum_size
   if bytes.load_le32(end) != crc.crc32(0, bytes[..end]) { fail :damaged }
@@ -187,16 +265,16 @@ fn read_stream(
   has_labels: Bool,
   max_shirts: Size,
 ) -> (Labels, List<List<u64>>) {
-  claim if succeeds {
-    has_no_repeat(shirts_in(result.1)) and is_within(result.1, max_shirts)
-  }
-
+  claim if succeeds { is_sound(result.0, result.1, max_shirts) }
   claim every sent: List<List<u64>> {
-    if not has_labels
-        and is_tidy(sent)
-        and ends_with(stream(old input), old input.position, shipment_code(sent))
-        and is_within(sent, max_shirts) {
-      succeeds and result.1 == sent
+    every all: List<Text> {
+      if is_tidy(sent)
+          and can_label(all, sent)
+          and has_labels == (all.size > 0)
+          and ends_with(stream(old input), old input.position, shipment_code(all, sent))
+          and is_within(sent, max_shirts) {
+        succeeds and result.0.all == all and result.1 == sent
+      }
     }
   }
 
@@ -209,4 +287,10 @@ fn read_stream(
   if carton_count > u64(max_shirts) { fail Unreadable.too_many_cartons(carton_count, max_shirts) }
   labelling = label_codes.read(edit input, if has_labels { Size(carton_count) } else { 0 })
   (labelling, decoder.read(input, carton_count, Size(shirts)))
+}
+
+spec fn is_sound(labelling: Labels, cartons: [List<u64>], max_shirts: Size) -> Bool {
+  can_label(labelling.all, cartons)
+    and has_no_repeat(shirts_in(cartons))
+    and is_within(cartons, max_shirts)
 }

@@ -1,8 +1,10 @@
-// The rule that's about `encode` and `decode` together. The others are claims on those two.
+// The rules that are about coding and reading together. The others are claims on each call.
 
-import ./cartons { decode, encode }
+import ./cartons {
+  Carton, Delivery, decode, encode, encode_labelled, is_sent, labels_on, open, serials_in,
+}
 import ./coder/counting { is_within }
-import ./coder/format { is_list_of, is_tidy, sorted_each }
+import ./coder/format { is_ascending, is_list_of, is_tidy, sorted_each }
 import ./coder/ranking
 
 // Each carton decodes to exactly its own serial numbers, ascending, and the cartons keep their
@@ -23,10 +25,71 @@ pub proof fn round_trip(shipment: [List<u64>], max_shirts: Size) {
 }
 
 proof fn reads_back(bytes: [u8], sent: [List<u64>], max_shirts: Size) {
-  require is_tidy(sent), is_list_of(bytes, sent), is_within(sent, max_shirts)
+  require is_tidy(sent), is_list_of(bytes, [], sent), is_within(sent, max_shirts)
 
   // No list that a program holds is longer than this.
   require sent.size <= 1 << 48, every carton in sent { carton.size <= 1 << 48 }
 
   claim decode(bytes, max_shirts) == sent
+}
+
+// A label gives exactly the shirts that were packed under it, and a shirt gives exactly the label
+// that it was packed under. That `encode_labelled` returns, and doesn't panic, is only tested.
+pub proof fn labelled_round_trip(shipment: [Carton], max_shirts: Size) {
+  require is_within(serials_in(shipment), max_shirts)
+
+  claim if encode_labelled(shipment) returns bytes {
+    answers_for(open(bytes, max_shirts), shipment)
+  }
+
+  spec sorted = sorted_each(serials_in(shipment))
+  ranking.sorting_keeps_shirts(serials_in(shipment), 0)
+  if encode_labelled(shipment) returns bytes {
+    opens_back(bytes, labels_on(shipment), sorted, max_shirts)
+    has_answers(open(bytes, max_shirts), shipment)
+  }
+}
+
+pub spec fn answers_for(delivery: Delivery, shipment: [Carton]) -> Bool {
+  delivery.labels() == labels_on(shipment)
+    and (every i, carton in shipment {
+      delivery.find_carton(carton.label) is some(found)
+        and found.position == i
+        and is_permutation(found.serials, carton.serials)
+        and is_ascending(found.serials)
+    })
+    and (every i, carton in shipment {
+      every serial in carton.serials {
+        delivery.find_shirt(serial) is some(place)
+          and place.position == i
+          and place.label == carton.label
+      }
+    })
+    and every serial: u64 {
+      delivery.find_shirt(serial) is none or any carton in shipment { carton.serials.has(serial) }
+    }
+}
+
+proof fn opens_back(bytes: [u8], all: [Text], sent: [List<u64>], max_shirts: Size) {
+  require is_sent(bytes, all, sent, max_shirts), all.size == sent.size
+  require sent.size <= 1 << 48, every carton in sent { carton.size <= 1 << 48 }
+
+  claim open(bytes, max_shirts).labels() == all and open(bytes, max_shirts).shipment() == sent
+}
+
+proof fn has_answers(delivery: Delivery, shipment: [Carton]) {
+  spec sorted = sorted_each(serials_in(shipment))
+
+  require delivery.labels() == labels_on(shipment), delivery.shipment() == sorted, is_tidy(sorted)
+
+  claim answers_for(delivery, shipment)
+}
+
+// `decode` and `open` accept the same lists, even forged ones, and find the same cartons. This
+// isn't a claim on `open`, since an importer's proofs can't follow one that calls `decode`.
+pub proof fn opening_is_decoding(bytes: [u8], max_shirts: Size) {
+  claim if decode(bytes, max_shirts) returns found { open(bytes, max_shirts).shipment() == found }
+  claim if open(bytes, max_shirts) returns delivery {
+    decode(bytes, max_shirts) == delivery.shipment()
+  }
 }

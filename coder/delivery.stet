@@ -3,33 +3,74 @@
 
 must only panic explicitly
 
+import ./counting { has_no_repeat, shirts_in }
+import ./format { are_labels, is_ascending }
 import ./labels { Labels, Place }
+import ./ranking
+
+part proofs/delivery
 
 pub type Delivery {
   labelling: Labels,
   cartons: List<List<u64>>,
   positions: Map<u64, Size>,  // Which carton each shirt is in.
 }
+  claim @labelling.all.size == @cartons.size and is_index(@positions, @cartons)
+
+spec fn is_index(positions: Map<u64, Size>, cartons: [List<u64>]) -> Bool {
+  (every i in 0..cartons.size {
+    every serial in cartons[i] { positions.get(serial) == i }
+  }) and every serial, i in positions { i < cartons.size and cartons[i].has(serial) }
+}
+
+// The serial numbers in each carton.
+pub spec fn Delivery.shipment(self) -> [List<u64>] { @cartons }
 
 // A carton's position, and its serial numbers in ascending order.
 pub data Contents { position: Size, serials: [u64] }
 
 pub fn index(take labelling: Labels, take cartons: List<List<u64>>) -> Delivery {
+  proved require labelling.all.size == cartons.size and has_no_repeat(shirts_in(cartons))
+  proved require shirts_in(cartons).size <= 1 << 56
+  claim result.labels() == old labelling.all and result.shipment() == old cartons
+  claim never panics
+
   var positions = Map<u64, Size>()
+  proof sizes_add_up(cartons)
   positions.reserve(cartons.sum(carton => carton.size))
   for position, carton in cartons {
-    for serial in carton { positions[serial] = position }
+    invariant is_index(positions, cartons[..position])
+
+    proof carton_is_new(cartons, position)
+    for at, serial in carton {
+      invariant is_index(positions, cartons[..position] + [carton[..at]])
+
+      positions[serial] = position
+    }
   }
 
   Delivery { labelling, cartons, positions }
 }
 
 // Returns the labels, in the cartons' order.
-pub fn Delivery.labels(self) -> [Text] { @labelling.all }
+pub fn Delivery.labels(self) -> [Text] {
+  claim are_labels(result) and result.size == @shipment().size
+
+  @labelling.all
+}
 
 // Returns none if no carton has this label.
 pub fn Delivery.find_carton(self, label: Str) -> Contents? {
   from self
+
+  claim (result is not none) == any other in @labels() { other == label }
+  claim every i in 0..@labels().size {
+    if @labels()[i] == label {
+      result is some(found) and found.position == i and found.serials == @shipment()[i]
+    }
+  }
+
+  claim never panics
 
   position = try @labelling.position_of(label)
   Contents { position, serials: @cartons[position] }
@@ -37,6 +78,15 @@ pub fn Delivery.find_carton(self, label: Str) -> Contents? {
 
 // Returns none if the shirt isn't in the shipment.
 pub fn Delivery.find_shirt(self, serial: u64) -> Place? {
+  claim (result is not none) == any carton in @shipment() { carton.has(serial) }
+  claim every i in 0..@labels().size {
+    if @shipment()[i].has(serial) {
+      result is some(place) and place.position == i and place.label == @labels()[i]
+    }
+  }
+
+  claim never panics
+
   @labelling.place(try @positions.get(serial))
 }
 
@@ -63,17 +113,72 @@ pub UnknownLabel is Shown {
 // Compares the tags that were scanned in a carton with the list. They may be in any order, and a
 // tag that was read twice counts once.
 pub fn Delivery.check(self, label: Str, scans: [u64]) -> Report fails UnknownLabel {
-  carton = @find_carton(label) else fail UnknownLabel { label }
-  scanned = Set.of(scans)
-  var report = Report { missing: carton.serials.filter(serial => not scanned.has(serial)) }
-  for serial in scanned.keys().sorted() {
-    match @positions.get(serial) {
-      none => report.unknown.push(serial)
-      some(position) => if position != carton.position {
-        report.misplaced.push(Misplaced { serial, label: @labelling.all[position] })
-      }
-    }
+  claim succeeds == (@find_carton(label) is not none)
+  claim if fails refusal { refusal.label == label }
+  claim if @find_carton(label) is some(listed) {
+    succeeds and @is_report(result, listed.serials, scans)
   }
 
+  // It reports nothing just when the scanned tags are exactly the carton's.
+  claim if @find_carton(label) is some(listed) {
+    succeeds and result.is_empty() == have_same_tags(listed.serials, scans)
+  }
+
+  claim never panics
+
+  carton = @find_carton(label) else fail UnknownLabel { label }
+  scanned = Set.of(scans)
+  tags = scanned.keys().sorted()
+  prove is_ascending(tags)
+  prove every tag: u64 { tags.has(tag) == scans.has(tag) }
+  strays = tags.filter(tag => @positions.has(tag) and @positions[tag] != carton.position)
+  prove every tag: u64 { @positions.has(tag) == @has_shirt(tag) }
+  prove every tag: u64 {
+    strays.has(tag) == (scans.has(tag) and @has_shirt(tag) and not carton.serials.has(tag))
+  }
+
+  report = Report {
+    missing: carton.serials.filter(serial => not scanned.has(serial)),
+    misplaced: strays.map(serial => Misplaced {
+      serial,
+      label: @labelling.all[@positions[serial]],
+    }),
+    unknown: tags.filter(tag => not @positions.has(tag)),
+  }
+
+  prove report.misplaced.map(shirt => shirt.serial) == strays
+  prove @is_report(report, carton.serials, scans)
+  proof reports_any_difference(self, report, carton.serials, scans)
   report
+}
+
+pub spec fn have_same_tags(a: [u64], b: [u64]) -> Bool {
+  (every tag in a { b.has(tag) }) and every tag in b { a.has(tag) }
+}
+
+pub spec fn Delivery.is_report(self, report: Report, listed: [u64], scans: [u64]) -> Bool {
+  report.missing == listed.filter(serial => not scans.has(serial))
+    and @are_strays(report, listed, scans)
+}
+
+// Whether the report's other two lists have just the scans that aren't listed, once each.
+pub spec fn Delivery.are_strays(self, report: Report, listed: [u64], scans: [u64]) -> Bool {
+  misplaced = report.misplaced.map(shirt => shirt.serial)
+  is_ascending(misplaced)
+    and is_ascending(report.unknown)
+    and (every tag: u64 {
+      report.unknown.has(tag) == (scans.has(tag) and not @has_shirt(tag))
+    })
+    and (every tag: u64 {
+      misplaced.has(tag) == (scans.has(tag) and @has_shirt(tag) and not listed.has(tag))
+    })
+    and every shirt in report.misplaced {
+      every i in 0..@shipment().size {
+        not @shipment()[i].has(shirt.serial) or @labels()[i] == shirt.label
+      }
+    }
+}
+
+pub spec fn Delivery.has_shirt(self, serial: u64) -> Bool {
+  any carton in @shipment() { carton.has(serial) }
 }

@@ -1,10 +1,11 @@
-// The format as spec functions, which is what the claims mean by a code. Nothing here runs, and it
-// shares nothing with the code that it judges. codes.stet, runs.stet and interpolative.stet
-// describe each code in words.
+// The format as spec functions, which is what the claims mean by a code. Nothing here runs. All
+// that it shares with the code that it judges is `step_between`, which chooses a label's step.
+// codes.stet, runs.stet, interpolative.stet and label_codes.stet describe each code in words.
 
 import crc
 import sorted/numbers { sorted_copy }
 import ./counting { has_no_repeat, shirts_in }
+import ./numbering { step_between }
 
 pub spec fn binary(value: u64, width: Int) -> [Bool] {
   opaque
@@ -215,9 +216,67 @@ pub spec fn body_code(cartons: [List<u64>]) -> [Bool] {
   set_code(set_of(cartons)) + cartons_code(cartons, 0)
 }
 
+pub spec fn is_label(text: Str) -> Bool {
+  1 <= text.size <= 48 and every c in text.bytes { 32 <= c <= 126 }
+}
+
+pub spec fn are_different(labels: [Text]) -> Bool {
+  every j in 0..labels.size {
+    every i in 0..j { labels[i] != labels[j] }
+  }
+}
+
+// Whether each is a label, and none is there twice.
+pub spec fn are_labels(labels: [Text]) -> Bool {
+  (every label in labels { is_label(label) }) and are_different(labels)
+}
+
+// A label's characters from this one to the last.
+pub spec fn characters_code(label: [u8], from: Int) -> [Bool] {
+  decreases max(label.size - from, 0)
+
+  if 0 <= from < label.size {
+    bounded_code(label[from] - 32, 94) + characters_code(label, from + 1)
+  } else {
+    []
+  }
+}
+
+pub spec fn spelled_code(label: Str) -> [Bool] {
+  bounded_code(label.size - 1, 47) + characters_code(label.bytes, 0)
+}
+
+// The step that's written for a label, which is 0 if it's spelled out.
+pub spec fn step_for(previous: Str, label: Str) -> Int {
+  claim 0 <= result <= 31
+
+  if previous.size <= 48 { step_between(previous, label) else 0 } else { 0 }
+}
+
+pub spec fn step_code(step: Int) -> [Bool] {
+  if step == 1 { [true] } else { [false] + bounded_code(step, 31) }
+}
+
+pub spec fn label_code(previous: Str, label: Str) -> [Bool] {
+  step = step_for(previous, label)
+  if step == 0 { step_code(0) + spelled_code(label) } else { step_code(step) }
+}
+
+// The labels from this one to the last.
+pub spec fn labels_code(labels: [Text], from: Int) -> [Bool] {
+  decreases max(labels.size - from, 0)
+
+  if not (0 <= from < labels.size) { return [] }
+  label_code(if from == 0 { "" } else { labels[from - 1] }, labels[from])
+    + labels_code(labels, from + 1)
+}
+
 // All that's between the format byte and the padding.
-pub spec fn shipment_code(cartons: [List<u64>]) -> [Bool] {
-  open_code(cartons.size) + open_code(shirts_in(cartons).size) + body_code(cartons)
+pub spec fn shipment_code(labels: [Text], cartons: [List<u64>]) -> [Bool] {
+  open_code(cartons.size)
+    + open_code(shirts_in(cartons).size)
+    + labels_code(labels, 0)
+    + body_code(cartons)
 }
 
 pub spec fn bits_of(bytes: [u8]) -> [Bool] {
@@ -261,11 +320,16 @@ pub spec fn is_padding(stream: [Bool], from: Int) -> Bool {
   0 <= from <= stream.size < from + 8 and every at in from..stream.size { not stream[at] }
 }
 
+// Whether there's a label for each carton, or there are none.
+pub spec fn can_label(labels: [Text], cartons: [List<u64>]) -> Bool {
+  are_labels(labels) and (labels.size == 0 or labels.size == cartons.size)
+}
+
 // Whether these bytes are the list for this shipment.
-pub spec fn is_list_of(bytes: [u8], cartons: [List<u64>]) -> Bool {
+pub spec fn is_list_of(bytes: [u8], labels: [Text], cartons: [List<u64>]) -> Bool {
   end = bytes.size - 4
   end >= 1
-    and bytes[0] == 1
-    and ends_with(bits_of(bytes[1..end]), 0, shipment_code(cartons))
+    and bytes[0] == (if labels.size == 0 { 1 } else { 2 })
+    and ends_with(bits_of(bytes[1..end]), 0, shipment_code(labels, cartons))
     and bytes.le32(end) == crc.crc32(0, bytes[..end])
 }

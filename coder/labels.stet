@@ -3,12 +3,19 @@
 must only panic explicitly
 
 import ./duplicate { Duplicate }
+import ./format { are_different, are_labels, is_label }
 
 pub const max_label_size = 48
 
 pub type Labels {
   pub readonly all: List<Text> = [],  // In the cartons' order.
   positions: Map<Text, Size> = Map(),
+}
+  claim are_labels(@all) and is_index(@positions, @all)
+
+spec fn is_index(positions: Map<Text, Size>, all: [Text]) -> Bool {
+  (every i in 0..all.size { positions.get(all[i]) == i })
+    and every label, i in positions { i < all.size and all[i] == label }
 }
 
 // A carton's label and its position, which counts from 0.
@@ -36,7 +43,40 @@ pub Refusal is Shown {
 
 fn Place.name(self) -> Text { "\"{@label}\" (carton {@position})" }
 
+// Whether this is the one right refusal of cartons that have these labels and serial numbers.
+pub spec fn Refusal.describes(self, all: [Text], cartons: [List<u64>]) -> Bool {
+  match self {
+    :bad_label(_) | :label_on_two_cartons(_, _, _) => @describes_labels(all)
+    :in_two_cartons(serial, first, second) => are_labels(all)
+      and first.is_in(all)
+      and second.is_in(all)
+      and Duplicate.in_two_cartons(serial, first.position, second.position).describes(cartons)
+    :twice_in_one_carton(serial, only) => are_labels(all)
+      and only.is_in(all)
+      and Duplicate.twice_in_one_carton(serial, only.position).describes(cartons)
+  }
+}
+
+pub spec fn Refusal.describes_labels(self, all: [Text]) -> Bool {
+  match self {
+    :bad_label(position) => position < all.size
+      and every i in 0..=position { is_label(all[i]) == (i < position) }
+    :label_on_two_cartons(label, first, second) => (every other in all { is_label(other) })
+      and first < second < all.size
+      and all[first] == label
+      and all[second] == label
+      and are_different(all[..second])
+    :in_two_cartons(_, _, _) | :twice_in_one_carton(_, _) => false
+  }
+}
+
+pub spec fn Place.is_in(self, all: [Text]) -> Bool {
+  @position < all.size and all[@position] == @label
+}
+
 fn has_good_form(label: Str) -> Bool {
+  claim result == is_label(label)
+
   1 <= label.size <= max_label_size and label.bytes.all(c => c is ' '..='~')
 }
 
@@ -44,6 +84,11 @@ pub fn Labels.empty() -> Labels { Labels {} }
 
 // All labels come through here, whether they're a plant's or were read from a list.
 pub fn Labels.of(take all: List<Text>) -> Labels fails Refusal {
+  claim succeeds == are_labels(old all)
+  claim if succeeds { result.all == old all }
+  claim if fails refusal { refusal.describes_labels(old all) }
+  claim never panics
+
   if all.find_where(label => not has_good_form(label)) is some(position) {
     fail :bad_label(position)
   }
@@ -51,6 +96,8 @@ pub fn Labels.of(take all: List<Text>) -> Labels fails Refusal {
   var positions = Map<Text, Size>()
   positions.reserve(all.size)
   for position, label in all {
+    invariant is_index(positions, all[..position]) and are_different(all[..position])
+
     if positions.put(label, position) is some(first) {
       fail :label_on_two_cartons(label, first, position)
     }
@@ -61,12 +108,23 @@ pub fn Labels.of(take all: List<Text>) -> Labels fails Refusal {
 
 // The labels of a list that has none of its own, which are the positions in decimal.
 pub fn Labels.numbered(count: Size) -> Labels {
+  claim result.all.size == count
+    and every i in 0..count { result.all[i].bytes == signed_decimal(i) }
+  claim never panics
+
   Labels.of(List.filled_by(count, position => "{position}")) catch _ {
     panic("positions are short, and all different")
   }
 }
 
-pub fn Labels.position_of(self, label: Str) -> Size? { @positions.get(label) }
+pub fn Labels.position_of(self, label: Str) -> Size? {
+  claim match result {
+    some(position) => position < @all.size and @all[position] == label
+    none => every other in @all { other != label }
+  }
+
+  @positions.get(label)
+}
 
 pub fn Labels.place(self, position: Size) -> Place {
   require position < @all.size
@@ -76,6 +134,11 @@ pub fn Labels.place(self, position: Size) -> Place {
 
 // Adds the cartons' labels to a refusal that only has their positions.
 pub fn Labels.refusal_for(self, duplicate: Duplicate) -> Refusal {
+  require match duplicate {
+    :in_two_cartons(_, first, second) => first < second < @all.size
+    :twice_in_one_carton(_, carton) => carton < @all.size
+  }
+
   match duplicate {
     :in_two_cartons(serial, first, second) => :in_two_cartons(serial, @place(first), @place(second))
     :twice_in_one_carton(serial, carton) => :twice_in_one_carton(serial, @place(carton))

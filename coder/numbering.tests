@@ -6,6 +6,7 @@ test raised {
   "7 of 9/B", 20            => "7 of 29/B"
   "18446744073709551615", 1 => "18446744073709551616"
   "9".repeat(47), 2         => "1{1.zero_pad(47)}"
+  "9".repeat(48), 1         => none
   "CTN", 1                  => none
   "", 1                     => none
 }
