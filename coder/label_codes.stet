@@ -23,9 +23,6 @@ pub fn put(edit output: Writer, labelling: Labels) {
   claim output.written() == (old output).written() + labels_code(labelling.all, 0)
 
   for at, label in labelling.all {
-    invariant output.written() + labels_code(labelling.all, at)
-      == (old output).written() + labels_code(labelling.all, 0)
-
     put_label(edit output, label_before(labelling.all, at), label)
   }
 }
@@ -125,7 +122,6 @@ fn read_spelled(edit input: Reader) -> Text {
   size = Int(read_bounded(edit input, max_label_size - 1)) + 1
   var label = ""
   for at in 0..size {
-    invariant moves_on(old input, input) and label.size == at
     invariant every sent: Text {
       if is_label(sent) and is_next(old input, spelled_code(sent)) {
         sent.size == size

@@ -7,10 +7,7 @@ proof fn sizes_add_up(cartons: [List<u64>]) {
 
   claim cartons.sum(carton => carton.size) == shirts_in(cartons).size
 
-  if cartons.size > 0 {
-    sizes_add_up(cartons[..cartons.size - 1])
-    ranking.shirts_split(cartons, cartons.size - 1)
-  }
+  if cartons.size > 0 { sizes_add_up(cartons[..cartons.size - 1]) }
 }
 
 proof fn carton_is_new(cartons: [List<u64>], at: Int) {
@@ -20,7 +17,6 @@ proof fn carton_is_new(cartons: [List<u64>], at: Int) {
     every serial in cartons[i] { not cartons[at].has(serial) }
   }
 
-  ranking.shirts_split(cartons, at)
   ranking.parts_have_no_repeat(shirts_in(cartons[..at]), shirts_in(cartons[at..]))
 }
 
@@ -29,10 +25,6 @@ proof fn reports_any_difference(delivery: Delivery, report: Report, listed: [u64
   require every serial in listed { delivery.has_shirt(serial) }
 
   claim report.is_empty() == have_same_tags(listed, scans)
-
-  if report.missing.size > 0 {
-    prove listed.has(report.missing[0]) and not scans.has(report.missing[0])
-  }
 
   if report.unknown.size > 0 { prove report.unknown.has(report.unknown[0]) }
   if report.misplaced.size > 0 {
