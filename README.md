@@ -1,5 +1,5 @@
 # cartons
-A Stet package that compresses the serial numbers of the garments in each carton of a shipment. A made-up plant's million shirts, with rejects and strays from rework, take 52 KB, or 0.42 bits each.
+A Stet package that compresses the serial numbers of the garments in each carton of a shipment, and lets a buyer receive the cartons by their labels. A made-up plant's million shirts, with rejects and strays from rework, take 52 KB, or 0.42 bits each.
 
 Add it to your program with `stet add PATH/TO/THIS/FOLDER plant/cartons`.
 
@@ -17,24 +17,73 @@ That prints:
     Carton 0 has [1000, 1002, 1004].
     Carton 1 has [1001, 1005, 1006].
 
-A serial number is any u64. A carton's numbers may be given in any order, and come back ascending. A carton is named by its position, counting from 0. demo/main.stet is a longer example, which `stet build demo/main.stet -o tmp/demo` builds.
+A serial number is any u64. A carton's numbers may be given in any order, and come back ascending. A carton's position counts from 0. demo/main.stet is a longer example, which `stet build demo/main.stet -o tmp/demo` builds.
 
 | Call | Fails with | When |
 |-|-|-|
 | `encode(cartons)` | `:in_two_cartons(serial, first, second)` | Two cartons list the same number. |
 | | `:twice_in_one_carton(serial, carton)` | One carton lists a number twice. |
-| `decode(bytes, max_shirts)` | `:damaged` | The checksum doesn't match. |
+| `encode_labelled(cartons)` | `:bad_label(position)` | A label isn't 1 to 48 characters from space to tilde. |
+| | `:label_on_two_cartons(label, first, second)` | Every label is good, but one is repeated. |
+| | `:in_two_cartons` or `:twice_in_one_carton` | As for `encode`, if the labels are all good and different. Each carton is named by a `Place`, which has its `label` and `position`. |
+| `decode(bytes, max_shirts)` or `open(bytes, max_shirts)` | `:damaged` | The checksum doesn't match. |
 | | `:unknown_format(byte)` | The list is in a format that this version doesn't know. |
-| | `:malformed` | The checksum matches, but the contents aren't a shipment. |
+| | `:malformed` | The checksum matches, but the contents aren't a shipment, or have a bad or repeated label. |
 | | `:too_many_shirts(shirts, max_shirts)` | The list has more shirts than you allowed. |
 | | `:too_many_cartons(cartons, max_shirts)` | The list has more cartons than that, which takes some empty ones. |
 
 **Pass `max_shirts` unless you trust the sender.** There's no limit without it, and a few bytes can describe more shirts than fit in memory. It limits the number of cartons too, since even an empty one takes memory. The checksum catches accidents, and not forgery.
 
+## Labels and receiving
+A plant can put a label on every carton. A buyer opens the list once, and then asks it questions. This is demo/dock.stet, which `stet run demo/dock.stet` runs:
+
+    import plant/cartons { Carton }
+
+    fn main() {
+      bytes = cartons.encode_labelled([
+        Carton { label: "CTN-0099", serials: [1004, 1000, 1002] },
+        Carton { label: "CTN-0100", serials: [1005, 1006, 1001] },
+      ])
+
+      delivery = cartons.open(bytes, max_shirts: 5_000_000)
+      Console.print("The labels are {delivery.labels().join(" and ")}.")
+      if delivery.find_carton("CTN-0100") is some(carton) {
+        Console.print("CTN-0100 is carton {carton.position}, and has {carton.serials}.")
+      }
+
+      if delivery.find_shirt(1002) is some(place) { Console.print("Shirt 1002 is in {place.label}.") }
+
+      report = delivery.check("CTN-0099", [1002, 1006, 1000, 1002, 77])
+      Console.print("CTN-0099 is missing {report.missing}, and has the unknown tags {report.unknown}.")
+      for shirt in report.misplaced {
+        Console.print("Shirt {shirt.serial} belongs in {shirt.label}.")
+      }
+    }
+
+That prints:
+
+    The labels are CTN-0099 and CTN-0100.
+    CTN-0100 is carton 1, and has [1001, 1005, 1006].
+    Shirt 1002 is in CTN-0099.
+    CTN-0099 is missing [1004], and has the unknown tags [77].
+    Shirt 1006 belongs in CTN-0100.
+
+| Question | Answer |
+|-|-|
+| `labels()` | The labels, in the cartons' order. |
+| `find_carton(label)` | The carton's `position` and its `serials`, ascending, or none. |
+| `find_shirt(serial)` | Its carton's `label` and `position`, or none. |
+| `check(label, scans)` | Three ascending lists: `missing`, `misplaced` (each with its `serial`, and the `label` that it's listed under) and `unknown`. `is_empty()` says whether all three are empty. It fails with `UnknownLabel { label }` if there's no such carton. |
+
+Scans may be in any order, and a tag that's read twice counts once. Labels come back exactly as they were given, and are compared exactly.
+
+A list from `encode` can be opened too, and each carton's label is then its position in decimal. `decode` reads a labelled list, and leaves out the labels. Versions of the package from before labels refuse a labelled list as `:unknown_format(2)`.
+
 ## How it works
 1. The set of all the shipment's numbers is coded by placing its middle number within known bounds, and then each half in the same way. An unbroken bundle takes no bits.
 2. A shirt can be packed only once, so each carton is coded by its shirts' ranks among those still unassigned. A counting tree turns shirts into ranks and back.
 3. Each carton's ranks use the smaller of run coding and interpolative coding. A carton that has the lowest numbers still unassigned, and is as full as the one before, takes at most four bits. It takes a few more while a lower shirt is away in rework.
+4. A label that's the one before with its final number raised by one takes a bit, and one that's raised by 2 to 31 takes six. Any other is spelled out, at about seven bits a character. So 14,000 order numbers add about 1,750 bytes, and as many shipping codes add about 10,500.
 
 The top of cartons.stet describes the format, and coder/format.stet defines it for the proofs.
 
@@ -56,29 +105,51 @@ These are the sizes and rough times for a million shirts on four cores, which te
 
 On one core, as in a server's request, most take about twice as long. The script fails if a round trip takes about twice what one core needs, measured against a fixed job in the same run. bench/main.stet is the load that the package was tuned on. `stet build bench/main.stet -o tmp/bench` builds it, and its 180 round trips take about a second.
 
+`open` builds hash tables of the labels and the shirts, so no question searches the shipment. test/receiving.stet prints these rough times for a million labelled shirts, and fails if any is over five seconds:
+
+| Shipment | Encode | Open | Find every shirt | Check every carton |
+|-|-:|-:|-:|-:|
+| One line's, with 72 to a carton and shipping codes | 15 ms | 60 ms | 180 ms | 80 ms |
+| One shirt to a carton, with 48-digit labels in no order | 500 ms | 750 ms | 300 ms | 600 ms |
+
+Opening takes about 50 bytes of memory a shirt, and up to 200 more a carton, so allow for that in `max_shirts`.
+
 ## What's proved, and what isn't
-The claims are at the top of `encode` and `decode`, and in proved.stet. They're about the tuned code itself, with its vector passes, its trees and its work side by side. coder/proofs/ has most of the lemmas.
+The claims are at the top of the calls in cartons.stet and the questions in coder/delivery.stet, and in proved.stet. They're about the tuned code itself, with its vector passes, its trees and its work side by side. coder/proofs/ has most of the lemmas.
 
 Proved, whenever `encode` returns or refuses:
 - **Each carton decodes to exactly its own numbers,** ascending, and the cartons keep their order, as long as `max_shirts` allows the shipment.
 - **A shipment is refused just when it lists a number twice,** however far apart the two are. The refusal is about the lowest such number. It names the first two cartons that list it, or else the one carton, which does list it twice.
 - **Each carton uses the smaller of run coding and interpolative coding,** and run coding in a tie. The bytes are those that coder/format.stet defines. Each run in that coding is consecutive, and as long as it can be.
 
-Proved of `decode`, for any bytes, even forged ones:
-- It ends, and doesn't panic.
-- It never puts a shirt in two cartons, or twice in one, and never returns more than `max_shirts` shirts or cartons. It checks both counts before it decodes either.
+Proved, whenever `encode_labelled` returns or refuses:
+- **A label gives exactly the shirts that were packed under it, and a shirt gives exactly the label that it was packed under,** as long as `max_shirts` allows the shipment. The labels come back exactly and in order, and no other label or shirt is found.
+- **A shipment is refused just when a label is bad or repeated, or it lists a number twice.** The refusal is for the first of those, and names the right cartons.
+- Its cartons use the smaller coding too.
+
+Proved of `decode` and `open`, for any bytes, even forged ones:
+- They end, and don't panic.
+- They accept the same lists, and find the same cartons.
+- They never put a shirt in two cartons, or twice in one, and never return more than `max_shirts` shirts or cartons. They check both counts before they decode either, and read no more labels than that.
+- No list opens with a bad label, or with one label on two cartons.
+
+Proved of any list that has been opened:
+- **A check reports nothing just when the scanned tags are exactly the carton's.** Its three lists have just the tags that they should, and each misplaced one has the right label. It's refused just when no carton has the label.
+- Finding a carton or a shirt gives what the list has. Neither that nor a check panics, and none can change the opened list.
 
 Where the proofs stop:
-- They assume that memory doesn't run out, so you still need `max_shirts`. They also leave out running out of stack, in a recursion down a tree that's proved to have at most 16 levels.
+- They assume that memory doesn't run out, so you still need `max_shirts`. That includes the room in a hash table, so `open` can't hold 2^32 shirts or cartons, which would take some 200 GB. They also leave out running out of stack, in a recursion down a tree that's proved to have at most 16 levels.
 - They say nothing of how long a call takes.
 - They take on trust the claims of Stet's own libraries, and that work on several cores gives what it would in turn.
-- That `encode` doesn't panic isn't proved. The loops that sort, rank and write the shirts are proved to end.
+- That `encode` and `encode_labelled` don't panic isn't proved. The loops that sort, rank and write the shirts are proved to end.
 
 Only tested:
-- That `encode` doesn't panic, and that coder/format.stet is the format that the comments describe. The bytes are compared with those of a plain encoder that shares no code with the package, on every packing of six shirts in three cartons, on generated shipments and on made-up plants. The million-shirt shipments above are run on several cores, and have to read back, with the checksums that the package's first version wrote.
-- Which lists `decode` refuses, and with which reason. A list with a flipped bit or a missing end is refused. Forged lists are read or refused just as a plain decoder does, and test/forged.stet tries ones that are long enough for the decoder's stages to run side by side.
-- The speed.
+- That neither encoder panics, and that coder/format.stet is the format that the comments describe. The bytes are compared with those of a plain encoder that shares no code with the package, on every packing of six shirts in three cartons, on generated shipments and on made-up plants. The million-shirt shipments above are run on several cores, and have to read back, with the checksums that the package's first version wrote.
+- Which lists `decode` and `open` refuse, and with which reason. A list with a flipped bit or a missing end is refused. Forged lists are read or refused just as a plain decoder does, and test/forged.stet tries ones that are long enough for the decoder's stages to run side by side.
+- That a forged list's cartons are in ascending order, and so the tags that a check finds missing.
+- How many bytes labels add. The proofs show that a label's step leads back to it, but not that a step is found when there is one. The plain encoder has labels too.
+- The speed. Memory was measured by hand.
 
-Checked at run time: `encode` never assigns a shirt twice, a carton's ranks ascend and stay below the number of shirts that are left, and none of its indexes or sums goes out of range. A failed check would be a bug, and would panic.
+Checked at run time: `encode` never assigns a shirt twice, a carton's ranks ascend and stay below the number of shirts that are left, and none of its indexes or sums goes out of range. The same goes for `encode_labelled`. A failed check would be a bug, and would panic.
 
-`stet add` counts some guards and loops as unproved, since it doesn't look at the claims. All those loops are proved to end, and no guard can fail in `decode`. After a change to the proofs, run slow/importer.sh, which checks that a program with claims of its own can still import the package.
+`stet add` counts some guards and loops as unproved, since it doesn't look at the claims. All those loops are proved to end, and no guard can fail in `decode`, `open` or a question. After a change to the proofs, run slow/importer.sh, which checks that a program with claims of its own can still import the package.
