@@ -31,9 +31,8 @@ test "a label that's read twice is refused, however each was written" {
 }
 
 test "a step can't make a label too long" {
-  longest = written((edit output) => put_label(edit output, "", "9".repeat(48)))
-  expect read_from(longest + "1", 2) fails Malformed {}
-
-  shorter = written((edit output) => put_label(edit output, "", "9".repeat(47)))
-  expect read_from(shorter + "1", 2)[1] == "1" + "0".repeat(47)
+  (longest, shorter) = (Labels.of(["9".repeat(48)]), Labels.of(["9".repeat(47)]))
+  expect read_from(written((edit output) => put(edit output, longest)) + "1", 2) fails Malformed {}
+  expect read_from(written((edit output) => put(edit output, shorter)) + "1", 2)[1]
+    == "1" + "0".repeat(47)
 }
