@@ -1,7 +1,7 @@
 # Notes
 
 ## Open questions about the spec
-None.
+1. What should a typed label find if several of a list's labels differ from it only in case? The ticket doesn't say, and plants may already have sent both "Box-a" and "BOX-A". Each is still found by its exact spelling (rule 7). Any other spelling, such as "box-a", finds no carton, and its check is refused, since a guess could check the wrong carton. So the receiver can't tell that from a stray, which would take a new kind of refusal.
 
 ## Rules that must always hold
 1. Each carton decodes to exactly its own serial numbers, and the cartons keep their order.
@@ -15,10 +15,13 @@ None.
 9. `decode` accepts a list just when `open` does.
 10. A shipment without labels is coded to the same bytes as before there were labels.
 11. With 1,000 cartons or more, labels that differ only in a final number add at most 4 bits a carton if it rises by one, and at most 2 bytes if it rises by 1 to 20.
+12. A check by a typed label reports just what a check by that carton's printed label does.
+13. Every label in an answer is spelled as the plant gave it.
 
 ## Other rules
 - A carton may be empty, and so may a shipment.
-- A label is 1 to 48 characters from space to tilde. It comes back exactly as given, and is compared exactly.
+- A label is 1 to 48 characters from space to tilde. Two labels that differ only in case are different, so a shipment may have both.
+- Finding or checking a carton takes its label in any case of A to Z, and forgives nothing else. A refused check names the label as it was typed.
 - A labelled shipment is refused for its first bad label, or else for the earliest carton that repeats a label, or else for a repeated number.
 - If several numbers are repeated, the refusal is about the lowest. It names the first two cartons that list that number, or the one carton if no other does.
 - A label's final number is its last run of digits, however long, even if other characters follow it.
