@@ -6,16 +6,17 @@ must only panic explicitly
 import ./counting { has_no_repeat, shirts_in }
 import ./format { are_labels, is_ascending }
 import ./labels { Labels, Place }
+import ./matching { Matcher, names }
 import ./ranking
 
 part proofs/delivery
 
 pub type Delivery {
-  labelling: Labels,
+  matcher: Matcher,
   cartons: List<List<u64>>,
   positions: Map<u64, Size>,  // Which carton each shirt is in.
 }
-  claim @labelling.all.size == @cartons.size and is_index(@positions, @cartons)
+  claim @matcher.labelling.all.size == @cartons.size and is_index(@positions, @cartons)
 
 spec fn is_index(positions: Map<u64, Size>, cartons: [List<u64>]) -> Bool {
   (every i in 0..cartons.size {
@@ -49,30 +50,31 @@ pub fn index(take labelling: Labels, take cartons: List<List<u64>>) -> Delivery 
     }
   }
 
-  Delivery { labelling, cartons, positions }
+  Delivery { matcher: Matcher.of(labelling), cartons, positions }
 }
 
 // Returns the labels, in the cartons' order.
 pub fn Delivery.labels(self) -> [Text] {
   claim are_labels(result) and result.size == @shipment().size
 
-  @labelling.all
+  @matcher.labelling.all
 }
 
-// Returns none if no carton has this label.
+// The label's letters may be in any case. Returns none if no carton has it, or if several do and
+// none is spelled exactly so.
 pub fn Delivery.find_carton(self, label: Str) -> Contents? {
   from self
 
-  claim (result is not none) == any other in @labels() { other == label }
+  claim (result is not none) == any i in 0..@labels().size { names(label, @labels(), i) }
   claim every i in 0..@labels().size {
-    if @labels()[i] == label {
+    if names(label, @labels(), i) {
       result is some(found) and found.position == i and found.serials == @shipment()[i]
     }
   }
 
   claim never panics
 
-  position = try @labelling.position_of(label)
+  position = try @matcher.position_of(label)
   Contents { position, serials: @cartons[position] }
 }
 
@@ -87,7 +89,7 @@ pub fn Delivery.find_shirt(self, serial: u64) -> Place? {
 
   claim never panics
 
-  @labelling.place(try @positions.get(serial))
+  @matcher.labelling.place(try @positions.get(serial))
 }
 
 // How a carton's scans differ from the list. All three are in ascending order of serial number.
@@ -111,7 +113,7 @@ pub UnknownLabel is Shown {
 }
 
 // Compares the tags that were scanned in a carton with the list. They may be in any order, and a
-// tag that was read twice counts once.
+// tag that was read twice counts once. The carton is the one that `find_carton` finds.
 pub fn Delivery.check(self, label: Str, scans: [u64]) -> Report fails UnknownLabel {
   claim succeeds == (@find_carton(label) is not none)
   claim if fails refusal { refusal.label == label }
@@ -141,7 +143,7 @@ pub fn Delivery.check(self, label: Str, scans: [u64]) -> Report fails UnknownLab
     missing: carton.serials.filter(serial => not scanned.has(serial)),
     misplaced: strays.map(serial => Misplaced {
       serial,
-      label: @labelling.all[@positions[serial]],
+      label: @matcher.labelling.all[@positions[serial]],
     }),
     unknown: tags.filter(tag => not @positions.has(tag)),
   }

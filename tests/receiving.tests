@@ -16,7 +16,7 @@ test "a buyer finds a carton by its label, and a shirt by its number" {
   expect delivery.labels() == ["CTN-0099", "CTN-0100", "CTN 7"]
   expect delivery.find_carton("CTN-0100") == Contents { position: 1, serials: [1001, 1005, 1006] }
   expect delivery.find_carton("CTN 7") == Contents { position: 2, serials: [] }
-  for label in ["CTN-100", "1", "ctn 7", "CTN 7 "] { expect delivery.find_carton(label) is none }
+  for label in ["CTN-100", "1", "CTN 7 "] { expect delivery.find_carton(label) is none }
 
   expect delivery.find_shirt(1001) == Place { label: "CTN-0100", position: 1 }
   for serial in [999, 1003, 1007] { expect delivery.find_shirt(u64(serial)) is none }
@@ -157,4 +157,61 @@ test "a check sorts every set of scans into missing, misplaced and unknown" {
 test "a check of an unknown label is refused, and names it" {
   expect open(encode([[1]])).check("00", [1]) fails UnknownLabel { label: "00" }
   expect "{UnknownLabel { label: "CTN 7" }}" == "no carton has the label \"CTN 7\""
+}
+
+test "a carton is found by its label in any case, and the labels stay as they were" {
+  delivery = open(encode_labelled(sample))
+  for typed in ["ctn-0100", "Ctn-0100", "CTN-0100"] {
+    expect delivery.find_carton(typed) == Contents { position: 1, serials: [1001, 1005, 1006] }
+  }
+
+  expect delivery.find_carton("ctn 7") == Contents { position: 2, serials: [] }
+  expect delivery.labels() == ["CTN-0099", "CTN-0100", "CTN 7"]
+}
+
+test "a carton is checked by its label in any case, and the report has the plant's spelling" {
+  delivery = open(encode_labelled(sample))
+  expect delivery.check("ctn-0099", [1002, 1006, 1000, 77]) == Report {
+    missing: [1004],
+    misplaced: [Misplaced { serial: 1006, label: "CTN-0100" }],
+    unknown: [77],
+  }
+
+  expect delivery.check("cTN-0099", [1004, 1000, 1002]) == Report {}
+}
+
+test "nothing but case is forgiven, and a refusal names the label as it was typed" {
+  delivery = open(encode_labelled(sample))
+  for typed in ["ctn-100", "ctn0100", "ctn-010", "ctn-0100 ", ""] {
+    expect delivery.find_carton(typed) is none
+  }
+
+  expect delivery.check("ctn-0101", []) fails UnknownLabel { label: "ctn-0101" }
+}
+
+test "only the letters A to Z have a case" {
+  delivery = open(encode_labelled(labelled([("po7/az", [1]), ("Box[2]", [2]), ("K@3", [3])])))
+  for position, typed in ["PO7/AZ", "bOX[2]", "k@3"] {
+    expect delivery.find_carton(typed) == Contents { position, serials: [u64(position + 1)] }
+  }
+
+  // The last starts with the Kelvin sign, whose small letter in Unicode is k.
+  for typed in ["box\{2}", "k`3", "\u{212A}@3"] { expect delivery.find_carton(typed) is none }
+
+  expect delivery.find_shirt(2) == Place { label: "Box[2]", position: 1 }
+  expect delivery.check("BOX[2]", [2, 1])
+    == Report { misplaced: [Misplaced { serial: 1, label: "po7/az" }] }
+}
+
+test "labels that differ only in case are each found by their own spelling, and by no other" {
+  shipment = labelled([("Box-a", [1]), ("BOX-A", [2]), ("box-b", [3])])
+  delivery = open(encode_labelled(shipment))
+  expect delivery.find_carton("Box-a") == Contents { position: 0, serials: [1] }
+  expect delivery.find_carton("BOX-A") == Contents { position: 1, serials: [2] }
+  expect delivery.check("BOX-A", [1, 2])
+    == Report { misplaced: [Misplaced { serial: 1, label: "Box-a" }] }
+
+  expect delivery.find_carton("box-a") is none
+  expect delivery.check("box-a", [1]) fails UnknownLabel { label: "box-a" }
+  expect delivery.find_carton("BOX-B") == Contents { position: 2, serials: [3] }
 }
