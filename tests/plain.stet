@@ -254,3 +254,21 @@ pub fn plain_read(
 
   (labels, shipment)
 }
+
+fn plain_capitals(text: Str) -> List<u8> {
+  text.bytes.map(c => match "abcdefghijklmnopqrstuvwxyz".find(c) {
+    some(at) => "ABCDEFGHIJKLMNOPQRSTUVWXYZ"[at]
+    none => c
+  })
+}
+
+// The position of the carton that a typed label is for.
+pub fn plain_find(labels: [Text], typed: Str) -> Int? {
+  var alike = List<Int>()
+  for position, label in labels {
+    if label == typed { return position }
+    if plain_capitals(label) == plain_capitals(typed) { alike.push(position) }
+  }
+
+  if alike.size == 1 { alike[0] } else { none }
+}

@@ -82,10 +82,24 @@ fn expect_answers(delivery: cartons.Delivery, labels: [Text], shipment: [List<u6
     serials = shipment[position].sorted()
     expect delivery.find_carton(label) == cartons.Contents { position, serials }
     expect delivery.check(label, shipment[position]).is_empty()
+    expect_typed_as_plain(delivery, label.lower_ascii())
+    expect_typed_as_plain(delivery, label.upper_ascii())
     for serial in serials {
       expect delivery.find_shirt(serial) == cartons.Place { label, position }
     }
   }
+}
+
+fn expect_typed_as_plain(delivery: cartons.Delivery, typed: Str) {
+  scans: List<u64> = [0, 1, 99]
+  position = plain_find(delivery.labels(), typed) else {
+    expect delivery.find_carton(typed) is none
+    expect delivery.check(typed, scans) fails cartons.UnknownLabel { label: typed }
+    return
+  }
+
+  expect delivery.find_carton(typed)?.position == position
+  expect delivery.check(typed, scans) == delivery.check(delivery.labels()[position], scans)
 }
 
 // The labels may be bad, or repeated. The shipment repeats no number.
@@ -213,4 +227,33 @@ test "a flood of labels, which take a bit each, is refused for the limit before 
   flood = plain_encode(List.filled(2000, List<u64>()), labels)
   expect cartons.open(flood, max_shirts: 1999) fails :too_many_cartons(2000, 1999)
   expect cartons.open(flood, max_shirts: 2000) fails :malformed
+}
+
+// Each carton has one shirt, whose number is its position.
+fn opened_with(labels: [Text]) -> cartons.Delivery {
+  cartons.open(plain_encode(List.filled_by(labels.size, i => [u64(i)]), labels))
+}
+
+test "every character is typed for every other" {
+  for printed in 32..=126 {
+    delivery = opened_with(["x{Char(u8(printed))}"])
+    for typed in 0..256 { expect_typed_as_plain(delivery, "X{Char(u8(typed))}") }
+  }
+}
+
+test "every spelling is typed for every three labels, which may differ only in case" {
+  spellings: List<Text> = ["ab", "aB", "Ab", "AB", "a", "A", "a1", "A1", "1"]
+  for first in spellings {
+    for second in spellings {
+      for third in spellings {
+        if first == second or first == third or second == third { continue }
+        delivery = opened_with([first, second, third])
+        for typed in spellings { expect_typed_as_plain(delivery, typed) }
+      }
+    }
+  }
+}
+
+test "any text is typed for a label" (typed: Text) {
+  expect_typed_as_plain(opened_with(["a", "B", "0", " ", "ss", "i", "K"]), typed)
 }
