@@ -88,6 +88,59 @@ fn in_cartons(serials: [u64], carton_size: Size) -> List<List<u64>> {
   serials.chunks(carton_size).map(carton => copy carton)
 }
 
+// Each carton has one shirt, from 1 up, and they're looked for in random order.
+fn measure_typed(shape: Str, label_for: fn(Size) -> Text, typed_for: fn(Str) -> Text) -> Delivery {
+  shipment = List.filled_by(shirts, i => Carton { label: label_for(i), serials: [u64(i + 1)] })
+  bytes = cartons.encode_labelled(shipment)
+  var wanted = List.filled_by(shirts, i => (typed_for(shipment[i].label), i)), rng = random.new(1)
+  rng.shuffle(edit wanted)
+
+  var delivery = cartons.open(cartons.encode([]))
+  times = [
+    timed(shape, "open", () => {
+      delivery = cartons.open(bytes, max_shirts: shirts)
+      delivery.labels().size == shirts
+    }),
+    timed(
+      shape,
+      "find cartons",
+      () => wanted.all(
+        ((typed, position)) => delivery.find_carton(typed)
+          == Contents { position, serials: [u64(position + 1)] }
+      ),
+    ),
+  ]
+
+  Console.print("{shape}: {times.join(", ")}")
+  delivery
+}
+
+// One word, with a capital for each bit that's set in the position.
+fn spelling(position: Size) -> Text {
+  var word = ""
+  for bit in 0..20 {
+    word.push(if (position >> bit) & 1 == 1 { 'X' } else { 'x' })
+  }
+
+  word
+}
+
+fn measure_typing() {
+  shape = "order numbers typed in small letters"
+  orders = measure_typed(shape, i => "PO4471-{(i + 1).zero_pad(7)}", label => label.lower_ascii())
+  if orders.find_carton("po4471-1000000") != Contents { position: 999_999, serials: [1_000_000] }
+      or orders.find_carton("po4471-0000000") is not none {
+    fail Failed { shape, reason: "an end of the range gave a wrong answer" }
+  }
+
+  _ = measure_typed(
+    "48 characters with small letters, typed in capitals",
+    i => "box-{i.zero_pad(44)}",
+    label => label.upper_ascii(),
+  )
+  _ = measure_typed("labels that differ only in case", i => spelling(i), label => label)
+}
+
 fn main() {
   shipment = Plant {}.ship(shirts, 1)
   measure("a plant's shipment", shipment, i => shipping_code(i))
@@ -104,4 +157,6 @@ fn main() {
   // These differ only in their high bits, which a weak hash would put in one bucket.
   spaced = serials.map(serial => serial << 37)
   measure("numbers far apart", in_cartons(spaced, 72), i => shipping_code(i))
+
+  measure_typing()
 }
