@@ -5,6 +5,7 @@ import ./cartons {
 }
 import ./coder/counting { is_within }
 import ./coder/format { is_ascending, is_list_of, is_tidy, sorted_each }
+import ./coder/matching { are_alike }
 import ./coder/ranking
 
 // Each carton decodes to exactly its own serial numbers, ascending, and the cartons keep their
@@ -91,5 +92,31 @@ pub proof fn opening_is_decoding(bytes: [u8], max_shirts: Size) {
   claim if decode(bytes, max_shirts) returns found { open(bytes, max_shirts).shipment() == found }
   claim if open(bytes, max_shirts) returns delivery {
     decode(bytes, max_shirts) == delivery.shipment()
+  }
+}
+
+// A label finds its carton in any case, unless another carton's is like it. What's found never has
+// a label that differs in more than case, and is never a guess between two cartons.
+pub proof fn only_case_is_forgiven(delivery: Delivery, typed: Str) {
+  spec all = delivery.labels()
+
+  claim every i in 0..all.size {
+    if are_alike(all[i], typed)
+        and every j in 0..all.size { j == i or not are_alike(all[j], all[i]) } {
+      delivery.find_carton(typed) is some(found) and found.position == i
+    }
+  }
+
+  claim if delivery.find_carton(typed) is some(found) {
+    are_alike(all[found.position], typed)
+      and (all[found.position] == typed
+        or every j in 0..all.size { j == found.position or not are_alike(all[j], typed) })
+  }
+}
+
+// A check by a typed label reports just what a check by that carton's printed label does.
+pub proof fn typed_check_is_printed_check(delivery: Delivery, typed: Str, scans: [u64]) {
+  claim if delivery.find_carton(typed) is some(found) {
+    delivery.check(typed, scans) == delivery.check(delivery.labels()[found.position], scans)
   }
 }

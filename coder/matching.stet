@@ -5,6 +5,8 @@ must only panic explicitly
 
 import ./labels { Labels }
 
+part proofs/matching
+
 // Whether two texts are the same but for the case of the letters A to Z.
 pub spec fn are_alike(a: Str, b: Str) -> Bool {
   a.size == b.size and every i in 0..a.size { is_alike(a[i], b[i]) }
@@ -26,6 +28,34 @@ type Holders = one(position: Size) | several
 // A label that has no small letter is left out, since Labels already finds it by its capitals. So
 // most lists need no second table.
 pub type Matcher { pub readonly labelling: Labels, by_capitals: Map<Text, Holders> }
+  claim is_index(@by_capitals, @labelling.all, @labelling.all.size)
+
+// Whether the table is right for the first `done` labels.
+spec fn is_index(by_capitals: Map<Text, Holders>, all: [Text], done: Int) -> Bool {
+  0 <= done <= all.size
+    and (every i in 0..done {
+      not has_small_letter(all[i]) or by_capitals.has(all[i].upper_ascii())
+    })
+    and every capitals, holders in by_capitals { are_holders(holders, capitals, all, done) }
+}
+
+spec fn are_holders(holders: Holders, capitals: Str, all: [Text], done: Int) -> Bool {
+  match holders {
+    :one(position) => position < done
+      and position < all.size
+      and all[position].upper_ascii() == capitals
+      and every i in 0..all.size {
+        i == position
+          or all[i].upper_ascii() != capitals
+          or (i >= done and has_small_letter(all[i]))
+      }
+    :several => any i in 0..all.size {
+      any j in 0..all.size {
+        i != j and all[i].upper_ascii() == capitals and all[j].upper_ascii() == capitals
+      }
+    }
+  }
+}
 
 pub fn Matcher.of(take labelling: Labels) -> Matcher {
   claim result.labelling.all == old labelling.all
@@ -34,6 +64,15 @@ pub fn Matcher.of(take labelling: Labels) -> Matcher {
   var by_capitals = Map<Text, Holders>()
   by_capitals.reserve(labelling.all.count(label => has_small_letter(label)))
   for position, label in labelling.all {
+    invariant is_index(by_capitals, labelling.all, position)
+
+    prove every other in labelling.all {
+      has_small_letter(other) == (other.upper_ascii() != other)
+    } by {
+      capitals_stay(other)
+    }
+
+    proof capitals_stay(label)
     if has_small_letter(label) {
       capitals = label.upper_ascii()
       is_shared = by_capitals.has(capitals) or labelling.position_of(capitals) is not none
@@ -56,6 +95,19 @@ pub fn Matcher.position_of(self, typed: Str) -> Size? {
 
   if @labelling.position_of(typed) is some(position) { return position }
   capitals = typed.upper_ascii()
+  proof capitals_stay(typed)
+  prove every label in @labelling.all {
+    has_small_letter(label) == (label.upper_ascii() != label)
+  } by {
+    capitals_stay(label)
+  }
+
+  prove every label in @labelling.all {
+    are_alike(label, typed) == (label.upper_ascii() == capitals)
+  } by {
+    alike_by_capitals(label, typed)
+  }
+
   match @by_capitals.get(capitals) {
     none => @labelling.position_of(capitals)
     some(:one(position)) => position
