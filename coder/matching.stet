@@ -5,8 +5,6 @@ must only panic explicitly
 
 import ./labels { Labels }
 
-part proofs/matching
-
 // Whether two texts are the same but for the case of the letters A to Z.
 pub spec fn are_alike(a: Str, b: Str) -> Bool {
   a.size == b.size and every i in 0..a.size { is_alike(a[i], b[i]) }
@@ -66,12 +64,6 @@ pub fn Matcher.of(take labelling: Labels) -> Matcher {
   for position, label in labelling.all {
     invariant is_index(by_capitals, labelling.all, position)
 
-    prove every other in labelling.all {
-      has_small_letter(other) == (other.upper_ascii() != other)
-    } by {
-      capitals_stay(other)
-    }
-
     proof capitals_stay(label)
     if has_small_letter(label) {
       capitals = label.upper_ascii()
@@ -85,6 +77,13 @@ pub fn Matcher.of(take labelling: Labels) -> Matcher {
 
 fn has_small_letter(label: Str) -> Bool { label.bytes.any(c => c is 'a'..='z') }
 
+// Why a label that's left out of the table is its own capitals.
+proof fn capitals_stay(text: Str) {
+  claim has_small_letter(text) == (text.upper_ascii() != text)
+  claim not has_small_letter(text.upper_ascii())
+  claim text.upper_ascii().upper_ascii() == text.upper_ascii()
+}
+
 pub fn Matcher.position_of(self, typed: Str) -> Size? {
   claim if result is some(position) { names(typed, @labelling.all, position) }
   claim every i in 0..@labelling.all.size {
@@ -95,17 +94,10 @@ pub fn Matcher.position_of(self, typed: Str) -> Size? {
 
   if @labelling.position_of(typed) is some(position) { return position }
   capitals = typed.upper_ascii()
-  proof capitals_stay(typed)
-  prove every label in @labelling.all {
-    has_small_letter(label) == (label.upper_ascii() != label)
-  } by {
-    capitals_stay(label)
-  }
 
+  // Comparing capitals forgives case, and nothing else.
   prove every label in @labelling.all {
     are_alike(label, typed) == (label.upper_ascii() == capitals)
-  } by {
-    alike_by_capitals(label, typed)
   }
 
   match @by_capitals.get(capitals) {
