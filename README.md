@@ -73,9 +73,14 @@ That prints:
 | `labels()` | The labels, in the cartons' order. |
 | `find_carton(label)` | The carton's `position` and its `serials`, ascending, or none. |
 | `find_shirt(serial)` | Its carton's `label` and `position`, or none. |
-| `check(label, scans)` | Three ascending lists: `missing`, `misplaced` (each with its `serial`, and the `label` that it's listed under) and `unknown`. `is_empty()` says whether all three are empty. It fails with `UnknownLabel { label }` if there's no such carton. |
+| `check(label, scans)` | Three ascending lists: `missing`, `misplaced` (each with its `serial`, and the `label` that it's listed under) and `unknown`. `is_empty()` says whether all three are empty. It fails with `UnknownLabel { label }` if it finds no carton, and that's the label as it was typed. |
 
-Scans may be in any order, and a tag that's read twice counts once. Labels come back exactly as they were given, and are compared exactly.
+Scans may be in any order, and a tag that's read twice counts once.
+
+**How labels are matched.** `find_carton` and `check` take a label in any case, so "ctn-0100" finds "CTN-0100". That works on lists that have already been sent.
+- The letters A to Z match a to z, in any mixture. Digits, leading zeros, spaces and punctuation have to be as on the label, and a character outside ASCII matches nothing.
+- Answers always spell a label as the plant gave it.
+- A shipment may have labels that differ only in case, such as "Box-a" and "BOX-A". Each of those is found only by its exact spelling. Any other, such as "box-a", finds no carton, since it could mean either.
 
 A list from `encode` can be opened too, and each carton's label is then its position in decimal. `decode` reads a labelled list, and leaves out the labels. Versions of the package from before labels refuse a labelled list as `:unknown_format(2)`.
 
@@ -112,10 +117,12 @@ On one core, as in a server's request, most take about twice as long. The script
 | One line's, with 72 to a carton and shipping codes | 15 ms | 60 ms | 180 ms | 80 ms |
 | One shirt to a carton, with 48-digit labels in no order | 500 ms | 750 ms | 300 ms | 600 ms |
 
-Opening takes about 50 bytes of memory a shirt, and up to 200 more a carton, so allow for that in `max_shirts`.
+Finding each of a million cartons by a label in another case takes about 600 ms, and has the same limit.
+
+Opening takes about 50 bytes of memory a shirt, and up to 200 more a carton, so allow for that in `max_shirts`. A label that has a small letter goes in a second table, which takes about 110 bytes more. A list of one-shirt cartons with such labels takes two or three times as long to open.
 
 ## What's proved, and what isn't
-The claims are at the top of the calls in cartons.stet and the questions in coder/delivery.stet, and in proved.stet. They're about the tuned code itself, with its vector passes, its trees and its work side by side. coder/proofs/ has most of the lemmas.
+The claims are at the top of the calls in cartons.stet and the questions in coder/delivery.stet, and in proved.stet. coder/matching.stet defines which carton a typed label is for. They're about the tuned code itself, with its vector passes, its trees and its work side by side. coder/proofs/ has most of the lemmas.
 
 Proved, whenever `encode` returns or refuses:
 - **Each carton decodes to exactly its own numbers,** ascending, and the cartons keep their order, as long as `max_shirts` allows the shipment.
@@ -123,7 +130,7 @@ Proved, whenever `encode` returns or refuses:
 - **Each carton uses the smaller of run coding and interpolative coding,** and run coding in a tie. The bytes are those that coder/format.stet defines. Each run in that coding is consecutive, and as long as it can be.
 
 Proved, whenever `encode_labelled` returns or refuses:
-- **A label gives exactly the shirts that were packed under it, and a shirt gives exactly the label that it was packed under,** as long as `max_shirts` allows the shipment. The labels come back exactly and in order, and no other label or shirt is found.
+- **A label gives exactly the shirts that were packed under it, and a shirt gives exactly the label that it was packed under,** as long as `max_shirts` allows the shipment. The labels come back exactly and in order, and no other shirt is found.
 - **A shipment is refused just when a label is bad or repeated, or it lists a number twice.** The refusal is for the first of those, and names the right cartons.
 - Its cartons use the smaller coding too.
 
@@ -134,7 +141,10 @@ Proved of `decode` and `open`, for any bytes, even forged ones:
 - No list opens with a bad label, or with one label on two cartons.
 
 Proved of any list that has been opened:
-- **A check reports nothing just when the scanned tags are exactly the carton's.** Its three lists have just the tags that they should, and each misplaced one has the right label. It's refused just when no carton has the label.
+- **A check reports nothing just when the scanned tags are exactly the carton's.** Its three lists have just the tags that they should, and each misplaced one has the right label. It's refused just when the label finds no carton, and names the label as it was typed.
+- **A check by a typed label reports just what a check by that carton's printed label does.**
+- **Every label in an answer is spelled as it is in the list.**
+- A label finds the carton that has exactly that spelling, or else the only one whose label differs from it just in the case of A to Z. It finds no other.
 - Finding a carton or a shirt gives what the list has. Neither that nor a check panics, and none can change the opened list.
 
 Where the proofs stop:
@@ -152,4 +162,4 @@ Only tested:
 
 Checked at run time: `encode` never assigns a shirt twice, a carton's ranks ascend and stay below the number of shirts that are left, and none of its indexes or sums goes out of range. The same goes for `encode_labelled`. A failed check would be a bug, and would panic.
 
-`stet add` counts some guards and loops as unproved, since it doesn't look at the claims. All those loops are proved to end, and no guard can fail in `decode`, `open` or a question. After a change to the proofs, run slow/importer.sh, which checks that a program with claims of its own can still import the package.
+`stet add` counts some guards and loops as unproved, since it doesn't look at the claims. All those loops are proved to end, and no guard can fail in `decode`, `open` or a question. After a change to the proofs, run slow/importer.sh, which checks that a program with claims of its own can still import the package. That program codes with and without labels, decodes, opens and asks each question.
