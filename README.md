@@ -122,42 +122,44 @@ Finding each of a million cartons by a label in another case takes about 600 ms,
 Opening takes about 50 bytes of memory a shirt, and up to 200 more a carton, so allow for that in `max_shirts`. A label that has a small letter goes in a second table, which takes about 110 bytes more. A list of one-shirt cartons with such labels takes two or three times as long to open.
 
 ## What's proved, and what isn't
-The claims are at the top of the calls in cartons.stet and the questions in coder/delivery.stet, and in proved.stet. coder/matching.stet defines which carton a typed label is for. They're about the tuned code itself, with its vector passes, its trees and its work side by side. coder/proofs/ has most of the lemmas.
+The claims are at the top of the calls in cartons.stet and the questions in coder/delivery.stet, and in proved.stet. They're about the fast code that really runs, and not a simpler copy of it. coder/matching.stet defines which carton a typed label is for, and coder/proofs/ has most of the lemmas.
+
+Where a rule says that a shipment comes back exactly, `max_shirts` has to be at least its number of shirts, and at least its number of cartons.
 
 Proved, whenever `encode` returns or refuses:
-- **Each carton decodes to exactly its own numbers,** ascending, and the cartons keep their order, as long as `max_shirts` allows the shipment.
+- **Each carton decodes to exactly its own numbers,** ascending, and the cartons keep their order.
 - **A shipment is refused just when it lists a number twice,** however far apart the two are. The refusal is about the lowest such number. It names the first two cartons that list it, or else the one carton, which does list it twice.
-- **Each carton uses the smaller of run coding and interpolative coding,** and run coding in a tie. The bytes are those that coder/format.stet defines. Each run in that coding is consecutive, and as long as it can be.
+- **Each carton uses the smaller of run coding and interpolative coding,** and run coding in a tie. The bytes are those that coder/format.stet defines, where run coding makes each run as long as it can be.
 
 Proved, whenever `encode_labelled` returns or refuses:
-- **A label gives exactly the shirts that were packed under it, and a shirt gives exactly the label that it was packed under,** as long as `max_shirts` allows the shipment. The labels come back exactly and in order, and no other shirt is found.
-- **A shipment is refused just when a label is bad or repeated, or it lists a number twice.** The refusal is for the first of those, and names the right cartons.
-- Its cartons use the smaller coding too.
+- **A label gives exactly the shirts that were packed under it, and a shirt gives exactly the label that it was packed under.** The labels come back exactly and in order, and a shirt that wasn't packed is never found.
+- **A shipment is refused just when a label is bad or repeated, or it lists a number twice.** A bad label is reported before a repeated label, and that before a repeated number. The refusal names the right cartons.
+- Each carton uses the smaller coding here too.
 
 Proved of `decode` and `open`, for any bytes, even forged ones:
-- They end, and don't panic.
+- They end, and don't panic. **They can still run out of memory,** which ends the program. Without `max_shirts`, a forged list of 21 bytes can cause that.
 - They accept the same lists, and find the same cartons.
-- They never put a shirt in two cartons, or twice in one, and never return more than `max_shirts` shirts or cartons. They check both counts before they decode either, and read no more labels than that.
+- They never put a shirt in two cartons, or twice in one, and never return more than `max_shirts` shirts or cartons. They check both counts before they decode any shirt or carton, and never read more than `max_shirts` labels.
 - No list opens with a bad label, or with one label on two cartons.
 
 Proved of any list that has been opened:
-- **A check reports nothing just when the scanned tags are exactly the carton's.** Its three lists have just the tags that they should, and each misplaced one has the right label. It's refused just when the label finds no carton, and names the label as it was typed.
+- **A check reports nothing just when the scanned tags are exactly the carton's.** Otherwise it lists exactly the missing, misplaced and unknown tags, and gives each misplaced one its own carton's label. It's refused just when the label finds no carton, and names the label as it was typed.
 - **A check by a typed label reports just what a check by that carton's printed label does.**
 - **Every label in an answer is spelled as it is in the list.**
-- A label finds the carton that has exactly that spelling, or else the only one whose label differs from it just in the case of A to Z. It finds no other.
-- Finding a carton or a shirt gives what the list has. Neither that nor a check panics, and none can change the opened list.
+- A typed label finds the carton that has exactly that spelling. If there's none, it finds a carton whose label differs only in the case of A to Z, provided that there's just one. Otherwise it finds nothing.
+- Finding a carton or a shirt gives what the list has. Finding and checking don't panic, and can't change the opened list.
 
 Where the proofs stop:
-- They assume that memory doesn't run out, so you still need `max_shirts`. That includes the room in a hash table, so `open` can't hold 2^32 shirts or cartons, which would take some 200 GB. They also leave out running out of stack, in a recursion down a tree that's proved to have at most 16 levels.
-- They say nothing of how long a call takes.
-- They take on trust the claims of Stet's own libraries, and that work on several cores gives what it would in turn.
+- They say nothing of how much time or memory a call takes, and assume that memory doesn't run out. So you still need `max_shirts`. `open`'s hash tables also have no room for 2^32 shirts or cartons, which would take some 200 GB.
+- They assume that the stack doesn't run out. Reading a list has one recursion, which is proved to go at most 16 levels deep.
+- They take on trust the claims of Stet's own libraries, and that several cores give the same answer as one.
 - That `encode` and `encode_labelled` don't panic isn't proved. The loops that sort, rank and write the shirts are proved to end.
 
 Only tested:
 - That neither encoder panics, and that coder/format.stet is the format that the comments describe. The bytes are compared with those of a plain encoder that shares no code with the package, on every packing of six shirts in three cartons, on generated shipments and on made-up plants. The million-shirt shipments above are run on several cores, and have to read back, with the checksums that the package's first version wrote.
 - Which lists `decode` and `open` refuse, and with which reason. A list with a flipped bit or a missing end is refused. Forged lists are read or refused just as a plain decoder does, and test/forged.stet tries ones that are long enough for the decoder's stages to run side by side.
-- That a forged list's cartons are in ascending order, and so the tags that a check finds missing.
-- How many bytes labels add. The proofs show that a label's step leads back to it, but not that a step is found when there is one. The plain encoder has labels too.
+- That each carton's numbers are ascending even in a forged list. The same goes for the missing tags in a check of one.
+- How many bytes labels add. It's proved that a label always reads back, but not that one with a rising number gets the short code. The comparison with the plain encoder covers that.
 - The speed. Memory was measured by hand.
 
 Checked at run time: `encode` never assigns a shirt twice, a carton's ranks ascend and stay below the number of shirts that are left, and none of its indexes or sums goes out of range. The same goes for `encode_labelled`. A failed check would be a bug, and would panic.
