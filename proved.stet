@@ -95,6 +95,12 @@ pub proof fn opening_is_decoding(bytes: [u8], max_shirts: Size) {
   }
 }
 
+// Unless a buyer asks for more, no list decodes or opens with over 2,000,000 shirts or cartons.
+pub proof fn no_list_is_huge_by_default(bytes: [u8]) {
+  claim if decode(bytes) returns found { is_within(found, 2_000_000) }
+  claim if open(bytes) returns delivery { is_within(delivery.shipment(), 2_000_000) }
+}
+
 // A label finds its carton in any case, unless another carton's is like it. What's found never has
 // a label that differs in more than case, and is never a guess between two cartons.
 pub proof fn only_case_is_forgiven(delivery: Delivery, typed: Str) {
