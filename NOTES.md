@@ -8,7 +8,7 @@
 2. A number that's listed in two cartons is refused, and both cartons are named. A shipment is never refused if it lists no number twice, and any labels that it has are good and all different.
 3. Each carton uses the smaller of run coding and interpolative coding.
 4. A damaged list is refused, and no list crashes the buyer's program. No list, even a forged one, decodes or opens with a shirt in two cartons, a bad label, or one label on two cartons.
-5. `max_shirts` bounds the memory that `decode` and `open` take, whatever the list has in it.
+5. `max_shirts` bounds the memory that `decode` and `open` take, whatever the list has in it. Unless a buyer asks for more, no list decodes or opens with over 2,000,000 shirts or cartons.
 6. A million-shirt shipment is quick to code and to open, however its shirts are spread among the cartons. No question searches the whole shipment.
 7. A label gives exactly the shirts that were packed under it, and a shirt gives exactly the label that it was packed under.
 8. A check reports nothing just when the scanned tags are exactly the carton's, and changes no later answer.
@@ -28,4 +28,3 @@
 - In a list without labels, a carton's label is its position in decimal.
 - A list that has a bad label, or one label on two cartons, is refused as malformed. One that's also over the limit is refused for the limit.
 - If both codings of a carton are the same size, it uses run coding.
-- `decode` and `open` have no limit on a shipment's size unless the caller passes `max_shirts`. Without one, a forged list with a right checksum can ask for more memory than there is.

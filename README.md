@@ -7,7 +7,7 @@ Add it to your program with `stet add PATH/TO/THIS/FOLDER plant/cartons`.
 
     fn main() {
       bytes = cartons.encode([[1000, 1002, 1004], [1005, 1006, 1001]])
-      for position, serials in cartons.decode(bytes, max_shirts: 5_000_000) {
+      for position, serials in cartons.decode(bytes) {
         Console.print("Carton {position} has {serials}.")
       }
     }
@@ -29,10 +29,12 @@ A serial number is any u64. A carton's numbers may be given in any order, and co
 | `decode(bytes, max_shirts)` or `open(bytes, max_shirts)` | `:damaged` | The checksum doesn't match. |
 | | `:unknown_format(byte)` | The list is in a format that this version doesn't know. |
 | | `:malformed` | The checksum matches, but the contents aren't a shipment, or have a bad or repeated label. |
-| | `:too_many_shirts(shirts, max_shirts)` | The list has more shirts than you allowed. |
+| | `:too_many_shirts(shirts, max_shirts)` | The list has more shirts than `max_shirts`, which is 2,000,000 unless you give it. |
 | | `:too_many_cartons(cartons, max_shirts)` | The list has more cartons than that, which takes some empty ones. |
 
-**Pass `max_shirts` unless you trust the sender.** There's no limit without it, and a few bytes can describe more shirts than fit in memory. It limits the number of cartons too, since even an empty one takes memory. The checksum catches accidents, and not forgery.
+**By default, `decode` and `open` refuse a list with over 2,000,000 shirts or cartons.** A few bytes can describe more shirts than fit in memory, and even an empty carton takes some. The checksum catches accidents, and not forgery. Coding has no limit.
+
+To read a larger shipment, pass the most shirts or cartons that you expect, as in `cartons.open(bytes, max_shirts: shirts_ordered)`. Take that number from your own order, and not from the refusal, which only repeats what the list says. A lower limit works too, and lets a list take less memory.
 
 ## Labels and receiving
 A plant can put a label on every carton. A buyer opens the list once, and then asks it questions. This is demo/dock.stet, which `stet run demo/dock.stet` runs:
@@ -45,7 +47,7 @@ A plant can put a label on every carton. A buyer opens the list once, and then a
         Carton { label: "CTN-0100", serials: [1005, 1006, 1001] },
       ])
 
-      delivery = cartons.open(bytes, max_shirts: 5_000_000)
+      delivery = cartons.open(bytes)
       Console.print("The labels are {delivery.labels().join(" and ")}.")
       if delivery.find_carton("CTN-0100") is some(carton) {
         Console.print("CTN-0100 is carton {carton.position}, and has {carton.serials}.")
@@ -137,9 +139,10 @@ Proved, whenever `encode_labelled` returns or refuses:
 - Each carton uses the smaller coding here too.
 
 Proved of `decode` and `open`, for any bytes, even forged ones:
-- They end, and don't panic. **They can still run out of memory,** which ends the program. Without `max_shirts`, a forged list of 21 bytes can cause that.
+- They end, and don't panic. **They can still run out of memory,** which ends the program. That takes a machine with too little for a list that's within the limit.
 - They accept the same lists, and find the same cartons.
 - They never put a shirt in two cartons, or twice in one, and never return more than `max_shirts` shirts or cartons. They check both counts before they decode any shirt or carton, and never read more than `max_shirts` labels.
+- **Unless you ask for more, no list decodes or opens with over 2,000,000 shirts or cartons.**
 - No list opens with a bad label, or with one label on two cartons.
 
 Proved of any list that has been opened:
@@ -150,7 +153,7 @@ Proved of any list that has been opened:
 - Finding a carton or a shirt gives what the list has. Finding and checking don't panic, and can't change the opened list.
 
 Where the proofs stop:
-- They say nothing of how much time or memory a call takes, and assume that memory doesn't run out. So you still need `max_shirts`. `open`'s hash tables also have no room for 2^32 shirts or cartons, which would take some 200 GB.
+- They say nothing of how much time or memory a call takes, and assume that memory doesn't run out. So `max_shirts` has to suit the memory that you have. `open`'s hash tables also have no room for 2^32 shirts or cartons, which would take some 200 GB.
 - They assume that the stack doesn't run out. Reading a list has one recursion, which is proved to go at most 16 levels deep.
 - They take on trust the claims of Stet's own libraries, and that several cores give the same answer as one.
 - That `encode` and `encode_labelled` don't panic isn't proved. The loops that sort, rank and write the shirts are proved to end.

@@ -18,7 +18,6 @@ pub module
 
 import crc
 import cursor
-import system
 import cursor/low_bits { Reader }
 import ./coder/codes { Malformed, Writer, put_open, read_open, stream }
 import ./coder/counting { has_no_repeat, is_within, shirts_in }
@@ -37,6 +36,10 @@ import ./coder/shipment { Shipment }
 const unlabelled_format: u8 = 1
 const labelled_format: u8 = 2
 const checksum_size = 4
+
+// The limit for a buyer who gives none. Lists come from other firms, and a few bytes can describe
+// more shirts than fit in memory.
+pub const default_max_shirts: Size = 2_000_000
 
 // Why `encode` refused a shipment. It's `:in_two_cartons(serial, first, second)` or
 // `:twice_in_one_carton(serial, carton)`, and a carton is named by its position, counting from 0.
@@ -154,9 +157,9 @@ fn write_list(labelling: Labels, cartons: [List<u64>]) -> List<u8> fails Duplica
 // Returns the cartons in the order that they were coded, each with its serial numbers ascending.
 // Any labels are checked, and left out.
 //
-// A few bytes can describe billions of shirts, so pass `max_shirts` unless you trust the sender.
-// It limits the number of cartons too, since even an empty one takes memory.
-pub fn decode(bytes: [u8], max_shirts: Size = system.default_decode_limit) -> List<List<u64>>
+// To read a larger shipment than the default allows, pass a higher `max_shirts`. It limits the
+// number of cartons too, since even an empty one takes memory.
+pub fn decode(bytes: [u8], max_shirts: Size = default_max_shirts) -> List<List<u64>>
     fails Unreadable {
   // No list, even a forged one, puts a shirt in two cartons or is larger than was allowed.
   claim if succeeds {
@@ -186,8 +189,7 @@ pub fn decode(bytes: [u8], max_shirts: Size = system.default_decode_limit) -> Li
 
 // Reads a list as `decode` does, for a buyer to look up its cartons and shirts. If it has no
 // labels, each carton's label is its position in decimal.
-pub fn open(bytes: [u8], max_shirts: Size = system.default_decode_limit) -> Delivery
-    fails Unreadable {
+pub fn open(bytes: [u8], max_shirts: Size = default_max_shirts) -> Delivery fails Unreadable {
   // The limit is checked as early as in `decode`.
   claim before label_codes.read(_, count) { count <= max_shirts }
   claim before decoder.read(_, carton_count, shirts) {

@@ -9,7 +9,7 @@ fn main() {
     Carton { label: "CTN-0100", serials: [1005, 1006, 1001] },
   ])
 
-  delivery = cartons.open(bytes, max_shirts: 5_000_000)
+  delivery = cartons.open(bytes)
   Console.print("The labels are {delivery.labels().join(" and ")}.")
   if delivery.find_carton("CTN-0100") is some(carton) {
     Console.print("CTN-0100 is carton {carton.position}, and has {carton.serials}.")

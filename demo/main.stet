@@ -8,7 +8,7 @@ fn main() {
   bytes = cartons.encode([[1000, 1002, 1004, 1005], [1006, 1007, 1008, 1001]])
   Console.print("Two cartons take {bytes.size} bytes.")
 
-  for position, serials in cartons.decode(bytes, max_shirts: 5_000_000) {
+  for position, serials in cartons.decode(bytes) {
     Console.print("Carton {position} has {serials}.")
   }
 
