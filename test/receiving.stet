@@ -4,6 +4,7 @@
 import cartons { Carton, Contents, Delivery, Misplaced, Place, Report }
 import random
 import ../demo/plant { Plant, shipping_code }
+import ../tests/plain { plain_encode_singles }
 
 const shirts = 1_000_000
 
@@ -88,11 +89,23 @@ fn in_cartons(serials: [u64], carton_size: Size) -> List<List<u64>> {
   serials.chunks(carton_size).map(carton => copy carton)
 }
 
-// Each carton has one shirt, from 1 up, and they're looked for in random order.
+fn one_shirt_each(labels: [Text]) -> List<Carton> {
+  List.filled_by(labels.size, i => Carton { label: labels[i], serials: [u64(i + 1)] })
+}
+
 fn measure_typed(shape: Str, label_for: fn(Size) -> Text, typed_for: fn(Str) -> Text) -> Delivery {
-  shipment = List.filled_by(shirts, i => Carton { label: label_for(i), serials: [u64(i + 1)] })
-  bytes = cartons.encode_labelled(shipment)
-  var wanted = List.filled_by(shirts, i => (typed_for(shipment[i].label), i)), rng = random.new(1)
+  labels = List.filled_by(shirts, i => label_for(i))
+  measure_finding(shape, cartons.encode_labelled(one_shirt_each(labels)), labels, typed_for)
+}
+
+// Each carton has one shirt, from 1 up, and they're looked for in random order.
+fn measure_finding(
+  shape: Str,
+  bytes: [u8],
+  labels: [Text],
+  typed_for: fn(Str) -> Text,
+) -> Delivery {
+  var wanted = List.filled_by(shirts, i => (typed_for(labels[i]), i)), rng = random.new(1)
   rng.shuffle(edit wanted)
 
   var delivery = cartons.open(cartons.encode([]))
@@ -138,7 +151,10 @@ fn measure_typing() {
     i => "box-{i.zero_pad(44)}",
     label => label.upper_ascii(),
   )
-  _ = measure_typed("labels that differ only in case", i => spelling(i), label => label)
+
+  spellings = List.filled_by(shirts, i => spelling(i))
+  sent = plain_encode_singles(spellings)
+  _ = measure_finding("labels that differ only in case", sent, spellings, label => label)
 }
 
 fn main() {

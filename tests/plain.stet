@@ -116,6 +116,23 @@ pub fn plain_encode(shipment: [List<u64>], labels: [Text] = []) -> List<u8> {
   sealed(bits, if labels.is_empty() { 1 } else { 2 })
 }
 
+// The list for cartons that have one shirt each, from 1 up. Unlike `plain_encode`, this is quick
+// enough for a million.
+pub fn plain_encode_singles(labels: [Text]) -> List<u8> {
+  require labels.size >= 2
+
+  var bits = open(labels.size) + open(labels.size)
+  for i, label in labels { bits += label_coded(labels.get(i - 1) else "", label) }
+
+  bits += open(1) + open(0)  // The lowest number is 1, and none is missing.
+  bits += [false] + open(1)  // The first carton has one shirt.
+
+  // Each carton is a run at rank 0, and the next is as full. The last has all that's left.
+  for _ in 1..labels.size { bits += [true] + open(0) + [true] }
+  bits.push(false)
+  sealed(bits, format: 2)
+}
+
 pub fn sealed(bits: [Bool], format: u8 = 1) -> List<u8> {
   var bytes = concat([[format], List.filled(bits.size.ceil_div(8), u8(0))])
   for at, bit in bits { bytes[1 + at / 8] |= u8(bit) << (at % 8) }

@@ -3,9 +3,16 @@
 import cartons {
   Carton, decode, encode_labelled, Contents, Misplaced, Place, Report, UnknownLabel, encode, open,
 }
+import codec
+import ./plain { plain_encode }
 
 fn labelled(pairs: [(Text, List<u64>)]) -> List<Carton> {
   pairs.map(((label, serials)) => Carton { label, serials })
+}
+
+// The shirts are numbered from 1.
+fn one_shirt_each(labels: [Text]) -> List<Carton> {
+  List.filled_by(labels.size, i => Carton { label: labels[i], serials: [u64(i + 1)] })
 }
 
 const sample =
@@ -52,11 +59,7 @@ test "labels that look like numbers come back exactly" {
     " ",
   ]
 
-  delivery = open(encode_labelled(List.filled_by(9, i => Carton {
-    label: labels[i],
-    serials: [u64(i + 1)],
-  })))
-
+  delivery = open(encode_labelled(one_shirt_each(labels)))
   expect delivery.labels() == labels
   for position, label in labels {
     expect delivery.find_carton(label) == Contents { position, serials: [u64(position + 1)] }
@@ -204,8 +207,7 @@ test "only the letters A to Z have a case" {
 }
 
 test "labels that differ only in case are each found by their own spelling, and by no other" {
-  shipment = labelled([("Box-a", [1]), ("BOX-A", [2]), ("box-b", [3])])
-  delivery = open(encode_labelled(shipment))
+  delivery = open(plain_encode([[1], [2], [3]], ["Box-a", "BOX-A", "box-b"]))
   expect delivery.find_carton("Box-a") == Contents { position: 0, serials: [1] }
   expect delivery.find_carton("BOX-A") == Contents { position: 1, serials: [2] }
   expect delivery.check("BOX-A", [1, 2])
@@ -214,4 +216,28 @@ test "labels that differ only in case are each found by their own spelling, and 
   expect delivery.find_carton("box-a") is none
   expect delivery.check("box-a", [1]) fails UnknownLabel { label: "box-a" }
   expect delivery.find_carton("BOX-B") == Contents { position: 2, serials: [3] }
+}
+
+test "a list that has already been sent with such labels keeps its answers" {
+  bytes = codec.from_hex("026600213eb18d2040882fde08950e7e73f52b") else panic("it's hex")
+  expect decode(bytes) == [[1], [2]]
+
+  delivery = open(bytes)
+  expect delivery.labels() == ["Box-a", "BOX-A"]
+  expect delivery.find_carton("Box-a") == Contents { position: 0, serials: [1] }
+  expect delivery.find_carton("BOX-A") == Contents { position: 1, serials: [2] }
+  expect delivery.find_shirt(2) == Place { label: "BOX-A", position: 1 }
+  expect delivery.find_carton("box-a") is none
+  expect delivery.check("box-a", [1]) fails UnknownLabel { label: "box-a" }
+}
+
+test "labels aren't alike for having punctuation that's as far apart in ASCII as a and A" {
+  labels: List<Text> = ["Box[2]", "box\{2}", "K@3", "k`3", "po7/az"]
+  bytes = encode_labelled(one_shirt_each(labels))
+  expect codec.hex(bytes)
+    == "02241250884fec2ee98142f8c46e255d4058c109202c8113a0803e2f8fa056e9ff01dc5adeb5"
+
+  delivery = open(bytes)
+  expect delivery.find_carton("BOX\{2}")?.position == 1
+  expect delivery.find_carton("k@3")?.position == 2
 }
