@@ -241,3 +241,8 @@ test "labels aren't alike for having punctuation that's as far apart in ASCII as
   expect delivery.find_carton("BOX\{2}")?.position == 1
   expect delivery.find_carton("k@3")?.position == 2
 }
+
+test "a shipment is refused if two of its labels differ only in case" {
+  // A receiver who held the first, and typed it in capitals, would check the second.
+  expect encode_labelled(one_shirt_each(["Box-a", "BOX-A"])) fails _
+}
