@@ -101,6 +101,28 @@ pub proof fn no_list_is_huge_by_default(bytes: [u8]) {
   claim if open(bytes) returns delivery { is_within(delivery.shipment(), 2_000_000) }
 }
 
+// In any list that's coded, a carton's label, typed in any case, finds that very carton.
+pub proof fn any_case_finds_its_carton(
+  shipment: [Carton],
+  max_shirts: Size,
+  held: Size,
+  typed: Str,
+) {
+  require is_within(serials_in(shipment), max_shirts)
+  require held < shipment.size, are_alike(shipment[held].label, typed)
+
+  claim if encode_labelled(shipment) returns bytes {
+    open(bytes, max_shirts).find_carton(typed) is some(found)
+      and found.position == held
+      and is_permutation(found.serials, shipment[held].serials)
+  }
+
+  labelled_round_trip(shipment, max_shirts)
+  if encode_labelled(shipment) returns bytes {
+    only_case_is_forgiven(open(bytes, max_shirts), typed)
+  }
+}
+
 // A label finds its carton in any case, unless another carton's is like it. What's found never has
 // a label that differs in more than case, and is never a guess between two cartons.
 pub proof fn only_case_is_forgiven(delivery: Delivery, typed: Str) {
