@@ -25,7 +25,8 @@ A serial number is any u64. A carton's numbers may be given in any order, and co
 | | `:twice_in_one_carton(serial, carton)` | One carton lists a number twice. |
 | `encode_labelled(cartons)` | `:bad_label(position)` | A label isn't 1 to 48 characters from space to tilde. |
 | | `:label_on_two_cartons(label, first, second)` | Every label is good, but one is repeated. |
-| | `:in_two_cartons` or `:twice_in_one_carton` | As for `encode`, if the labels are all good and different. Each carton is named by a `Place`, which has its `label` and `position`. |
+| | `:labels_differ_only_in_case(first, second)` | No label is bad or repeated, but two differ only in the case of A to Z. `second` is the earliest carton whose label is like an earlier one. Each carton is named by a `Place`, which has its `label` and `position`. |
+| | `:in_two_cartons` or `:twice_in_one_carton` | As for `encode`, if nothing is wrong with the labels. Each carton is named by a `Place`. |
 | `decode(bytes, max_shirts)` or `open(bytes, max_shirts)` | `:damaged` | The checksum doesn't match. |
 | | `:unknown_format(byte)` | The list is in a format that this version doesn't know. |
 | | `:malformed` | The checksum matches, but the contents aren't a shipment, or have a bad or repeated label. |
@@ -82,7 +83,8 @@ Scans may be in any order, and a tag that's read twice counts once.
 **How labels are matched.** `find_carton` and `check` take a label in any case, so "ctn-0100" finds "CTN-0100". That works on lists that have already been sent.
 - The letters A to Z match a to z, in any mixture. Digits, leading zeros, spaces and punctuation have to be as on the label, and a character outside ASCII matches nothing.
 - Answers always spell a label as the plant gave it.
-- A shipment may have labels that differ only in case, such as "Box-a" and "BOX-A". Each of those is found only by its exact spelling. Any other, such as "box-a", finds no carton, since it could mean either.
+- `encode_labelled` refuses labels that differ only in case, such as "Box-a" and "BOX-A", since nothing at the dock could tell which was meant.
+- A list from an earlier version may have such labels, and still decodes and opens. Each is found only by its exact spelling. Any other, such as "box-a", finds no carton, and its check gets the ordinary refusal. **In such a list, typing one label in the other's case checks the other carton, with no warning.** A receiver who holds "Box-a" and types "BOX-A" is told that a good carton is wrong.
 
 A list from `encode` can be opened too, and each carton's label is then its position in decimal. `decode` reads a labelled list, and leaves out the labels. Versions of the package from before labels refuse a labelled list as `:unknown_format(2)`.
 

@@ -30,6 +30,7 @@ import ./coder/format {
 }
 import ./coder/label_codes
 import ./coder/labels { Labels }
+import ./coder/matching { are_unalike, refuse_look_alikes }
 import ./coder/ranking
 import ./coder/shipment { Shipment }
 
@@ -51,6 +52,7 @@ pub data Carton { label: Text, serials: List<u64> }
 // Why `encode_labelled` refused a shipment. It's the first of these that applies:
 // - `:bad_label(position)`
 // - `:label_on_two_cartons(label, first, second)`, with the two positions
+// - `:labels_differ_only_in_case(first, second)`, with the two Places
 // - `:in_two_cartons(serial, first, second)` or `:twice_in_one_carton(serial, carton)`, which name
 //   each carton by a Place
 pub type Refusal = labels.Refusal
@@ -102,21 +104,25 @@ pub fn encode(cartons: [List<u64>]) -> List<u8> fails Duplicate {
   write_list(Labels.empty(), cartons)
 }
 
-// Codes each carton's label too. A label is 1 to 48 characters from space to tilde.
+// Codes each carton's label too. A label is 1 to 48 characters from space to tilde, and has to
+// differ from the others in more than the case of A to Z.
 pub fn encode_labelled(cartons: [Carton]) -> List<u8> fails Refusal {
   spec all = labels_on(cartons)
   spec shipment = serials_in(cartons)
 
-  // A shipment is refused just when a label is bad or repeated, or it lists a number twice. The
-  // refusal is for the first of those.
+  // A shipment is refused just when a label is bad, repeated or like another, or it lists a number
+  // twice. The refusal is for the first of those.
   claim fails
-    == (not are_labels(all) or any serial: u64 { duplicate.is_repeated(shipment, serial) })
+    == (not are_labels(all)
+      or not are_unalike(all)
+      or any serial: u64 { duplicate.is_repeated(shipment, serial) })
   claim if fails refusal { refusal.describes(all, shipment) }
   claim if succeeds {
     is_tidy(sorted_each(shipment)) and is_list_of(result, all, sorted_each(shipment))
   }
 
   labelling = Labels.of(cartons.map(carton => carton.label))
+  refuse_look_alikes(labelling)
   write_list(labelling, cartons.map(carton => carton.serials)) catch repeat {
     fail labelling.refusal_for(repeat)
   }

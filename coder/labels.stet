@@ -4,6 +4,7 @@ must only panic explicitly
 
 import ./duplicate { Duplicate }
 import ./format { are_different, are_labels, is_label }
+import ./matching { are_alike, are_unalike }
 
 pub const max_label_size = 48
 
@@ -24,6 +25,7 @@ pub data Place { label: Text, position: Size }
 pub type Refusal =
   | bad_label(position: Size)
   | label_on_two_cartons(label: Text, first: Size, second: Size)
+  | labels_differ_only_in_case(first: Place, second: Place)
   | in_two_cartons(serial: u64, first: Place, second: Place)
   | twice_in_one_carton(serial: u64, carton: Place)
 
@@ -34,6 +36,8 @@ pub Refusal is Shown {
         "carton {position}'s label isn't 1 to {max_label_size} printable ASCII characters"
       :label_on_two_cartons(label, first, second) =>
         "the label \"{label}\" is on both carton {first} and carton {second}"
+      :labels_differ_only_in_case(first, second) =>
+        "the labels {first.name()} and {second.name()} differ only in case"
       :in_two_cartons(serial, first, second) =>
         "serial {serial} is in both {first.name()} and {second.name()}"
       :twice_in_one_carton(serial, carton) => "serial {serial} is listed twice in {carton.name()}"
@@ -46,12 +50,15 @@ fn Place.name(self) -> Text { "\"{@label}\" (carton {@position})" }
 // Whether this is the one right refusal of cartons that have these labels and serial numbers.
 pub spec fn Refusal.describes(self, all: [Text], cartons: [List<u64>]) -> Bool {
   match self {
-    :bad_label(_) | :label_on_two_cartons(_, _, _) => @describes_labels(all)
+    :bad_label(_) | :label_on_two_cartons(_, _, _) | :labels_differ_only_in_case(_, _) =>
+      @describes_labels(all)
     :in_two_cartons(serial, first, second) => are_labels(all)
+      and are_unalike(all)
       and first.is_in(all)
       and second.is_in(all)
       and Duplicate.in_two_cartons(serial, first.position, second.position).describes(cartons)
     :twice_in_one_carton(serial, only) => are_labels(all)
+      and are_unalike(all)
       and only.is_in(all)
       and Duplicate.twice_in_one_carton(serial, only.position).describes(cartons)
   }
@@ -66,6 +73,12 @@ pub spec fn Refusal.describes_labels(self, all: [Text]) -> Bool {
       and all[first] == label
       and all[second] == label
       and are_different(all[..second])
+    :labels_differ_only_in_case(first, second) => are_labels(all)
+      and first.is_in(all)
+      and second.is_in(all)
+      and first.position < second.position
+      and are_alike(first.label, second.label)
+      and are_unalike(all[..second.position])
     :in_two_cartons(_, _, _) | :twice_in_one_carton(_, _) => false
   }
 }

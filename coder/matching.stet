@@ -1,9 +1,9 @@
-// Which carton a typed label is for. Its letters may be in any case, but a list may also have
-// labels that differ only in case, and then each has to be typed exactly.
+// Which carton a typed label is for. Its letters may be in any case, so labels that differ only in
+// case aren't coded. An older list may still have them, and then each has to be typed exactly.
 
 must only panic explicitly
 
-import ./labels { Labels }
+import ./labels { Labels, Refusal }
 
 // Whether two texts are the same but for the case of the letters A to Z.
 pub spec fn are_alike(a: Str, b: Str) -> Bool {
@@ -12,6 +12,31 @@ pub spec fn are_alike(a: Str, b: Str) -> Bool {
 
 spec fn is_alike(a: u8, b: u8) -> Bool {
   a == b or ('A' <= a <= 'Z' and b == a + 32) or ('a' <= a <= 'z' and b == a - 32)
+}
+
+// Whether no two of these labels are alike.
+pub spec fn are_unalike(all: [Text]) -> Bool {
+  every j in 0..all.size {
+    every i in 0..j { not are_alike(all[i], all[j]) }
+  }
+}
+
+// This is only for coding. It isn't part of Labels.of, since older lists still have to open.
+pub fn refuse_look_alikes(labelling: Labels) fails Refusal {
+  claim succeeds == are_unalike(labelling.all)
+  claim if fails refusal { refusal.describes_labels(labelling.all) }
+  claim never panics
+
+  // Of two labels that differ only in case, one has a small letter.
+  if not labelling.all.any(label => has_small_letter(label)) { return }
+
+  var positions = Map<Text, Size>()
+  positions.reserve(labelling.all.size)
+  for position, label in labelling.all {
+    if positions.put(label.upper_ascii(), position) is some(first) {
+      fail :labels_differ_only_in_case(labelling.place(first), labelling.place(position))
+    }
+  }
 }
 
 // Whether what was typed is this carton's label, or else is like its label and no other.

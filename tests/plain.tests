@@ -102,7 +102,7 @@ fn expect_typed_as_plain(delivery: cartons.Delivery, typed: Str) {
   expect delivery.check(typed, scans) == delivery.check(delivery.labels()[position], scans)
 }
 
-// The labels may be bad, or repeated. The shipment repeats no number.
+// The labels may be bad, repeated or alike. The shipment repeats no number.
 fn expect_labelled_as_plain(labels: [Text], shipment: [List<u64>]) {
   labelled =
     List.filled_by(labels.size, i => cartons.Carton { label: labels[i], serials: shipment[i] })
@@ -116,6 +116,16 @@ fn expect_labelled_as_plain(labels: [Text], shipment: [List<u64>]) {
   for second, label in labels {
     if labels[..second].find(label) is some(first) {
       expect cartons.encode_labelled(labelled) fails :label_on_two_cartons(label, first, second)
+      return
+    }
+  }
+
+  for position, label in labels {
+    capitals = plain_capitals(label)
+    if labels[..position].find_where(other => plain_capitals(other) == capitals) is some(at) {
+      first = cartons.Place { label: labels[at], position: at }
+      second = cartons.Place { label, position }
+      expect cartons.encode_labelled(labelled) fails :labels_differ_only_in_case(first, second)
       return
     }
   }
@@ -145,6 +155,29 @@ test "every pair of labels of up to three characters, from those that matter to 
 
   for first in labels {
     for second in labels { expect_labelled_as_plain([first, second], [[], [1]]) }
+  }
+}
+
+test "every pair of characters is coded, or refused as repeated or alike" {
+  set_time_limit(120s)
+
+  for first in 32..=126 {
+    for second in 32..=126 {
+      for prefix in ["", "x"] {
+        labels = [first, second].map(code => "{prefix}{Char(u8(code))}")
+        expect_labelled_as_plain(labels, [[], [1]])
+      }
+    }
+  }
+}
+
+test "so is every four labels, from some that are bad or differ only in case" {
+  set_time_limit(120s)
+
+  spellings: List<Text> = ["az", "aZ", "Az", "AZ", "z1", "Z1", "1", ""]
+  for choices in 0..1 << 12 {
+    labels = List.filled_by(4, i => spellings[(choices >> (3 * i)) & 7])
+    expect_labelled_as_plain(labels, [[0], [1], [2], [3]])
   }
 }
 

@@ -244,5 +244,22 @@ test "labels aren't alike for having punctuation that's as far apart in ASCII as
 
 test "a shipment is refused if two of its labels differ only in case" {
   // A receiver who held the first, and typed it in capitals, would check the second.
-  expect encode_labelled(one_shirt_each(["Box-a", "BOX-A"])) fails _
+  expect encode_labelled(one_shirt_each(["Box-a", "BOX-A"])) fails :labels_differ_only_in_case(
+    Place { label: "Box-a", position: 0 },
+    Place { label: "BOX-A", position: 1 },
+  )
+}
+
+test "that's for the earliest label that's like an earlier one, and before a repeated number" {
+  shipment = labelled([("ab", [1]), ("Cd", [2]), ("cD", [3]), ("AB", [1]), ("CD", [5])])
+  expect encode_labelled(shipment) fails :labels_differ_only_in_case(
+    Place { label: "Cd", position: 1 },
+    Place { label: "cD", position: 2 },
+  )
+}
+
+test "but a bad or exactly repeated label is refused first, even on a later carton" {
+  repeated = one_shirt_each(["a", "A", "B", "B"])
+  expect encode_labelled(repeated) fails :label_on_two_cartons("B", 2, 3)
+  expect encode_labelled(one_shirt_each(["a", "A", ""])) fails :bad_label(2)
 }
