@@ -152,9 +152,37 @@ fn measure_typing() {
     label => label.upper_ascii(),
   )
 
+  // Only a list from an earlier version can have these.
   spellings = List.filled_by(shirts, i => spelling(i))
   sent = plain_encode_singles(spellings)
   _ = measure_finding("labels that differ only in case", sent, spellings, label => label)
+}
+
+fn measure_look_alikes() {
+  shape = "order numbers in small letters"
+  labels = List.filled_by(shirts, i => "po4471-{(i + 1).zero_pad(7)}")
+  var shipment = one_shirt_each(labels), bytes = List<u8>()
+  coding = timed(shape, "encode", () => {
+    bytes = cartons.encode_labelled(shipment)
+    true
+  })
+
+  if cartons.open(bytes).labels() != labels {
+    fail Failed { shape, reason: "the labels didn't come back" }
+  }
+
+  first = Place { label: "po4471-0000001", position: 0 }
+  last = Place { label: "PO4471-0000001", position: 999_999 }
+  shipment[last.position].label = last.label
+  refusing = timed(shape, "refuse a look-alike", () => {
+    _ = cartons.encode_labelled(shipment) catch refusal {
+      return refusal == :labels_differ_only_in_case(first, last)
+    }
+
+    false
+  })
+
+  Console.print("{shape}: {coding}, {refusing}")
 }
 
 fn main() {
@@ -175,4 +203,5 @@ fn main() {
   measure("numbers far apart", in_cartons(spaced, 72), i => shipping_code(i))
 
   measure_typing()
+  measure_look_alikes()
 }
