@@ -137,7 +137,8 @@ Proved, whenever `encode` returns or refuses:
 
 Proved, whenever `encode_labelled` returns or refuses:
 - **A label gives exactly the shirts that were packed under it, and a shirt gives exactly the label that it was packed under.** The labels come back exactly and in order, and a shirt that wasn't packed is never found.
-- **A shipment is refused just when a label is bad or repeated, or it lists a number twice.** A bad label is reported before a repeated label, and that before a repeated number. The refusal names the right cartons.
+- **A carton's label, typed in any case, finds that very carton.**
+- **A shipment is refused just when a label is bad, a label is repeated, two labels differ only in case, or it lists a number twice.** The refusal is for the first of those, and names the right cartons.
 - Each carton uses the smaller coding here too.
 
 Proved of `decode` and `open`, for any bytes, even forged ones:

@@ -5,7 +5,7 @@ import ./cartons {
 }
 import ./coder/counting { is_within }
 import ./coder/format { is_ascending, is_list_of, is_tidy, sorted_each }
-import ./coder/matching { are_alike }
+import ./coder/matching { are_alike, are_unalike, names }
 import ./coder/ranking
 
 // Each carton decodes to exactly its own serial numbers, ascending, and the cartons keep their
@@ -118,9 +118,13 @@ pub proof fn any_case_finds_its_carton(
   }
 
   labelled_round_trip(shipment, max_shirts)
-  if encode_labelled(shipment) returns bytes {
-    only_case_is_forgiven(open(bytes, max_shirts), typed)
-  }
+  if encode_labelled(shipment) returns _ { names_its_carton(labels_on(shipment), held, typed) }
+}
+
+proof fn names_its_carton(all: [Text], held: Size, typed: Str) {
+  require are_unalike(all), held < all.size, are_alike(all[held], typed)
+
+  claim names(typed, all, held)
 }
 
 // A label finds its carton in any case, unless another carton's is like it. What's found never has

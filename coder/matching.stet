@@ -27,12 +27,28 @@ pub fn refuse_look_alikes(labelling: Labels) fails Refusal {
   claim if fails refusal { refusal.describes_labels(labelling.all) }
   claim never panics
 
+  prove every label in labelling.all {
+    has_small_letter(label) or label.upper_ascii() == label
+  } by {
+    capitals_stay(label)
+  }
+
+  prove every a in labelling.all {
+    every b in labelling.all { are_alike(a, b) == (a.upper_ascii() == b.upper_ascii()) }
+  }
+
   // Of two labels that differ only in case, one has a small letter.
   if not labelling.all.any(label => has_small_letter(label)) { return }
 
   var positions = Map<Text, Size>()
   positions.reserve(labelling.all.size)
   for position, label in labelling.all {
+    invariant are_unalike(labelling.all[..position])
+    invariant every i in 0..position { positions.has(labelling.all[i].upper_ascii()) }
+    invariant every capitals, i in positions {
+      i < position and labelling.all[i].upper_ascii() == capitals
+    }
+
     if positions.put(label.upper_ascii(), position) is some(first) {
       fail :labels_differ_only_in_case(labelling.place(first), labelling.place(position))
     }
