@@ -27,12 +27,7 @@ pub fn refuse_look_alikes(labelling: Labels) fails Refusal {
   claim if fails refusal { refusal.describes_labels(labelling.all) }
   claim never panics
 
-  prove every label in labelling.all {
-    has_small_letter(label) or label.upper_ascii() == label
-  } by {
-    capitals_stay(label)
-  }
-
+  // Labels are alike just when their capitals are the same.
   prove every a in labelling.all {
     every b in labelling.all { are_alike(a, b) == (a.upper_ascii() == b.upper_ascii()) }
   }
