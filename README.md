@@ -97,7 +97,7 @@ A list from `encode` can be opened too, and each carton's label is then its posi
 The top of cartons.stet describes the format, and coder/format.stet defines it for the proofs.
 
 ## Speed
-Only two steps look at each shirt. `encode` starts by turning each carton into a few words of bits, with vector instructions, and `decode` ends by listing the numbers. All the rest works on whole runs of shirts. A large shipment is shared among the cores that are free, and the bytes are the same on any number of them.
+Only two steps look at each shirt. `encode` starts by turning each carton into a few words of bits, with vector instructions, and `decode` ends by listing the numbers. All the rest works on whole runs of shirts. A large shipment is shared among the cores that are free, and the bytes are the same on any number of them. The times in this section are for a native build.
 
 These are the sizes and rough times for a million shirts on four cores, which test/million.stet prints:
 
@@ -121,9 +121,23 @@ On one core, as in a server's request, most take about twice as long. The script
 | One line's, with 72 to a carton and shipping codes | 15 ms | 60 ms | 180 ms | 80 ms |
 | One shirt to a carton, with 48-digit labels in no order | 500 ms | 750 ms | 300 ms | 600 ms |
 
-Finding each of a million cartons by a label in another case takes about 600 ms, and has the same limit.
+Finding each of a million cartons by a label in another case takes about 600 ms. Coding a million labels that have small letters, or refusing them for a look-alike, takes about 450 ms. Those have the same limit.
 
-Opening takes about 50 bytes of memory a shirt, and up to 200 more a carton, so allow for that in `max_shirts`. A label that has a small letter goes in a second table, which takes about 110 bytes more. A list of one-shirt cartons with such labels takes two or three times as long to open.
+## Memory
+In a native or Wasm build, opening takes about 50 bytes a shirt, and up to 200 more a carton, besides the list itself. So allow for that in `max_shirts`. A label that has a small letter goes in a second table, which takes about 110 bytes more. A list of one-shirt cartons with such labels takes two or three times as long to open.
+
+**A JavaScript build under node needs much more. Allow it 1.5 KB times `max_shirts`.** At the default limit that's 3 GB, with a heap of at least 2 GB (`--max-old-space-size=2048`). If the heap runs out, node ends the whole process. So raise the heap in proportion to the limit, and where memory is short, lower the limit or build for Wasm.
+
+These are the peak memory of the whole process and the rough time to open a list, with node 22 for Wasm and JavaScript. A long label here is "a" and 47 digits.
+
+| List | Native | Wasm | JavaScript |
+|-|-:|-:|-:|
+| Two million shirts, 72 to a carton | 0.1 GB, 0.2 s | 0.2 GB, 0.4 s | 0.4 GB, 2 s |
+| Two million one-shirt cartons, with long labels that count up | 0.7 GB, 2 s | 0.8 GB, 3 s | 2.1 GB, 15 s |
+| The same, counting down, and with 64-bit serial numbers in no order | 0.8 GB, 3 s | 1.1 GB, 5 s | 2.9 GB, 42 s |
+| Five million one-shirt cartons, with long labels that count up | 1.8 GB, 4 s | 1.9 GB, 7 s | 4.2 to 4.4 GB, 34 to 50 s |
+
+In JavaScript, the first three open with a 2 GB heap. The last is refused by default, and if it's allowed, it ends a process that has that heap.
 
 ## What's proved, and what isn't
 The claims are at the top of the calls in cartons.stet and the questions in coder/delivery.stet, and in proved.stet. They're about the fast code that really runs, and not a simpler copy of it. coder/matching.stet defines which carton a typed label is for, and coder/proofs/ has most of the lemmas.
