@@ -88,11 +88,28 @@ Scans may be in any order, and a tag that's read twice counts once.
 
 A list from `encode` can be opened too, and each carton's label is then its position in decimal. `decode` reads a labelled list, and leaves out the labels. Versions of the package from before labels refuse a labelled list as `:unknown_format(2)`.
 
+## Which labels stay small
+A label stays small only if it's the label before with its final number raised by 1 to 31, and nothing else changed. The final number is its last run of digits. Any other label still comes back exactly, but costs nearly a byte a character.
+
+**Give shipping codes as plain digits, and in ascending order.** If the check digit is set apart, as it is under a barcode, it's taken for the final number, and every code is spelled out.
+
+| 14,000 labels | Starting with | Bytes added |
+|-|-|-:|
+| Order numbers that count up | "PO4471-00001", "PO4471-00002" | 1,762 |
+| Consecutive shipping codes, as plain digits | "006141410000000012", "006141410000000029" | 10,516 |
+| The same, as they're printed under a barcode | "(00) 0 0614141 000000001 2", "(00) 0 0614141 000000002 9" | 337,750 |
+| A count that ends with the total | "CTN 1 of 14000", "CTN 2 of 14000" | 224,907 |
+| The same without the total | "CTN 1", "CTN 2" | 1,755 |
+| Order numbers that count down | "PO4471-14000", "PO4471-13999" | 164,500 |
+| Two prefixes that alternate | "PO4471-00001", "PO4472-00001", "PO4471-00002" | 164,500 |
+
+So leave a total out of the label, and list each prefix's cartons together, from the lowest number up.
+
 ## How it works
 1. The set of all the shipment's numbers is coded by placing its middle number within known bounds, and then each half in the same way. An unbroken bundle takes no bits.
 2. A shirt can be packed only once, so each carton is coded by its shirts' ranks among those still unassigned. A counting tree turns shirts into ranks and back.
 3. Each carton's ranks use the smaller of run coding and interpolative coding. A carton that has the lowest numbers still unassigned, and is as full as the one before, takes at most four bits. It takes a few more while a lower shirt is away in rework.
-4. A label that's the one before with its final number raised by one takes a bit, and one that's raised by 2 to 31 takes six. Any other is spelled out, at about seven bits a character. So 14,000 order numbers add about 1,750 bytes, and as many shipping codes add about 10,500.
+4. A label that's the one before with its final number raised by one takes a bit, and one that's raised by 2 to 31 takes six. Any other is spelled out, at about seven bits a character.
 
 The top of cartons.stet describes the format, and coder/format.stet defines it for the proofs.
 

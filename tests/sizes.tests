@@ -59,3 +59,23 @@ test "so does one that carries past any integer type" {
   zeros = List.filled_by(500, i => "1" + i.zero_pad(47))
   expect bytes_added(nines + zeros, empties) <= 500
 }
+
+fn bytes_for_14_000(label_for: fn(Size) -> Text) -> Int {
+  bytes_added(List.filled_by(14_000, i => label_for(i)), List.filled(14_000, List<u64>()))
+}
+
+fn as_printed(code: Str) -> Text { "(00) {code[..1]} {code[1..8]} {code[8..17]} {code[17..]}" }
+
+test "each form of label adds what the README's table says" {
+  set_time_limit(120s)
+
+  expect as_printed(shipping_code(1)) == "(00) 0 0614141 000000002 9"
+
+  expect bytes_for_14_000(i => "PO4471-{(i + 1).zero_pad(5)}") == 1762
+  expect bytes_for_14_000(i => shipping_code(i)) == 10_516
+  expect bytes_for_14_000(i => as_printed(shipping_code(i))) == 337_750
+  expect bytes_for_14_000(i => "CTN {i + 1} of 14000") == 224_907
+  expect bytes_for_14_000(i => "CTN {i + 1}") == 1755
+  expect bytes_for_14_000(i => "PO4471-{(14_000 - i).zero_pad(5)}") == 164_500
+  expect bytes_for_14_000(i => "PO{4471 + i % 2}-{(i / 2 + 1).zero_pad(5)}") == 164_500
+}
