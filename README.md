@@ -173,11 +173,12 @@ Proved, whenever `encode_labelled` returns or refuses:
 - Each carton uses the smaller coding here too.
 
 Proved of `decode` and `open`, for any bytes, even forged ones:
-- They end, and don't panic. **They can still run out of memory,** which ends the program. That takes a machine with too little for a list that's within the limit.
+- They end, and don't panic. **They can still run out of memory,** which ends the program, if the limit allows more than the machine can hold (see Memory).
 - They accept the same lists, and find the same cartons.
 - They never put a shirt in two cartons, or twice in one, and never return more than `max_shirts` shirts or cartons. They check both counts before they decode any shirt or carton, and never read more than `max_shirts` labels.
 - **Unless you ask for more, no list decodes or opens with over 2,000,000 shirts or cartons.**
 - No list opens with a bad label, or with one label on two cartons.
+- A list that's in the format and within the limit opens with its own labels and shirts, even if some labels differ only in case.
 
 Proved of any list that has been opened:
 - **A check reports nothing just when the scanned tags are exactly the carton's.** Otherwise it lists exactly the missing, misplaced and unknown tags, and gives each misplaced one its own carton's label. It's refused just when the label finds no carton, and names the label as it was typed.
@@ -194,7 +195,7 @@ Where the proofs stop:
 
 Only tested:
 - That neither encoder panics, and that coder/format.stet is the format that the comments describe. The bytes are compared with those of a plain encoder that shares no code with the package, on every packing of six shirts in three cartons, on generated shipments and on made-up plants. The million-shirt shipments above are run on several cores, and have to read back, with the checksums that the package's first version wrote.
-- Which lists `decode` and `open` refuse, and with which reason. A list with a flipped bit or a missing end is refused. Forged lists are read or refused just as a plain decoder does, and test/forged.stet tries ones that are long enough for the decoder's stages to run side by side.
+- Which lists `decode` and `open` refuse, and with which reason. A list with a flipped bit or a missing end is refused, and one with exactly 2,000,000 shirts is read by default. Forged lists are read or refused just as a plain decoder does, and test/forged.stet tries ones that are long enough for the decoder's stages to run side by side.
 - That each carton's numbers are ascending even in a forged list. The same goes for the missing tags in a check of one.
 - How many bytes labels add. It's proved that a label always reads back, but not that one with a rising number gets the short code. The comparison with the plain encoder covers that.
 - The speed. Memory was measured by hand.
