@@ -116,7 +116,7 @@ The top of cartons.stet describes the format, and coder/format.stet defines it f
 ## Speed
 Only two steps look at each shirt. `encode` starts by turning each carton into a few words of bits, with vector instructions, and `decode` ends by listing the numbers. All the rest works on whole runs of shirts. A large shipment is shared among the cores that are free, and the bytes are the same on any number of them. The times in this section are for a native build.
 
-These are the sizes and rough times for a million shirts on four cores, which test/million.stet prints:
+These are the sizes and rough times for a million shirts on four cores, which test/million.sh prints:
 
 | Shipment | Bits a shirt | Encode | Decode |
 |-|-:|-:|-:|
