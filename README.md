@@ -131,7 +131,7 @@ These are the sizes and rough times for a million shirts on four cores, which te
 
 On one core, as in a server's request, most take about twice as long. The script fails if a round trip takes about twice what one core needs, measured against a fixed job in the same run. bench/main.stet is the load that the package was tuned on. `stet build bench/main.stet -o tmp/bench` builds it, and its 180 round trips take about a second.
 
-`open` builds hash tables of the labels and the shirts, so no question searches the shipment. test/receiving.stet prints these rough times for a million labelled shirts, and fails if any is over five seconds:
+`open` builds hash tables of the labels and the shirts, so no question searches the shipment. test/million_labelled.stet prints these rough times for a million labelled shirts, and fails if any is over five seconds:
 
 | Shipment | Encode | Open | Find every shirt | Check every carton |
 |-|-:|-:|-:|-:|

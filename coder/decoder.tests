@@ -1,7 +1,7 @@
 import cursor/low_bits
 import ../cartons
 import ../demo/plant { Plant }
-import ../tests/plain
+import ../test/plain
 
 fn read_in_batches(stream: [u8], batch_size: Size) -> List<List<u64>> {
   var input = low_bits.reader(stream)

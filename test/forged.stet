@@ -4,7 +4,7 @@
 import cartons
 import random
 import ../demo/plant { Plant }
-import ../tests/plain { Bits, plain_decode, sealed, stream_of }
+import ./plain { Bits, plain_decode, sealed, stream_of }
 
 const max_shirts = 40_000
 const forgeries = 60

@@ -1,8 +1,14 @@
 #!/bin/sh
-# Runs bench/million.stet, whose budgets are for optimized code. As a script of its own in this
-# folder, it would get a development build, which encodes about five times as slowly.
+# Runs test/million.stet, whose budgets are for optimized code. If that file had a main, it would be
+# run as a development build, which encodes about five times as slowly. So it gets one here.
 set -e
-work=$(mktemp -d)
+mkdir -p tmp
+work=$(mktemp -d tmp/million_XXXXXX)
 trap 'rm -rf "$work"' EXIT
-stet build bench/million.stet -o "$work/million"
+cat > "$work/main.stet" <<'END'
+import /test/million
+
+fn main() { million.measure_all() }
+END
+stet build "$work/main.stet" -o "$work/million"
 "$work/million"

@@ -4,7 +4,7 @@
 import cartons { Carton, Contents, Delivery, Misplaced, Place, Report }
 import random
 import ../demo/plant { Plant, shipping_code }
-import ../tests/plain { plain_encode_singles }
+import ./plain { plain_encode_singles }
 
 const shirts = 1_000_000
 

@@ -1,5 +1,6 @@
 // Codes a million shirts, spread among cartons in several ways, and prints the sizes and times.
 // The checksums are those that the package's first version wrote, so the bytes haven't changed.
+// test/million.sh builds and runs this.
 
 import cartons
 import random
@@ -66,7 +67,7 @@ fn check_refusal(take shipment: List<List<u64>>) {
   fail Failed { shape: "a repeated number", reason: "not refused, or the wrong cartons named" }
 }
 
-fn main() {
+pub fn measure_all() {
   shipment = Plant {}.ship(shirts, 1)
   measure("a plant's shipment", 0x685c_5131, 14, shipment)
   check_refusal(shipment)
