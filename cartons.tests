@@ -1,11 +1,5 @@
-import ./coder/helpers { packed }
-
-// Adds the format byte and a right checksum to a stream of bits.
-fn sealed(stream: [u8]) -> List<u8> {
-  var bytes = concat([[1], stream])
-  bytes.put_le32(crc.crc32(0, bytes))
-  bytes
-}
+import ./test/plain { bits_of, sealed }
+import ./test/support { written_by_hand }
 
 test "the format, worked by hand" {
   parts = [
@@ -18,7 +12,7 @@ test "the format, worked by hand" {
     "0",             // which are all that are left.
   ]
 
-  bytes = sealed(packed(parts.join("")))
+  bytes = written_by_hand(parts.join(""))
   expect encode([[10, 11], [12, 14, 15]]) == bytes
   expect decode(bytes) == [[10, 11], [12, 14, 15]]
 }
@@ -90,7 +84,7 @@ test "max_shirts is the most that a list may have" {
 
 test "a few bytes that describe a trillion shirts are refused before they take any memory" {
   // There's one carton, and 2^40 shirts that start at 0 and have none missing.
-  forged = sealed(packed("010" + "00000 1 01010" + "0".repeat(40) + "1 1"))
+  forged = written_by_hand("010" + "00000 1 01010" + "0".repeat(40) + "1 1")
   expect decode(forged, max_shirts: 1_000_000) fails :too_many_shirts(1_099_511_627_776, 1_000_000)
 }
 
@@ -115,7 +109,7 @@ test "a list is read just when neither its shirts nor its cartons are more than 
 test "a list with a right checksum is refused if it doesn't add up" {
   // There's one carton and one shirt, whose number is 0.
   header = "010 010 1"
-  expect decode(sealed(packed(header + "0 010 0"))) == [[0]]
+  expect decode(written_by_hand(header + "0 010 0")) == [[0]]
 
   for carton in [
     "1",                      // It's empty, so the shirt is in no carton.
@@ -125,13 +119,13 @@ test "a list with a right checksum is refused if it doesn't add up" {
     "0 010 0 0000 00000000",  // There's a byte left over.
     "",
   ] {
-    expect decode(sealed(packed(header + carton))) fails :malformed
+    expect decode(written_by_hand(header + carton)) fails :malformed
   }
 }
 
 // Anyone can work out a checksum, so this is what holds whatever the stream has in it.
 fn expect_refused_or_sound(stream: [u8]) {
-  cartons = decode(sealed(stream), max_shirts: 1000) catch e {
+  cartons = decode(sealed(bits_of(stream)), max_shirts: 1000) catch e {
     expect e is :malformed | :too_many_shirts(_, _) | :too_many_cartons(_, _)
     return
   }
@@ -149,7 +143,7 @@ test "nor does a real list with any byte changed and its checksum mended" {
   bytes = encode(sample)
   stream = bytes[1..bytes.size - 4]
   for at in 0..stream.size {
-    expect decode(sealed(stream[..at])) fails :malformed
+    expect decode(sealed(bits_of(stream[..at]))) fails :malformed
     for byte in 0..256 {
       var forged = copy stream
       forged[at] = u8(byte)

@@ -2,6 +2,7 @@ import cursor/low_bits
 import ../cartons
 import ../demo/plant { Plant }
 import ../test/plain
+import ../test/support { for_each_fault }
 
 fn read_in_batches(stream: [u8], batch_size: Size) -> List<List<u64>> {
   var input = low_bits.reader(stream)
@@ -39,10 +40,5 @@ test "a list of many waves, with any bit flipped or cut short, is read as the pl
   stream = plain.stream_of(cartons.encode(shipment))
 
   // The first three bytes have the counts, which `read` is given.
-  for at in 24..stream.size {
-    var forged = copy stream
-    forged[at] = not forged[at]
-    expect_read_as_plain(forged)
-    if at % 8 == 0 { expect_read_as_plain(copy stream[..at]) }
-  }
+  for_each_fault(stream, first: 24, forged => expect_read_as_plain(forged))
 }

@@ -5,11 +5,10 @@ import cartons
 import random
 import ../demo/plant { Plant }
 import ./plain { Bits, plain_decode, sealed, stream_of }
+import ./support { Failed, in_cartons }
 
 const max_shirts = 40_000
 const forgeries = 60
-
-data Failed { shape: Text, reason: Text }
 
 // Returns none if the list is refused as malformed.
 fn outcome(decode: fn() -> List<List<u64>> fails cartons.Unreadable) -> List<List<u64>>? {
@@ -44,5 +43,5 @@ fn main() {
 
   var rng = random.new(1), serials = Plant {}.ship(20_000, 1).flatten()
   rng.shuffle(edit serials)
-  compare("shirts dealt at random", serials.chunks(9).map(carton => copy carton))
+  compare("shirts dealt at random", in_cartons(serials, 9))
 }

@@ -5,14 +5,13 @@
 import cartons
 import random
 import ../demo/plant { Plant, scanned }
+import ./support { Failed, in_cartons }
 
 const shirts = 1_000_000
 
 // The quickest try counts, so that a busy moment doesn't fail the script.
 const min_tries = 3
 const max_tries = 20
-
-data Failed { shape: Text, reason: Text }
 
 fn time_of<E>(work: fn() fails E) -> Duration {
   start = Clock.monotonic()
@@ -51,10 +50,6 @@ fn measure(shape: Str, checksum: u32, budget: Int, shipment: [List<u64>]) {
 }
 
 fn in_ms(time: Duration) -> Text { "{(1000.0 * time.float_seconds()).to_fixed(1)} ms" }
-
-fn in_cartons(serials: [u64], carton_size: Size) -> List<List<u64>> {
-  serials.chunks(carton_size).map(carton => copy carton)
-}
 
 // The two cartons are far apart, so different cores look at them.
 fn check_refusal(take shipment: List<List<u64>>) {

@@ -5,14 +5,13 @@ import cartons { Carton, Contents, Delivery, Misplaced, Place, Report }
 import random
 import ../demo/plant { Plant, shipping_code }
 import ./plain { plain_encode_singles }
+import ./support { Failed, in_cartons, one_shirt_each }
 
 const shirts = 1_000_000
 
 // A job may take a few seconds. One that searched the shipment each time would take hours.
 const budget = 5s
 const max_tries = 3
-
-data Failed { shape: Text, reason: Text }
 
 // A job that's too slow is tried again, so that a busy moment doesn't fail the script.
 fn timed<E>(shape: Str, job: Str, is_right: fn() -> Bool fails E) -> Text {
@@ -83,14 +82,6 @@ fn measure(shape: Str, packed: [List<u64>], label_for: fn(Size) -> Text) {
 
   added = bytes.size - cartons.encode(packed).size
   Console.print("{shape}: labels add {added} bytes, {times.join(", ")}")
-}
-
-fn in_cartons(serials: [u64], carton_size: Size) -> List<List<u64>> {
-  serials.chunks(carton_size).map(carton => copy carton)
-}
-
-fn one_shirt_each(labels: [Text]) -> List<Carton> {
-  List.filled_by(labels.size, i => Carton { label: labels[i], serials: [u64(i + 1)] })
 }
 
 fn measure_typed(shape: Str, label_for: fn(Size) -> Text, typed_for: fn(Str) -> Text) -> Delivery {

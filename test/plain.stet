@@ -144,7 +144,11 @@ pub fn sealed(bits: [Bool], format: u8 = 1) -> List<u8> {
 pub fn stream_of(bytes: [u8]) -> Bits {
   require bytes.size >= 5
 
-  List.filled_by(8 * (bytes.size - 5), at => (bytes[1 + at / 8] >> (at % 8)) & 1 == 1)
+  bits_of(bytes[1..bytes.size - 4])
+}
+
+pub fn bits_of(bytes: [u8]) -> Bits {
+  List.filled_by(8 * bytes.size, at => (bytes[at / 8] >> (at % 8)) & 1 == 1)
 }
 
 type Input { bits: Bits, at: Size = 0 }

@@ -2,6 +2,7 @@
 // and decode had the same mistake, or if a carton used the larger coding.
 
 import ../demo/plant { Plant, scanned }
+import ./support { for_each_fault }
 
 fn expect_same_as_plain(shipment: [List<u64>]) {
   bytes = plain_encode(shipment)
@@ -58,7 +59,7 @@ fn expect_read_as_plain(stream: Bits) {
 }
 
 test "any stream is read or refused as the plain decoder does" (bytes: List<u8>) {
-  expect_read_as_plain(stream_of(concat([[1], bytes, [0; 4]])))
+  expect_read_as_plain(bits_of(bytes))
 }
 
 test "and so is a real one with any bit flipped, or cut short anywhere" {
@@ -67,12 +68,7 @@ test "and so is a real one with any bit flipped, or cut short anywhere" {
   for seed, rework_rate in [0.02, 0.5] {
     plant = Plant { carton_size: 18, reject_rate: 0.05, rework_rate }
     stream = stream_of(plain_encode(plant.ship_assorted(100, seed)))
-    for at in 0..stream.size {
-      var forged = copy stream
-      forged[at] = not forged[at]
-      expect_read_as_plain(forged)
-      if at % 8 == 0 { expect_read_as_plain(copy stream[..at]) }
-    }
+    for_each_fault(stream, first: 0, forged => expect_read_as_plain(forged))
   }
 }
 
@@ -218,7 +214,7 @@ fn expect_opened_as_plain(stream: Bits) {
 test "any labelled stream is opened, decoded or refused as the plain decoder does" (
   bytes: List<u8>,
 ) {
-  expect_opened_as_plain(stream_of(concat([[2], bytes, [0; 4]])))
+  expect_opened_as_plain(bits_of(bytes))
 }
 
 test "and so is a real labelled one with any bit flipped, or cut short anywhere" {
@@ -238,12 +234,7 @@ test "and so is a real labelled one with any bit flipped, or cut short anywhere"
   ]
   shipment = Plant { carton_size: 4, rework_rate: 0.2 }.ship(32, 1) + [[]]
   stream = stream_of(plain_encode(shipment, labels))
-  for at in 0..stream.size {
-    var forged = copy stream
-    forged[at] = not forged[at]
-    expect_opened_as_plain(forged)
-    if at % 8 == 0 { expect_opened_as_plain(copy stream[..at]) }
-  }
+  for_each_fault(stream, first: 0, forged => expect_opened_as_plain(forged))
 }
 
 test "a list that's sound but for a repeated or overlong label is neither opened nor decoded" {

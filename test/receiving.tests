@@ -5,14 +5,10 @@ import cartons {
 }
 import codec
 import ./plain { plain_encode }
+import ./support { one_shirt_each }
 
 fn labelled(pairs: [(Text, List<u64>)]) -> List<Carton> {
   pairs.map(((label, serials)) => Carton { label, serials })
-}
-
-// The shirts are numbered from 1.
-fn one_shirt_each(labels: [Text]) -> List<Carton> {
-  List.filled_by(labels.size, i => Carton { label: labels[i], serials: [u64(i + 1)] })
 }
 
 const sample =
