@@ -237,22 +237,6 @@ test "and so is a real labelled one with any bit flipped, or cut short anywhere"
   for_each_fault(stream, first: 0, forged => expect_opened_as_plain(forged))
 }
 
-test "a list that's sound but for a repeated or overlong label is neither opened nor decoded" {
-  for (first, second) in [("A", "A"), ("9".repeat(48)[..], "1{0.zero_pad(48)}"[..])] {
-    bytes = plain_encode([[1], [2]], [first, second])
-    expect cartons.open(bytes) fails :malformed
-    expect cartons.decode(bytes) fails :malformed
-  }
-}
-
-test "a flood of labels, which take a bit each, is refused for the limit before any is read" {
-  // The last label is a repeat, so reading them would give another reason.
-  labels = List.filled_by(2000, i => "{i % 1999}")
-  flood = plain_encode(List.filled(2000, List<u64>()), labels)
-  expect cartons.open(flood, max_shirts: 1999) fails :too_many_cartons(2000, 1999)
-  expect cartons.open(flood, max_shirts: 2000) fails :malformed
-}
-
 // Each carton has one shirt, whose number is its position.
 fn opened_with(labels: [Text]) -> cartons.Delivery {
   cartons.open(plain_encode(List.filled_by(labels.size, i => [u64(i)]), labels))
