@@ -14,7 +14,7 @@ test "the number of parts changes nothing in any shipment" (carton_of: Map<u64, 
   expect_same_in_parts(cartons)
 }
 
-test "nor in a plant's" {
+test "the number of parts changes nothing in a plant's shipments" {
   plant = Plant { carton_size: 18, rework_rate: 0.1 }
   expect_same_in_parts(plant.ship_from_lines(600, 8, 1))
   expect_same_in_parts(scanned(plant.ship_assorted(600, 1), 1))

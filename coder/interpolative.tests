@@ -2,7 +2,7 @@ import cursor/low_bits
 import ./codes { Meter }
 import ./helpers { numbers_of, packed, written }
 
-test "a list, worked by hand" {
+test "interpolative coding, worked by hand" {
   // In 0..=9, 4 is the middle number, with 3 of the 7 spare values below it. Then 3 has all 3 below
   // it, and 7 has 2 of the other 4.
   expect written((edit out) => put(edit out, Ascending.of([3, 4, 7]), 7)) == "110" + "11" + "01"

@@ -64,14 +64,16 @@ fn expect_same_as_list(word_count: Size, seed: u8, level_limit: Size = max_level
   }
 }
 
-test "the tree agrees with a plain list" (word_count: u8, seed: u8) {
+test "the encoder's tree agrees with a plain list" (word_count: u8, seed: u8) {
   expect_same_as_list(Int(word_count % 24), seed)
 }
 
-test "the tree agrees with a plain list at the sizes where it gains a level" {
+test "the encoder's tree agrees with a plain list at the sizes where it gains a level" {
   for full in [1, 16, 16 * 16, 16 * 16 * 16] {
     for word_count in [full - 1, full, full + 1] { expect_same_as_list(word_count, 1) }
   }
 }
 
-test "so do several trees" (seed: u8) { expect_same_as_list(40, seed, level_limit: seed % 2) }
+test "several of the encoder's trees together agree with a plain list" (seed: u8) {
+  expect_same_as_list(40, seed, level_limit: seed % 2)
+}

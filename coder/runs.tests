@@ -1,6 +1,6 @@
 import ./helpers { numbers_of, packed, ranks_in, written }
 
-test "runs, worked by hand" {
+test "run coding, worked by hand" {
   expect written((edit out) => put(edit out, Ascending.of([0, 1, 2, 3]))) == "1" + "1"
 
   // Three ranks from 2, and then a stray that's one above the earliest that it could be.

@@ -38,18 +38,18 @@ fn expect_same_as_list(edit unassigned: Unassigned, shirts: Size, seed: u8) {
   }
 }
 
-test "the tree agrees with a plain list" (shirts: u8, seed: u8) {
+test "the decoder's tree agrees with a plain list" (shirts: u8, seed: u8) {
   var unassigned = Unassigned.new(5 * Int(shirts))
   expect_same_as_list(edit unassigned, 5 * Int(shirts), seed)
 }
 
-test "the tree agrees with a plain list when it has many levels" {
+test "the decoder's tree agrees with a plain list when it has many levels" {
   var unassigned = Unassigned.new(100_000)
   expect_same_as_list(edit unassigned, 100_000, 1)
   expect unassigned.trees[0].height >= 3
 }
 
-test "so do several trees" (tree_size: u8, seed: u8) {
+test "several of the decoder's trees together agree with a plain list" (tree_size: u8, seed: u8) {
   var unassigned = Unassigned.new(600, tree_size: 1 + Int(tree_size))
   expect_same_as_list(edit unassigned, 600, seed)
 }

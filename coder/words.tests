@@ -12,9 +12,9 @@ fn expect_words(carton: List<u64>) {
   expect ends == [words.size]
 }
 
-test "any carton" (carton: List<u64>) { expect_words(carton) }
+test "any carton's words have just its numbers" (carton: List<u64>) { expect_words(carton) }
 
-test "tight and loose cartons of awkward sizes, at and across the ends of a u32 and a u64" {
+test "tight and loose cartons of awkward sizes get the right words, at the ends of a u32 or u64" {
   var rng = random.new(1)
   for size in [0, 1, 15, 16, 17, 72, 255, 256, 257] {
     for spread in [1, 64, 300, 3000, 100_000] {

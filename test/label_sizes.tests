@@ -50,7 +50,7 @@ test "a final number that rises keeps to its size, whatever is around it" {
   }
 }
 
-test "so does one that carries past any integer type" {
+test "a final number that rises keeps to its size when it carries past any integer type" {
   for high in [i128(1) << 63, i128(1) << 64, i128(1) << 126] {
     expect bytes_added(List.filled_by(1000, i => "{high - 500 + i}"), empties) <= 500
   }

@@ -3,7 +3,7 @@
 import cartons { Carton, Contents, Place, decode, encode_labelled, open }
 import ./support { labelled, labelled_sample, one_shirt_each }
 
-test "plain decoding gives a labelled list's cartons" {
+test "decoding a labelled list gives its cartons without the labels" {
   expect decode(encode_labelled(labelled_sample)) == [[1000, 1002, 1004], [1001, 1005, 1006], []]
 }
 

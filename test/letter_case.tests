@@ -68,7 +68,7 @@ test "a shipment is refused if two of its labels differ only in case" {
   )
 }
 
-test "that's for the earliest label that's like an earlier one, and before a repeated number" {
+test "the earliest label that's like an earlier one is refused, and before a repeated number" {
   shipment = labelled([("ab", [1]), ("Cd", [2]), ("cD", [3]), ("AB", [1]), ("CD", [5])])
   expect encode_labelled(shipment) fails :labels_differ_only_in_case(
     Place { label: "Cd", position: 1 },
@@ -76,7 +76,7 @@ test "that's for the earliest label that's like an earlier one, and before a rep
   )
 }
 
-test "but a bad or exactly repeated label is refused first, even on a later carton" {
+test "a bad or exactly repeated label is refused before a look-alike, even on a later carton" {
   repeated = one_shirt_each(["a", "A", "B", "B"])
   expect encode_labelled(repeated) fails :label_on_two_cartons("B", 2, 3)
   expect encode_labelled(one_shirt_each(["a", "A", ""])) fails :bad_label(2)

@@ -77,7 +77,7 @@ test "2,000,000 shirts are read with no limit given" {
   expect open(bytes).find_shirt(2_000_000) == Place { label: "0", position: 0 }
 }
 
-test "one more is still coded, but is read only by a buyer who asks for it" {
+test "2,000,001 shirts are coded, but are read only by a buyer who asks for that many" {
   set_time_limit(120s)
 
   shipment = one_carton(2_000_001)

@@ -16,7 +16,7 @@ test "a list without labels keeps its bytes, and opens with the positions for la
   for label in ["01", "+1", "1 ", "2", ""] { expect delivery.find_carton(label) is none }
 }
 
-test "labels that differ only in case are each found by their own spelling, and by no other" {
+test "in an older list, labels that differ only in case are each found by their own spelling alone" {
   delivery = open(plain_encode([[1], [2], [3]], ["Box-a", "BOX-A", "box-b"]))
   expect delivery.find_carton("Box-a") == Contents { position: 0, serials: [1] }
   expect delivery.find_carton("BOX-A") == Contents { position: 1, serials: [2] }
@@ -28,7 +28,7 @@ test "labels that differ only in case are each found by their own spelling, and 
   expect delivery.find_carton("BOX-B") == Contents { position: 2, serials: [3] }
 }
 
-test "a list that has already been sent with such labels keeps its answers" {
+test "a list that was sent with labels that differ only in case keeps its answers" {
   bytes = from_hex("026600213eb18d2040882fde08950e7e73f52b")
   expect decode(bytes) == [[1], [2]]
 

@@ -10,7 +10,7 @@ fn expect_same_as_plain(shipment: [List<u64>]) {
   expect cartons.decode(bytes) == shipment.map(carton => carton.sorted())
 }
 
-test "every way to pack or reject six shirts, with three cartons" {
+test "every packing of up to six shirts in three cartons is coded as the plain encoder does" {
   for choices in 0..1 << 12 {
     var shipment = List.filled(3, List<u64>())
     for shirt in 0..6 {
@@ -22,13 +22,13 @@ test "every way to pack or reject six shirts, with three cartons" {
   }
 }
 
-test "any numbers in any cartons" (carton_of: Map<u64, u8>) {
+test "any numbers in any cartons are coded as the plain encoder does" (carton_of: Map<u64, u8>) {
   var shipment = List.filled(4, List<u64>())
   for serial, carton in carton_of { shipment[carton % 4].push(serial) }
   expect_same_as_plain(shipment)
 }
 
-test "a plant's shipments, from a tidy line to a chaotic one" {
+test "a line's shipments, from tidy to chaotic, are coded as the plain encoder does" {
   for carton_size in [1, 12, 72, 500] {
     for seed, rework_rate in [0.0, 0.01, 0.2, 0.9] {
       expect_same_as_plain(Plant { carton_size, rework_rate }.ship(1200, seed))
@@ -36,7 +36,7 @@ test "a plant's shipments, from a tidy line to a chaotic one" {
   }
 }
 
-test "shipments from several lines, and assorted ones, as packed and as scanned" {
+test "mixed lines and assorted cartons, packed or scanned, are coded as the plain encoder does" {
   set_time_limit(120s)
 
   for seed, carton_size in [6, 18, 72, 300] {
@@ -62,7 +62,7 @@ test "any stream is read or refused as the plain decoder does" (bytes: List<u8>)
   expect_read_as_plain(bits_of(bytes))
 }
 
-test "and so is a real one with any bit flipped, or cut short anywhere" {
+test "a real stream with any bit flipped, or cut short, is read as the plain decoder does" {
   set_time_limit(120s)
 
   for seed, rework_rate in [0.02, 0.5] {
@@ -132,7 +132,10 @@ fn expect_labelled_as_plain(labels: [Text], shipment: [List<u64>]) {
   expect_answers(cartons.open(bytes), labels, shipment)
 }
 
-test "any text for labels, on any cartons" (labels: List<Text>, carton_of: Map<u64, u8>) {
+test "any labels on any cartons are refused, or coded as the plain encoder does" (
+  labels: List<Text>,
+  carton_of: Map<u64, u8>,
+) {
   var shipment = List.filled(labels.size, List<u64>())
   if not labels.is_empty() {
     for serial, carton in carton_of { shipment[Int(carton) % labels.size].push(serial) }
@@ -141,7 +144,7 @@ test "any text for labels, on any cartons" (labels: List<Text>, carton_of: Map<u
   expect_labelled_as_plain(labels, shipment)
 }
 
-test "every pair of labels of up to three characters, from those that matter to a step" {
+test "every pair of short labels that could be a step is refused, or coded as the plain encoder does" {
   set_time_limit(120s)
 
   var labels: List<Text> = [""]
@@ -167,7 +170,7 @@ test "every pair of characters is coded, or refused as repeated or alike" {
   }
 }
 
-test "so is every four labels, from some that are bad or differ only in case" {
+test "every four labels, from some that are bad or alike, are coded or get the right refusal" {
   set_time_limit(120s)
 
   spellings: List<Text> = ["az", "aZ", "Az", "AZ", "z1", "Z1", "1", ""]
@@ -180,7 +183,10 @@ test "so is every four labels, from some that are bad or differ only in case" {
 // Each way that a plant's next label can differ from its last.
 type Change = rise(u8) | fall(u8) | pad_to(u8) | start_with(u8) | end_with(u8)
 
-test "labels that rise, fall and change their shape" (start: u16, changes: List<Change>) {
+test "labels that rise, fall and change their shape are coded as the plain encoder does" (
+  start: u16,
+  changes: List<Change>,
+) {
   affixes: List<Text> = ["", "CTN-", "9", "0", " of 7", "~".repeat(24)]
   var number = Int(start), width = 0, prefix = "", suffix = "", labels = List<Text>()
   for change in changes {
@@ -217,7 +223,7 @@ test "any labelled stream is opened, decoded or refused as the plain decoder doe
   expect_opened_as_plain(bits_of(bytes))
 }
 
-test "and so is a real labelled one with any bit flipped, or cut short anywhere" {
+test "a real labelled stream with any bit flipped, or cut short, is read as the plain decoder does" {
   set_time_limit(120s)
 
   // One bit makes some of these repeat, lose their number or grow too long.
@@ -242,14 +248,14 @@ fn opened_with(labels: [Text]) -> cartons.Delivery {
   cartons.open(plain_encode(List.filled_by(labels.size, i => [u64(i)]), labels))
 }
 
-test "every character is typed for every other" {
+test "every character, typed for every other, finds what a plain search does" {
   for printed in 32..=126 {
     delivery = opened_with(["x{Char(u8(printed))}"])
     for typed in 0..256 { expect_typed_as_plain(delivery, "X{Char(u8(typed))}") }
   }
 }
 
-test "every spelling is typed for every three labels, which may differ only in case" {
+test "every spelling finds what a plain search does, among three labels that may be alike" {
   spellings: List<Text> = ["ab", "aB", "Ab", "AB", "a", "A", "a1", "A1", "1"]
   for first in spellings {
     for second in spellings {
@@ -262,6 +268,6 @@ test "every spelling is typed for every three labels, which may differ only in c
   }
 }
 
-test "any text is typed for a label" (typed: Text) {
+test "any text that's typed for a label finds what a plain search does" (typed: Text) {
   expect_typed_as_plain(opened_with(["a", "B", "0", " ", "ss", "i", "K"]), typed)
 }

@@ -70,7 +70,7 @@ test "a forged list never puts a shirt in two cartons" (stream: List<u8>) {
   expect_refused_or_sound(stream)
 }
 
-test "nor does a real list with any byte changed and its checksum mended" {
+test "a real list with a byte changed and its checksum mended never puts a shirt in two cartons" {
   bytes = encode(sample)
   stream = bytes[1..bytes.size - 4]
   for at in 0..stream.size {
