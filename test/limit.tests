@@ -1,6 +1,6 @@
 // The limit on a list's shirts and cartons, as a buyer gives it and by default.
 
-import cartons { Place, decode, encode, encode_labelled, open }
+import cartons { Carton, Contents, Place, decode, encode, encode_labelled, open }
 import codec
 import ./plain { plain_encode }
 import ./support { from_hex, labelled, labelled_sample, sample, written_by_hand }
@@ -60,6 +60,15 @@ test "a flood of labels, which take a bit each, is refused for the limit before 
   expect open(flood, max_shirts: 2000) fails :malformed
 }
 
+test "a limit of 0 allows a list with no cartons, and not one with an empty carton" {
+  empty = from_hex("01030472cbc1")
+  expect decode(empty, max_shirts: 0) == []
+  expect open(empty, max_shirts: 0).labels().is_empty()
+
+  expect decode(encode([[]]), max_shirts: 0) fails :too_many_cartons(1, 0)
+  expect open(encode([[]]), max_shirts: 0) fails :too_many_cartons(1, 0)
+}
+
 fn one_carton(shirts: Size) -> List<List<u64>> { [List.filled_by(shirts, i => u64(i + 1))] }
 
 test "21 bytes that describe 2^48 shirts are refused, though no limit is given" {
@@ -97,4 +106,14 @@ test "2,000,001 empty cartons are refused with no limit given" {
   flood = encode(List.filled(2_000_001, List<u64>()))
   expect decode(flood) fails :too_many_cartons(2_000_001, 2_000_000)
   expect open(flood) fails :too_many_cartons(2_000_001, 2_000_000)
+}
+
+test "2,000,001 labelled cartons are coded, but open only for a buyer who asks for that many" {
+  set_time_limit(120s)
+
+  bytes = encode_labelled(List.filled_by(2_000_001, i => Carton { label: "C{i + 1}", serials: [] }))
+  expect decode(bytes) fails :too_many_cartons(2_000_001, 2_000_000)
+  expect open(bytes) fails :too_many_cartons(2_000_001, 2_000_000)
+  expect open(bytes, max_shirts: 2_000_001).find_carton("c2000001")
+    == Contents { position: 2_000_000, serials: [] }
 }

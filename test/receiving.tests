@@ -1,7 +1,7 @@
 // The questions that a buyer asks of an opened list.
 
 import cartons { Contents, Misplaced, Place, Report, UnknownLabel, encode, encode_labelled, open }
-import ./support { labelled_sample }
+import ./support { labelled, labelled_sample }
 
 test "a buyer finds a carton by its label, and a shirt by its number" {
   delivery = open(encode_labelled(labelled_sample))
@@ -56,4 +56,16 @@ test "a check sorts every set of scans into missing, misplaced and unknown" {
 test "a check of an unknown label is refused, and names it" {
   expect open(encode([[1]])).check("00", [1]) fails UnknownLabel { label: "00" }
   expect "{UnknownLabel { label: "CTN 7" }}" == "no carton has the label \"CTN 7\""
+}
+
+test "a check and a search tell apart the numbers at the ends and the middle of a u64" {
+  (top, middle) = (u64.max_value(), u64(1) << 63)
+  delivery = open(encode_labelled(labelled([("Top", [top, 0]), ("Mid", [middle])])))
+  expect delivery.check("TOP", [top, middle, top - 1, 1]) == Report {
+    missing: [0],
+    misplaced: [Misplaced { serial: middle, label: "Mid" }],
+    unknown: [1, top - 1],
+  }
+
+  expect delivery.find_shirt(top) == Place { label: "Top", position: 0 }
 }

@@ -3,7 +3,7 @@
 import cartons { Unreadable, decode, encode, encode_labelled, open }
 import crc
 import ./plain { bits_of, plain_encode, sealed }
-import ./support { labelled_sample, sample, written_by_hand }
+import ./support { from_hex, labelled_sample, sample, written_by_hand }
 
 fn expect_damaged(bytes: [u8]) {
   expect decode(bytes) fails :damaged
@@ -27,6 +27,12 @@ test "a later format isn't taken for this one" {
   var bytes: List<u8> = [3, 0b11]
   bytes.put_le32(crc.crc32(0, bytes))
   expect decode(bytes) fails :unknown_format(3)
+}
+
+test "format 0 is refused as unknown if its checksum is right, and otherwise as damaged" {
+  expect decode(from_hex("00034543d0d8")) fails :unknown_format(0)
+  expect open(from_hex("00034543d0d8")) fails :unknown_format(0)
+  expect_damaged(from_hex("00030472cbc1"))
 }
 
 test "a list with a right checksum is refused if it doesn't add up" {
