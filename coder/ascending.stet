@@ -109,12 +109,6 @@ internal inline fn Ascending.of_runs(take runs: List<Run>, count: Size) -> Ascen
   Ascending { runs, count }
 }
 
-pub fn Ascending.of(numbers: [u64]) -> Ascending {
-  var list = Ascending {}
-  for number in numbers { list.add(number, 1) }
-  list
-}
-
 pub inline fn Ascending.clear(edit self) {
   claim @count == 0
 

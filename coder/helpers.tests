@@ -22,6 +22,12 @@ pub fn packed(bits: Str) -> List<u8> {
   bytes
 }
 
+pub fn ascending_of(numbers: [u64]) -> Ascending {
+  var list = Ascending.new()
+  for number in numbers { list.add(number, 1) }
+  list
+}
+
 pub fn numbers_of(list: Ascending) -> List<u64> {
   var numbers = List<u64>()
   for i, run in list.runs {

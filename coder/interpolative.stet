@@ -13,7 +13,7 @@ import ./codes {
   Malformed, Output, Writer, is_next, moves_on, passed, peek, skip, stream, put_bounded, put_open,
   read_bounded, read_open,
 }
-import ./format { Range, binary, bounded_code, is_at, open_code, set_code, tight_range }
+import ./format { Range, binary, bounded_code, is_at, set_code, tight_range }
 
 part proofs/spans, proofs/span_codes, proofs/span_reading, proofs/least_bits
 

@@ -1,21 +1,21 @@
 import cursor/low_bits
 import ./codes { Meter }
-import ./helpers { numbers_of, packed, written }
+import ./helpers { ascending_of, numbers_of, packed, written }
 
 test "interpolative coding, worked by hand" {
   // In 0..=9, 4 is the middle number, with 3 of the 7 spare values below it. Then 3 has all 3 below
   // it, and 7 has 2 of the other 4.
-  expect written((edit out) => put(edit out, Ascending.of([3, 4, 7]), 7)) == "110" + "11" + "01"
+  expect written((edit out) => put(edit out, ascending_of([3, 4, 7]), 7)) == "110" + "11" + "01"
 }
 
 test "numbers that fill their range take no bits" {
   bundle = List.filled_by(500, i => u64(i))
-  expect written((edit out) => put(edit out, Ascending.of(bundle), 0)) == ""
+  expect written((edit out) => put(edit out, ascending_of(bundle), 0)) == ""
 }
 
 fn round_trip(numbers: [u64]) -> List<u64> {
   var writer = Writer.new()
-  put_set(edit writer, Ascending.of(numbers))
+  put_set(edit writer, ascending_of(numbers))
   bytes = writer.finish()
   var input = low_bits.reader(bytes)
   numbers_of(read_set(edit input, numbers.size))
@@ -76,7 +76,7 @@ test "least_bits is never more than the real size" (shape: List<(u8, u8)>, last_
 }
 
 test "the size of a job changes nothing" (members: Set<u16>, job_size: u8) {
-  numbers = Ascending.of(members.keys().sorted().map(member => u64(member)))
+  numbers = ascending_of(members.keys().sorted().map(member => u64(member)))
   in_jobs = written((edit out) => put_set(edit out, numbers, 1 + Int(job_size % 4)))
   expect in_jobs == written((edit out) => put_set(edit out, numbers))
 }

@@ -17,7 +17,7 @@ import ./codes {
 }
 import ./format { are_labels, characters_code, is_label, label_code, labels_code, spelled_code }
 import ./labels { Labels, max_label_size }
-import ./numbering { Step, max_step, raised, step_between }
+import ./numbering { max_step, raised, step_between }
 
 pub fn put(edit output: Writer, labelling: Labels) {
   claim output.written() == (old output).written() + labels_code(labelling.all, 0)

@@ -1,4 +1,5 @@
 import random
+import ./helpers { ascending_of }
 
 // Tests don't keep the lists that are only for proofs.
 fn unlisted() -> ProofOnly<List<u64>> { proof_only([]) }
@@ -9,7 +10,7 @@ test "ranks leave out the shirts of earlier cartons, but not those of the same o
   var second = Ascending.new()
   ranker.assign(0, 0b000110, edit first)
   ranker.assign(0, 0b101001, edit second)
-  expect first == Ascending.of([1, 2]) and second == Ascending.of([0, 1, 3])
+  expect first == ascending_of([1, 2]) and second == ascending_of([0, 1, 3])
 }
 
 test "a later part's shirts count, whether or not they share a word with this one's" {
@@ -23,7 +24,7 @@ test "a later part's shirts count, whether or not they share a word with this on
   ranker.add_later(words, [Word { key: 3, bits: 0b111 }], unlisted())
   ranker.assign(0, 0b1101, edit ranks)
   ranker.assign(1, 0b1, edit ranks)
-  expect ranks == Ascending.of([2, 4, 5, 9])
+  expect ranks == ascending_of([2, 4, 5, 9])
 }
 
 // Empties a tree, a random carton at a time, beside a list of the bits that are left.
@@ -59,7 +60,7 @@ fn expect_same_as_list(word_count: Size, seed: u8, level_limit: Size = max_level
     }
 
     for index, shirts in carton { ranker.assign(index, shirts, edit ranks) }
-    expect ranks == Ascending.of(expected)
+    expect ranks == ascending_of(expected)
     left = kept
   }
 }

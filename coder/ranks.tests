@@ -1,8 +1,8 @@
 import cursor/low_bits
-import ./helpers { packed, ranks_in, written }
+import ./helpers { ascending_of, packed, ranks_in, written }
 
 fn bits_of(ranks: [u64], limit: Size) -> Text {
-  written((edit out) => put(edit out, Ascending.of(ranks), limit))
+  written((edit out) => put(edit out, ascending_of(ranks), limit))
 }
 
 test "the next 72 shirts off the line take three bits, as a run" {
@@ -28,16 +28,16 @@ test "every carton of up to ten shirts uses the smaller coding, and reads back" 
       }
 
       spare = u64(limit - ranks.size)
-      as_runs = written((edit out) => runs.put(edit out, Ascending.of(ranks)))
+      as_runs = written((edit out) => runs.put(edit out, ascending_of(ranks)))
       as_interpolative =
-        written((edit out) => interpolative.put(edit out, Ascending.of(ranks), spare))
+        written((edit out) => interpolative.put(edit out, ascending_of(ranks), spare))
       bits = bits_of(ranks, limit)
       expect bits.size == 1 + min(as_runs.size, as_interpolative.size)
 
       bytes = packed(bits)
       var input = low_bits.reader(bytes), found = List<Stretch>()
       read(edit input, ranks.size, limit, edit found)
-      expect ranks_in(found) == Ascending.of(ranks) and input.position == bits.size
+      expect ranks_in(found) == ascending_of(ranks) and input.position == bits.size
     }
   }
 }

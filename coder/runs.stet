@@ -12,7 +12,7 @@ import ./codes {
   Malformed, Output, is_next, moves_on, passed, stream, put_bounded, put_flag, put_open,
   read_bounded, read_flag, read_open,
 }
-import ./format { Range, binary, bounded_code, is_at, open_code, run_code, run_end }
+import ./format { Range, bounded_code, is_at, open_code, run_code, run_end }
 import ./stretches { Stretch, are_ranks, picks_of, repeated }
 
 part proofs/runs

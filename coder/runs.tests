@@ -1,10 +1,10 @@
-import ./helpers { numbers_of, packed, ranks_in, written }
+import ./helpers { ascending_of, numbers_of, packed, ranks_in, written }
 
 test "run coding, worked by hand" {
-  expect written((edit out) => put(edit out, Ascending.of([0, 1, 2, 3]))) == "1" + "1"
+  expect written((edit out) => put(edit out, ascending_of([0, 1, 2, 3]))) == "1" + "1"
 
   // Three ranks from 2, and then a stray that's one above the earliest that it could be.
-  expect written((edit out) => put(edit out, Ascending.of([2, 3, 4, 7])))
+  expect written((edit out) => put(edit out, ascending_of([2, 3, 4, 7])))
     == "0110" + "0" + "01" + "010"
 }
 
@@ -18,7 +18,7 @@ fn ranks_from(bits: Str, count: Size, limit: Size) -> List<u64> {
 test "any ranks read back, and are refused if the limit is one too low" (members: Set<u8>) {
   ranks = members.keys().sorted().map(rank => u64(rank))
   highest = ranks.last() else return
-  bits = written((edit out) => put(edit out, Ascending.of(ranks)))
+  bits = written((edit out) => put(edit out, ascending_of(ranks)))
   expect ranks_from(bits, ranks.size, Int(highest) + 1) == ranks
   expect ranks_from(bits, ranks.size, Int(highest)) fails Malformed {}
 }

@@ -1,7 +1,7 @@
-import ./helpers { numbers_of }
+import ./helpers { ascending_of, numbers_of }
 
 test "every stretch of a set with long and short runs is listed, up to the largest u64" {
-  var set = Ascending.of([3, 5, 6])
+  var set = ascending_of([3, 5, 6])
   set.add(10, 70)
   set.add(u64.max_value() - 4, 5)
   numbers = numbers_of(set)

@@ -1,7 +1,9 @@
+import ./helpers { ascending_of }
+
 test "each carton's words say where they are in the set, whether the numbers are near or far" {
   for far in [u64(1000), 1_000_000, 1 << 63] {
     shipment = Shipment.of([[12, 10, 11], [], [far + 1, 3, far]])
-    expect shipment.serials() == Ascending.of([3, 10, 11, 12, far, far + 1])
+    expect shipment.serials() == ascending_of([3, 10, 11, 12, far, far + 1])
     part = shipment.parts[0]
     expect part.ends == [1, 1, 3]
     expect part.words.map(word => word.key) == [0, 0, 1]
@@ -11,7 +13,7 @@ test "each carton's words say where they are in the set, whether the numbers are
 
 test "a run of serial numbers carries on into the next word, and no further" {
   serials: List<u64> = [62, 63, 64, 127, 192, 193, 256, u64.max_value()]
-  expect Shipment.of([serials]).serials() == Ascending.of(serials)
+  expect Shipment.of([serials]).serials() == ascending_of(serials)
 }
 
 test "a number in two cartons is refused, with both named" {
@@ -57,7 +59,7 @@ test "the lowest repeated number is refused, and nothing else is" (tags: List<Li
 test "the parts' numbers are merged, and a repeat between parts is found" {
   shipment = Shipment.of([[1, 64], [0, 130], [65]], part_shirts: 1)
   expect shipment.parts.map(part => part.set.map(word => word.key)) == [[0, 1], [0, 2], [1]]
-  expect shipment.serials() == Ascending.of([0, 1, 64, 65, 130])
+  expect shipment.serials() == ascending_of([0, 1, 64, 65, 130])
   expect Shipment.of([[1, 64], [0, 130], [64]], part_shirts: 1).serials() fails :in_two_cartons(
     64,
     0,
