@@ -16,7 +16,8 @@ import ./codes {
   Malformed, Writer, put_bounded, put_flag, read_bounded, read_flag, is_next, moves_on, passed,
 }
 import ./format { are_labels, characters_code, is_label, label_code, labels_code, spelled_code }
-import ./labels { Labels, max_label_size }
+import ./label_size { max_label_size }
+import ./labels { Labels }
 import ./numbering { max_step, raised, step_between }
 
 pub fn put(edit output: Writer, labelling: Labels) {

@@ -4,9 +4,8 @@ must only panic explicitly
 
 import ./duplicate { Duplicate }
 import ./format { are_different, are_labels, is_label }
+import ./label_size { max_label_size }
 import ./matching { are_alike, are_unalike }
-
-pub const max_label_size = 48
 
 pub type Labels {
   pub readonly all: List<Text> = [],  // In the cartons' order.

@@ -3,7 +3,7 @@
 
 must only panic explicitly
 
-import ./labels { max_label_size }
+import ./label_size { max_label_size }
 
 // It has to be below 100, for two digits to tell steps apart.
 pub const max_step = 31
