@@ -20,7 +20,6 @@ import crc
 import cursor
 import cursor/low_bits { Reader }
 import ./coder/codes { Malformed, Writer, put_open, read_open, stream }
-import ./coder/counting { has_no_repeat, is_within, shirts_in }
 import ./coder/decoder
 import ./coder/delivery
 import ./coder/duplicate
@@ -31,7 +30,8 @@ import ./coder/format {
 import ./coder/label_codes
 import ./coder/labels { Labels }
 import ./coder/matching { are_unalike, refuse_look_alikes }
-import ./coder/ranking
+import ./coder/proofs/serial_counts { has_no_repeat, is_within, shirts_in }
+import ./coder/proofs/tidiness
 import ./coder/shipment { Shipment }
 
 const unlabelled_format: u8 = 1
@@ -152,7 +152,7 @@ fn write_list(labelling: Labels, cartons: [List<u64>]) -> List<u8> fails Duplica
   encoder.put(edit output, sorted)
   var bytes = output.finish()
   proof {
-    ranking.sorting_tidies(cartons)
+    tidiness.sorting_tidies(cartons)
     codes.first_byte_is_written(bytes, version, shipment_code(labelling.all, sorted_each(cartons)))
   }
 

@@ -3,10 +3,10 @@
 import ./cartons {
   Carton, Delivery, decode, encode, encode_labelled, is_sent, labels_on, open, serials_in,
 }
-import ./coder/counting { is_within }
 import ./coder/format { is_ascending, is_list_of, is_tidy, sorted_each }
 import ./coder/matching { are_alike, are_unalike, names }
-import ./coder/ranking
+import ./coder/proofs/serial_counts { is_within }
+import ./coder/proofs/tidiness
 
 // Each carton decodes to exactly its own serial numbers, ascending, and the cartons keep their
 // order. That `encode` returns, and doesn't panic, is only tested.
@@ -21,7 +21,7 @@ pub proof fn round_trip(shipment: [List<u64>], max_shirts: Size) {
     every i in 1..carton.size { carton[i - 1] <= carton[i] }
   }
 
-  ranking.sorting_keeps_shirts(shipment, 0)
+  tidiness.sorting_keeps_shirts(shipment, 0)
   if encode(shipment) returns bytes { reads_back(bytes, sorted, max_shirts) }
 }
 
@@ -44,7 +44,7 @@ pub proof fn labelled_round_trip(shipment: [Carton], max_shirts: Size) {
   }
 
   spec sorted = sorted_each(serials_in(shipment))
-  ranking.sorting_keeps_shirts(serials_in(shipment), 0)
+  tidiness.sorting_keeps_shirts(serials_in(shipment), 0)
   if encode_labelled(shipment) returns bytes {
     opens_back(bytes, labels_on(shipment), sorted, max_shirts)
     has_answers(open(bytes, max_shirts), shipment)

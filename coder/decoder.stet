@@ -10,10 +10,10 @@ import parallel
 import cursor/low_bits { Reader }
 import ./ascending { Ascending }
 import ./codes { Malformed, is_at_end, is_next, read_flag, read_open, stream }
-import ./counting { has_no_repeat, shirts_in }
 import ./format { body_code, cartons_code, ends_with, is_tidy, ranks_of, set_of, size_of }
 import ./interpolative
-import ./ranking { picks_for }
+import ./proofs/picking { picks_for }
+import ./proofs/serial_counts { has_no_repeat, shirts_in }
 import ./ranks
 import ./serials { Serials, are_listed }
 import ./stretches {
@@ -121,7 +121,7 @@ fn read_cartons(edit parser: Parser, serials: Serials) -> List<List<u64>> {
   if parser.cartons_left == 0 {
     // One wave isn't worth starting threads for.
     placed = place(edit placer.unassigned, ranked)
-    proof ranking.positions_stand_for_items(numbers, parser.picks)
+    proof picking.positions_stand_for_items(numbers, parser.picks)
     proof batches_are_inside(placed, shirts)
     add_wave(
       edit cartons,

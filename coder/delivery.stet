@@ -3,11 +3,11 @@
 
 must only panic explicitly
 
-import ./counting { has_no_repeat, shirts_in }
 import ./format { are_labels, is_ascending }
 import ./labels { Labels, Place }
 import ./matching { Matcher, names }
-import ./ranking
+import ./proofs/serial_counts { has_no_repeat, shirts_in }
+import ./proofs/tidiness
 
 part proofs/delivery
 

@@ -1,7 +1,7 @@
 // Says which number a shipment repeats, and where. This only runs once a shipment is being refused.
 
 import sorted/numbers
-import ./counting { shirts_in }
+import ./proofs/serial_counts { shirts_in }
 
 // Cartons are named by their positions in the shipment, counting from 0.
 pub type Duplicate =

@@ -7,14 +7,14 @@ import cpu/simd512
 import sorted/numbers { sorted_copy }
 import ./ascending { Ascending }
 import ./codes { Writer, put_flag, put_open }
-import ./counting { has_no_repeat, is_set_of, rank_in, share_nothing, shirts_in }
 import ./duplicate { Duplicate }
 import ./format {
   body_code, carton_code, cartons_code, ranks_of, set_code, set_of, size_of, sorted_each,
 }
 import ./interpolative
+import ./proofs/serial_counts { has_no_repeat, is_set_of, rank_in, share_nothing, shirts_in }
+import ./proofs/tidiness
 import ./ranker { Model, Ranker, are_ranks_in }
-import ./ranking
 import ./ranks
 import ./shipment { Part, Shipment, cartons_in, with_keys }
 import ./words { hold, start_of }

@@ -4,8 +4,8 @@
 
 import crc
 import sorted/numbers { sorted_copy }
-import ./counting { has_no_repeat, shirts_in }
 import ./numbering { step_between }
+import ./proofs/serial_counts { has_no_repeat, shirts_in }
 
 pub spec fn binary(value: u64, width: Int) -> [Bool] {
   opaque

@@ -2,7 +2,7 @@
 // item's place in a sorted list without a search.
 
 import ./codes { lowest_bits }
-import ./counting { counts_ones, ones_below }
+import ./proofs/serial_counts { counts_ones, ones_below }
 
 data Block { bits: u64 = 0, before: Size = 0 }
 

@@ -7,7 +7,7 @@
 import cpu/simd512
 import ./ascending { Ascending }
 import ./codes { lowest_bits }
-import ./counting {
+import ./proofs/serial_counts {
   are_bits_of, counts_ones, lists, ones_below, rank_in, serial_limit, share_nothing,
 }
 import ./shipment { bits_in, with_keys }

@@ -6,7 +6,7 @@ must only panic explicitly
 import cpu/simd512
 import ./ascending { Ascending }
 import ./marks { Marks }
-import ./counting { shirts_in }
+import ./proofs/serial_counts { shirts_in }
 import ./stretches { Stretch, are_divided, positions_of, total }
 
 pub type Serials { pub readonly set: Ascending, starts: Marks }

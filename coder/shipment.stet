@@ -2,12 +2,12 @@
 
 import ./ascending { Ascending, Run, are_runs, skipped_at }
 import ./codes { lowest_bits }
-import ./counting {
+import ./duplicate { Duplicate }
+import ./marks { Marks }
+import ./proofs/serial_counts {
   counts_ones, has_no_repeat, is_set_of, lists, rank_in, repeat_lowers_count, serial_limit,
   shirts_in,
 }
-import ./duplicate { Duplicate }
-import ./marks { Marks }
 import ./words { Word, has_serial, hold, hold_each, in_order }
 
 part proofs/shipment
@@ -261,7 +261,7 @@ simd fn runs_of(set: [Word], serials: ProofOnly<List<u64>>) -> Ascending {
       proof {
         takes_lowest_start(runs, serials, key, done, starts)
         counts_ones(bits, bit)
-        counting.rank_in_word(serials, key, bits, bit)
+        serial_counts.rank_in_word(serials, key, bits, bit)
       }
 
       start = count + lowest_bits(bits, bit).count_ones()

@@ -87,7 +87,7 @@ proof fn carton_is_next(parser: Parser, sent: [List<u64>]) {
 
   claim parser.has_carton_next(sent)
 
-  ranking.ranks_are_valid(sent, parser.sizes.size)
+  picking.ranks_are_valid(sent, parser.sizes.size)
 }
 
 proof fn one_more_carton(before: [Stretch], sizes: [Size], after: [Stretch], size: Size) {
@@ -184,7 +184,7 @@ proof fn stages_can_run(
   claim can_pick(picks_in(ranked), left.size)
   claim are_inside(placed, numbers.size)
 
-  ranking.positions_stand_for_items(numbers, done.picks)
+  picking.positions_stand_for_items(numbers, done.picks)
 
   batches_are_inside(placed, numbers.size)
 }
@@ -229,7 +229,7 @@ proof fn set_is_first(sent: [List<u64>], input: Reader, carton_count: Int, shirt
 
   claim has_set_first(sent, input, shirts)
 
-  ranking.set_is_valid(sent)
+  picking.set_is_valid(sent)
 }
 
 proof fn no_shirt_is_repeated(cartons: [List<u64>], parser: Parser, set: Ascending) {
@@ -248,8 +248,8 @@ proof fn no_shirt_is_repeated(cartons: [List<u64>], parser: Parser, set: Ascendi
     every i in 0..j { numbers[i] < numbers[j] }
   }
 
-  ranking.positions_stand_for_items(numbers, parser.picks)
-  ranking.nothing_is_picked_twice(numbers, parser.picks)
+  picking.positions_stand_for_items(numbers, parser.picks)
+  picking.nothing_is_picked_twice(numbers, parser.picks)
   prove every i in 0..parser.picks.size {
     shirts_in(cartons)[i] == picked(numbers, parser.picks)[i]
   }
@@ -268,7 +268,7 @@ proof fn cartons_are_those_sent(cartons: [List<u64>], parser: Parser, sent: [Lis
 
   claim cartons == sent
 
-  ranking.ranks_lead_back(sent)
-  ranking.positions_stand_for_items(numbers, parser.picks)
-  ranking.sizes_settle_cartons(cartons, sent)
+  picking.ranks_lead_back(sent)
+  picking.positions_stand_for_items(numbers, parser.picks)
+  picking.sizes_settle_cartons(cartons, sent)
 }

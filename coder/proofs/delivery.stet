@@ -17,7 +17,7 @@ proof fn carton_is_new(cartons: [List<u64>], at: Int) {
     every serial in cartons[i] { not cartons[at].has(serial) }
   }
 
-  ranking.parts_have_no_repeat(shirts_in(cartons[..at]), shirts_in(cartons[at..]))
+  tidiness.parts_have_no_repeat(shirts_in(cartons[..at]), shirts_in(cartons[at..]))
 }
 
 proof fn reports_any_difference(delivery: Delivery, report: Report, listed: [u64], scans: [u64]) {

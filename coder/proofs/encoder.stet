@@ -102,7 +102,7 @@ proof fn part_is_new(shipment: Shipment, index: Int, other: Int) {
   after = shirts_in(cartons_in(later[at + 1..]))
   prove shirts_in(cartons_in(later)) == counted + added + after
   if has_no_repeat(shirts_in(shipment.cartons)) {
-    ranking.parts_have_no_repeat(own + counted, added + after)
+    tidiness.parts_have_no_repeat(own + counted, added + after)
   }
 }
 
@@ -128,8 +128,8 @@ proof fn carton_is_next(shipment: Shipment, index: Int, at: Int) {
   prove with_keys(part.words[start..end], part.set) == with_keys(part.words, part.set)[start..end]
   prove all[position..] == part.cartons[at..] + later_cartons
     and all[position + 1..] == part.cartons[at + 1..] + later_cartons
-  ranking.shirts_split(part.cartons, at)
-  ranking.parts_have_no_repeat(carton, rest)
+  tidiness.shirts_split(part.cartons, at)
+  tidiness.parts_have_no_repeat(carton, rest)
 }
 
 // With no repeats, a rank is just a count, and so is an index once the numbers are sorted.
@@ -139,7 +139,7 @@ proof fn rank_is_count(serials: [u64], serial: u64) {
 
   claim rank_in(serials, serial) == format.count_below(serials, serial)
 
-  counting.rank_is_count(serials, serial)
+  serial_counts.rank_is_count(serials, serial)
 }
 
 proof fn ranks_are_sorted(cartons: [List<u64>], at: Int, numbers: [Int]) {
@@ -152,10 +152,10 @@ proof fn ranks_are_sorted(cartons: [List<u64>], at: Int, numbers: [Int]) {
     and size_of(sorted, at - 1) == size_of(cartons, at - 1)
   claim ranks_of(sorted, at) == format.Range { numbers, spare: shirts_in(cartons[at + 1..]).size }
 
-  counting.repeat_lowers_count(cartons[at])
-  ranking.sorting_ascends(cartons[at])
-  ranking.sorting_keeps_shirts(cartons, at)
-  ranking.sorting_keeps_shirts(cartons, at + 1)
+  serial_counts.repeat_lowers_count(cartons[at])
+  tidiness.sorting_ascends(cartons[at])
+  tidiness.sorting_keeps_shirts(cartons, at)
+  tidiness.sorting_keeps_shirts(cartons, at + 1)
   prove every i in 0..numbers.size {
     numbers[i] == format.count_below(shirts_in(sorted[at..]), sorted[at][i])
   } by {
@@ -173,9 +173,9 @@ proof fn set_is_sorted(cartons: [List<u64>], numbers: [Int]) {
   claim numbers == set_of(sorted_each(cartons))
 
   (listed, tidied) = (shirts_in(cartons), shirts_in(sorted_each(cartons)))
-  ranking.sorting_tidies(cartons)
-  ranking.sorting_ascends(tidied)
-  counting.repeat_lowers_count(listed)
+  tidiness.sorting_tidies(cartons)
+  tidiness.sorting_ascends(tidied)
+  serial_counts.repeat_lowers_count(listed)
   prove every i in 0..numbers.size { numbers[i] == set_of(sorted_each(cartons))[i] } by {
     serial = sorted_copy(tidied)[i]
     prove tidied.has(serial) and listed.has(serial)

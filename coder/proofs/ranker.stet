@@ -274,7 +274,7 @@ proof fn leaf_counts_later(
 
   shipment.rank_of_key(later, serials, passed, key)
 
-  counting.ranks_add_up(model.later, serials, 64 * key)
+  serial_counts.ranks_add_up(model.later, serials, 64 * key)
   if passed < later.size and later[passed].key == key {
     shipment.word_has_all_its_bits(later, serials, passed)
   } else {
@@ -476,9 +476,9 @@ proof fn one_more_run(
         and ones_below(shirts, done) <= ones_below(shirts, k) < ones_below(shirts, end)
     }
   } by {
-    counting.ones_stay(others, low, k)
-    counting.ones_rise(shirts, done, k)
-    counting.ones_rise(shirts, k, end)
+    serial_counts.ones_stay(others, low, k)
+    serial_counts.ones_rise(shirts, done, k)
+    serial_counts.ones_rise(shirts, k, end)
   }
 }
 
@@ -527,7 +527,7 @@ proof fn word_has_ranks(
 
   claim adds_word(model, word, earlier, numbers)
 
-  counting.ranks_add_up(model.own, model.later, 64 * word.key)
+  serial_counts.ranks_add_up(model.own, model.later, 64 * word.key)
   prove every k in 0..64 {
     rank_in(model.own + model.later, 64 * word.key + k)
       == before + ones_below(word.bits, k) + ones_below(leaves[at].unassigned ^ word.bits, k)
@@ -606,8 +606,8 @@ proof fn one_more_word(
 
   shipment.word_has_all_its_bits(keyed, carton, at)
 
-  counting.gap_keeps_rank(carton, start + 64, next)
-  counting.rank_in_word(carton, word.key, word.bits, 64)
+  serial_counts.gap_keeps_rank(carton, start + 64, next)
+  serial_counts.rank_in_word(carton, word.key, word.bits, 64)
   prove every serial in carton {
     serial >= next
       or rank_in(carton, serial) < numbers.size
@@ -615,7 +615,7 @@ proof fn one_more_word(
   } by {
     if start <= serial < next {
       prove word.has(serial) and has_bit(word.bits, serial - start)
-      counting.rank_in_word(carton, word.key, word.bits, serial - start)
+      serial_counts.rank_in_word(carton, word.key, word.bits, serial - start)
       lower_shirts_count(model, earlier, carton, rest, start, serial)
     }
   }

@@ -48,7 +48,7 @@ proof fn first_words_have(all: [Word], ends: [Size], cartons: [List<u64>], count
 pub proof fn word_has_all_its_bits(set: [Word], serials: [u64], at: Int) {
   require hold(set, serials), 0 <= at < set.size
 
-  claim counting.are_bits_of(serials, set[at].key, set[at].bits)
+  claim serial_counts.are_bits_of(serials, set[at].key, set[at].bits)
 }
 
 // The first `count` words have the numbers below any key between theirs and the others'.
@@ -60,13 +60,13 @@ pub proof fn rank_of_key(set: [Word], serials: [u64], count: Int, key: Int) {
   claim rank_in(serials, 64 * key) == bits_in(set[..count])
 
   start = if count == 0 { 0 } else { 64 * set[count - 1].key + 64 }
-  prove every number in start..64 * key { not counting.lists(serials, number) }
+  prove every number in start..64 * key { not serial_counts.lists(serials, number) }
 
   if count > 0 {
     last = set[count - 1]
     rank_of_key(set, serials, count - 1, last.key)
     word_has_all_its_bits(set, serials, count - 1)
-    counting.rank_in_word(serials, last.key, last.bits, 64)
+    serial_counts.rank_in_word(serials, last.key, last.bits, 64)
     counts_ones(last.bits, 64)
   }
 }
@@ -328,6 +328,6 @@ proof fn end_of_word(runs: [Run], set: [Word], serials: [u64], at: Int, from: In
   claim lists(serials, next - 1) == (next == 64 * (key + Int(bits >> 63)))
 
   no_new_run(runs, serials, 64 * key + from, next)
-  counting.gap_keeps_rank(serials, 64 * key + 64, next)
-  counting.rank_in_word(serials, key, bits, 64)
+  serial_counts.gap_keeps_rank(serials, 64 * key + 64, next)
+  serial_counts.rank_in_word(serials, key, bits, 64)
 }

@@ -1,84 +1,10 @@
-// Why a shipment's ranks lead back to its shirts, and why no ranks lead to one shirt twice. Nothing
-// here runs.
+// Why picking a shipment's ranks from its set leads back to its shirts, and why no ranks lead to
+// one shirt twice.
 
-import sorted/numbers { sorted_copy }
-import ./counting { has_no_repeat, shirts_in }
-import ./format { count_below, is_ascending, is_tidy, ranks_of, set_of, sorted_each, tight_range }
-import ./stretches { can_pick, picked, unpicked }
-
-pub proof fn index_is_count(serials: [u64], at: Int) {
-  require is_ascending(serials), 0 <= at < serials.size
-
-  claim count_below(serials, serials[at]) == at
-}
-
-pub proof fn parts_have_no_repeat(a: [u64], b: [u64]) {
-  require has_no_repeat(a + b)
-
-  claim has_no_repeat(a) and has_no_repeat(b) and every serial in a { not b.has(serial) }
-}
-
-pub proof fn sorting_ascends(serials: [u64]) {
-  require has_no_repeat(serials)
-
-  spec sorted = sorted_copy(serials)
-  claim is_ascending(sorted) and is_permutation(sorted, serials) and sorted.size == serials.size
-  claim every at in 0..sorted.size { count_below(serials, sorted[at]) == at }
-
-  prove every j in 0..sorted.size {
-    every i in 0..j { sorted[i] < sorted[j] }
-  } by {
-    parts_have_no_repeat(sorted[..j], sorted[j..])
-  }
-
-  prove every at in 0..sorted.size { count_below(serials, sorted[at]) == at } by {
-    index_is_count(sorted, at)
-    order_keeps_count(sorted, serials, sorted[at])
-  }
-}
-
-pub proof fn order_keeps_count(a: [u64], b: [u64], serial: Int) {
-  require is_permutation(a, b)
-
-  claim count_below(a, serial) == count_below(b, serial)
-}
-
-pub proof fn shirts_split(cartons: [List<u64>], at: Int) {
-  require 0 <= at <= cartons.size
-
-  claim shirts_in(cartons) == shirts_in(cartons[..at]) + shirts_in(cartons[at..])
-  claim at == cartons.size or shirts_in(cartons[at..]) == cartons[at] + shirts_in(cartons[at + 1..])
-  claim at == cartons.size or shirts_in(cartons[..at + 1]) == shirts_in(cartons[..at]) + cartons[at]
-}
-
-pub proof fn sorting_keeps_shirts(cartons: [List<u64>], from: Int) {
-  require 0 <= from <= cartons.size
-
-  claim is_permutation(shirts_in(sorted_each(cartons)[from..]), shirts_in(cartons[from..]))
-
-  permutation_flat_map(sorted_each(cartons)[from..], cartons[from..], carton => carton)
-}
-
-pub proof fn carton_has_no_repeat(cartons: [List<u64>], at: Int) {
-  require has_no_repeat(shirts_in(cartons)), 0 <= at < cartons.size
-
-  claim has_no_repeat(cartons[at]) and has_no_repeat(shirts_in(cartons[at..]))
-}
-
-pub proof fn sorting_tidies(cartons: [List<u64>]) {
-  require has_no_repeat(shirts_in(cartons)), shirts_in(cartons).size <= 1 << 56
-
-  spec sorted = sorted_each(cartons)
-  claim is_tidy(sorted) and is_permutation(shirts_in(sorted), shirts_in(cartons))
-  claim shirts_in(sorted).size == shirts_in(cartons).size
-
-  sorting_keeps_shirts(cartons, 0)
-
-  prove every at in 0..cartons.size { is_ascending(sorted[at]) } by {
-    carton_has_no_repeat(cartons, at)
-    sorting_ascends(cartons[at])
-  }
-}
+import ../format { count_below, is_tidy, ranks_of, set_of, tight_range }
+import ../stretches { can_pick, picked, unpicked }
+import ./serial_counts { has_no_repeat, shirts_in }
+import ./tidiness
 
 pub proof fn set_is_valid(cartons: [List<u64>]) {
   require is_tidy(cartons)
@@ -86,7 +12,7 @@ pub proof fn set_is_valid(cartons: [List<u64>]) {
   spec (range, count) = (tight_range(set_of(cartons)), shirts_in(cartons).size)
   claim range.is_valid() and range.numbers.size == count and range.spare + count <= 1 << 64
 
-  sorting_ascends(shirts_in(cartons))
+  tidiness.sorting_ascends(shirts_in(cartons))
   prove every i in -1..count + 1 { range.skipped(i) >= 0 }
 }
 
@@ -99,7 +25,7 @@ pub proof fn ranks_are_valid(cartons: [List<u64>], at: Int) {
   claim every i in 0..carton.size { range.skipped(i) == count_below(later, carton[i]) }
 
   prove every i in 0..carton.size { range.skipped(i) == count_below(later, carton[i]) } by {
-    index_is_count(carton, i)
+    tidiness.index_is_count(carton, i)
   }
 }
 
@@ -129,7 +55,7 @@ proof fn picks_count_later_shirts(cartons: [List<u64>], count: Int) {
 
   if count > 0 {
     picks_count_later_shirts(cartons, count - 1)
-    shirts_split(cartons, count - 1)
+    tidiness.shirts_split(cartons, count - 1)
     ranks_are_valid(cartons, count - 1)
     (all, start) = (shirts_in(cartons), shirts_in(cartons[..count - 1]).size)
     (carton, later) = (cartons[count - 1], shirts_in(cartons[count..]))
@@ -183,7 +109,7 @@ pub proof fn ranks_lead_back(cartons: [List<u64>]) {
   claim every i in 0..serials.size { picked(set_of(cartons), picks)[i] == serials[i] }
 
   picks_count_later_shirts(cartons, cartons.size)
-  sorting_ascends(serials)
+  tidiness.sorting_ascends(serials)
   picks_find_shirts(set_of(cartons), picks, serials)
 }
 

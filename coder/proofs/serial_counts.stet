@@ -1,7 +1,6 @@
 // The words in which claims count serial numbers, and how those counts relate to counts of bits.
-// Nothing here runs.
 
-import ./codes { lowest_bits }
+import ../codes { lowest_bits }
 
 pub const serial_limit: i128 = 1 << 64
 
