@@ -211,27 +211,6 @@ inline fn bounded_width(bits: u64, most: u64) -> Width {
   short + Int(with_top_bit <= most)
 }
 
-// Whatever follows a bounded number's code, the reader finds the width and the value that the
-// writer had.
-pub proof fn bounded_reads_back(value: u64, most: u64, upcoming: u64) {
-  require value <= most
-  require lowest_bits(upcoming ^ value, bounded_width(value, most)) == 0
-
-  claim bounded_width(upcoming, most) == bounded_width(value, most)
-  claim lowest_bits(upcoming, bounded_width(upcoming, most)) == value
-
-  width = bounded_width(value, most)
-  prove lowest_bits(value, width) == value by bits
-  agree_below(upcoming, value, width, width)
-  if most > 0 { agree_below(upcoming, value, width, most.bit_width() - 1) }
-}
-
-proof fn agree_below(a: u64, b: u64, width: Width, narrower: Width) {
-  require narrower <= width, lowest_bits(a ^ b, width) == 0
-
-  claim lowest_bits(a, narrower) == lowest_bits(b, narrower) by bits
-}
-
 pub inline fn put_open<O: Output>(edit output: O, value: u64) {
   claim output.written() == (old output).written() + open_code(value)
 

@@ -57,10 +57,14 @@ pub fn put(edit output: Writer, shipment: Shipment) fails Duplicate {
 type Piece = written(Writer) | refused(Duplicate)
 
 fn piece_of(shipment: Shipment, job: Size) -> Piece {
-  spec is_sound = has_no_repeat(shirts_in(shipment.cartons))
+  spec repeats_nothing = has_no_repeat(shirts_in(shipment.cartons))
   claim match result {
-    :written(bits) => if is_sound { bits.written() == job_code(shipment, job) } else { job > 0 }
-    :refused(refusal) => not is_sound and refusal.describes(shipment.cartons)
+    :written(bits) => if repeats_nothing {
+      bits.written() == job_code(shipment, job)
+    } else {
+      job > 0
+    }
+    :refused(refusal) => not repeats_nothing and refusal.describes(shipment.cartons)
   }
 
   var piece = Writer.new()
@@ -69,9 +73,9 @@ fn piece_of(shipment: Shipment, job: Size) -> Piece {
 }
 
 fn put_job(edit output: Writer, shipment: Shipment, job: Size) fails Duplicate {
-  spec is_sound = has_no_repeat(shirts_in(shipment.cartons))
-  claim succeeds == (job > 0 or is_sound)
-  claim if is_sound {
+  spec repeats_nothing = has_no_repeat(shirts_in(shipment.cartons))
+  claim succeeds == (job > 0 or repeats_nothing)
+  claim if repeats_nothing {
     output.written() == (old output).written() + job_code(shipment, job)
   }
 
@@ -89,8 +93,8 @@ fn put_job(edit output: Writer, shipment: Shipment, job: Size) fails Duplicate {
 
 simd fn put_part(edit output: Writer, shipment: Shipment, index: Size) {
   require index < shipment.parts.size
-  spec is_sound = has_no_repeat(shirts_in(shipment.cartons))
-  claim if is_sound {
+  spec repeats_nothing = has_no_repeat(shirts_in(shipment.cartons))
+  claim if repeats_nothing {
     output.written() == (old output).written() + job_code(shipment, index + 1)
   }
 
@@ -109,23 +113,24 @@ simd fn put_part(edit output: Writer, shipment: Shipment, index: Size) {
     invariant start == start_of(part.ends, at)
       and ranker.model.words == part.set
       and ranker.model.later == later
-    invariant not is_sound or ranker.is_right() and ranker.model.owns(shirts_in(part.cartons[at..]))
-    invariant not is_sound
+    invariant not repeats_nothing
+      or ranker.is_right() and ranker.model.owns(shirts_in(part.cartons[at..]))
+    invariant not repeats_nothing
       or limit == shirts_in(all[first + at..]).size
         and previous_size == size_of(all, first + at - 1)
-    invariant not is_sound
+    invariant not repeats_nothing
       or output.written()
         == (old output).written() + cartons_between(sorted_each(all), first, first + at)
 
     spec rest = shirts_in(part.cartons[at + 1..])
-    proof if is_sound { carton_is_next(shipment, index, at) }
+    proof if repeats_nothing { carton_is_next(shipment, index, at) }
     ranker.assign_carton(
       part.words[start..end],
       edit ranked,
       proof_only(part.cartons[at]),
       proof_only(rest),
     )
-    proof if is_sound { ranks_are_sorted(all, first + at, ranked.numbers()) }
+    proof if repeats_nothing { ranks_are_sorted(all, first + at, ranked.numbers()) }
     start = end
 
     put_carton(edit output, ranked, limit, previous_size)
@@ -139,9 +144,9 @@ inline fn ranker_for(shipment: Shipment, index: Size) -> (Ranker, Size) {
   require index < shipment.parts.size
   spec own = shirts_in(shipment.parts[index].cartons)
   spec later = shirts_in(cartons_in(shipment.parts[index + 1..]))
-  spec is_sound = has_no_repeat(shirts_in(shipment.cartons))
+  spec repeats_nothing = has_no_repeat(shirts_in(shipment.cartons))
   claim result.0.model == Model { words: shipment.parts[index].set, own, later }
-  claim result.1 == own.size + later.size and (result.0.is_right() or not is_sound)
+  claim result.1 == own.size + later.size and (result.0.is_right() or not repeats_nothing)
 
   part = shipment.parts[index]
   var tree = Ranker.new(part.set, proof_only(own)), limit = part.shirts

@@ -306,7 +306,7 @@ inline fn add_ranks(edit ranks: Ascending, before: Int, shirts: u64, others: u64
     below = (rest - 1) & ~rest
     end = (others & ~below).trailing_zeros()
     run = lowest_bits(rest, end)
-    proof one_more_run(
+    proof run_adds_its_ranks(
       (old ranks).numbers(),
       ranks.numbers(),
       before,

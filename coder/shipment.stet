@@ -267,7 +267,7 @@ simd fn runs_of(set: [Word], serials: ProofOnly<List<u64>>) -> Ascending {
       start = count + lowest_bits(bits, bit).count_ones()
       spec before = runs
       runs.push(Run { start, skipped: 64 * u64(key) + u64(bit) - u64(start) })
-      proof one_more_run(before, serials, 64 * key + bit, runs[runs.size - 1])
+      proof run_adds_its_first_number(before, serials, 64 * key + bit, runs[runs.size - 1])
       starts &= starts - 1
       spec done = bit + 1
     }

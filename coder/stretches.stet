@@ -38,7 +38,7 @@ pub spec fn are_ranks(runs: [Stretch], count: Int, spare: Int) -> Bool {
     and every pick in picks_of(runs) { 0 <= pick <= spare }
 }
 
-pub proof fn one_more_run(runs: [Stretch], start: Int, run: Stretch) {
+pub proof fn run_adds_its_picks(runs: [Stretch], start: Int, run: Stretch) {
   require 0 <= start <= runs.size
 
   claim (runs + [run])[start..] == runs[start..] + [run]

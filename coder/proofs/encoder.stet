@@ -134,12 +134,12 @@ proof fn carton_is_next(shipment: Shipment, index: Int, at: Int) {
 
 // With no repeats, a rank is just a count, and so is an index once the numbers are sorted.
 
-proof fn rank_is_count(serials: [u64], serial: u64) {
+proof fn rank_is_count_below(serials: [u64], serial: u64) {
   require has_no_repeat(serials)
 
   claim rank_in(serials, serial) == format.count_below(serials, serial)
 
-  serial_counts.rank_is_count(serials, serial)
+  serial_counts.rank_is_at_most_count(serials, serial)
 }
 
 proof fn ranks_are_sorted(cartons: [List<u64>], at: Int, numbers: [Int]) {
@@ -161,7 +161,7 @@ proof fn ranks_are_sorted(cartons: [List<u64>], at: Int, numbers: [Int]) {
   } by {
     serial = sorted[at][i]
     prove cartons[at].has(serial)
-    rank_is_count(shirts_in(cartons[at..]), serial)
+    rank_is_count_below(shirts_in(cartons[at..]), serial)
   }
 }
 
@@ -179,6 +179,6 @@ proof fn set_is_sorted(cartons: [List<u64>], numbers: [Int]) {
   prove every i in 0..numbers.size { numbers[i] == set_of(sorted_each(cartons))[i] } by {
     serial = sorted_copy(tidied)[i]
     prove tidied.has(serial) and listed.has(serial)
-    rank_is_count(listed, serial)
+    rank_is_count_below(listed, serial)
   }
 }

@@ -131,7 +131,7 @@ pub spec fn stand_for(positions: [Int], found: [Int], items: [Int]) -> Bool {
   }
 }
 
-pub spec fn are_different(items: [Int]) -> Bool {
+pub spec fn has_no_item_twice(items: [Int]) -> Bool {
   every j in 0..items.size {
     every i in 0..j { items[i] != items[j] }
   }
@@ -139,11 +139,11 @@ pub spec fn are_different(items: [Int]) -> Bool {
 
 // Whatever the picks are, no item is taken twice.
 pub proof fn nothing_is_picked_twice(items: [Int], picks: [Int]) {
-  require can_pick(picks, items.size), are_different(items)
+  require can_pick(picks, items.size), has_no_item_twice(items)
   decreases picks.size
 
   spec (taken, left) = (picked(items, picks), unpicked(items, picks))
-  claim are_different(taken) and are_different(left)
+  claim has_no_item_twice(taken) and has_no_item_twice(left)
   claim every i in 0..taken.size {
     every j in 0..left.size { taken[i] != left[j] }
   }

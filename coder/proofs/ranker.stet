@@ -441,7 +441,7 @@ proof fn run_is_between_others(
   clearing_goes_on(shirts, done, end)
 }
 
-proof fn one_more_run(
+proof fn run_adds_its_ranks(
   earlier: [Int],
   numbers: [Int],
   before: Int,

@@ -136,10 +136,10 @@ pub proof fn repeat_lowers_count(serials: [u64]) {
   claim rank_in(serials, serial_limit) <= serials.size
   claim (rank_in(serials, serial_limit) == serials.size) == has_no_repeat(serials)
 
-  rank_is_count(serials, serial_limit)
+  rank_is_at_most_count(serials, serial_limit)
 }
 
-pub proof fn rank_is_count(serials: [u64], number: Int) {
+pub proof fn rank_is_at_most_count(serials: [u64], number: Int) {
   require 0 <= number <= serial_limit
   decreases number
 
@@ -147,5 +147,5 @@ pub proof fn rank_is_count(serials: [u64], number: Int) {
   claim (rank_in(serials, number) == serials.count(serial => serial < number))
     == every serial: u64 { serial >= number or serials.count_of(serial) <= 1 }
 
-  if number > 0 { rank_is_count(serials, number - 1) }
+  if number > 0 { rank_is_at_most_count(serials, number - 1) }
 }

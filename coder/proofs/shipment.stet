@@ -277,7 +277,7 @@ proof fn no_new_run(runs: [Run], serials: [u64], low: Int, high: Int) {
   if low < high { no_new_run(runs, serials, low, high - 1) }
 }
 
-proof fn one_more_run(runs: [Run], serials: [u64], number: Int, run: Run) {
+proof fn run_adds_its_first_number(runs: [Run], serials: [u64], number: Int, run: Run) {
   require are_runs_below(runs, serials, number), starts_run(serials, number)
   require run.start == rank_in(serials, number), run.start + run.skipped == number
 
