@@ -29,9 +29,10 @@ import ./coder/format {
 }
 import ./coder/label_codes
 import ./coder/labels { Labels }
-import ./coder/matching { are_unalike, refuse_look_alikes }
+import ./coder/proofs/letter_case { are_unalike }
 import ./coder/proofs/serial_counts { has_no_repeat, is_within, shirts_in }
 import ./coder/proofs/tidiness
+import ./coder/refusals
 import ./coder/shipment { Shipment }
 
 const unlabelled_format: u8 = 1
@@ -55,10 +56,10 @@ pub data Carton { label: Text, serials: List<u64> }
 // - `:labels_differ_only_in_case(first, second)`, with the two Places
 // - `:in_two_cartons(serial, first, second)` or `:twice_in_one_carton(serial, carton)`, which name
 //   each carton by a Place
-pub type Refusal = labels.Refusal
+pub type Refusal = refusals.Refusal
 
 // A carton's `label` and its `position`.
-pub type Place = labels.Place
+pub type Place = refusals.Place
 
 // A list that a buyer has opened. coder/delivery.stet has its questions and their answers.
 pub type Delivery = delivery.Delivery
@@ -122,9 +123,9 @@ pub fn encode_labelled(cartons: [Carton]) -> List<u8> fails Refusal {
   }
 
   labelling = Labels.of(cartons.map(carton => carton.label))
-  refuse_look_alikes(labelling)
+  labelling.refuse_look_alikes()
   write_list(labelling, cartons.map(carton => carton.serials)) catch repeat {
-    fail labelling.refusal_for(repeat)
+    fail refusals.with_labels(repeat, labelling.all)
   }
 }
 

@@ -4,7 +4,8 @@ import ./cartons {
   Carton, Delivery, decode, encode, encode_labelled, is_sent, labels_on, open, serials_in,
 }
 import ./coder/format { is_ascending, is_list_of, is_tidy, sorted_each }
-import ./coder/matching { are_alike, are_unalike, names }
+import ./coder/matching { names }
+import ./coder/proofs/letter_case { are_alike, are_unalike }
 import ./coder/proofs/serial_counts { is_within }
 import ./coder/proofs/tidiness
 

@@ -4,10 +4,11 @@
 must only panic explicitly
 
 import ./format { are_labels, is_ascending }
-import ./labels { Labels, Place }
+import ./labels { Labels }
 import ./matching { Matcher, names }
 import ./proofs/serial_counts { has_no_repeat, shirts_in }
 import ./proofs/tidiness
+import ./refusals { Place, place_in }
 
 part proofs/delivery
 
@@ -89,7 +90,7 @@ pub fn Delivery.find_shirt(self, serial: u64) -> Place? {
 
   claim never panics
 
-  @matcher.labelling.place(try @positions.get(serial))
+  place_in(@matcher.labelling.all, try @positions.get(serial))
 }
 
 // How a carton's scans differ from the list. All three are in ascending order of serial number.

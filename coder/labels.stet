@@ -1,89 +1,23 @@
-// The labels on a shipment's cartons, and which carton has each.
+// The labels on a shipment's cartons, and all the rules for them. A label has to have a good form,
+// and be on just one carton. In a new list, it also has to differ from the others in more than
+// case.
 
 must only panic explicitly
 
-import ./duplicate { Duplicate }
 import ./format { are_different, are_labels, is_label }
 import ./label_size { max_label_size }
-import ./matching { are_alike, are_unalike }
+import ./proofs/letter_case { alike_is_same_capitals, are_alike, are_unalike }
+import ./refusals { Refusal, place_in }
 
 pub type Labels {
   pub readonly all: List<Text> = [],  // In the cartons' order.
   positions: Map<Text, Size> = Map(),
 }
-  claim are_labels(@all) and is_index(@positions, @all)
+  claim are_labels(@all) and locates_labels(@positions, @all)
 
-spec fn is_index(positions: Map<Text, Size>, all: [Text]) -> Bool {
+spec fn locates_labels(positions: Map<Text, Size>, all: [Text]) -> Bool {
   (every i in 0..all.size { positions.get(all[i]) == i })
     and every label, i in positions { i < all.size and all[i] == label }
-}
-
-// A carton's label and its position, which counts from 0.
-pub data Place { label: Text, position: Size }
-
-pub type Refusal =
-  | bad_label(position: Size)
-  | label_on_two_cartons(label: Text, first: Size, second: Size)
-  | labels_differ_only_in_case(first: Place, second: Place)
-  | in_two_cartons(serial: u64, first: Place, second: Place)
-  | twice_in_one_carton(serial: u64, carton: Place)
-
-pub Refusal is Shown {
-  fn text(self) -> Text {
-    match self {
-      :bad_label(position) =>
-        "carton {position}'s label isn't 1 to {max_label_size} printable ASCII characters"
-      :label_on_two_cartons(label, first, second) =>
-        "the label \"{label}\" is on both carton {first} and carton {second}"
-      :labels_differ_only_in_case(first, second) =>
-        "the labels {first.name()} and {second.name()} differ only in case"
-      :in_two_cartons(serial, first, second) =>
-        "serial {serial} is in both {first.name()} and {second.name()}"
-      :twice_in_one_carton(serial, carton) => "serial {serial} is listed twice in {carton.name()}"
-    }
-  }
-}
-
-fn Place.name(self) -> Text { "\"{@label}\" (carton {@position})" }
-
-// Whether this is the one right refusal of cartons that have these labels and serial numbers.
-pub spec fn Refusal.describes(self, all: [Text], cartons: [List<u64>]) -> Bool {
-  match self {
-    :bad_label(_) | :label_on_two_cartons(_, _, _) | :labels_differ_only_in_case(_, _) =>
-      @describes_labels(all)
-    :in_two_cartons(serial, first, second) => are_labels(all)
-      and are_unalike(all)
-      and first.is_in(all)
-      and second.is_in(all)
-      and Duplicate.in_two_cartons(serial, first.position, second.position).describes(cartons)
-    :twice_in_one_carton(serial, only) => are_labels(all)
-      and are_unalike(all)
-      and only.is_in(all)
-      and Duplicate.twice_in_one_carton(serial, only.position).describes(cartons)
-  }
-}
-
-pub spec fn Refusal.describes_labels(self, all: [Text]) -> Bool {
-  match self {
-    :bad_label(position) => position < all.size
-      and every i in 0..=position { is_label(all[i]) == (i < position) }
-    :label_on_two_cartons(label, first, second) => (every other in all { is_label(other) })
-      and first < second < all.size
-      and all[first] == label
-      and all[second] == label
-      and are_different(all[..second])
-    :labels_differ_only_in_case(first, second) => are_labels(all)
-      and first.is_in(all)
-      and second.is_in(all)
-      and first.position < second.position
-      and are_alike(first.label, second.label)
-      and are_unalike(all[..second.position])
-    :in_two_cartons(_, _, _) | :twice_in_one_carton(_, _) => false
-  }
-}
-
-pub spec fn Place.is_in(self, all: [Text]) -> Bool {
-  @position < all.size and all[@position] == @label
 }
 
 fn has_good_form(label: Str) -> Bool {
@@ -92,9 +26,12 @@ fn has_good_form(label: Str) -> Bool {
   1 <= label.size <= max_label_size and label.bytes.all(c => c is ' '..='~')
 }
 
+pub fn has_small_letter(label: Str) -> Bool { label.bytes.any(c => c is 'a'..='z') }
+
 pub fn Labels.empty() -> Labels { Labels {} }
 
-// All labels come through here, whether they're a plant's or were read from a list.
+// Refuses a bad or repeated label. All labels come through here, whether they're a plant's or were
+// read from a list.
 pub fn Labels.of(take all: List<Text>) -> Labels fails Refusal {
   claim succeeds == are_labels(old all)
   claim if succeeds { result.all == old all }
@@ -108,7 +45,7 @@ pub fn Labels.of(take all: List<Text>) -> Labels fails Refusal {
   var positions = Map<Text, Size>()
   positions.reserve(all.size)
   for position, label in all {
-    invariant is_index(positions, all[..position]) and are_different(all[..position])
+    invariant locates_labels(positions, all[..position]) and are_different(all[..position])
 
     if positions.put(label, position) is some(first) {
       fail :label_on_two_cartons(label, first, position)
@@ -116,6 +53,34 @@ pub fn Labels.of(take all: List<Text>) -> Labels fails Refusal {
   }
 
   Labels { all, positions }
+}
+
+// Refuses labels that differ only in case. Only coding asks this, since older lists have to open.
+pub fn Labels.refuse_look_alikes(self) fails Refusal {
+  claim succeeds == are_unalike(@all)
+  claim if fails refusal { refusal.describes_labels(@all) }
+  claim never panics
+
+  prove every a in @all {
+    every b in @all { are_alike(a, b) == (a.upper_ascii() == b.upper_ascii()) }
+  } by {
+    alike_is_same_capitals(a, b)
+  }
+
+  // Of two labels that differ only in case, one has a small letter.
+  if not @all.any(label => has_small_letter(label)) { return }
+
+  var positions = Map<Text, Size>()
+  positions.reserve(@all.size)
+  for position, label in @all {
+    invariant are_unalike(@all[..position])
+    invariant every i in 0..position { positions.has(@all[i].upper_ascii()) }
+    invariant every capitals, i in positions { i < position and @all[i].upper_ascii() == capitals }
+
+    if positions.put(label.upper_ascii(), position) is some(first) {
+      fail :labels_differ_only_in_case(place_in(@all, first), place_in(@all, position))
+    }
+  }
 }
 
 // The labels of a list that has none of its own, which are the positions in decimal.
@@ -136,23 +101,4 @@ pub fn Labels.position_of(self, label: Str) -> Size? {
   }
 
   @positions.get(label)
-}
-
-pub fn Labels.place(self, position: Size) -> Place {
-  require position < @all.size
-
-  Place { label: @all[position], position }
-}
-
-// Adds the cartons' labels to a refusal that only has their positions.
-pub fn Labels.refusal_for(self, duplicate: Duplicate) -> Refusal {
-  require match duplicate {
-    :in_two_cartons(_, first, second) => first < second < @all.size
-    :twice_in_one_carton(_, carton) => carton < @all.size
-  }
-
-  match duplicate {
-    :in_two_cartons(serial, first, second) => :in_two_cartons(serial, @place(first), @place(second))
-    :twice_in_one_carton(serial, carton) => :twice_in_one_carton(serial, @place(carton))
-  }
 }

@@ -3,52 +3,8 @@
 
 must only panic explicitly
 
-import ./labels { Labels, Refusal }
-
-// Whether two texts are the same but for the case of the letters A to Z.
-pub spec fn are_alike(a: Str, b: Str) -> Bool {
-  a.size == b.size and every i in 0..a.size { is_alike(a[i], b[i]) }
-}
-
-spec fn is_alike(a: u8, b: u8) -> Bool {
-  a == b or ('A' <= a <= 'Z' and b == a + 32) or ('a' <= a <= 'z' and b == a - 32)
-}
-
-// Whether no two of these labels are alike.
-pub spec fn are_unalike(all: [Text]) -> Bool {
-  every j in 0..all.size {
-    every i in 0..j { not are_alike(all[i], all[j]) }
-  }
-}
-
-// This is only for coding. It isn't part of Labels.of, since older lists still have to open.
-pub fn refuse_look_alikes(labelling: Labels) fails Refusal {
-  claim succeeds == are_unalike(labelling.all)
-  claim if fails refusal { refusal.describes_labels(labelling.all) }
-  claim never panics
-
-  // Labels are alike just when their capitals are the same.
-  prove every a in labelling.all {
-    every b in labelling.all { are_alike(a, b) == (a.upper_ascii() == b.upper_ascii()) }
-  }
-
-  // Of two labels that differ only in case, one has a small letter.
-  if not labelling.all.any(label => has_small_letter(label)) { return }
-
-  var positions = Map<Text, Size>()
-  positions.reserve(labelling.all.size)
-  for position, label in labelling.all {
-    invariant are_unalike(labelling.all[..position])
-    invariant every i in 0..position { positions.has(labelling.all[i].upper_ascii()) }
-    invariant every capitals, i in positions {
-      i < position and labelling.all[i].upper_ascii() == capitals
-    }
-
-    if positions.put(label.upper_ascii(), position) is some(first) {
-      fail :labels_differ_only_in_case(labelling.place(first), labelling.place(position))
-    }
-  }
-}
+import ./labels { Labels, has_small_letter }
+import ./proofs/letter_case { alike_is_same_capitals, are_alike }
 
 // Whether what was typed is this carton's label, or else is like its label and no other.
 pub spec fn names(typed: Str, all: [Text], position: Int) -> Bool {
@@ -111,8 +67,6 @@ pub fn Matcher.of(take labelling: Labels) -> Matcher {
   Matcher { labelling, by_capitals }
 }
 
-fn has_small_letter(label: Str) -> Bool { label.bytes.any(c => c is 'a'..='z') }
-
 // Why a label that's left out of the table is its own capitals.
 proof fn capitals_stay(text: Str) {
   claim has_small_letter(text) == (text.upper_ascii() != text)
@@ -131,9 +85,10 @@ pub fn Matcher.position_of(self, typed: Str) -> Size? {
   if @labelling.position_of(typed) is some(position) { return position }
   capitals = typed.upper_ascii()
 
-  // Comparing capitals forgives case, and nothing else.
   prove every label in @labelling.all {
     are_alike(label, typed) == (label.upper_ascii() == capitals)
+  } by {
+    alike_is_same_capitals(label, typed)
   }
 
   match @by_capitals.get(capitals) {
