@@ -13,13 +13,15 @@ import ./refusals { Place, place_in }
 part proofs/delivery
 
 pub type Delivery {
+  labelling: Labels,
   matcher: Matcher,
   cartons: List<List<u64>>,
   positions: Map<u64, Size>,  // Which carton each shirt is in.
 }
-  claim @matcher.labelling.all.size == @cartons.size and is_index(@positions, @cartons)
+  claim @labelling.all.size == @cartons.size and locates_shirts(@positions, @cartons)
+  claim @matcher.is_for(@labelling.all)
 
-spec fn is_index(positions: Map<u64, Size>, cartons: [List<u64>]) -> Bool {
+spec fn locates_shirts(positions: Map<u64, Size>, cartons: [List<u64>]) -> Bool {
   (every i in 0..cartons.size {
     every serial in cartons[i] { positions.get(serial) == i }
   }) and every serial, i in positions { i < cartons.size and cartons[i].has(serial) }
@@ -41,24 +43,25 @@ pub fn index(take labelling: Labels, take cartons: List<List<u64>>) -> Delivery 
   proof sizes_add_up(cartons)
   positions.reserve(cartons.sum(carton => carton.size))
   for position, carton in cartons {
-    invariant is_index(positions, cartons[..position])
+    invariant locates_shirts(positions, cartons[..position])
 
     proof carton_is_new(cartons, position)
     for at, serial in carton {
-      invariant is_index(positions, cartons[..position] + [carton[..at]])
+      invariant locates_shirts(positions, cartons[..position] + [carton[..at]])
 
       positions[serial] = position
     }
   }
 
-  Delivery { matcher: Matcher.of(labelling), cartons, positions }
+  matcher = Matcher.of(labelling)
+  Delivery { labelling, matcher, cartons, positions }
 }
 
 // Returns the labels, in the cartons' order.
 pub fn Delivery.labels(self) -> [Text] {
   claim are_labels(result) and result.size == @shipment().size
 
-  @matcher.labelling.all
+  @labelling.all
 }
 
 // The label's letters may be in any case. Returns none if no carton has it, or if several do and
@@ -75,7 +78,7 @@ pub fn Delivery.find_carton(self, label: Str) -> Contents? {
 
   claim never panics
 
-  position = try @matcher.position_of(label)
+  position = try @matcher.position_of(@labelling, label)
   Contents { position, serials: @cartons[position] }
 }
 
@@ -90,7 +93,7 @@ pub fn Delivery.find_shirt(self, serial: u64) -> Place? {
 
   claim never panics
 
-  place_in(@matcher.labelling.all, try @positions.get(serial))
+  place_in(@labelling.all, try @positions.get(serial))
 }
 
 // How a carton's scans differ from the list. All three are in ascending order of serial number.
@@ -144,7 +147,7 @@ pub fn Delivery.check(self, label: Str, scans: [u64]) -> Report fails UnknownLab
     missing: carton.serials.filter(serial => not scanned.has(serial)),
     misplaced: strays.map(serial => Misplaced {
       serial,
-      label: @matcher.labelling.all[@positions[serial]],
+      label: @labelling.all[@positions[serial]],
     }),
     unknown: tags.filter(tag => not @positions.has(tag)),
   }

@@ -15,13 +15,16 @@ pub spec fn names(typed: Str, all: [Text], position: Int) -> Bool {
 
 type Holders = one(position: Size) | several
 
-// A label that has no small letter is left out, since Labels already finds it by its capitals. So
-// most lists need no second table.
-pub type Matcher { pub readonly labelling: Labels, by_capitals: Map<Text, Holders> }
-  claim is_index(@by_capitals, @labelling.all, @labelling.all.size)
+// A second table for some Labels, which finds them by their capitals. A label that has no small
+// letter is left out, since Labels already finds it that way. So for most lists it's empty.
+pub type Matcher { by_capitals: Map<Text, Holders> }
+
+pub spec fn Matcher.is_for(self, all: [Text]) -> Bool {
+  locates_capitals(@by_capitals, all, all.size)
+}
 
 // Whether the table is right for the first `done` labels.
-spec fn is_index(by_capitals: Map<Text, Holders>, all: [Text], done: Int) -> Bool {
+spec fn locates_capitals(by_capitals: Map<Text, Holders>, all: [Text], done: Int) -> Bool {
   0 <= done <= all.size
     and (every i in 0..done {
       not has_small_letter(all[i]) or by_capitals.has(all[i].upper_ascii())
@@ -47,14 +50,14 @@ spec fn are_holders(holders: Holders, capitals: Str, all: [Text], done: Int) -> 
   }
 }
 
-pub fn Matcher.of(take labelling: Labels) -> Matcher {
-  claim result.labelling.all == old labelling.all
+pub fn Matcher.of(labelling: Labels) -> Matcher {
+  claim result.is_for(labelling.all)
   claim never panics
 
   var by_capitals = Map<Text, Holders>()
   by_capitals.reserve(labelling.all.count(label => has_small_letter(label)))
   for position, label in labelling.all {
-    invariant is_index(by_capitals, labelling.all, position)
+    invariant locates_capitals(by_capitals, labelling.all, position)
 
     proof capitals_stay(label)
     if has_small_letter(label) {
@@ -64,7 +67,7 @@ pub fn Matcher.of(take labelling: Labels) -> Matcher {
     }
   }
 
-  Matcher { labelling, by_capitals }
+  Matcher { by_capitals }
 }
 
 // Why a label that's left out of the table is its own capitals.
@@ -74,25 +77,26 @@ proof fn capitals_stay(text: Str) {
   claim text.upper_ascii().upper_ascii() == text.upper_ascii()
 }
 
-pub fn Matcher.position_of(self, typed: Str) -> Size? {
-  claim if result is some(position) { names(typed, @labelling.all, position) }
-  claim every i in 0..@labelling.all.size {
-    if names(typed, @labelling.all, i) { result == i }
+pub fn Matcher.position_of(self, labelling: Labels, typed: Str) -> Size? {
+  proved require @is_for(labelling.all)
+  claim if result is some(position) { names(typed, labelling.all, position) }
+  claim every i in 0..labelling.all.size {
+    if names(typed, labelling.all, i) { result == i }
   }
 
   claim never panics
 
-  if @labelling.position_of(typed) is some(position) { return position }
+  if labelling.position_of(typed) is some(position) { return position }
   capitals = typed.upper_ascii()
 
-  prove every label in @labelling.all {
+  prove every label in labelling.all {
     are_alike(label, typed) == (label.upper_ascii() == capitals)
   } by {
     alike_is_same_capitals(label, typed)
   }
 
   match @by_capitals.get(capitals) {
-    none => @labelling.position_of(capitals)
+    none => labelling.position_of(capitals)
     some(:one(position)) => position
     some(:several) => none  // A guess could have the receiver check the wrong carton.
   }
