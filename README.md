@@ -111,7 +111,7 @@ So leave a total out of the label, and list each prefix's cartons together, from
 3. Each carton's ranks use the smaller of run coding and interpolative coding. A carton that has the lowest numbers still unassigned, and is as full as the one before, takes at most four bits. It takes a few more while a lower shirt is away in rework.
 4. A label that's the one before with its final number raised by one takes a bit, and one that's raised by 2 to 31 takes six. Any other is spelled out, at about seven bits a character.
 
-The top of cartons.stet describes the format, and coder/format.stet defines it for the proofs.
+The top of coder/framing.stet describes the format, and coder/format.stet defines it for the proofs.
 
 ## Speed
 Only two steps look at each shirt. `encode` starts by turning each carton into a few words of bits, with vector instructions, and `decode` ends by listing the numbers. All the rest works on whole runs of shirts. A large shipment is shared among the cores that are free, and the bytes are the same on any number of them. The times in this section are for a native build.

@@ -1,9 +1,8 @@
 // The rules that are about coding and reading together. The others are claims on each call.
 
-import ./cartons {
-  Carton, Delivery, decode, encode, encode_labelled, is_sent, labels_on, open, serials_in,
-}
+import ./cartons { Carton, Delivery, decode, encode, encode_labelled, labels_on, open, serials_in }
 import ./coder/format { is_ascending, is_list_of, is_tidy, sorted_each }
+import ./coder/framing { is_sent }
 import ./coder/matching { names }
 import ./coder/proofs/letter_case { are_alike, are_unalike }
 import ./coder/proofs/serial_counts { is_within }

@@ -1,4 +1,4 @@
-// Reads a shipment's set and its cartons, which cartons.stet describes.
+// Reads a shipment's set and its cartons, which framing.stet describes.
 //
 // Each batch of cartons goes through three stages: its ranks are read, the ranks become positions,
 // and the positions become serial numbers. Only the last can do several batches at once, but all

@@ -1,4 +1,4 @@
-// Writes a shipment's set and its cartons, which cartons.stet describes.
+// Writes a shipment's set and its cartons, which framing.stet describes.
 //
 // The set and each part of the shipment are coded on their own, side by side, and then joined.
 
