@@ -8,12 +8,13 @@ pub module
 import ./coder/decoder
 import ./coder/delivery
 import ./coder/duplicate
-import ./coder/format { are_labels, is_list_of, is_tidy, sorted_each }
-import ./coder/framing { is_sent, read_list, write_list }
+import ./coder/format {
+  Sent, are_labels, are_labels_for, is_list_of, is_sent, is_sound, is_tidy, sorted_each,
+}
+import ./coder/framing { read_list, write_list }
 import ./coder/label_codes
 import ./coder/labels { Labels }
 import ./coder/proofs/letter_case { are_unalike }
-import ./coder/proofs/serial_counts { has_no_repeat, is_within, shirts_in }
 import ./coder/refusals
 
 // The limit for a buyer who gives none. Lists come from other firms, and a few bytes can describe
@@ -99,9 +100,7 @@ pub fn encode_labelled(cartons: [Carton]) -> List<u8> fails Refusal {
 pub fn decode(bytes: [u8], max_shirts: Size = default_max_shirts) -> List<List<u64>>
     fails Unreadable {
   // No list, even a forged one, puts a shirt in two cartons or is larger than was allowed.
-  claim if succeeds {
-    has_no_repeat(shirts_in(result)) and is_within(result, max_shirts)
-  }
+  claim if succeeds { is_sound(result, max_shirts) }
 
   // The limit is checked before any memory is set aside for the labels, shirts or cartons.
   claim before label_codes.read(_, count) { count <= max_shirts }
@@ -110,10 +109,8 @@ pub fn decode(bytes: [u8], max_shirts: Size = default_max_shirts) -> List<List<u
   }
 
   // A list that's in the format gives back the shipment that it's for.
-  claim every sent: List<List<u64>> {
-    every all: List<Text> {
-      if is_sent(bytes, all, sent, max_shirts) { succeeds and result == sent }
-    }
+  claim every sent: Sent {
+    if is_sent(bytes, sent, max_shirts) { succeeds and result == sent.cartons }
   }
 
   // The one recursion is down a tree that has fewer than 16 levels.
@@ -127,31 +124,20 @@ pub fn decode(bytes: [u8], max_shirts: Size = default_max_shirts) -> List<List<u
 // Reads a list as `decode` does, for a buyer to look up its cartons and shirts. If it has no
 // labels, each carton's label is its position in decimal.
 pub fn open(bytes: [u8], max_shirts: Size = default_max_shirts) -> Delivery fails Unreadable {
-  // The limit is checked as early as in `decode`.
+  // It promises all that `decode` does, and no list opens with a bad or repeated label.
+  claim if succeeds {
+    is_sound(result.shipment(), max_shirts) and are_labels(result.labels())
+  }
+
   claim before label_codes.read(_, count) { count <= max_shirts }
   claim before decoder.read(_, carton_count, shirts) {
     carton_count <= max_shirts and shirts <= max_shirts
   }
 
-  // No list, even a forged one, has a bad label, one label on two cartons or a shirt in two.
-  claim if succeeds {
-    are_labels(result.labels())
-      and has_no_repeat(shirts_in(result.shipment()))
-      and is_within(result.shipment(), max_shirts)
-  }
-
-  // A list that's in the format gives back the shipment that it's for, and its labels.
-  claim every sent: List<List<u64>> {
-    every all: List<Text> {
-      if is_sent(bytes, all, sent, max_shirts) {
-        succeeds
-          and result.shipment() == sent
-          and if all.size > 0 {
-            result.labels() == all
-          } else {
-            every i in 0..sent.size { result.labels()[i].bytes == signed_decimal(i) }
-          }
-      }
+  // A list that's in the format gives back its labels too.
+  claim every sent: Sent {
+    if is_sent(bytes, sent, max_shirts) {
+      succeeds and result.shipment() == sent.cartons and are_labels_for(result.labels(), sent)
     }
   }
 

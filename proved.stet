@@ -1,8 +1,7 @@
 // The rules that are about coding and reading together. The others are claims on each call.
 
 import ./cartons { Carton, Delivery, decode, encode, encode_labelled, labels_on, open, serials_in }
-import ./coder/format { is_ascending, is_list_of, is_tidy, sorted_each }
-import ./coder/framing { is_sent }
+import ./coder/format { Sent, is_ascending, is_list_of, is_sent, is_tidy, sorted_each }
 import ./coder/matching { names }
 import ./coder/proofs/letter_case { are_alike, are_unalike }
 import ./coder/proofs/serial_counts { is_within }
@@ -72,7 +71,7 @@ pub spec fn answers_for(delivery: Delivery, shipment: [Carton]) -> Bool {
 }
 
 proof fn opens_back(bytes: [u8], all: [Text], sent: [List<u64>], max_shirts: Size) {
-  require is_sent(bytes, all, sent, max_shirts), all.size == sent.size
+  require is_sent(bytes, Sent { labels: all, cartons: sent }, max_shirts), all.size == sent.size
   require sent.size <= 1 << 48, every carton in sent { carton.size <= 1 << 48 }
 
   claim open(bytes, max_shirts).labels() == all and open(bytes, max_shirts).shipment() == sent

@@ -5,7 +5,7 @@
 import crc
 import sorted/numbers { sorted_copy }
 import ./numbering { step_between }
-import ./proofs/serial_counts { has_no_repeat, shirts_in }
+import ./proofs/serial_counts { has_no_repeat, is_within, shirts_in }
 
 pub spec fn binary(value: u64, width: Int) -> [Bool] {
   opaque
@@ -332,4 +332,30 @@ pub spec fn is_list_of(bytes: [u8], labels: [Text], cartons: [List<u64>]) -> Boo
     and bytes[0] == (if labels.size == 0 { 1 } else { 2 })
     and ends_with(bits_of(bytes[1..end]), 0, shipment_code(labels, cartons))
     and bytes.le32(end) == crc.crc32(0, bytes[..end])
+}
+
+// What a list holds. It may have no labels. Only claims use this, but the prover finds no proof of
+// `read_list` if it's `spec data`.
+pub data Sent { labels: List<Text>, cartons: List<List<u64>> }
+
+// Whether these bytes are the list for what was sent, and the limit allows it.
+pub spec fn is_sent(bytes: [u8], sent: Sent, max_shirts: Size) -> Bool {
+  is_tidy(sent.cartons)
+    and can_label(sent.labels, sent.cartons)
+    and is_list_of(bytes, sent.labels, sent.cartons)
+    and is_within(sent.cartons, max_shirts)
+}
+
+// Whether these are the labels that were sent, or the cartons' positions in decimal if none were.
+pub spec fn are_labels_for(labels: [Text], sent: Sent) -> Bool {
+  if sent.labels.size > 0 {
+    labels == sent.labels
+  } else {
+    every i in 0..sent.cartons.size { i < labels.size and labels[i].bytes == signed_decimal(i) }
+  }
+}
+
+// Whether no shirt is listed twice, and there are no more shirts or cartons than the limit.
+pub spec fn is_sound(cartons: [List<u64>], max_shirts: Size) -> Bool {
+  has_no_repeat(shirts_in(cartons)) and is_within(cartons, max_shirts)
 }

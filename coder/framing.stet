@@ -16,15 +16,16 @@
 
 import crc
 import cursor
-import cursor/low_bits { Reader }
-import ./codes { Malformed, Writer, put_open, read_open, stream }
+import cursor/low_bits
+import ./codes { Malformed, Writer, put_open, read_open }
 import ./decoder
 import ./duplicate { Duplicate }
 import ./encoder
-import ./format { can_label, ends_with, is_list_of, is_tidy, shipment_code, sorted_each }
+import ./format {
+  Sent, can_label, is_list_of, is_sent, is_sound, is_tidy, shipment_code, sorted_each,
+}
 import ./label_codes
 import ./labels { Labels }
-import ./proofs/serial_counts { has_no_repeat, is_within, shirts_in }
 import ./proofs/tidiness
 import ./shipment { Shipment }
 
@@ -82,12 +83,13 @@ pub fn write_list(labelling: Labels, cartons: [List<u64>]) -> List<u8> fails Dup
 
 // Returns a label for each carton, or no labels if the list has none.
 pub fn read_list(bytes: [u8], max_shirts: Size) -> (Labels, List<List<u64>>) fails Unreadable {
-  claim if succeeds { is_sound(result.0, result.1, max_shirts) }
-  claim every sent: List<List<u64>> {
-    every all: List<Text> {
-      if is_sent(bytes, all, sent, max_shirts) {
-        succeeds and result.0.all == all and result.1 == sent
-      }
+  claim if succeeds {
+    is_sound(result.1, max_shirts) and can_label(result.0.all, result.1)
+  }
+
+  claim every sent: Sent {
+    if is_sent(bytes, sent, max_shirts) {
+      succeeds and result.0.all == sent.labels and result.1 == sent.cartons
     }
   }
 
@@ -100,53 +102,18 @@ pub fn read_list(bytes: [u8], max_shirts: Size) -> (Labels, List<List<u64>>) fai
   has_labels = bytes[0] == labelled_format
   if not has_labels and bytes[0] != unlabelled_format { fail :unknown_format(bytes[0]) }
 
-  read_stream(low_bits.reader(bytes[1..end]), has_labels, max_shirts) catch e {
+  var input = low_bits.reader(bytes[1..end])
+  {
+    carton_count = read_open(edit input)
+    shirts = read_open(edit input)
+    if shirts > u64(max_shirts) { fail Unreadable.too_many_shirts(shirts, max_shirts) }
+    if carton_count > u64(max_shirts) { fail Unreadable.too_many_cartons(carton_count, max_shirts) }
+    labelling = label_codes.read(edit input, if has_labels { Size(carton_count) } else { 0 })
+    (labelling, decoder.read(input, carton_count, Size(shirts)))
+  } catch e {
     match e {
       Unreadable(reason) => fail reason
       Malformed(_) | cursor.Error(_) => fail :malformed
     }
   }
-}
-
-fn read_stream(
-  take input: Reader,
-  has_labels: Bool,
-  max_shirts: Size,
-) -> (Labels, List<List<u64>>) {
-  claim if succeeds { is_sound(result.0, result.1, max_shirts) }
-  claim every sent: List<List<u64>> {
-    every all: List<Text> {
-      if is_tidy(sent)
-          and can_label(all, sent)
-          and has_labels == (all.size > 0)
-          and ends_with(stream(old input), old input.position, shipment_code(all, sent))
-          and is_within(sent, max_shirts) {
-        succeeds and result.0.all == all and result.1 == sent
-      }
-    }
-  }
-
-  claim never panics except ["deep recursion"]
-  claim terminates
-
-  carton_count = read_open(edit input)
-  shirts = read_open(edit input)
-  if shirts > u64(max_shirts) { fail Unreadable.too_many_shirts(shirts, max_shirts) }
-  if carton_count > u64(max_shirts) { fail Unreadable.too_many_cartons(carton_count, max_shirts) }
-  labelling = label_codes.read(edit input, if has_labels { Size(carton_count) } else { 0 })
-  (labelling, decoder.read(input, carton_count, Size(shirts)))
-}
-
-// Whether these bytes are the list for this shipment, and the limit allows it.
-pub spec fn is_sent(bytes: [u8], all: [Text], sent: [List<u64>], max_shirts: Size) -> Bool {
-  is_tidy(sent)
-    and can_label(all, sent)
-    and is_list_of(bytes, all, sent)
-    and is_within(sent, max_shirts)
-}
-
-spec fn is_sound(labelling: Labels, cartons: [List<u64>], max_shirts: Size) -> Bool {
-  can_label(labelling.all, cartons)
-    and has_no_repeat(shirts_in(cartons))
-    and is_within(cartons, max_shirts)
 }
