@@ -20,6 +20,25 @@ pub data Malformed {}
 
 type Width = Int where 0 <= it <= 64
 
+// These are limits that must hold, and none is a matter of tuning.
+
+// A word that's loaded at a byte may start with 7 bits that have already been read.
+const peek_width = 64 - 7
+
+// The most bits that a Writer stores at once. They follow up to 7 from the last byte, and the total
+// has to stay below 64, since the word is then shifted by its whole bytes.
+const max_short_width = 63 - 7
+
+// Rounds a number of bits that's below 64 down to a multiple of 8.
+const whole_bytes_mask = 0b11_1000
+
+// The widest open number has 64 bits, and its code starts with this many zeros.
+const max_zeros = 6
+
+// An open number's code has two bits for each of those zeros, besides its own width. Up to this
+// width, it's sure to fit in one store and one peek. A wider one has the same code, in two steps.
+const max_narrow_width = max_short_width - 2 * max_zeros
+
 // Where bits go. A coding is measured by the same code that writes it, so the two can't disagree.
 pub trait Output {
   // All the bits that it has taken.
@@ -51,7 +70,7 @@ pub Writer is Output {
   spec fn written(self) -> [Bool] { @bits }
 
   inline fn put_bits(edit self, value: u64, width: Width) {
-    if width <= 56 {
+    if width <= max_short_width {
       @put_short(value, width)
     } else {
       @put_short(value, 32)
@@ -61,17 +80,19 @@ pub Writer is Output {
 }
 
 inline fn Writer.put_short(edit self, value: u64, width: Width) {
-  require width <= 56
+  require width <= max_short_width
   claim @bits == old @bits + binary(value, width)
 
   at = @size / 8
+
+  // Any size from `at + 8` up would do. The rest only saves growing again soon.
   if at + 8 > @bytes.size { @bytes.grow_to(at + 256, 0) }
 
   spec grown = @bytes
   word = @last_byte | (lowest_bits(value, width) <<% (@size % 8))
   @bytes.store_le64(at, word)
   proof stores_more(@bits, grown, @last_byte, value, width, word, @bytes)
-  @last_byte = word >> ((@size % 8 + width) & 56)
+  @last_byte = word >> ((@size % 8 + width) & whole_bytes_mask)
   @size += width
   @bits = proof_only(@bits + binary(value, width))
 }
@@ -80,10 +101,11 @@ pub fn Writer.append(edit self, other: Writer) {
   claim @written() == (old self).written() + other.written()
 
   @bytes.grow_to((@size + other.size) / 8 + 8, 0)
-  for piece in 0..other.size.ceil_div(56) {
-    invariant @bits == old @bits + other.bits[..min(56 * piece, other.size)]
+  for piece in 0..other.size.ceil_div(max_short_width) {
+    invariant @bits == old @bits + other.bits[..min(max_short_width * piece, other.size)]
 
-    (bit, width) = (56 * piece, min(other.size - 56 * piece, 56))
+    bit = max_short_width * piece
+    width = min(other.size - bit, max_short_width)
     word = low_bits.peek_at(other.bytes, bit)
     prove binary(word, width) == other.bits[bit..bit + width]
     @put_short(word, width)
@@ -219,7 +241,7 @@ pub inline fn put_open<O: Output>(edit output: O, value: u64) {
   zeros = prefix.bit_width() - 1
   head = ((lowest_bits(prefix, zeros) << 1) | 1) << zeros
   proof open_in_words(value, width, zeros, head)
-  if width <= 44 {
+  if width <= max_narrow_width {
     output.put_bits(head | (value <<% (2 * zeros + 1)), 2 * zeros + max(width, 1))
   } else {
     output.put_bits(head, 2 * zeros + 1)
@@ -235,7 +257,7 @@ pub inline fn read_open(edit input: Reader) -> u64 {
     }
   }
 
-  upcoming = peek(input, 57)
+  upcoming = peek(input, peek_width)
   prove every value: u64 {
     if is_next(input, open_code(value)) {
       starts_open(stream(input), input.position, upcoming, value)
@@ -244,12 +266,11 @@ pub inline fn read_open(edit input: Reader) -> u64 {
     finds_open(stream(input), input.position, upcoming, value)
   }
 
-  // The widest number has 64 bits, and its code starts with six zeros.
   zeros = upcoming.trailing_zeros()
-  if zeros > 6 { fail Malformed {} }
+  if zeros > max_zeros { fail Malformed {} }
   width = (1 << zeros) + Int(lowest_bits(upcoming >> (zeros + 1), zeros)) - 1
   if width > 64 { fail Malformed {} }
-  if width <= 44 {
+  if width <= max_narrow_width {
     skip(edit input, 2 * zeros + max(width, 1))
     return lowest_bits((upcoming >> (2 * zeros + 1)) | ((u64(1) << width) >> 1), width)
   }
@@ -269,13 +290,13 @@ pub inline fn read_open(edit input: Reader) -> u64 {
 }
 
 // Returns the upcoming bits, of which at least `width` are valid. A Reader's own peek gives
-// only 57.
+// only `peek_width`.
 pub inline fn peek(input: Reader, width: Width) -> u64 {
   claim if succeeds { shows(stream(input), input.position, result, width) }
-  claim if width <= 57 or input.remaining() >= 32 { succeeds }
+  claim if width <= peek_width or input.remaining() >= 32 { succeeds }
 
   proof peek_shows(input)
-  if width <= 57 { return input.peek() }
+  if width <= peek_width { return input.peek() }
 
   var ahead = input
   skip(edit ahead, 32)

@@ -11,13 +11,13 @@ spec fn bytes_of(input: Reader) -> [u8] {
 proof fn buffer_has_bits(word: u64, bytes: [u8], at: Int) {
   require at >= 0, low_bits.is_buffer_at(word, bytes, at, 64 - at % 8)
 
-  claim shows(bits_of(bytes), at, word, 57)
+  claim shows(bits_of(bytes), at, word, peek_width)
 
-  prove every k in 0..57 { Int(has_bit(word, k)) == low_bits.bit_at(bytes, at + k) }
+  prove every k in 0..peek_width { Int(has_bit(word, k)) == low_bits.bit_at(bytes, at + k) }
 }
 
 proof fn peek_shows(input: Reader) {
-  claim shows(stream(input), input.position, input.peek(), 57)
+  claim shows(stream(input), input.position, input.peek(), peek_width)
 
   buffer_has_bits(input.peek(), bytes_of(input), input.position)
 }
@@ -53,14 +53,14 @@ proof fn stores_more(
 ) {
   spec (at, used) = (bits.size / 8, bits.size % 8)
 
-  require are_stored(bits, bytes, last_byte), width <= 56
+  require are_stored(bits, bytes, last_byte), width <= max_short_width
   require word == last_byte | (lowest_bits(value, width) <<% used)
   require stored.size == bytes.size >= at + 8, every i in 0..at { stored[i] == bytes[i] }
   require every k in 0..8 { stored[at + k] == u8.wrap(word >> (8 * k)) }
 
-  claim are_stored(bits + binary(value, width), stored, word >> ((used + width) & 56))
+  claim are_stored(bits + binary(value, width), stored, word >> ((used + width) & whole_bytes_mask))
 
-  whole = (used + width) & 56
+  whole = (used + width) & whole_bytes_mask
 
   prove every k in 0..64 { k < 8 or not has_bit(word >> whole, k) }
 }
@@ -112,7 +112,7 @@ proof fn finds_bounded(stream: [Bool], at: Int, upcoming: u64, value: u64, most:
 }
 
 spec fn zeros_for(value: u64) -> Int {
-  claim 0 <= result <= 6
+  claim 0 <= result <= max_zeros
 
   u64(value.bit_width() + 1).bit_width() - 1
 }
@@ -125,7 +125,7 @@ proof fn open_in_words(value: u64, width: Int, zeros: Int, head: u64) {
   require width == value.bit_width(), zeros == zeros_for(value), head == head_of(value)
 
   claim open_code(value) == binary(head, 2 * zeros + 1) + binary(value, width - 1)
-  claim width > 44
+  claim width > max_narrow_width
     or open_code(value) == binary(head | (value <<% (2 * zeros + 1)), 2 * zeros + max(width, 1))
 
   prefix = u64(width + 1)
@@ -133,13 +133,13 @@ proof fn open_in_words(value: u64, width: Int, zeros: Int, head: u64) {
   prove binary(head, 2 * zeros + 1) == binary(0, zeros) + [true] + binary(prefix, zeros)
 }
 
-// What the first 57 bits of an open number's code tell its reader.
+// What the first `peek_width` bits of an open number's code tell its reader.
 spec fn starts_open(stream: [Bool], at: Int, upcoming: u64, value: u64) -> Bool {
   (zeros, width) = (zeros_for(value), value.bit_width())
   upcoming.trailing_zeros() == zeros
     and (1 << zeros) + Int(lowest_bits(upcoming >> (zeros + 1), zeros)) - 1 == width
     and open_code(value).size == 2 * zeros + max(width, 1)
-    and if width <= 44 {
+    and if width <= max_narrow_width {
       lowest_bits((upcoming >> (2 * zeros + 1)) | ((u64(1) << width) >> 1), width) == value
     } else {
       is_at(stream, at + 2 * zeros + 1, binary(value, width - 1))
@@ -147,7 +147,7 @@ spec fn starts_open(stream: [Bool], at: Int, upcoming: u64, value: u64) -> Bool 
 }
 
 proof fn finds_open(stream: [Bool], at: Int, upcoming: u64, value: u64) {
-  require shows(stream, at, upcoming, 57), is_at(stream, at, open_code(value))
+  require shows(stream, at, upcoming, peek_width), is_at(stream, at, open_code(value))
 
   claim starts_open(stream, at, upcoming, value)
 
@@ -155,7 +155,7 @@ proof fn finds_open(stream: [Bool], at: Int, upcoming: u64, value: u64) {
   open_in_words(value, width, zeros, head)
   format.is_at_join(stream, at, binary(head, 2 * zeros + 1), binary(value, width - 1))
   reads_head(upcoming, value)
-  if width <= 44 {
+  if width <= max_narrow_width {
     shows_binary(
       stream,
       at,
@@ -179,7 +179,10 @@ proof fn reads_head(upcoming: u64, value: u64) {
 }
 
 proof fn reads_narrow(upcoming: u64, value: u64, zeros: Int, width: Int, head: u64) {
-  require 0 <= zeros <= 6, width == value.bit_width(), width <= 44, head >> (2 * zeros + 1) == 0
+  require 0 <= zeros <= max_zeros,
+    width == value.bit_width(),
+    width <= max_narrow_width,
+    head >> (2 * zeros + 1) == 0
   require lowest_bits(upcoming ^ (head | (value <<% (2 * zeros + 1))), 2 * zeros + max(width, 1))
     == 0
 
