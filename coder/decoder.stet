@@ -23,7 +23,12 @@ import ./unassigned { Unassigned }
 
 part proofs/decoder
 
+// Both are only tuning, and any sizes from 1 up read the same cartons. A batch is what one core
+// lists at a time, and it ends with the carton that brings it to this many runs of ranks.
 const runs_in_batch = 320
+
+// The stages wait for each other after every wave. So a small wave means more waiting, and a large
+// one leaves cores idle at the list's start and end. test/forged.stet needs lists of several waves.
 const batches_in_wave = 12
 
 // The stretches are of ranks at first, and then of positions.

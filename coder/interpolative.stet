@@ -21,7 +21,13 @@ part proofs/spans, proofs/span_codes, proofs/span_reading, proofs/least_bits
 data Span { from: Size, count: Size, spare: u64 }
 
 // Whether the range's spare values are all in one gap, whose code is in a table.
-inline fn Span.is_one_gap(self) -> Bool { @count < 1 + (short_count - 1) * Int(@spare == 1) }
+inline fn Span.is_one_gap(self) -> Bool {
+  claim result == (@count == 0 or (@spare == 1 and @count < short_count))
+
+  // This is only for speed. It's one comparison, where `or` and `and` could each add a branch
+  // that's hard to predict. The bound is `short_count` if one value is spare, and otherwise 1.
+  @count < 1 + (short_count - 1) * Int(@spare == 1)
+}
 
 // The upper halves that have spare values, and are still to be coded. Each is at most half the size
 // of the one before.
@@ -159,7 +165,7 @@ pub inline fn least_bits(numbers: Ascending, spare: u64) -> Int {
   }
 
   depth = (numbers.count + 1).bit_width() - 1
-  var bits = 0, skipped = u64(0), last_counted = -2 * numbers.count - 2
+  var bits = 0, skipped = u64(0), last_counted = out_of_reach(numbers.count)
   for i in 0..numbers.runs.size + 1 {
     spec seen = gaps_seen(numbers, i)
 
@@ -178,6 +184,11 @@ pub inline fn least_bits(numbers: Ascending, spare: u64) -> Int {
 
   bits
 }
+
+// Where `least_bits` takes the gap before the first one to be. A gap gets one range fewer than log2
+// of its distance from the one before, so from here even a gap at index 0 gets one at every depth.
+// This isn't tuning: the proof's `last_wide` has to start at the same index.
+inline fn out_of_reach(count: Size) -> Int { -2 * (count + 1) }
 
 // Reads `count` numbers whose range starts at 0. The whole range has to fit in a u64.
 internal fn read(edit input: Reader, count: Size, spare: u64) -> Ascending {

@@ -88,12 +88,16 @@ pub fn Shipment.of(cartons: [List<u64>], part_shirts: Size = min_part_shirts) ->
   Shipment { cartons, shirts, parts }
 }
 
+// This is only tuning, since a list that's too short grows. A made-up plant's cartons have about 26
+// shirts to a word, and assorted ones 12, so this leaves room for both.
+const shirts_per_word = 10
+
 fn Part.with_room_for(cartons: [List<u64>]) -> Part {
   claim result.cartons == cartons and result.shirts == shirts_in(cartons).size
 
   shirts = cartons.sum(carton => carton.size)
   var part = Part { cartons, shirts }
-  part.words.reserve_exact(shirts / 10)
+  part.words.reserve_exact(shirts / shirts_per_word)
   part.ends.reserve_exact(cartons.size)
   part
 }
@@ -161,6 +165,10 @@ spec fn is_merge(given: [Word], indexed: [Word], set: [Word]) -> Bool {
     and with_keys(indexed, set) == given
 }
 
+// Marking takes time and memory for every page between the lowest key and the highest, so it needs
+// some limit. This value is only tuning, and keeps the pages' Marks to about two blocks a word.
+const max_pages_per_word = 128
+
 // Returns the union of the words, in order of key, and replaces each one's key with its index
 // there.
 simd fn merge(edit all: [Word]) -> List<Word> {
@@ -178,7 +186,7 @@ simd fn merge(edit all: [Word]) -> List<Word> {
   // Marking the keys is much quicker than sorting them, unless they're very far apart. A plant's
   // ranges are apart too, so keys are marked in pages of 64, and empty pages are left out.
   page_limit = (highest - lowest) / 64 + 1
-  if page_limit / 128 > all.size { return merge_by_sorting(edit all) }
+  if page_limit / max_pages_per_word > all.size { return merge_by_sorting(edit all) }
   pages = Marks.of(all, page_limit, word => (word.key - lowest) / 64)
   proof marks.size_is_last_rank(pages)
   prove every word in all { pages.rank((word.key - lowest) / 64) < pages.size } by {

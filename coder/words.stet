@@ -76,6 +76,10 @@ pub simd fn add_cartons(edit words: List<Word>, cartons: [List<u64>], edit ends:
   }
 }
 
+// A carton with more words than this for each row is sorted instead. This is only tuning, since
+// both ways find the same words.
+const max_passes_per_row = 4
+
 // Finds one word in each vector pass over the carton, so the order of its numbers doesn't matter.
 // Gives up, and returns false, if they're so scattered that sorting them would be quicker.
 inline fn add_clustered(edit words: List<Word>, carton: [u64], edit rows: Rows) -> Bool {
@@ -87,7 +91,7 @@ inline fn add_clustered(edit words: List<Word>, carton: [u64], edit rows: Rows) 
   var next = load_rows(carton, row_count, edit rows) else return false
   top = carton[0] >> 32
   spec start = words.size
-  for _ in 0..4 * row_count {
+  for _ in 0..max_passes_per_row * row_count {
     invariant hold_below(words[start..], carton, key_of(top, next))
 
     base = next & ~u32(63)
