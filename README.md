@@ -1,7 +1,10 @@
 # cartons
-A Stet package that compresses the serial numbers of the garments in each carton of a shipment, and lets a buyer receive the cartons by their labels. A made-up plant's million shirts, with rejects and strays from rework, take 52 KB, or 0.42 bits each.
+A T-shirt plant sends each buyer a list of the serial numbers in every carton. This Stet package compresses that list for the plant, and lets the buyer check the cartons against it as they arrive. A made-up plant's million shirts, with rejects and strays from rework, take 52 KB, and are coded or decoded in a few milliseconds.
 
 Add it to your program with `stet add PATH/TO/THIS/FOLDER plant/cartons`.
+
+## Code a shipment
+`encode` turns the cartons into bytes, and `decode` turns them back.
 
     import plant/cartons
 
@@ -17,28 +20,10 @@ That prints:
     Carton 0 has [1000, 1002, 1004].
     Carton 1 has [1001, 1005, 1006].
 
-A serial number is any u64. A carton's numbers may be given in any order, and come back ascending. A carton's position counts from 0. demo/main.stet is a longer example, which `stet build demo/main.stet -o tmp/demo` builds.
+A serial number is any u64. You may give a carton's numbers in any order, and they come back ascending. A carton's position counts from 0.
 
-| Call | Fails with | When |
-|-|-|-|
-| `encode(cartons)` | `:in_two_cartons(serial, first, second)` | Two cartons list the same number. |
-| | `:twice_in_one_carton(serial, carton)` | One carton lists a number twice. |
-| `encode_labelled(cartons)` | `:bad_label(position)` | A label isn't 1 to 48 characters from space to tilde. |
-| | `:label_on_two_cartons(label, first, second)` | Every label is good, but one is repeated. |
-| | `:labels_differ_only_in_case(first, second)` | No label is bad or repeated, but two differ only in the case of A to Z. `second` is the earliest carton whose label is like an earlier one. Each carton is named by a `Place`, which has its `label` and `position`. |
-| | `:in_two_cartons` or `:twice_in_one_carton` | As for `encode`, if nothing is wrong with the labels. Each carton is named by a `Place`. |
-| `decode(bytes, max_shirts)` or `open(bytes, max_shirts)` | `:damaged` | The checksum doesn't match. |
-| | `:unknown_format(byte)` | The list is in a format that this version doesn't know. |
-| | `:malformed` | The checksum matches, but the contents aren't a shipment, or have a bad or repeated label. |
-| | `:too_many_shirts(shirts, max_shirts)` | The list has more shirts than `max_shirts`, which is 2,000,000 unless you give it. |
-| | `:too_many_cartons(cartons, max_shirts)` | The list has more cartons than that, which takes some empty ones. |
-
-**By default, `decode` and `open` refuse a list with over 2,000,000 shirts or cartons.** A few bytes can describe more shirts than fit in memory, and even an empty carton takes some. The checksum catches accidents, and not forgery. Coding has no limit.
-
-To read a larger shipment, pass the most shirts or cartons that you expect, as in `cartons.open(bytes, max_shirts: shirts_ordered)`. Take that number from your own order, and not from the refusal, which only repeats what the list says. A lower limit works too, and lets a list take less memory.
-
-## Labels and receiving
-A plant can put a label on every carton. A buyer opens the list once, and then asks it questions. This is demo/dock.stet, which `stet run demo/dock.stet` runs:
+## Receive it by its labels
+`encode_labelled` also codes a label for each carton, which is 1 to 48 characters from space to tilde. The buyer calls `open` once, and then asks questions.
 
     import plant/cartons { Carton }
 
@@ -71,27 +56,23 @@ That prints:
     CTN-0099 is missing [1004], and has the unknown tags [77].
     Shirt 1006 belongs in CTN-0100.
 
-| Question | Answer |
-|-|-|
-| `labels()` | The labels, in the cartons' order. |
-| `find_carton(label)` | The carton's `position` and its `serials`, ascending, or none. |
-| `find_shirt(serial)` | Its carton's `label` and `position`, or none. |
-| `check(label, scans)` | Three ascending lists: `missing`, `misplaced` (each with its `serial`, and the `label` that it's listed under) and `unknown`. `is_empty()` says whether all three are empty. It fails with `UnknownLabel { label }` if it finds no carton, and that's the label as it was typed. |
+`find_carton` and `find_shirt` return none if there's no such carton or shirt. `check` takes the scanned tags in any order, and counts a tag once however often it's read. The report's three lists are ascending, and its `is_empty()` says whether the carton is right.
 
-Scans may be in any order, and a tag that's read twice counts once.
+You may type a label in any case of A to Z, so "ctn-0100" finds "CTN-0100". Everything else has to be as on the label, including spaces and leading zeros.
 
-**How labels are matched.** `find_carton` and `check` take a label in any case, so "ctn-0100" finds "CTN-0100". That works on lists that have already been sent.
-- The letters A to Z match a to z, in any mixture. Digits, leading zeros, spaces and punctuation have to be as on the label, and a character outside ASCII matches nothing.
-- Answers always spell a label as the plant gave it.
-- `encode_labelled` refuses labels that differ only in case, such as "Box-a" and "BOX-A", since nothing at the dock could tell which was meant.
-- A list from an earlier version may have such labels, and still decodes and opens. Each is found only by its exact spelling. Any other, such as "box-a", finds no carton, and its check gets the ordinary refusal. **In such a list, typing one label in the other's case checks the other carton, with no warning.** A receiver who holds "Box-a" and types "BOX-A" is told that a good carton is wrong.
+Both readers take both kinds of list. `decode` leaves the labels out, and if a list has none, `open` labels each carton with its position in decimal. Opening a million shirts takes under a second in a native build, and no question searches the shipment.
 
-A list from `encode` can be opened too, and each carton's label is then its position in decimal. `decode` reads a labelled list, and leaves out the labels. Versions of the package from before labels refuse a labelled list as `:unknown_format(2)`.
+## Set the limit to suit your memory
+**By default, `decode` and `open` refuse a list with over 2,000,000 shirts or cartons.** A few forged bytes can describe more shirts than fit in memory, and the checksum only catches accidents. Coding has no limit.
 
-## Which labels stay small
-A label stays small only if it's the label before with its final number raised by 1 to 31, and nothing else changed. The final number is its last run of digits. Any other label still comes back exactly, but costs nearly a byte a character.
+To change the limit, pass the most shirts or cartons that you expect, as in `cartons.open(bytes, max_shirts: shirts_ordered)`. Take that number from your own order, and not from a refusal, which only repeats what the list says. If the limit allows more than your machine can hold, a list can end your program.
 
-**Give shipping codes as plain digits, and in ascending order.** If the check digit is set apart, as it is under a barcode, it's taken for the final number, and every code is spelled out.
+In a native or Wasm build, opening takes about 50 bytes a shirt and up to 200 more a carton, besides the list itself. A label that has a small letter takes about 110 more. At the default limit, the worst list that was measured took 0.8 GB and 3 s natively, and 1.1 GB and 5 s in Wasm.
+
+**A JavaScript build under node needs much more, so allow it 1.5 KB times `max_shirts`.** At the default limit that's 3 GB, with a heap of at least 2 GB (`--max-old-space-size=2048`). Under node 22, the same worst list took 2.9 GB and 42 s, while two million shirts at 72 to a carton took 0.4 GB and 2 s. If the heap runs out, node ends the whole process. So raise the heap in proportion to the limit, and where memory is short, lower the limit or build for Wasm.
+
+## Choose labels that stay small
+A label stays small only if it's the label before with its final number raised by 1 to 31, and nothing else changed. The final number is its last run of digits, however long, even if other characters follow it. Any other label costs nearly a byte a character.
 
 | 14,000 labels | Starting with | Bytes added |
 |-|-|-:|
@@ -103,103 +84,74 @@ A label stays small only if it's the label before with its final number raised b
 | Order numbers that count down | "PO4471-14000", "PO4471-13999" | 164,500 |
 | Two prefixes that alternate | "PO4471-00001", "PO4472-00001", "PO4471-00002" | 164,500 |
 
-So leave a total out of the label, and list each prefix's cartons together, from the lowest number up.
+**So give shipping codes as plain digits,** since a check digit that's set apart is taken for the final number. Leave a total out of the label, and list each prefix's cartons together, from the lowest number up.
 
-## How it works
-1. The set of all the shipment's numbers is coded by placing its middle number within known bounds, and then each half in the same way. An unbroken bundle takes no bits.
-2. A shirt can be packed only once, so each carton is coded by its shirts' ranks among those still unassigned. A counting tree turns shirts into ranks and back.
-3. Each carton's ranks use the smaller of run coding and interpolative coding. A carton that has the lowest numbers still unassigned, and is as full as the one before, takes at most four bits. It takes a few more while a lower shirt is away in rework.
-4. A label that's the one before with its final number raised by one takes a bit, and one that's raised by 2 to 31 takes six. Any other is spelled out, at about seven bits a character.
+## Refusals
+| Call | Fails with | When |
+|-|-|-|
+| `encode` | `:in_two_cartons(serial, first, second)` | Two cartons list the same number. |
+| | `:twice_in_one_carton(serial, carton)` | One carton lists a number twice, and no other lists it. |
+| `encode_labelled` | `:bad_label(position)` | A label is empty, is too long, or has a character that isn't allowed. |
+| | `:label_on_two_cartons(label, first, second)` | A label is repeated. |
+| | `:labels_differ_only_in_case(first, second)` | Two labels are alike but for case, so a receiver could mistake one for the other. `second` is the earliest carton whose label is like an earlier one. |
+| | `:in_two_cartons` or `:twice_in_one_carton` | A number is repeated, as for `encode`. |
+| `decode` or `open` | `:damaged` | The checksum doesn't match. |
+| | `:unknown_format(byte)` | This version doesn't know the list's format. |
+| | `:too_many_shirts(shirts, max_shirts)` or `:too_many_cartons(cartons, max_shirts)` | The list is over the limit. |
+| | `:malformed` | The contents aren't a shipment, or have a bad or repeated label. |
+| `check` | `UnknownLabel { label }` | The label, which is given as it was typed, finds no carton. |
 
-The top of coder/framing.stet describes the format, and coder/format.stet defines it for the proofs.
+If several numbers are repeated, the refusal is about the lowest, and names the first two cartons that list it. `encode_labelled` gives the first of its rows that applies. Its last two rows name each carton by a `Place`, which has a `label` and a `position`, and the other refusals use just the position.
 
-## Speed
-Only two steps look at each shirt. `encode` starts by turning each carton into a few words of bits, with vector instructions, and `decode` ends by listing the numbers. All the rest works on whole runs of shirts. A large shipment is shared among the cores that are free, and the bytes are the same on any number of them. The times in this section are for a native build.
+## Older lists
+A list that an earlier version wrote still opens with the same answers, as long as it's within your limit. A version from before labels refuses a labelled list as `:unknown_format(2)`.
 
-These are the sizes and rough times for a million shirts on four cores, which test/million.sh prints:
+An older list may have labels that differ only in case, such as "Box-a" and "BOX-A". Each is then found only by its exact spelling, so "box-a" finds neither. **In such a list, typing one label in the other's case checks the other carton, with no warning.** A receiver who holds "Box-a" and types "BOX-A" is told that a good carton is wrong.
 
-| Shipment | Bits a shirt | Encode | Decode |
-|-|-:|-:|-:|
-| One line's, with 72 to a carton, 2% rejected and 1% reworked | 0.42 | 3 ms | 4 ms |
-| The same, with each carton scanned in any order | 0.42 | 3 ms | 4 ms |
-| Eight lines' | 0.69 | 3 ms | 3 ms |
-| Assorted cartons of four sizes | 1.76 | 4 ms | 4 ms |
-| One line's shirts, dealt to cartons at random | 14.22 | 45 ms | 120 ms |
-| One shirt to a carton | 20.75 | 70 ms | 145 ms |
-| All in one carton | 0.22 | 14 ms | 4 ms |
-| Random 64-bit numbers | 59.79 | 115 ms | 140 ms |
+## What's proved
+The proofs are about the fast code that really runs. These rules hold whenever coding returns or refuses, if the reader's limit allows the shipment:
+- Each carton decodes to exactly its own numbers, ascending, and the cartons keep their order.
+- A shipment is refused just when the table above says so, and the refusal names the right cartons.
+- Each carton uses the smaller of run coding and interpolative coding, and run coding in a tie.
+- The labels come back exactly and in order. A label, typed in any case, gives exactly the shirts that were packed under it, and a shirt gives exactly the label that it was packed under. A shirt that wasn't packed is never found.
 
-On one core, as in a server's request, most take about twice as long. The script fails if a round trip takes about twice what one core needs, measured against a fixed job in the same run. bench/main.stet is the load that the package was tuned on. `stet build bench/main.stet -o tmp/bench` builds it, and its 180 round trips take about a second.
-
-`open` builds hash tables of the labels and the shirts, so no question searches the shipment. test/million_labelled.stet prints these rough times for a million labelled shirts, and fails if any is over five seconds:
-
-| Shipment | Encode | Open | Find every shirt | Check every carton |
-|-|-:|-:|-:|-:|
-| One line's, with 72 to a carton and shipping codes | 15 ms | 60 ms | 180 ms | 80 ms |
-| One shirt to a carton, with 48-digit labels in no order | 500 ms | 750 ms | 300 ms | 600 ms |
-
-Finding each of a million cartons by a label in another case takes about 600 ms. Coding a million labels that have small letters, or refusing them for a look-alike, takes about 450 ms. Those have the same limit.
-
-## Memory
-In a native or Wasm build, opening takes about 50 bytes a shirt, and up to 200 more a carton, besides the list itself. So allow for that in `max_shirts`. A label that has a small letter goes in a second table, which takes about 110 bytes more. A list of one-shirt cartons with such labels takes two or three times as long to open.
-
-**A JavaScript build under node needs much more. Allow it 1.5 KB times `max_shirts`.** At the default limit that's 3 GB, with a heap of at least 2 GB (`--max-old-space-size=2048`). If the heap runs out, node ends the whole process. So raise the heap in proportion to the limit, and where memory is short, lower the limit or build for Wasm.
-
-These are the peak memory of the whole process and the rough time to open a list, with node 22 for Wasm and JavaScript. A long label here is "a" and 47 digits.
-
-| List | Native | Wasm | JavaScript |
-|-|-:|-:|-:|
-| Two million shirts, 72 to a carton | 0.1 GB, 0.2 s | 0.2 GB, 0.4 s | 0.4 GB, 2 s |
-| Two million one-shirt cartons, with long labels that count up | 0.7 GB, 2 s | 0.8 GB, 3 s | 2.1 GB, 15 s |
-| The same, counting down, and with 64-bit serial numbers in no order | 0.8 GB, 3 s | 1.1 GB, 5 s | 2.9 GB, 42 s |
-| Five million one-shirt cartons, with long labels that count up | 1.8 GB, 4 s | 1.9 GB, 7 s | 4.2 to 4.4 GB, 34 to 50 s |
-
-In JavaScript, the first three open with a 2 GB heap. The last is refused by default, and if it's allowed, it ends a process that has that heap.
-
-## What's proved, and what isn't
-The claims are at the top of the calls in cartons.stet and the questions in coder/delivery.stet, and in proved.stet. They're about the fast code that really runs, and not a simpler copy of it. coder/matching.stet defines which carton a typed label is for, and coder/proofs/ has most of the lemmas.
-
-Where a rule says that a shipment comes back exactly, `max_shirts` has to be at least its number of shirts, and at least its number of cartons.
-
-Proved, whenever `encode` returns or refuses:
-- **Each carton decodes to exactly its own numbers,** ascending, and the cartons keep their order.
-- **A shipment is refused just when it lists a number twice,** however far apart the two are. The refusal is about the lowest such number. It names the first two cartons that list it, or else the one carton, which does list it twice.
-- **Each carton uses the smaller of run coding and interpolative coding,** and run coding in a tie. The bytes are those that coder/format.stet defines, where run coding makes each run as long as it can be.
-
-Proved, whenever `encode_labelled` returns or refuses:
-- **A label gives exactly the shirts that were packed under it, and a shirt gives exactly the label that it was packed under.** The labels come back exactly and in order, and a shirt that wasn't packed is never found.
-- **A carton's label, typed in any case, finds that very carton.**
-- **A shipment is refused just when a label is bad, a label is repeated, two labels differ only in case, or it lists a number twice.** The refusal is for the first of those, and names the right cartons.
-- Each carton uses the smaller coding here too.
-
-Proved of `decode` and `open`, for any bytes, even forged ones:
-- They end, and don't panic. **They can still run out of memory,** which ends the program, if the limit allows more than the machine can hold (see Memory).
-- They accept the same lists, and find the same cartons.
-- They never put a shirt in two cartons, or twice in one, and never return more than `max_shirts` shirts or cartons. They check both counts before they decode any shirt or carton, and never read more than `max_shirts` labels.
-- **Unless you ask for more, no list decodes or opens with over 2,000,000 shirts or cartons.**
-- No list opens with a bad label, or with one label on two cartons.
+These hold of `decode` and `open` for any bytes, even forged ones:
+- They end and don't panic. They accept the same lists, and find the same cartons.
+- They never give a shirt twice, or more shirts or cartons than the limit, and they check the limit before they read any label, shirt or carton.
+- No list opens with a bad or repeated label.
 - A list that's in the format and within the limit opens with its own labels and shirts, even if some labels differ only in case.
 
-Proved of any list that has been opened:
-- **A check reports nothing just when the scanned tags are exactly the carton's.** Otherwise it lists exactly the missing, misplaced and unknown tags, and gives each misplaced one its own carton's label. It's refused just when the label finds no carton, and names the label as it was typed.
-- **A check by a typed label reports just what a check by that carton's printed label does.**
-- **Every label in an answer is spelled as it is in the list.**
-- A typed label finds the carton that has exactly that spelling. If there's none, it finds a carton whose label differs only in the case of A to Z, provided that there's just one. Otherwise it finds nothing.
-- Finding a carton or a shirt gives what the list has. Finding and checking don't panic, and can't change the opened list.
+These hold of any list that has been opened:
+- A check reports nothing just when the scanned tags are exactly the carton's. Otherwise it lists exactly the missing, misplaced and unknown tags. It's refused just when the label finds no carton.
+- A typed label finds the carton with exactly that spelling, or else the only one whose label differs just in case, or else nothing. Its check is the same as one by that carton's printed label.
+- Every answer gives what the list has, and spells each label as the list does. No question panics or changes the list.
 
-Where the proofs stop:
-- They say nothing of how much time or memory a call takes, and assume that memory doesn't run out. So `max_shirts` has to suit the memory that you have. `open`'s hash tables also have no room for 2^32 shirts or cartons, which would take some 200 GB.
-- They assume that the stack doesn't run out. Reading a list has one recursion, which is proved to go at most 16 levels deep.
-- They take on trust the claims of Stet's own libraries, and that several cores give the same answer as one.
-- That `encode` and `encode_labelled` don't panic isn't proved. The loops that sort, rank and write the shirts are proved to end.
+The proofs assume that memory and the stack don't run out, though reading's one recursion is proved to go at most 16 levels deep. `open` also has no room for 2^32 shirts or cartons, which would take some 200 GB. The proofs trust the claims of Stet's own libraries, and that several cores give the same answer as one.
 
-Only tested:
-- That neither encoder panics, and that coder/format.stet is the format that the comments describe. The bytes are compared with those of a plain encoder that shares no code with the package, on every packing of six shirts in three cartons, on generated shipments and on made-up plants. The million-shirt shipments above are run on several cores, and have to read back, with the checksums that the package's first version wrote.
-- Which lists `decode` and `open` refuse, and with which reason. A list with a flipped bit or a missing end is refused, and one with exactly 2,000,000 shirts is read by default. Forged lists are read or refused just as a plain decoder does, and test/forged.stet tries ones that are long enough for the decoder's stages to run side by side.
-- That each carton's numbers are ascending even in a forged list. The same goes for the missing tags in a check of one.
-- How many bytes labels add. It's proved that a label always reads back, but not that one with a rising number gets the short code. The comparison with the plain encoder covers that.
-- The speed. Memory was measured by hand.
+## What's only tested
+- The tests check that neither encoder panics, and that the format in the proofs is the one that the comments describe. They compare the bytes with those of a plain encoder that shares no code with the package. The encoders also check their own indexes, sums and ranks as they run, and would panic on a bug.
+- They check which lists `decode` and `open` refuse, and for which reason, with damaged lists and against a plain decoder.
+- They check that a carton's numbers, and a check's missing tags, are ascending even in a forged list.
+- They check how many bytes labels add, and how long a million shirts take. Memory was only measured by hand.
 
-Checked at run time: `encode` never assigns a shirt twice, a carton's ranks ascend and stay below the number of shirts that are left, and none of its indexes or sums goes out of range. The same goes for `encode_labelled`. A failed check would be a bug, and would panic.
+`stet add` counts some guards and loops as unproved, since it doesn't look at the claims. All those loops are proved to end, and none of those guards can fail in `decode`, `open` or a question.
 
-`stet add` counts some guards and loops as unproved, since it doesn't look at the claims. All those loops are proved to end, and no guard can fail in `decode`, `open` or a question. After a change to the proofs, run slow/importer.sh, which checks that a program with claims of its own can still import the package. That program codes with and without labels, decodes, opens and asks each question.
+## For the package's programmer
+The set of all the shipment's numbers is coded by placing its middle number within known bounds, and then each half in the same way. A shirt can be packed only once, so each carton is then coded by its shirts' ranks among those still unassigned. Most of the code works on whole runs of shirts, and a large shipment is shared among the free cores.
+
+| Where | What's there |
+|-|-|
+| cartons.stet, proved.stet | The four calls with their claims, and the claims that take several calls |
+| coder/framing.stet | The layout of a list, and its header and checksum |
+| coder/encoder.stet, shipment.stet, words.stet, duplicate.stet | Sorting the shirts, finding a repeat and writing the cartons |
+| coder/decoder.stet, serials.stet | Reading the cartons |
+| coder/ranker.stet, unassigned.stet | The counting trees, which turn shirts into ranks and back |
+| coder/ranks.stet, runs.stet, interpolative.stet, codes.stet | The codes for ranks, sets and single numbers |
+| coder/labels.stet, refusals.stet | The rules for labels, and why a labelled shipment is refused |
+| coder/label_codes.stet, numbering.stet | The code for labels |
+| coder/delivery.stet, matching.stet | The buyer's questions, and which carton a typed label is for |
+| coder/format.stet, coder/proofs/ | The format as the claims mean it, and the lemmas. None of this runs |
+| test/ | Tests of the calls by topic, the plain coder, and scripts that try large lists. A module's own tests are beside it |
+| demo/, bench/ | Examples, the made-up plant, and the load that the package was tuned on |
+
+NOTES.md has the rules that a change must keep. Before you commit one, run `stet prove --thorough` and `stet test --thorough --scripts`. If you changed the proofs, also run slow/importer.sh, which checks that a program with claims of its own can still import the package. To see sizes and times, run test/million.sh, or build and run test/million_labelled.stet or bench/main.stet.
