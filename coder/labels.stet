@@ -61,6 +61,7 @@ pub fn Labels.refuse_look_alikes(self) fails Refusal {
   claim if fails refusal { refusal.describes_labels(@all) }
   claim never panics
 
+  // This is why a table of capitals finds just the look-alikes.
   prove every a in @all {
     every b in @all { are_alike(a, b) == (a.upper_ascii() == b.upper_ascii()) }
   } by {

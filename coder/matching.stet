@@ -89,6 +89,7 @@ pub fn Matcher.position_of(self, labelling: Labels, typed: Str) -> Size? {
   if labelling.position_of(typed) is some(position) { return position }
   capitals = typed.upper_ascii()
 
+  // Comparing capitals forgives case, and nothing else.
   prove every label in labelling.all {
     are_alike(label, typed) == (label.upper_ascii() == capitals)
   } by {
