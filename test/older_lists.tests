@@ -16,7 +16,7 @@ test "a list without labels keeps its bytes, and opens with the positions for la
   for label in ["01", "+1", "1 ", "2", ""] { expect delivery.find_carton(label) is none }
 }
 
-test "in an older list, labels that differ only in case are each found by their own spelling alone" {
+test "in an older list, labels that differ only in case are found only by their exact spelling" {
   delivery = open(plain_encode([[1], [2], [3]], ["Box-a", "BOX-A", "box-b"]))
   expect delivery.find_carton("Box-a") == Contents { position: 0, serials: [1] }
   expect delivery.find_carton("BOX-A") == Contents { position: 1, serials: [2] }

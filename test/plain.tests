@@ -144,7 +144,7 @@ test "any labels on any cartons are refused, or coded as the plain encoder does"
   expect_labelled_as_plain(labels, shipment)
 }
 
-test "every pair of short labels that could be a step is refused, or coded as the plain encoder does" {
+test "short labels that could be a step apart are refused, or coded as the plain encoder does" {
   set_time_limit(120s)
 
   var labels: List<Text> = [""]
@@ -223,7 +223,7 @@ test "any labelled stream is opened, decoded or refused as the plain decoder doe
   expect_opened_as_plain(bits_of(bytes))
 }
 
-test "a real labelled stream with any bit flipped, or cut short, is read as the plain decoder does" {
+test "a real labelled stream with a bit flipped, or cut short, is read as the plain decoder does" {
   set_time_limit(120s)
 
   // One bit makes some of these repeat, lose their number or grow too long.

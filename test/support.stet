@@ -31,7 +31,11 @@ pub fn one_shirt_each(labels: [Text]) -> List<Carton> {
   List.filled_by(labels.size, i => Carton { label: labels[i], serials: [u64(i + 1)] })
 }
 
-pub fn from_hex(hex: Str) -> List<u8> { codec.from_hex(hex) else panic("it's hex") }
+pub fn from_hex(hex: Str) -> List<u8> {
+  require codec.from_hex(hex) is not none
+
+  codec.from_hex(hex) else panic("it's hex")
+}
 
 // A list without labels, whose stream is these 0s and 1s. Spaces are only there for the reader.
 pub fn written_by_hand(stream: Str) -> List<u8> {
